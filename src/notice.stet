@@ -1,0 +1,50 @@
+// The notice that called the assembly, and how long before the meeting it has to be posted.
+import time { Date }
+
+// An assembly that falls short of its attendance is called again, usually under easier rules. A
+// second call holds the date of the meeting that it follows.
+pub type Call = first | second(Date)
+
+pub data Notice { community: Text, place: Text, call: Call, posted_on: Date, meets_on: Date }
+
+pub fn Notice.days_given(self) -> Int { @meets_on.day_number() - @posted_on.day_number() }
+
+pub table DateProblem      | message: Str {
+  posted_after_meeting     | "The notice can't be posted after the meeting."
+  posted_before_first_call | "A second call can't be posted before the day of the first meeting."
+}
+
+pub fn Notice.date_problem(self) -> DateProblem? {
+  if @days_given() < 0 { return :posted_after_meeting }
+  if @call is :second(first_meeting) and @posted_on.is_before(first_meeting) {
+    return :posted_before_first_call
+  }
+
+  none
+}
+
+// The days of notice that a subject needs. Both ends are included.
+pub data Period { min_days: Size, max_days: Size? = none }
+
+pub fn Period.allows(self, days: Int) -> Bool {
+  claim result == (days >= @min_days and not (@max_days is some(most) and days > most))
+
+  @min_days <= days <= (@max_days else days)
+}
+
+pub Period is Shown {
+  fn text(self) -> Text {
+    if @max_days is some(most) { "{@min_days} to {most}" } else { "at least {@min_days}" }
+  }
+}
+
+// Reads what `text` writes, and the short forms "30" and "8-15".
+pub fn parse_period(typed: Str) -> Period? {
+  compact = typed.lower_ascii().replace(" ", "").replace("to", "-")
+  (first, second) = compact.trim_prefix("atleast").cut('-')
+  min_days = try Size.of(try first.parse_digits(10))
+  most = second else return Period { min_days }
+  max_days = try Size.of(try most.parse_digits(10))
+  if max_days < min_days { return none }
+  Period { min_days, max_days }
+}

@@ -1,0 +1,32 @@
+import ./samples { date, first_call }
+
+test "notice is counted in calendar days" {
+  expect first_call().days_given() == 10
+  leap = Notice { ..first_call(), posted_on: date("2028-02-28"), meets_on: date("2028-03-01") }
+  expect leap.days_given() == 2
+}
+
+test "dates have to be in order" {
+  expect first_call().date_problem() is none
+  expect Notice { ..first_call(), posted_on: date("2027-03-14") }.date_problem() is none
+  expect Notice { ..first_call(), posted_on: date("2027-03-15") }.date_problem()
+    == :posted_after_meeting
+  expect Notice { ..first_call(), call: :second(date("2027-03-04")) }.date_problem() is none
+  expect Notice { ..first_call(), call: :second(date("2027-03-05")) }.date_problem()
+    == :posted_before_first_call
+}
+
+test "a period includes both of its ends" {
+  period = Period { min_days: 8, max_days: 15 }
+  expect [7, 8, 15, 16].map(days => period.allows(days)) == [false, true, true, false]
+  expect Period { min_days: 30 }.allows(9000)
+}
+
+test "a period is shown as it can be typed" {
+  expect parse_period(each("8-15", "8 to 15"))?.text() == "8 to 15"
+  expect parse_period(each("30", "At least 30"))?.text() == "at least 30"
+}
+
+test "what isn't a period is refused" {
+  expect parse_period(each("", "-8", "8-", "15-8", "a week")) is none
+}
