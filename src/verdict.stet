@@ -1,0 +1,79 @@
+// Judges one tally, given how many were entitled to vote.
+import ./notice { Notice }
+import ./subject { Base, Subject }
+
+pub data Tally { in_favor: Size, against: Size, abstaining: Size }
+
+pub fn Tally.total(self) -> Int { @in_favor + @against + @abstaining }
+
+// How many members are on the roll, and how many of them could vote.
+pub data Turnout { members: Size, eligible: Size }
+
+pub table Verdict | is_certified: Bool | title: Str {
+  approved        | true               | "Approved"
+  rejected        | true               | "Rejected"
+  improper_notice | false              | "Improper notice"
+  no_quorum       | false              | "No quorum"
+  tally_too_large | false              | "Tally too large"
+  no_votes        | false              | "No votes"
+}
+
+// The eligible attendance that a vote on this subject needs. Even "any number" takes one member.
+pub fn quorum_needed(subject: Subject, notice: Notice, members: Size) -> Int {
+  max(subject.rules_for(notice.call).quorum.needed(members), 1)
+}
+
+// Returns why no vote on this subject could be certified, whatever its tally.
+pub fn obstacle(subject: Subject, notice: Notice, turnout: Turnout) -> Verdict? {
+  if not subject.rules_for(notice.call).notice.allows(notice.days_given()) {
+    return :improper_notice
+  }
+
+  if turnout.eligible < quorum_needed(subject, notice, turnout.members) { return :no_quorum }
+  none
+}
+
+// The number that the majority is a share of.
+pub fn base_size(base: Base, turnout: Turnout, tally: Tally) -> Int {
+  match base {
+    :attendance => turnout.eligible
+    :votes_cast => tally.in_favor + tally.against
+    :roll => turnout.members
+  }
+}
+
+pub fn judge(subject: Subject, notice: Notice, turnout: Turnout, tally: Tally) -> Verdict {
+  // A tally larger than the eligible attendance is never certified.
+  claim if result.is_certified {
+    tally.in_favor + tally.against + tally.abstaining <= turnout.eligible
+  }
+
+  // No rule, however lax, approves a motion that as many opposed as supported.
+  claim if result is :approved { tally.in_favor > tally.against }
+
+  claim result.is_certified
+    == (is_duly_convened(subject, notice, turnout) and 1 <= tally.total() <= turnout.eligible)
+
+  claim (result is :approved) == (result.is_certified and has_majority(subject, turnout, tally))
+
+  if obstacle(subject, notice, turnout) is some(verdict) { return verdict }
+  if tally.total() > turnout.eligible { return :tally_too_large }
+  if tally.total() == 0 { return :no_votes }
+
+  needed = subject.majority.needed(base_size(subject.base, turnout, tally))
+  if tally.in_favor >= needed and tally.in_favor > tally.against { :approved } else { :rejected }
+}
+
+spec fn is_duly_convened(subject: Subject, notice: Notice, turnout: Turnout) -> Bool {
+  rules = if notice.call is :first { subject.first_call } else { subject.second_call }
+  rules.notice.allows(notice.meets_on.day_number() - notice.posted_on.day_number())
+    and rules.quorum.is_met(turnout.eligible, turnout.members)
+}
+
+spec fn has_majority(subject: Subject, turnout: Turnout, tally: Tally) -> Bool {
+  tally.in_favor > tally.against and match subject.base {
+    :attendance => subject.majority.is_met(tally.in_favor, turnout.eligible)
+    :votes_cast => subject.majority.is_met(tally.in_favor, tally.in_favor + tally.against)
+    :roll => subject.majority.is_met(tally.in_favor, turnout.members)
+  }
+}

@@ -1,0 +1,53 @@
+import ./samples { date, first_call }
+import ./subject { land_rights, ordinary_business }
+import ./threshold
+
+fn long_notice() -> Notice { Notice { ..first_call(), posted_on: date("2027-02-12") } }
+fn second_call() -> Notice { Notice { ..first_call(), call: :second(date("2027-03-04")) } }
+
+// Judges a vote in a community of 100 members.
+fn of_100(subject: Subject, notice: Notice, eligible: Size, votes: (Size, Size, Size)) -> Verdict {
+  tally = Tally { in_favor: votes.0, against: votes.1, abstaining: votes.2 }
+  judge(subject, notice, Turnout { members: 100, eligible }, tally)
+}
+
+test "one member can make the quorum" {
+  expect of_100(ordinary_business, first_call(), 50, (50, 0, 0)) == :no_quorum
+  expect of_100(ordinary_business, first_call(), 51, (50, 0, 0)) == :approved
+  expect of_100(land_rights, long_notice(), 74, (74, 0, 0)) == :no_quorum
+}
+
+test "exactly two thirds is enough, and one vote less isn't" {
+  expect of_100(land_rights, long_notice(), 75, (50, 25, 0)) == :approved
+  expect of_100(land_rights, long_notice(), 75, (49, 0, 26)) == :rejected
+}
+
+test "a second call has its own quorum and notice" {
+  expect of_100(ordinary_business, second_call(), 3, (2, 1, 0)) == :approved
+  expect of_100(ordinary_business, second_call(), 0, (0, 0, 0)) == :no_quorum
+  expect of_100(land_rights, second_call(), 51, (34, 17, 0)) == :approved
+}
+
+test "a unanimous vote doesn't mend a notice that was too short or too long" {
+  expect of_100(land_rights, first_call(), 100, (100, 0, 0)) == :improper_notice
+  expect of_100(ordinary_business, long_notice(), 100, (100, 0, 0)) == :improper_notice
+}
+
+test "one abstention too many spoils a tally, and an empty one decides nothing" {
+  expect of_100(ordinary_business, first_call(), 60, (40, 20, 0)) == :approved
+  expect of_100(ordinary_business, first_call(), 60, (40, 20, 1)) == :tally_too_large
+  expect of_100(ordinary_business, first_call(), 60, (0, 0, 0)) == :no_votes
+}
+
+test "the majority is a share of what the subject says" {
+  (base, needed) = each((Base.votes_cast, 11), (Base.attendance, 41), (Base.roll, 51))
+  rules = Subject { ..ordinary_business, base }
+  expect of_100(rules, first_call(), 80, (needed, 10, 5)) == :approved
+  expect of_100(rules, first_call(), 80, (needed - 1, 10, 5)) == :rejected
+}
+
+test "a tie rejects a motion under any rule" {
+  lax = Subject { ..ordinary_business, majority: threshold.any_number }
+  expect of_100(lax, first_call(), 60, (30, 30, 0)) == :rejected
+  expect of_100(lax, first_call(), 60, (0, 0, 60)) == :rejected
+}
