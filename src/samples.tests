@@ -1,5 +1,8 @@
 // Values that several modules' tests start from.
-import time { Date }
+import time { Date, TimeOfDay }
+import zone { LocalTime }
+import ./meeting_time { Minute }
+import ./record { Motion, MotionId, Record, SubjectId }
 import ./notice { Notice }
 import ./roll { Person, PersonId, Roll }
 
@@ -32,4 +35,25 @@ pub fn villagers() -> Roll {
     (elena, Person { name: "Elena", is_member: true }),
     (guest, Person { name: "Gil", is_member: false }),
   ])
+}
+
+pub fn local_time(day: Str, clock: Str) -> LocalTime {
+  LocalTime { date: date(day), time: TimeOfDay.parse("{clock}:00") else panic("a valid time") }
+}
+
+pub fn minute(clock: Str) -> Minute { meeting_time.parse(clock) else panic("a valid time") }
+
+pub const well = MotionId(1)
+pub const parcels = MotionId(2)
+
+// A meeting that hasn't begun. Its notice is long enough for the well, but not for the parcels.
+pub fn village_record() -> Record {
+  Record {
+    ..Record.new(first_call()),
+    people: villagers(),
+    motions: Map.of_pairs([
+      (well, Motion { title: "Repair the well", subject: SubjectId(1) }),
+      (parcels, Motion { title: "Divide the pasture", subject: SubjectId(2) }),
+    ]),
+  }
 }

@@ -1,0 +1,60 @@
+// Everything that the secretary has entered. Results aren't stored: src/proceedings.stet checks a
+// record and works them out.
+import ./hall { Movement, ProxyRules }
+import ./meeting_time { Minute }
+import ./notice { Notice }
+import ./roll { Roll }
+import ./subject { Subject, land_rights, ordinary_business }
+import ./verdict { Tally }
+
+pub type SubjectId = distinct Int
+pub type MotionId = distinct Int
+
+pub data Motion { title: Text, subject: SubjectId }
+
+pub type Event = movement(Movement) | vote(MotionId, Tally)
+
+pub data Entry { at: Minute, event: Event }
+
+pub data Record {
+  notice: Notice,
+  proxy_rules: ProxyRules,
+  subjects: Map<SubjectId, Subject>,
+  people: Roll,
+  // In the order of the agenda.
+  motions: Map<MotionId, Motion>,
+  // In order of time. Entries for the same minute are in the order in which they were made.
+  log: List<Entry>,
+}
+
+pub fn Record.new(take notice: Notice) -> Record {
+  Record {
+    notice,
+    proxy_rules: ProxyRules { max_per_holder: 1, holder_must_be_member: false },
+    subjects: Map.of_pairs([(SubjectId(1), ordinary_business), (SubjectId(2), land_rights)]),
+    people: Map(),
+    motions: Map(),
+    log: [],
+  }
+}
+
+pub fn Record.subject_of(self, motion: MotionId) -> read Subject {
+  @subjects[@motions[motion].subject]
+}
+
+// An entry that's made late goes where its time puts it.
+pub fn Record.add_entry(edit self, entry: Entry) {
+  @log.insert(@log.partition_point(earlier => earlier.at <= entry.at), entry)
+}
+
+// The entry keeps its place among those of the same minute, unless its time changes.
+pub fn Record.correct_entry(edit self, position: Size, entry: Entry) {
+  require position < @log.size
+
+  if @log[position].at == entry.at {
+    @log[position] = entry
+  } else {
+    @log.remove(position)
+    @add_entry(entry)
+  }
+}

@@ -1,0 +1,23 @@
+import ./roll { PersonId }
+import ./samples { ana, beto, celia, minute, village_record }
+
+fn arrival(clock: Str, person: PersonId) -> Entry {
+  Entry { at: minute(clock), event: :movement(:arrival(person)) }
+}
+
+test "a late entry goes after the others of its minute, and before later ones" {
+  var record = village_record()
+  for entry in [arrival("10:00", ana), arrival("11:00", beto), arrival("10:00", celia)] {
+    record.add_entry(entry)
+  }
+
+  expect record.log == [arrival("10:00", ana), arrival("10:00", celia), arrival("11:00", beto)]
+}
+
+test "a corrected entry moves only if its time changes" {
+  var record = Record { ..village_record(), log: [arrival("10:00", ana), arrival("10:00", beto)] }
+  record.correct_entry(0, arrival("10:00", celia))
+  expect record.log == [arrival("10:00", celia), arrival("10:00", beto)]
+  record.correct_entry(0, arrival("10:01", celia))
+  expect record.log == [arrival("10:00", beto), arrival("10:01", celia)]
+}
