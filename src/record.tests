@@ -1,9 +1,4 @@
-import ./roll { PersonId }
-import ./samples { ana, beto, celia, minute, village_record }
-
-fn arrival(clock: Str, person: PersonId) -> Entry {
-  Entry { at: minute(clock), event: :movement(:arrival(person)) }
-}
+import ./samples { ana, arrival, beto, celia, minute, village_record }
 
 test "a late entry goes after the others of its minute, and before later ones" {
   var record = village_record()

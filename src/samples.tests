@@ -2,7 +2,9 @@
 import time { Date, TimeOfDay }
 import zone { LocalTime }
 import ./meeting_time { Minute }
-import ./record { Motion, MotionId, Record, SubjectId }
+import ./record { Entry, Motion, MotionId, Record, SubjectId }
+import ./hall { Proxy }
+import ./verdict { Tally }
 import ./notice { Notice }
 import ./roll { Person, PersonId, Roll }
 
@@ -56,4 +58,26 @@ pub fn village_record() -> Record {
       (parcels, Motion { title: "Divide the pasture", subject: SubjectId(2) }),
     ]),
   }
+}
+
+pub fn arrival(clock: Str, person: PersonId) -> Entry {
+  Entry { at: minute(clock), event: :movement(:arrival(person)) }
+}
+
+pub fn departure(clock: Str, person: PersonId) -> Entry {
+  Entry { at: minute(clock), event: :movement(:departure(person)) }
+}
+
+pub fn proxy(clock: Str, member: PersonId, holder: PersonId) -> Entry {
+  Entry { at: minute(clock), event: :movement(:proxy(Proxy { member, holder })) }
+}
+
+pub fn vote_on(clock: Str, motion: MotionId, in_favor: Size, against: Size) -> Entry {
+  Entry { at: minute(clock), event: :vote(motion, Tally { in_favor, against, abstaining: 0 }) }
+}
+
+pub fn record_of(entries: [Entry]) -> Record {
+  var record = village_record()
+  for entry in entries { record.add_entry(entry) }
+  record
 }

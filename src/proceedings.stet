@@ -1,0 +1,111 @@
+// Plays a record's log from the start, and judges each vote by the hall as it was then.
+import ./hall { Electorate, Hall, Refusal }
+import ./meeting_time { Minute }
+import ./notice { DateProblem }
+import ./record { Event, MotionId, Record }
+import ./roll { member_count }
+import ./verdict { Tally, Turnout, Verdict, judge }
+
+pub data Vote {
+  // Where the vote is in the log.
+  position: Size,
+  at: Minute,
+  motion: MotionId,
+  tally: Tally,
+  voters: Electorate,
+  turnout: Turnout,
+  verdict: Verdict,
+}
+
+// Why a record can't be an account of a real meeting.
+pub type Flaw =
+  | dates(DateProblem)
+  | unknown_id
+  | out_of_order
+  | impossible(Minute, Refusal)
+  | already_decided(Minute, MotionId)
+
+// A record that has no flaw, and the result of each vote in it.
+pub type Proceedings { pub readonly record: Record, pub readonly votes: List<Vote> }
+
+pub fn Proceedings.new(take record: Record) -> Proceedings {
+  if record.notice.date_problem() is some(problem) { fail Flaw.dates(problem) }
+  if not has_only_known_ids(record) { fail Flaw.unknown_id }
+  if not record.log.map(entry => entry.at).is_sorted() { fail Flaw.out_of_order }
+
+  votes = judge_votes(record)
+  Proceedings { record, votes }
+}
+
+fn has_only_known_ids(record: Record) -> Bool {
+  record.motions.all((_, motion) => record.subjects.has(motion.subject))
+    and record.log.all(entry => is_known(record, entry.event))
+}
+
+fn is_known(record: Record, event: Event) -> Bool {
+  match event {
+    :movement(:arrival(person) | :departure(person) | :revocation(person)) =>
+      record.people.has(person)
+    :movement(:proxy(proxy)) => record.people.has(proxy.member) and record.people.has(proxy.holder)
+    :vote(motion, _) => record.motions.has(motion)
+  }
+}
+
+fn judge_votes(record: Record) -> List<Vote> {
+  var hall = Hall.new(record.people, record.proxy_rules), votes = List<Vote>()
+  for position, entry in record.log {
+    match entry.event {
+      :movement(movement) => hall.apply(movement) catch refusal {
+        fail Flaw.impossible(entry.at, refusal)
+      }
+      :vote(motion, tally) => {
+        if votes.any(vote => vote.motion == motion and vote.verdict.is_certified) {
+          fail Flaw.already_decided(entry.at, motion)
+        }
+
+        votes.push(judge_vote(record, hall, position, motion, tally))
+      }
+    }
+  }
+
+  votes
+}
+
+fn judge_vote(record: Record, hall: Hall, position: Size, motion: MotionId, tally: Tally) -> Vote {
+  subject = record.subject_of(motion)
+  voters = hall.electorate(subject.allows_proxies)
+  turnout = Turnout { members: member_count(record.people), eligible: voters.size }
+  verdict = judge(subject, record.notice, turnout, tally)
+  Vote { position, at: record.log[position].at, motion, tally, voters, turnout, verdict }
+}
+
+// The hall at the end of this minute.
+pub fn Proceedings.hall_at(self, minute: Minute) -> Hall {
+  var hall = Hall.new(@record.people, @record.proxy_rules)
+  for entry in @record.log {
+    if entry.at <= minute and entry.event is :movement(movement) {
+      hall.apply(movement) catch _ { panic("this log has been played before") }
+    }
+  }
+
+  hall
+}
+
+// A motion can be put again until it's decided, so its last vote is the one that stands.
+pub fn Proceedings.last_vote(self, motion: MotionId) -> read Vote? {
+  @votes.last_where(vote => vote.motion == motion)
+}
+
+// The motions that have to wait for another meeting, in the order of the agenda.
+pub fn Proceedings.waiting(self) -> List<MotionId> {
+  claim every motion: MotionId {
+    result.has(motion)
+      == (@record.motions.has(motion) and every vote in @votes {
+        if vote.motion == motion { vote.verdict != :approved and vote.verdict != :rejected }
+      })
+  }
+
+  @record.motions.keys().filter(motion => {
+    not @votes.any(vote => vote.motion == motion and vote.verdict.is_certified)
+  })
+}
