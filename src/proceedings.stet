@@ -1,9 +1,10 @@
 // Plays a record's log from the start, and judges each vote by the hall as it was then.
+import ./entitlement { holder_of, is_present, right_to_vote }
 import ./hall { Electorate, Hall, Refusal }
 import ./meeting_time { Minute }
 import ./notice { DateProblem }
 import ./record { Event, MotionId, Record }
-import ./roll { member_count }
+import ./roll { PersonId, member_count }
 import ./verdict { Tally, Turnout, Verdict, judge }
 
 pub data Vote {
@@ -27,8 +28,29 @@ pub type Flaw =
 
 // A record that has no flaw, and the result of each vote in it.
 pub type Proceedings { pub readonly record: Record, pub readonly votes: List<Vote> }
+  claim every vote in @votes { is_faithful(@record, vote) }
+
+// The vote is one that's in the log. Its voters are exactly those whom the entries before it
+// entitle, whatever comes later, and its verdict is the one for that many voters.
+spec fn is_faithful(record: Record, vote: Vote) -> Bool {
+  entry = record.log.get(vote.position) else return false
+  motion = record.motions.get(vote.motion) else return false
+  subject = record.subjects.get(motion.subject) else return false
+  earlier = record.log[..vote.position]
+  entry.at == vote.at
+    and entry.event == :vote(vote.motion, vote.tally)
+    and vote.turnout.members == record.people.values().count(person => person.is_member)
+    and vote.turnout.eligible == vote.voters.size
+    and every person: PersonId {
+      vote.voters.get(person)
+        == right_to_vote(record.people, earlier, subject.allows_proxies, person)
+    }
+    and verdict.follows_the_rules(vote.verdict, subject, record.notice, vote.turnout, vote.tally)
+}
 
 pub fn Proceedings.new(take record: Record) -> Proceedings {
+  claim if succeeds { identical(result.record, old record) }
+
   if record.notice.date_problem() is some(problem) { fail Flaw.dates(problem) }
   if not has_only_known_ids(record) { fail Flaw.unknown_id }
   if not record.log.map(entry => entry.at).is_sorted() { fail Flaw.out_of_order }
@@ -52,8 +74,30 @@ fn is_known(record: Record, event: Event) -> Bool {
 }
 
 fn judge_votes(record: Record) -> List<Vote> {
+  claim if succeeds {
+    every vote in result { is_faithful(record, vote) }
+  }
+
+  // No vote in the log is passed over.
+  claim if succeeds {
+    every position, entry in record.log {
+      if entry.event is :vote(_, _) { result.any(vote => vote.position == position) }
+    }
+  }
+
   var hall = Hall.new(record.people, record.proxy_rules), votes = List<Vote>()
   for position, entry in record.log {
+    invariant identical(hall.people, record.people)
+    invariant every person: PersonId {
+      hall.present.has(person) == is_present(record.log[..position], person)
+    }
+
+    invariant every person: PersonId {
+      hall.holders.get(person) == holder_of(record.log[..position], person)
+    }
+
+    invariant every vote in votes { is_faithful(record, vote) }
+
     match entry.event {
       :movement(movement) => hall.apply(movement) catch refusal {
         fail Flaw.impossible(entry.at, refusal)

@@ -51,10 +51,7 @@ pub fn judge(subject: Subject, notice: Notice, turnout: Turnout, tally: Tally) -
   // No rule, however lax, approves a motion that as many opposed as supported.
   claim if result is :approved { tally.in_favor > tally.against }
 
-  claim result.is_certified
-    == (is_duly_convened(subject, notice, turnout) and 1 <= tally.total() <= turnout.eligible)
-
-  claim (result is :approved) == (result.is_certified and has_majority(subject, turnout, tally))
+  claim follows_the_rules(result, subject, notice, turnout, tally)
 
   if obstacle(subject, notice, turnout) is some(verdict) { return verdict }
   if tally.total() > turnout.eligible { return :tally_too_large }
@@ -62,6 +59,21 @@ pub fn judge(subject: Subject, notice: Notice, turnout: Turnout, tally: Tally) -
 
   needed = subject.majority.needed(base_size(subject.base, turnout, tally))
   if tally.in_favor >= needed and tally.in_favor > tally.against { :approved } else { :rejected }
+}
+
+pub spec fn follows_the_rules(
+  verdict: Verdict,
+  subject: Subject,
+  notice: Notice,
+  turnout: Turnout,
+  tally: Tally,
+) -> Bool {
+  counted = tally.in_favor + tally.against + tally.abstaining
+  if is_duly_convened(subject, notice, turnout) and 1 <= counted <= turnout.eligible {
+    if has_majority(subject, turnout, tally) { verdict is :approved } else { verdict is :rejected }
+  } else {
+    verdict is not :approved and verdict is not :rejected
+  }
 }
 
 spec fn is_duly_convened(subject: Subject, notice: Notice, turnout: Turnout) -> Bool {

@@ -1,0 +1,41 @@
+// Who was entitled to vote, said in terms of the log alone. This is the specification that
+// src/proceedings.stet is proved against, so it mustn't call the Hall that it checks.
+import ./hall { Presence }
+import ./record { Entry }
+import ./roll { PersonId, Roll }
+
+// Someone is present if they've arrived and haven't left since.
+pub spec fn is_present(log: [Entry], person: PersonId) -> Bool {
+  last = log.last() else return false
+  match last.event {
+    :movement(:arrival(who)) if who == person => true
+    :movement(:departure(who)) if who == person => false
+    else => is_present(log[..log.size - 1], person)
+  }
+}
+
+// A member's proxy is held by whoever they last gave it to, unless they've revoked it since.
+pub spec fn holder_of(log: [Entry], member: PersonId) -> PersonId? {
+  last = log.last() else return none
+  match last.event {
+    :movement(:proxy(proxy)) if proxy.member == member => some(proxy.holder)
+    :movement(:revocation(who)) if who == member => none
+    else => holder_of(log[..log.size - 1], member)
+  }
+}
+
+// How someone may vote once everything in `log` has happened.
+pub spec fn right_to_vote(
+  people: Roll,
+  log: [Entry],
+  allows_proxies: Bool,
+  person: PersonId,
+) -> Presence? {
+  if not (people.get(person) is some(listed) and listed.is_member) { return none }
+  if is_present(log, person) { return some(:in_person) }
+  if allows_proxies and holder_of(log, person) is some(holder) and is_present(log, holder) {
+    return some(:by_proxy(holder))
+  }
+
+  none
+}
