@@ -1,0 +1,109 @@
+// The sentences that the screen and the minutes share.
+import ./hall { Electorate, Movement, Presence, ProxyRules }
+import ./notice { Notice }
+import ./proceedings { Flaw, Vote }
+import ./record { Event, Record }
+import ./roll { PersonId, Roll }
+import ./subject { Subject }
+import ./verdict { Tally, Turnout, Verdict, base_size, quorum_needed }
+
+pub fn call(notice: Notice) -> Str {
+  if notice.call is :first { "first call" } else { "second call" }
+}
+
+pub fn proxy_rules(rules: ProxyRules) -> Text {
+  who = if rules.holder_must_be_member { "Only a member" } else { "Anyone" }
+  match rules.max_per_holder {
+    some(0) => "Proxies aren't accepted."
+    some(most) => "{who} may hold proxies, up to {most} each."
+    none => "{who} may hold proxies, with no limit."
+  }
+}
+
+pub fn majority(subject: Subject) -> Text { "{subject.majority} of {subject.base.title}" }
+
+pub fn proxy_use(subject: Subject) -> Str {
+  if subject.allows_proxies { "Proxies count." } else { "Proxies don't count." }
+}
+
+pub fn attendance(voters: Electorate, members: Size) -> Text {
+  in_person = voters.count((_, presence) => presence is :in_person)
+  "{voters.size} of {members.with_noun("member", "members")}"
+    + " ({in_person} in person, {voters.size - in_person} by proxy)"
+}
+
+pub fn voter(people: Roll, member: PersonId, presence: Presence) -> Text {
+  match presence {
+    :in_person => people[member].name
+    :by_proxy(holder) => "{people[member].name}, represented by {people[holder].name}"
+  }
+}
+
+pub fn tally(counted: Tally) -> Text {
+  "{counted.in_favor} for, {counted.against} against, {counted.abstaining} abstaining"
+}
+
+pub fn event(record: Record, happened: Event) -> Text {
+  match happened {
+    :movement(moved) => movement(record, moved)
+    :vote(motion, counted) => "Vote on \"{record.motions[motion].title}\": {tally(counted)}"
+  }
+}
+
+fn movement(record: Record, moved: Movement) -> Text {
+  people = record.people
+  match moved {
+    :arrival(person) => "{people[person].name} arrived"
+    :departure(person) => "{people[person].name} left"
+    :proxy(proxy) => "{people[proxy.member].name} gave a proxy to {people[proxy.holder].name}"
+    :revocation(member) => "{people[member].name} revoked their proxy"
+  }
+}
+
+// Gives a vote's verdict, and the numbers that led to it.
+pub fn outcome(record: Record, vote: Vote) -> Text {
+  explain(vote.verdict, record.subject_of(vote.motion), record.notice, vote.turnout, vote.tally)
+}
+
+pub fn explain(
+  verdict: Verdict,
+  subject: Subject,
+  notice: Notice,
+  turnout: Turnout,
+  counted: Tally,
+) -> Text {
+  reason = match verdict {
+    :approved | :rejected => majority_reason(subject, turnout, counted)
+    :improper_notice => "it was posted {notice.days_given().with_noun("day", "days")} ahead, and"
+      + " this subject needs {subject.rules_for(notice.call).notice}"
+    :no_quorum => "{turnout.eligible} could vote, and this subject needs"
+      + " {quorum_needed(subject, notice, turnout.members)}"
+    :tally_too_large => "{counted.total()} were counted but only {turnout.eligible} could vote,"
+      + " so it can't be certified"
+    :no_votes => "an empty tally can't be certified"
+  }
+
+  "{verdict.title}: {reason}."
+}
+
+fn majority_reason(subject: Subject, turnout: Turnout, counted: Tally) -> Text {
+  base = base_size(subject.base, turnout, counted)
+  needed = subject.majority.needed(base)
+  if needed <= counted.in_favor <= counted.against {
+    return "a motion needs more votes for than against"
+  }
+
+  "{counted.in_favor} voted for it, and it needed {needed} ({subject.majority} of {base})"
+}
+
+pub fn flaw(record: Record, found: Flaw) -> Text {
+  match found {
+    :dates(problem) => problem.message
+    :unknown_id => "It refers to a person, a motion or a subject that isn't in the record."
+    :out_of_order => "The log isn't in order of time."
+    :impossible(at, refusal) =>
+      "At {at.label()}, {record.people[refusal.person].name} {refusal.reason.message}."
+    :already_decided(at, motion) =>
+      "\"{record.motions[motion].title}\" would already be decided before its vote at {at.label()}."
+  }
+}
