@@ -1,0 +1,31 @@
+// Runs the view with no terminal, for tests that type as the secretary would.
+import extra/term_ui as ui
+import ./app { App }
+import ./proceedings { Proceedings }
+import ./record { Record }
+import ./samples { local_time }
+import ./view
+
+pub const up = "\x1b[A"
+pub const down = "\x1b[B"
+pub const escape = "\x1b"
+pub const clear = "\x15"
+pub const save = "\x13"
+
+pub data Desk { app: App, session: ui.Session }
+
+// It's ten in the morning on the day of the samples' meeting.
+pub fn Desk.new(record: Record?) -> Desk {
+  now = local_time("2027-03-14", "10:00")
+  app = if record is some(saved) { App(Proceedings(saved), now) } else { App.blank(now) }
+  Desk { app, session: ui.Session.new((80, 24)) }
+}
+
+// Returns what's on the screen after these keys.
+pub fn Desk.screen(edit self, keys: Str = "") -> Text {
+  @session.send_keys(keys)
+  edit app = @app
+  @session.render((edit provider) => with ui.View = edit provider { view.show(edit app) }).text()
+}
+
+pub fn Desk.press(edit self, keys: Str) { _ = @screen(keys) }

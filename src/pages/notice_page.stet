@@ -1,0 +1,32 @@
+// Shows the notice, and the subjects for which it was posted in time.
+import extra/term_ui as ui
+import /src/app { App }
+import /src/forms/notice_form
+import /src/record { Record }
+import /src/widgets { caution, fact, good }
+import /src/wording
+
+pub fn show(edit app: App) {
+  ui.scroll("notice", () => facts(app.record()))
+  if ui.is_pressed(:char('e'), help: "edit") { app.form = notice_form.open(app.record().notice) }
+}
+
+fn facts(record: Record) {
+  notice = record.notice
+  if notice.community.is_empty() { return ui.text("Press e to enter the notice.") }
+
+  fact("Community", notice.community)
+  fact("Place", notice.place)
+  fact("Meeting date", "{notice.meets_on}, on {wording.call(notice)}")
+  if notice.call is :second(date) { fact("First called for", "{date}") }
+  fact("Notice posted", "{notice.posted_on}, {notice.days_given().with_noun("day", "days")} ahead")
+  ui.label("")
+  for _, subject in record.subjects {
+    period = subject.rules_for(notice.call).notice
+    if period.allows(notice.days_given()) {
+      fact(subject.name, "Can be decided: it needs {period} days of notice.", good)
+    } else {
+      fact(subject.name, "Must wait: it needs {period} days of notice.", caution)
+    }
+  }
+}

@@ -1,0 +1,31 @@
+import /src/desk { Desk, clear, down, escape, save, up }
+import /src/samples { date, first_call, village_record }
+
+test "a new record asks for its notice, and says which subjects that's enough for" {
+  var desk = Desk(none)
+  screen = desk.screen("Ejido El Sabino\rCasa ejidal\r2027-03-04\r\r\r")
+  expect desk.app.record().notice == first_call()
+  expect screen.contains("Ordinary business    Can be decided: it needs 8 to 15 days")
+  expect screen.contains("Land rights          Must wait: it needs at least 30 days")
+}
+
+test "the date of a first meeting makes this a second call" {
+  var desk = Desk(village_record())
+  screen = desk.screen("e{down.repeat(9)}{up}\r2027-03-01\r")
+  expect desk.app.record().notice.call == :second(date("2027-03-01"))
+  expect screen.contains("Land rights          Can be decided")
+}
+
+test "a date that doesn't exist gets the cursor, to be corrected" {
+  var desk = Desk(none)
+  expect desk.screen("Sabino\r\r2027-02-30\r\r\r").contains(`"2027-02-30" isn't valid`)
+  desk.press("{clear}2027-02-28{save}")
+  expect desk.app.record().notice.posted_on == date("2027-02-28")
+}
+
+test "a notice posted after the meeting is refused, and Esc leaves the record alone" {
+  var desk = Desk(village_record())
+  expect desk.screen("e\r\r{clear}2027-04-01{save}").contains("can't be posted after")
+  desk.press(escape)
+  expect desk.app.form is none and desk.app.record() == village_record()
+}

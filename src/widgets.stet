@@ -1,0 +1,19 @@
+// Styles and small pieces that several pages draw.
+import extra/term_ui as ui
+import extra/tui { Style }
+
+pub const plain = Style {}
+pub const strong = Style { bold: true }
+pub const muted = Style { dim: true }
+pub const good = Style { color: :green }
+pub const caution = Style { color: :yellow }
+pub const bad = Style { color: :red, bold: true }
+
+pub const label_width: ui.Length = :fixed(20)
+
+pub fn fact(label: Str, value: Str, style: Style = plain) {
+  ui.row(gap: 1, () => {
+    ui.label(label, style: muted, width: label_width)
+    ui.text(value, style: style, width: :fill)
+  })
+}
