@@ -20,6 +20,9 @@ pub data Refused { message: Text }
 pub type App {
   // It's frozen because the whole App is copied for each key.
   pub readonly proceedings: Frozen<Proceedings>,
+  // Counts the changes to the record, so that the caller knows when to save it.
+  pub readonly revision: Int = 0,
+  pub save_problem: Text? = none,
   pub now: LocalTime,
   pub page: Page = :notice,
   pub form: Form? = none,
@@ -55,6 +58,7 @@ pub fn App.show_page(edit self, page: Page) {
 fn App.propose(edit self, changed: Record, summary: Str) {
   next = Proceedings(changed) catch flaw { fail Refused { message: wording.flaw(changed, flaw) } }
   @proceedings = Frozen.of(next)
+  @revision += 1
   @form = none
   @status = :done(summary)
 }

@@ -1,6 +1,6 @@
-// assembly
+// assembly [FILE] [--minutes]
 //
-// Shows a screen on the terminal until the user quits.
+// Shows the secretary's form on the terminal, and saves the record after each change.
 import cli
 import io
 import screen_io { ScreenIo }
@@ -9,39 +9,91 @@ import terminal
 import zone { Zone }
 import extra/term_ui as ui
 import ./app { App }
+import ./minutes
+import ./storage { Problem, RecordFile }
 import ./view
 
-// Keeps the record of a landholders' assembly.
-data Options is cli.Cli {}
+// Keeps the record of a landholders' assembly: who could vote on each motion, and what was decided.
+data Options {
+  file: cli.File?,  // the record, which is assembly.json unless you name another
+  minutes: Bool,    // print the draft minutes, and exit
+}
+
+Options is cli.Cli { file as "FILE" }
 
 // How long the program has to finish after a signal such as SIGTERM.
 const time_to_stop = 5s
+const retry_interval = 2s
 
-// Takes over the terminal, runs the view until it ends, and then puts the terminal back.
-fn run_on_screen(edit app: App, local: Zone) -> ui.Ending {
+type State { app: App, file: RecordFile, tried_revision: Int = 0 }
+
+fn State.has_new_change(self) -> Bool { @app.revision != @tried_revision }
+
+// The meeting won't wait for a full disk, so a failure is shown and the work goes on.
+fn State.save(edit self) {
+  @tried_revision = @app.revision
+  @app.save_problem = none
+  @file.save(@app.record()) catch problem { @app.save_problem = problem.message }
+}
+
+fn autosave(edit state: State) {
+  is_retry_due = state.app.save_problem is not none and ui.every("retry", retry_interval)
+  if state.has_new_change() or is_retry_due { state.save() }
+}
+
+// If the record still can't be saved, this leaves a copy in another file, or else prints it.
+fn save_at_exit(edit state: State) {
+  if state.has_new_change() or state.app.save_problem is not none { state.save() }
+  problem = state.app.save_problem else return
+  unsaved = storage.encode(state.app.record())
+  name = storage.save_numbered("unsaved-assembly", "json", unsaved) catch _ {
+    Console.print(unsaved)
+    fail Problem { message: "can't save the record, so it's printed above: {problem}" }
+  }
+
+  fail Problem { message: "can't save the record, so it's in {name}: {problem}" }
+}
+
+fn run_form(path: Path) -> ui.Ending {
+  local = zone.local(system.time_zone()) catch e { fail Problem { message: "{e}" } }
+  now = local.to_local(Clock.now())
+  (file, saved) = storage.open(path)
+  app = if saved is some(proceedings) { App(proceedings, now) } else { App.blank(now) }
+  var state = State { app, file }
   (ending, received) = terminal.full_screen(time_to_stop, screen => with ScreenIo = screen.io() {
-    ui.run(edit app, (edit draft, edit provider) => with ui.View = edit provider {
-      draft.now = local.to_local(Clock.now())
-      view.show(edit draft)
+    ui.run(edit state, (edit draft, edit provider) => with ui.View = edit provider {
+      draft.app.now = local.to_local(Clock.now())
+      view.show(edit draft.app)
+      autosave(edit draft)
     })
-  })
+  }) catch e {
+    fail Problem { message: "can't use the terminal: {e}" }
+  }
 
   // If a signal stopped the program, it exits by that signal once main has returned.
   if received is some(signal) { Signals.exit_with_signal(signal) }
+  save_at_exit(edit state)
   ending
 }
 
-fn main() -> u8 {
-  _ = cli.read<Options>("assembly") catch e { return cli.report(e) }
-  local = zone.local(system.time_zone()) catch e { return io.report(1, "assembly: {e}") }
-  var app = App.blank(local.to_local(Clock.now()))
-  ending = run_on_screen(edit app, local) catch e {
-    return io.report(1, "assembly: can't use the terminal: {e}")
+fn run(options: Options) -> u8 {
+  path: Path = if options.file is some(file) { file.path() } else { "assembly.json" }
+  if options.minutes {
+    saved = storage.open(path).1
+      else fail Problem { message: "there's no record in {path.display()}" }
+    for line in minutes.lines(saved) { Console.print(line) }
+    return 0
   }
 
-  // Save the user's work however it ended, but act on what they chose only after a quit.
-  match ending {
+  match run_form(path) {
     :quit => 0
     :interrupted => 130  // as a shell reports Ctrl-C
+  }
+}
+
+fn main() -> u8 {
+  options = cli.read<Options>("assembly") catch e { return cli.report(e) }
+  run(options) catch problem {
+    io.report(1, "assembly: {system.unquoted_line(problem.message)}")
   }
 }

@@ -1,7 +1,9 @@
 // These tests run the real main on a fake terminal. Time is simulated, so waiting takes no time.
 import sockets { FakeSignals }
 import system { FakeDisk, FakeEnv, FakeLog, FakeStdin, FakeStdout }
+import tasks
 import unix { FakeTerminal }
+import ./samples
 
 with Env = FakeEnv.new(),
   Fs, Disk = FakeDisk.new(),
@@ -36,4 +38,58 @@ test "the terminal is put back after SIGTERM" {
 test "it says so if there's no terminal" {
   Terminal.attached = false
   expect main() == 1 and Log.lines.any(line => line.contains("can't use the terminal"))
+}
+
+const notice_keys = "El Sabino\r\r2027-03-04\r\x152027-03-14\r\r"
+
+test "a change is saved at once, before the program ends" {
+  run_as_written()
+  Stdin.after(1s, notice_keys)
+  Stdin.after(5s, "q")
+  (code, community) = tasks.all(
+    () => main(),
+    () => {
+      _ = tasks.sleep(1500ms)
+      copy storage.open("assembly.json").1?.record.notice.community
+    },
+  )
+  expect code == 0 and community == "El Sabino"
+}
+
+test "--minutes prints the minutes of a saved record, and needs one" {
+  run_as_written()
+  Env.arguments = ["--minutes"]
+  expect main() == 1
+  io.save("assembly.json", storage.encode(samples.village_record()))
+  expect main() == 0 and Stdout.out.starts_with("DRAFT MINUTES OF THE ASSEMBLY\nEjido El Sabino\n")
+}
+
+test "on a full disk the screen says so, and the record is printed at the end" {
+  run_as_written()
+  Fs.free_bytes = 0
+  Stdin.after(1s, notice_keys)
+  Stdin.after(2s, "q")
+  expect main() == 1
+  expect Stdout.out.contains("NOT SAVED") and Stdout.out.contains(`"community":"El Sabino"`)
+}
+
+test "if another program has taken the file, both records are kept" {
+  run_as_written()
+  Stdin.after(2s, notice_keys)
+  Stdin.after(3s, "q")
+  (code, _) = tasks.all(
+    () => main(),
+    () => {
+      _ = tasks.sleep(1s)
+      io.save("assembly.json", "theirs")
+    },
+  )
+  expect code == 1 and io.read_text("assembly.json") == "theirs"
+  expect io.read_text("./unsaved-assembly-1.json").contains("El Sabino")
+}
+
+test "a file that isn't a record is left alone" {
+  run_as_written()
+  io.save("assembly.json", "shopping list")
+  expect main() == 1 and io.read_text("assembly.json") == "shopping list"
 }

@@ -1,6 +1,7 @@
 // Drafts the minutes as plain text, to be read out, printed and signed.
 import unicode
 import unicode/wrapping
+import ./names
 import ./proceedings { Proceedings, Vote }
 import ./record { MotionId, Record }
 import ./roll { member_count }
@@ -14,7 +15,11 @@ type Draft { lines: List<Text> = [] }
 
 fn Draft.write(edit self, paragraph: Str, indent: Size = 0) {
   width = F64(line_width - indent)
-  for line in wrapping.at_spaces(paragraph, width, text => F64(unicode.display_width(text))) {
+  for line in wrapping.at_spaces(
+    names.tidy(paragraph),
+    width,
+    text => F64(unicode.display_width(text)),
+  ) {
     @lines.push(" ".repeat(indent) + line)
   }
 }

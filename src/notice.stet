@@ -38,13 +38,15 @@ pub Period is Shown {
   }
 }
 
-// Reads what `text` writes, and the short forms "30" and "8-15".
-pub fn parse_period(typed: Str) -> Period? {
-  compact = typed.lower_ascii().replace(" ", "").replace("to", "-")
-  (first, second) = compact.trim_prefix("atleast").cut('-')
-  min_days = try Size.of(try first.parse_digits(10))
-  most = second else return Period { min_days }
-  max_days = try Size.of(try most.parse_digits(10))
-  if max_days < min_days { return none }
-  Period { min_days, max_days }
+pub Period is FromText {
+  // Reads what `text` writes, and the short forms "30" and "8-15".
+  fn read(typed: Str) -> Period? {
+    compact = typed.lower_ascii().replace(" ", "").replace("to", "-")
+    (first, second) = compact.trim_prefix("atleast").cut('-')
+    min_days = try Size.of(try first.parse_digits(10))
+    most = second else return Period { min_days }
+    max_days = try Size.of(try most.parse_digits(10))
+    if max_days < min_days { return none }
+    Period { min_days, max_days }
+  }
 }

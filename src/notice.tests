@@ -23,10 +23,10 @@ test "a period includes both of its ends" {
 }
 
 test "a period is shown as it can be typed" {
-  expect parse_period(each("8-15", "8 to 15"))?.text() == "8 to 15"
-  expect parse_period(each("30", "At least 30"))?.text() == "at least 30"
+  expect Period.read(each("8-15", "8 to 15"))?.text() == "8 to 15"
+  expect Period.read(each("30", "At least 30"))?.text() == "at least 30"
 }
 
 test "what isn't a period is refused" {
-  expect parse_period(each("", "-8", "8-", "15-8", "a week")) is none
+  expect Period.read(each("", "-8", "8-", "15-8", "a week")) is none
 }

@@ -1,5 +1,6 @@
 // Everything that the secretary has entered. Results aren't stored: src/proceedings.stet checks a
 // record and works them out.
+import json { Json }
 import ./hall { Movement, ProxyRules }
 import ./meeting_time { Minute }
 import ./notice { Notice }
@@ -26,6 +27,8 @@ pub data Record {
   // In order of time. Entries for the same minute are in the order in which they were made.
   log: List<Entry>,
 }
+
+pub Record is Json { is_saved = true }
 
 pub fn Record.new(take notice: Notice) -> Record {
   Record {

@@ -48,19 +48,21 @@ pub Threshold is Shown {
 
 pub const any_number = Threshold { comparison: :at_least, numerator: 0, denominator: 1 }
 
-// Reads what `text` writes, and the short forms "any", "2/3", ">=2/3", ">1/2" and "1/2+1". Returns
-// none for a threshold that even everyone together couldn't meet.
-pub fn parse(typed: Str) -> Threshold? {
-  compact = typed.lower_ascii().replace(" ", "")
-  if compact is "any" | "anynumber" { return any_number }
+pub Threshold is FromText {
+  // Reads what `text` writes, and the short forms "any", "2/3", ">=2/3", ">1/2" and "1/2+1".
+  // Returns none for a threshold that even everyone together couldn't meet.
+  fn read(typed: Str) -> Threshold? {
+    compact = typed.lower_ascii().replace(" ", "")
+    if compact is "any" | "anynumber" { return any_number }
 
-  (comparison, fraction) = split_comparison(compact)
-  (above, below) = fraction.cut('/')
-  numerator = try Size.of(try above.parse_digits(10))
-  denominator = try Size.of(try (try below).parse_digits(10))
-  if denominator == 0 or numerator > denominator { return none }
-  if numerator == denominator and comparison is not :at_least { return none }
-  Threshold { comparison, numerator, denominator }
+    (comparison, fraction) = split_comparison(compact)
+    (above, below) = fraction.cut('/')
+    numerator = try Size.of(try above.parse_digits(10))
+    denominator = try Size.of(try (try below).parse_digits(10))
+    if denominator == 0 or numerator > denominator { return none }
+    if numerator == denominator and comparison is not :at_least { return none }
+    Threshold { comparison, numerator, denominator }
+  }
 }
 
 fn split_comparison(compact: Str) -> (Comparison, Str) {

@@ -1,4 +1,4 @@
-fn needed(typed: Str, total: Size) -> Int? { (try parse(typed)).needed(total) }
+fn needed(typed: Str, total: Size) -> Int? { (try Threshold.read(typed)).needed(total) }
 
 test "a fraction is never rounded in a motion's favor" {
   expect needed("2/3", 99) == 66 and needed("2/3", 100) == 67
@@ -14,13 +14,14 @@ test "half, more than half and half plus one are three rules" {
 
 test "a threshold is shown as it can be typed" {
   words = each("any number", "at least 3/4", "more than 1/2", "1/2 plus one")
-  expect parse(words)?.text() == words
-  expect parse(" At Least 2 / 3 ") == parse(">=2/3")
+  expect Threshold.read(words)?.text() == words
+  expect Threshold.read(" At Least 2 / 3 ") == Threshold.read(">=2/3")
 }
 
 test "what isn't an exact, reachable fraction is refused" {
-  expect parse(each("", "half", "0.66", "66%", "2", "1/0", "0/0", "3/2", "-1/2", ">1/1", "2/2+1"))
-    is none
+  expect Threshold.read(
+    each("", "half", "0.66", "66%", "2", "1/0", "0/0", "3/2", "-1/2", ">1/1", "2/2+1")
+  ) is none
 }
 
-test "no text makes the parser panic" (typed: Text) { _ = parse(typed) }
+test "no text makes the parser panic" (typed: Text) { _ = Threshold.read(typed) }

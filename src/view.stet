@@ -8,6 +8,7 @@ import ./widgets { bad, good, plain, strong }
 
 // This runs again after every key or timer, so the state changes only inside a handler.
 pub fn show(edit app: App) {
+  if app.save_problem is some(problem) { ui.text("NOT SAVED: {problem}", style: bad) }
   heading(app)
   tabs(edit app)
   ui.panel("", height: :fill, padding: (1, 0), () => page(edit app))

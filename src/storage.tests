@@ -1,0 +1,69 @@
+import system { FakeDisk }
+import tasks
+import ./samples { ana, arrival, beto, guest, proxy, record_of, village_record, vote_on, well }
+
+with Fs, Disk, FileInfo, FileControl = FakeDisk.new()
+
+fn busy_record() -> Record {
+  record_of([proxy("09:00", ana, guest), arrival("10:00", beto), vote_on("00:10+1", well, 1, 0)])
+}
+
+fn on_disk() -> Record? { open("a.json").1?.record }
+
+test "a record reads back as it was saved" {
+  var file = open("a.json").0
+  expect on_disk() is none
+  file.save(village_record())
+  file.save(busy_record())
+  expect on_disk() == busy_record()
+}
+
+test "of two programs that save at once, one is kept and the other is told" {
+  file = open("a.json").0
+  records = [village_record(), busy_record()]
+  was_saved = tasks.map(records, record => {
+    var own = copy file
+    own.save(record) catch _ { return false }
+    true
+  })
+
+  expect was_saved[0] != was_saved[1]
+  expect on_disk() == records[if was_saved[0] { 0 } else { 1 }]
+}
+
+test "a save that failed doesn't get in the way of the next" {
+  var file = open("a.json").0
+  simulate(() => {
+    file.save(busy_record()) catch _ {}
+  })
+
+  file.save(village_record())
+  expect on_disk() == village_record()
+}
+
+test "a power cut leaves the old record or the new, and the new if the save returned" {
+  var file = open("a.json").0, was_saved = true
+  file.save(village_record())
+  Disk.power_loss_after = each(0..12)
+  file.save(busy_record()) catch _ { was_saved = false }
+  Disk.restart(each(0..4))
+  expect on_disk() == busy_record() or (not was_saved and on_disk() == village_record())
+}
+
+test "a file that was edited into something impossible is refused" {
+  (before, after) = each(
+    ("more than 1/2", "more than 1/0"),
+    (`"arrival":2`, `"arrival":77`),
+    (`"arrival"`, `"departure"`),
+    (`"in_favor":1`, `"in_favor":-1`),
+    (`"place"`, `"lugar":"","place"`),
+  )
+  io.save("a.json", encode(busy_record()).replace(before, after))
+  expect open("a.json") fails Problem { .. }
+}
+
+test "a numbered file never replaces an earlier one" {
+  expect save_numbered("draft", "txt", "first") == "draft-1.txt"
+  expect save_numbered("draft", "txt", "second") == "draft-2.txt"
+  expect io.read_text("./draft-1.txt") == "first"
+}
