@@ -3,6 +3,7 @@
 import zone { LocalTime }
 import ./form { Form, Invalid, Question }
 import ./forms/notice_form
+import ./forms/people_forms
 import ./notice { Notice }
 import ./proceedings { Proceedings }
 import ./record { Record }
@@ -10,6 +11,7 @@ import ./wording
 
 pub table Page | key: Char | title: Str {
   notice       | '1'       | "Notice"
+  people       | '3'       | "People"
 }
 
 // What came of the last thing that the secretary did.
@@ -25,6 +27,10 @@ pub type App {
   pub save_problem: Text? = none,
   pub now: LocalTime,
   pub page: Page = :notice,
+  // A row of the current page's list.
+  pub selected: Size = 0,
+  pub search: Text = "",
+  pub is_searching: Bool = false,
   pub form: Form? = none,
   pub status: Status = :blank,
 }
@@ -51,6 +57,7 @@ pub fn App.record(self) -> read Record { @proceedings.record }
 
 pub fn App.show_page(edit self, page: Page) {
   @page = page
+  (@selected, @search, @is_searching) = (0, "", false)
   @status = :blank
 }
 
@@ -59,8 +66,14 @@ fn App.propose(edit self, changed: Record, summary: Str) {
   next = Proceedings(changed) catch flaw { fail Refused { message: wording.flaw(changed, flaw) } }
   @proceedings = Frozen.of(next)
   @revision += 1
-  @form = none
   @status = :done(summary)
+
+  // A roll is entered one name after another.
+  @form = if @form?.purpose is some(:new_people(is_member)) {
+    people_forms.open_new(is_member)
+  } else {
+    none
+  }
 }
 
 // If the form is refused, it stays open with the reason. Returns the question that's at fault.
@@ -83,7 +96,16 @@ fn App.apply(edit self, form: Form) {
   var changed = copy @record()
   match form.purpose {
     :notice => notice_form.apply(form, edit changed)
+    :person(id) => people_forms.apply(form, id, edit changed)
+    :new_people(is_member) => return @add_people(form, is_member)
   }
 
   @propose(changed, "{form.title}: recorded.")
+}
+
+fn App.add_people(edit self, form: Form, is_member: Bool) {
+  var changed = copy @record()
+  added = people_forms.apply_new(form, is_member, edit changed)
+  @propose(changed, if added is [name] { "Added {name}." } else { "Added {added.size} people." })
+  @search.clear()
 }

@@ -12,6 +12,8 @@ pub const escape = "\x1b"
 pub const clear = "\x15"
 pub const save = "\x13"
 
+pub fn paste(text: Str) -> Text { "\x1b[200~{text}\x1b[201~" }
+
 pub data Desk { app: App, session: ui.Session }
 
 // It's ten in the morning on the day of the samples' meeting.

@@ -1,7 +1,7 @@
 // The boxes that open over a page.
 import extra/term_ui as ui
 import ./app { App }
-import ./form { Field, Form }
+import ./form { Choice, Field, Form }
 import ./widgets { bad, label_width, muted, plain, strong }
 
 const dialog_width: ui.Length = :fixed(74)
@@ -52,7 +52,30 @@ fn field_row(edit field: Field) -> Bool {
     ui.label(question.label, style: if has_focus { strong } else { plain }, width: label_width)
     is_entered = match edit field.answer {
       :line(text) => ui.text_input(question.name, edit text)
+      :lines(text) => ui.text_input(question.name, edit text, max_rows: 6)
+      :choice(choice) => chooser(question.name, edit choice)
     }
+  })
+
+  is_entered
+}
+
+// Returns true at Enter.
+fn chooser(name: Str, edit choice: Choice) -> Bool {
+  var is_entered = false
+  ui.control(name, width: :fill, has_focus => {
+    count = choice.options.size
+    if ui.is_pressed(:right) or ui.is_pressed(:char(' ')) {
+      choice.chosen = (choice.chosen + 1) % count
+    }
+
+    if ui.is_pressed(:left) { choice.chosen = (choice.chosen + count - 1) % count }
+    is_entered = ui.is_pressed(:enter)
+    style = if has_focus { ui.theme().selection } else { plain }
+    ui.row(gap: 2, () => {
+      ui.label("< {choice.options[choice.chosen]} >", style: style)
+      if has_focus { ui.label("Space changes it", style: muted) }
+    })
   })
 
   is_entered

@@ -1,5 +1,6 @@
 // A form that's being filled in. The modules in forms/ make each kind, and apply it to the record.
 import ./names
+import ./roll { PersonId }
 
 pub table Question | label: Str         | hint: Str {
   community        | "Community"        | "The name of the ejido or community."
@@ -7,19 +8,32 @@ pub table Question | label: Str         | hint: Str {
   posted_on        | "Notice posted"    | "Year, month and day, as in 2027-03-04."
   meets_on         | "Meeting date"     | "Year, month and day, as in 2027-03-14."
   first_meeting    | "First called for" | "On a second call, the date of the meeting that fell short. On a first call, leave it blank."
+  names            | "Name"             | "Type one name, or paste a list with a name on each line. Press Esc when everyone is entered."
+  person_name      | "Name"             | "As it should appear in the minutes."
+  membership       | "Standing"         | "Only members vote. A guest is anyone else who attends or holds a proxy."
 }
 
-pub type Answer = line(Text)
+pub type Answer = line(Text) | lines(Text) | choice(Choice)
+
+pub data Choice { options: List<Text>, chosen: Size } where chosen < options.size
 
 pub data Field { question: Question, answer: Answer }
 
 pub fn line(question: Question, text: Str) -> Field { Field { question, answer: :line(text) } }
 
-pub type Purpose = | notice
+pub fn choice(question: Question, take options: List<Text>, chosen: Size) -> Field {
+  Field { question, answer: :choice(Choice { options, chosen }) }
+}
+
+pub type Purpose = notice | new_people(is_member: Bool) | person(PersonId)
 
 pub data Form { purpose: Purpose, title: Text, fields: List<Field>, error: Text = "" }
 
 pub data Invalid { question: Question, message: Text }
+
+fn left_blank(question: Question) -> Invalid {
+  Invalid { question, message: "This can't be blank." }
+}
 
 fn Form.answer(self, question: Question) -> read Answer {
   position = @fields.find_where(field => field.question == question)
@@ -27,14 +41,26 @@ fn Form.answer(self, question: Question) -> read Answer {
 }
 
 pub fn Form.text(self, question: Question) -> Text {
-  match @answer(question) {
-    :line(typed) => names.tidy(typed)
-  }
+  :line(typed) = @answer(question) else panic("this question is answered in one line")
+  names.tidy(typed)
+}
+
+// Returns the lines that aren't blank, of which there has to be one.
+pub fn Form.lines(self, question: Question) -> List<Text> {
+  :lines(typed) = @answer(question) else panic("this question is answered in lines")
+  entered = typed.lines().map(row => names.tidy(row)).filter(row => not row.is_empty())
+  if entered.is_empty() { fail left_blank(question) }
+  entered
+}
+
+pub fn Form.chosen(self, question: Question) -> Size {
+  :choice(offered) = @answer(question) else panic("this question is a choice")
+  offered.chosen
 }
 
 pub fn Form.required(self, question: Question) -> Text {
   typed = @text(question)
-  if typed.is_empty() { fail Invalid { question, message: "This can't be blank." } }
+  if typed.is_empty() { fail left_blank(question) }
   typed
 }
 

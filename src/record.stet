@@ -41,6 +41,8 @@ pub fn Record.new(take notice: Notice) -> Record {
   }
 }
 
+pub fn next_id(taken: [Int]) -> Int { (taken.max() else 0) + 1 }
+
 pub fn Record.subject_of(self, motion: MotionId) -> read Subject {
   @subjects[@motions[motion].subject]
 }

@@ -1,4 +1,5 @@
 // The members, and anyone else who comes to the assembly.
+import ./names
 
 pub type PersonId = distinct Int
 
@@ -11,4 +12,14 @@ pub fn member_count(people: Roll) -> Size { people.count((_, person) => person.i
 
 pub fn is_member(people: Roll, id: PersonId) -> Bool {
   people.get(id) is some(person) and person.is_member
+}
+
+// Returns those whose names contain every word of the query, in the order of the roll.
+pub fn search(people: Roll, query: Str) -> List<PersonId> {
+  if query.is_blank() { return people.keys() }
+  wanted = names.search_key(query)
+  people.keys().filter(id => {
+    name = names.search_key(people[id].name)
+    wanted.words().all(word => name.contains(word))
+  })
 }

@@ -4,6 +4,7 @@ import extra/tui { Style }
 import ./app { App, Page, Status }
 import ./dialogs
 import ./pages/notice_page
+import ./pages/people_page
 import ./widgets { bad, good, plain, strong }
 
 // This runs again after every key or timer, so the state changes only inside a handler.
@@ -41,6 +42,7 @@ fn tabs(edit app: App) {
 fn page(edit app: App) {
   match app.page {
     :notice => notice_page.show(edit app)
+    :people => people_page.show(edit app)
   }
 }
 

@@ -1,0 +1,57 @@
+// The forms that put people on the roll and correct them.
+import unicode
+import /src/form { Field, Form, Invalid, Question, choice, line }
+import /src/record { Record, next_id }
+import /src/roll { Person, PersonId }
+
+fn membership(is_member: Bool) -> Field {
+  choice(:membership, ["Member", "Guest"], if is_member { 0 } else { 1 })
+}
+
+fn read_membership(form: Form) -> Bool { form.chosen(:membership) == 0 }
+
+fn name_taken(question: Question, name: Str) -> Invalid {
+  Invalid {
+    question,
+    message: "{name} is already listed. Tell namesakes apart by a certificate number or a nickname.",
+  }
+}
+
+pub fn open_new(is_member: Bool) -> Form {
+  Form {
+    purpose: :new_people(is_member),
+    title: if is_member { "New members" } else { "New guests, who have no vote of their own" },
+    fields: [Field { question: :names, answer: :lines("") }],
+  }
+}
+
+// Returns the names that were added.
+pub fn apply_new(form: Form, is_member: Bool, edit record: Record) -> List<Text> {
+  var taken = Set.of(record.people.map((_, person) => unicode.name_key(person.name)))
+  first_id = next_id(record.people.map((id, _) => Int(id)))
+  added = form.lines(:names)
+  for position, name in added {
+    if not taken.add(unicode.name_key(name)) { fail name_taken(:names, name) }
+    record.people[PersonId(first_id + position)] = Person { name, is_member }
+  }
+
+  added
+}
+
+pub fn open(id: PersonId, person: Person) -> Form {
+  Form {
+    purpose: :person(id),
+    title: "Correction to {person.name}",
+    fields: [line(:person_name, person.name), membership(person.is_member)],
+  }
+}
+
+pub fn apply(form: Form, id: PersonId, edit record: Record) {
+  name = form.required(:person_name)
+  key = unicode.name_key(name)
+  if record.people.any((other, person) => other != id and unicode.name_key(person.name) == key) {
+    fail name_taken(:person_name, name)
+  }
+
+  record.people[id] = Person { name, is_member: read_membership(form) }
+}
