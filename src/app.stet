@@ -2,11 +2,15 @@
 // here, so the caller says what time it is.
 import zone { LocalTime }
 import ./form { Form, Invalid, Question }
+import ./forms/door_forms
 import ./forms/notice_form
 import ./forms/people_forms
+import ./hall { Hall, Movement }
+import ./meeting_time { Minute }
 import ./notice { Notice }
 import ./proceedings { Proceedings }
-import ./record { Record }
+import ./record { Entry, Record }
+import ./roll { PersonId }
 import ./wording
 
 pub table Page | key: Char | title: Str {
@@ -26,6 +30,8 @@ pub type App {
   pub readonly revision: Int = 0,
   pub save_problem: Text? = none,
   pub now: LocalTime,
+  // A time that the secretary has set, in place of the computer's.
+  pub readonly set_time: Minute? = none,
   pub page: Page = :notice,
   // A row of the current page's list.
   pub selected: Size = 0,
@@ -55,6 +61,16 @@ pub fn App.blank(now: LocalTime) -> App {
 
 pub fn App.record(self) -> read Record { @proceedings.record }
 
+// The time that a new entry gets, if there's any way to know it.
+pub fn App.time(self) -> Minute? {
+  @set_time else meeting_time.from_clock(@now, @record().notice.meets_on)
+}
+
+// The time that the pages describe.
+pub fn App.shown_time(self) -> Minute { @time() else @record().log.last()?.at else Minute(0) }
+
+pub fn App.hall(self) -> Hall { @proceedings.hall_at(@shown_time()) }
+
 pub fn App.show_page(edit self, page: Page) {
   @page = page
   (@selected, @search, @is_searching) = (0, "", false)
@@ -76,6 +92,28 @@ fn App.propose(edit self, changed: Record, summary: Str) {
   }
 }
 
+fn App.log(edit self, entry: Entry) {
+  var changed = copy @record()
+  changed.add_entry(entry)
+  @propose(changed, "{entry.at.label()} {wording.event(changed, entry.event)}.")
+}
+
+// Records that this person has arrived, or has left if they were present.
+pub fn App.pass_door(edit self, person: PersonId) {
+  at = @time() else {
+    @form = door_forms.open_passage(person)
+    return
+  }
+
+  @log_passage(person, at) catch refused { @status = :refused(refused.message) }
+}
+
+fn App.log_passage(edit self, person: PersonId, at: Minute) {
+  is_present = @proceedings.hall_at(at).present.has(person)
+  movement: Movement = if is_present { :departure(person) } else { :arrival(person) }
+  @log(Entry { at, event: :movement(movement) })
+}
+
 // If the form is refused, it stays open with the reason. Returns the question that's at fault.
 pub fn App.submit(edit self) -> Question? {
   form = try @form
@@ -93,13 +131,24 @@ pub fn App.submit(edit self) -> Question? {
 }
 
 fn App.apply(edit self, form: Form) {
-  var changed = copy @record()
   match form.purpose {
-    :notice => notice_form.apply(form, edit changed)
-    :person(id) => people_forms.apply(form, id, edit changed)
-    :new_people(is_member) => return @add_people(form, is_member)
+    :notice => @amend(form, (edit record) => notice_form.apply(form, edit record))
+    :new_people(is_member) => @add_people(form, is_member)
+    :person(id) => @amend(form, (edit record) => people_forms.apply(form, id, edit record))
+    :clock => (@set_time, @form) = (door_forms.read_clock(form), none)
+    :passage(person) => {
+      at = door_forms.read_time(form)
+      @log_passage(person, at)
+      @set_time = at
+    }
+    :proxy(member) => @log(door_forms.read_proxy(form, @record().people, member))
+    :revocation(member) => @log(door_forms.read_revocation(form, member))
   }
+}
 
+fn App.amend(edit self, form: Form, change: fn(edit Record) fails Invalid) {
+  var changed = copy @record()
+  change(edit changed)
   @propose(changed, "{form.title}: recorded.")
 }
 

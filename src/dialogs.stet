@@ -2,15 +2,18 @@
 import extra/term_ui as ui
 import ./app { App }
 import ./form { Choice, Field, Form }
+import ./forms/door_forms
 import ./widgets { bad, label_width, muted, plain, strong }
 
 const dialog_width: ui.Length = :fixed(74)
 
 pub fn form_dialog(edit app: App) {
+  remark = preview(app)
   edit form = app.form else return
   var is_submitted = false, is_canceled = false
   ui.dialog("form", copy form.title, width: dialog_width, () => {
     is_submitted = fields(edit form)
+    if remark is some(text) { ui.text(text, style: strong) }
     if not form.error.is_empty() { ui.text(form.error, style: bad) }
     if ui.is_pressed(:char('s'), mods: :ctrl) { is_submitted = true }
     if ui.is_pressed(:escape) { is_canceled = true }
@@ -20,6 +23,17 @@ pub fn form_dialog(edit app: App) {
 
   if is_canceled { app.form = none }
   if is_submitted and app.submit() is some(at_fault) { ui.focus(at_fault.name) }
+}
+
+// Says what the form would record as it stands, where that isn't plain from its fields.
+fn preview(app: App) -> Text? {
+  form = try app.form
+  people = app.record().people
+  match form.purpose {
+    :proxy(_) =>
+      "To be held by {people[door_forms.read_holder(form, people) catch _ { return none }].name}."
+    else => none
+  }
 }
 
 // Returns true when Enter is pressed in the last field.

@@ -11,6 +11,9 @@ pub table Question | label: Str         | hint: Str {
   names            | "Name"             | "Type one name, or paste a list with a name on each line. Press Esc when everyone is entered."
   person_name      | "Name"             | "As it should appear in the minutes."
   membership       | "Standing"         | "Only members vote. A guest is anyone else who attends or holds a proxy."
+  time             | "Time"             | "On a 24-hour clock, as in 14:30. After midnight, write 00:15+1."
+  clock            | "Time"             | "As in 14:30. It stays there until you change it. Leave it blank to follow the computer's clock."
+  holder           | "Held by"          | "Enough of the holder's name to tell who it is."
 }
 
 pub type Answer = line(Text) | lines(Text) | choice(Choice)
@@ -25,7 +28,14 @@ pub fn choice(question: Question, take options: List<Text>, chosen: Size) -> Fie
   Field { question, answer: :choice(Choice { options, chosen }) }
 }
 
-pub type Purpose = notice | new_people(is_member: Bool) | person(PersonId)
+pub type Purpose =
+  | notice
+  | new_people(is_member: Bool)
+  | person(PersonId)
+  | clock
+  | passage(PersonId)
+  | proxy(PersonId)
+  | revocation(PersonId)
 
 pub data Form { purpose: Purpose, title: Text, fields: List<Field>, error: Text = "" }
 

@@ -1,4 +1,5 @@
 // The members, and anyone else who comes to the assembly.
+import unicode
 import ./names
 
 pub type PersonId = distinct Int
@@ -12,6 +13,11 @@ pub fn member_count(people: Roll) -> Size { people.count((_, person) => person.i
 
 pub fn is_member(people: Roll, id: PersonId) -> Bool {
   people.get(id) is some(person) and person.is_member
+}
+
+pub fn named(people: Roll, name: Str) -> PersonId? {
+  key = unicode.name_key(name)
+  people.keys().first_where(id => unicode.name_key(people[id].name) == key)
 }
 
 // Returns those whose names contain every word of the query, in the order of the roll.

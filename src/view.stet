@@ -3,9 +3,10 @@ import extra/term_ui as ui
 import extra/tui { Style }
 import ./app { App, Page, Status }
 import ./dialogs
+import ./forms/door_forms
 import ./pages/notice_page
 import ./pages/people_page
-import ./widgets { bad, good, plain, strong }
+import ./widgets { bad, caution, good, plain, strong }
 
 // This runs again after every key or timer, so the state changes only inside a handler.
 pub fn show(edit app: App) {
@@ -14,6 +15,7 @@ pub fn show(edit app: App) {
   tabs(edit app)
   ui.panel("", height: :fill, padding: (1, 0), () => page(edit app))
   status_line(app.status)
+  if ui.is_pressed(:char('t'), help: "time") { app.form = door_forms.open_clock(app.set_time) }
   if ui.is_pressed(:char('q'), help: "quit") { ui.quit() }
   ui.key_help()
   dialogs.form_dialog(edit app)
@@ -24,7 +26,18 @@ fn heading(app: App) {
   ui.row(gap: 2, () => {
     title = if community.is_empty() { "Landholders' Assembly Record" } else { community }
     ui.label(title, style: strong, width: :fill)
+    clock(app)
   })
+}
+
+fn clock(app: App) {
+  // The timer's only job is to make the view run again.
+  _ = ui.every("clock", 5s)
+  if app.set_time is some(at) {
+    return ui.label("Clock held at {at.label()}", style: caution)
+  }
+
+  ui.label(app.time()?.label() else "Meeting of {app.record().notice.meets_on}")
 }
 
 fn tabs(edit app: App) {

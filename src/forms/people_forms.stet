@@ -48,8 +48,7 @@ pub fn open(id: PersonId, person: Person) -> Form {
 
 pub fn apply(form: Form, id: PersonId, edit record: Record) {
   name = form.required(:person_name)
-  key = unicode.name_key(name)
-  if record.people.any((other, person) => other != id and unicode.name_key(person.name) == key) {
+  if roll.named(record.people, name) is some(other) and other != id {
     fail name_taken(:person_name, name)
   }
 

@@ -1,21 +1,24 @@
 // The roll, which is also the list at the door.
 import extra/term_ui as ui
+import extra/tui { Style }
 import /src/app { App }
+import /src/forms/door_forms
 import /src/forms/people_forms
+import /src/hall { Hall }
 import /src/roll { PersonId, member_count }
-import /src/widgets { muted, strong }
+import /src/widgets { caution, good, muted, plain, strong }
+import /src/wording
 
 const columns = [ui.TableColumn { title: "Name" }, ui.TableColumn { title: "Standing" }]
 
 pub fn show(edit app: App) {
-  ui.text(
-    "On the roll: {member_count(app.record().people).with_noun("member", "members")}",
-    style: strong,
-  )
+  hall = app.hall()
+  attendance = wording.attendance(hall.electorate(allows_proxies: true), member_count(hall.people))
+  ui.text("Attendance: {attendance}", style: strong)
   search_line(edit app)
-  if app.record().people.is_empty() { ui.text("Press a to enter the roll.", style: muted) }
+  if hall.people.is_empty() { ui.text("Press a to enter the roll.", style: muted) }
 
-  listed = roll.search(app.record().people, app.search)
+  listed = roll.search(hall.people, app.search)
   app.selected = ui.table_list(
     "people",
     columns,
@@ -23,14 +26,14 @@ pub fn show(edit app: App) {
     app.selected,
     takes_focus: not app.is_searching,
     (row, column) => {
-      person = app.record().people[listed[row]]
-      if column == 0 { return ui.label(person.name) }
-      ui.label(if person.is_member { "Member" } else { "Guest" })
+      if column == 0 { return ui.label(hall.people[listed[row]].name) }
+      (text, style) = standing(hall, listed[row])
+      ui.label(text, style: style)
     },
   )
   if app.is_searching { return }
 
-  if listed.get(app.selected) is some(person) { person_keys(edit app, person) }
+  if listed.get(app.selected) is some(person) { person_keys(edit app, hall, person) }
   if ui.is_pressed(:char('a'), help: "add") { app.form = people_forms.open_new(is_member: true) }
   if ui.is_pressed(:char('g'), help: "guest") { app.form = people_forms.open_new(is_member: false) }
   if ui.is_pressed(:char('/'), help: "find") {
@@ -55,8 +58,37 @@ fn search_line(edit app: App) {
   if ui.is_pressed(:escape, help: "all") { (app.search, app.is_searching) = ("", false) }
 }
 
-fn person_keys(edit app: App, person: PersonId) {
+fn standing(hall: Hall, person: PersonId) -> (Text, Style) {
+  held = hall.holders.count((_, holder) => holder == person)
+  holds = if held == 0 { "" } else { ", holds {held.with_noun("proxy", "proxies")}" }
+  if not hall.people[person].is_member {
+    return if hall.present.has(person) {
+      ("Guest, present{holds}", plain)
+    } else {
+      ("Guest, away{holds}", muted)
+    }
+  }
+
+  match (hall.presence(person, allows_proxies: true), hall.holders.get(person)) {
+    (some(:in_person), none) => ("Present{holds}", good)
+    (some(:in_person), some(_)) => ("Present, proxy suspended{holds}", good)
+    (some(:by_proxy(holder)), _) => ("By proxy: {hall.people[holder].name}", good)
+    (none, some(holder)) => ("Holder away: {hall.people[holder].name}", caution)
+    (none, none) => ("Absent{holds}", muted)
+  }
+}
+
+fn person_keys(edit app: App, hall: Hall, person: PersonId) {
+  if ui.is_pressed(:char(' '), help: "in/out") { app.pass_door(person) }
+  if hall.holders.has(person) {
+    if ui.is_pressed(:char('r'), help: "revoke") {
+      app.form = door_forms.open_revocation(hall.people, person, app.shown_time())
+    }
+  } else if hall.people[person].is_member and ui.is_pressed(:char('p'), help: "proxy") {
+    app.form = door_forms.open_proxy(hall.people, person, app.shown_time())
+  }
+
   if ui.is_pressed(:char('e'), help: "edit") {
-    app.form = people_forms.open(person, app.record().people[person])
+    app.form = people_forms.open(person, hall.people[person])
   }
 }

@@ -1,7 +1,10 @@
 import /src/desk { Desk, clear, down, escape, paste, save }
 import /src/record { Record }
 import /src/roll { Person }
-import /src/samples { ana, dario, elena, first_call, village_record }
+import /src/samples {
+  ana, arrival, beto, dario, departure, elena, first_call, guest, local_time, proxy, record_of,
+  village_record,
+}
 
 test "names are entered one after another, or pasted as a list" {
   var desk = Desk(Record.new(first_call()))
@@ -40,4 +43,55 @@ test "the letters of a search aren't shortcuts" {
   var desk = Desk(village_record())
   desk.press("3/qa1\re")
   expect not desk.session.has_quit() and desk.app.form is none and desk.app.page is :people
+}
+
+test "Space records an arrival and then a departure, at the time on the clock" {
+  var desk = Desk(village_record())
+  expect desk.screen("3 ").contains("Attendance: 1 of 5 members (1 in person, 0 by proxy)")
+  desk.app.now = local_time("2027-03-15", "00:20")
+  expect desk.screen(" ").contains("00:20+1 Ana left.")
+  expect desk.app.record().log == [arrival("10:00", ana), departure("00:20+1", ana)]
+}
+
+test "a member who arrives takes the place of their proxy" {
+  var desk = Desk(record_of([arrival("09:00", guest)]))
+  expect desk.screen("3pgi").contains("To be held by Gil.")
+  expect desk.screen("\r\r").contains("1 of 5 members (0 in person, 1 by proxy)")
+  screen = desk.screen(" ")
+  expect screen.contains("1 of 5 members (1 in person, 0 by proxy)")
+  expect screen.contains("Present, proxy suspended")
+  expect desk.screen(" ").contains("By proxy: Gil")
+  expect desk.screen("r\r").contains("0 of 5 members")
+}
+
+test "a proxy is refused if its holder is unclear or the rules forbid it" {
+  (holder, reason) = each(
+    ("el", "2 names match, such as Celia; Elena."),
+    ("Zoe", "Nobody has that name."),
+    ("ana", "Ana can't hold their own proxy."),
+    ("Gil", "Gil would hold more proxies than the rules allow."),
+  )
+  var desk = Desk(record_of([proxy("09:00", beto, guest)]))
+  expect desk.screen("3p{holder}{save}").contains(reason)
+  expect desk.app.record().log.size == 1
+}
+
+test "on another day the time is asked for once, and then held until it's changed" {
+  var desk = Desk(village_record())
+  desk.app.now = local_time("2027-04-01", "16:00")
+  expect desk.screen("3 ").contains("The meeting isn't today.")
+  expect desk.screen("9:30\r{down} t{clear}11:00\r ").contains("Clock held at 11:00")
+  expect desk.app.record().log
+    == [arrival("09:30", ana), arrival("09:30", beto), departure("11:00", beto)]
+}
+
+test "a blank time goes back to the computer's clock" {
+  var desk = Desk(village_record())
+  desk.press("3t9:00\r t{clear}\r ")
+  expect desk.app.record().log == [arrival("09:00", ana), departure("10:00", ana)]
+}
+
+test "an arrival before one that's already recorded is refused" {
+  var desk = Desk(record_of([arrival("10:30", ana)]))
+  expect desk.screen("3 ").contains("At 10:30, Ana is already present.")
 }

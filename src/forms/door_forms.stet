@@ -1,0 +1,71 @@
+// The forms for the meeting's clock, and for giving and revoking a proxy.
+import /src/form { Field, Form, Invalid, line }
+import /src/hall { Proxy }
+import /src/meeting_time { Minute }
+import /src/record { Entry }
+import /src/roll { PersonId, Roll }
+
+pub fn time_field(at: Minute?) -> Field { line(:time, at?.label() else "") }
+
+pub fn read_time(form: Form) -> Minute { form.parsed(:time, meeting_time.parse) }
+
+pub fn open_clock(set_time: Minute?) -> Form {
+  Form {
+    purpose: :clock,
+    title: "Time of the next entries",
+    fields: [line(:clock, set_time?.label() else "")],
+  }
+}
+
+// Returns none to follow the computer's clock.
+pub fn read_clock(form: Form) -> Minute? {
+  if form.text(:clock).is_empty() { none } else { form.parsed(:clock, meeting_time.parse) }
+}
+
+// Asks for the time of an arrival or a departure, when the computer's clock can't give it.
+pub fn open_passage(person: PersonId) -> Form {
+  Form {
+    purpose: :passage(person),
+    title: "The meeting isn't today. When did this happen?",
+    fields: [time_field(none)],
+  }
+}
+
+pub fn open_proxy(people: Roll, member: PersonId, at: Minute) -> Form {
+  Form {
+    purpose: :proxy(member),
+    title: "Proxy given by {people[member].name}",
+    fields: [line(:holder, ""), time_field(at)],
+  }
+}
+
+pub fn read_proxy(form: Form, people: Roll, member: PersonId) -> Entry {
+  holder = read_holder(form, people)
+  Entry { at: read_time(form), event: :movement(:proxy(Proxy { member, holder })) }
+}
+
+// A whole name wins over the longer ones that contain it.
+pub fn read_holder(form: Form, people: Roll) -> PersonId {
+  typed = form.required(:holder)
+  if roll.named(people, typed) is some(holder) { return holder }
+  found = roll.search(people, typed)
+  if found is [holder] { return holder }
+  if found.is_empty() {
+    fail Invalid { question: :holder, message: "Nobody has that name. List a guest first, with g." }
+  }
+
+  examples = found.first_items(3).map(id => people[id].name).join("; ")
+  fail Invalid { question: :holder, message: "{found.size} names match, such as {examples}." }
+}
+
+pub fn open_revocation(people: Roll, member: PersonId, at: Minute) -> Form {
+  Form {
+    purpose: :revocation(member),
+    title: "Proxy revoked by {people[member].name}",
+    fields: [time_field(at)],
+  }
+}
+
+pub fn read_revocation(form: Form, member: PersonId) -> Entry {
+  Entry { at: read_time(form), event: :movement(:revocation(member)) }
+}
