@@ -5,6 +5,7 @@ import ./form { Form, Invalid, Question }
 import ./forms/door_forms
 import ./forms/notice_form
 import ./forms/people_forms
+import ./forms/rules_forms
 import ./hall { Hall, Movement }
 import ./meeting_time { Minute }
 import ./notice { Notice }
@@ -15,6 +16,7 @@ import ./wording
 
 pub table Page | key: Char | title: Str {
   notice       | '1'       | "Notice"
+  rules        | '2'       | "Rules"
   people       | '3'       | "People"
 }
 
@@ -133,6 +135,8 @@ pub fn App.submit(edit self) -> Question? {
 fn App.apply(edit self, form: Form) {
   match form.purpose {
     :notice => @amend(form, (edit record) => notice_form.apply(form, edit record))
+    :proxy_rules => @amend(form, (edit record) => rules_forms.apply_proxy_rules(form, edit record))
+    :subject(id) => @amend(form, (edit record) => rules_forms.apply_subject(form, id, edit record))
     :new_people(is_member) => @add_people(form, is_member)
     :person(id) => @amend(form, (edit record) => people_forms.apply(form, id, edit record))
     :clock => (@set_time, @form) = (door_forms.read_clock(form), none)

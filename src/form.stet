@@ -1,19 +1,35 @@
 // A form that's being filled in. The modules in forms/ make each kind, and apply it to the record.
 import ./names
+import ./record { SubjectId }
 import ./roll { PersonId }
 
-pub table Question | label: Str         | hint: Str {
-  community        | "Community"        | "The name of the ejido or community."
-  place            | "Place"            | "Where the assembly meets."
-  posted_on        | "Notice posted"    | "Year, month and day, as in 2027-03-04."
-  meets_on         | "Meeting date"     | "Year, month and day, as in 2027-03-14."
-  first_meeting    | "First called for" | "On a second call, the date of the meeting that fell short. On a first call, leave it blank."
-  names            | "Name"             | "Type one name, or paste a list with a name on each line. Press Esc when everyone is entered."
-  person_name      | "Name"             | "As it should appear in the minutes."
-  membership       | "Standing"         | "Only members vote. A guest is anyone else who attends or holds a proxy."
-  time             | "Time"             | "On a 24-hour clock, as in 14:30. After midnight, write 00:15+1."
-  clock            | "Time"             | "As in 14:30. It stays there until you change it. Leave it blank to follow the computer's clock."
-  holder           | "Held by"          | "Enough of the holder's name to tell who it is."
+const period_hint =
+  "The days from posting the notice to the meeting, as in 8 to 15, or at least 30."
+
+const threshold_hint = "An exact fraction, as in: at least 2/3, more than 1/2, 1/2 plus one, or any number. For short: 2/3, >1/2, 1/2+1, any."
+
+pub table Question | label: Str            | hint: Str {
+  community        | "Community"           | "The name of the ejido or community."
+  place            | "Place"               | "Where the assembly meets."
+  posted_on        | "Notice posted"       | "Year, month and day, as in 2027-03-04."
+  meets_on         | "Meeting date"        | "Year, month and day, as in 2027-03-14."
+  first_meeting    | "First called for"    | "On a second call, the date of the meeting that fell short. On a first call, leave it blank."
+  names            | "Name"                | "Type one name, or paste a list with a name on each line. Press Esc when everyone is entered."
+  person_name      | "Name"                | "As it should appear in the minutes."
+  membership       | "Standing"            | "Only members vote. A guest is anyone else who attends or holds a proxy."
+  time             | "Time"                | "On a 24-hour clock, as in 14:30. After midnight, write 00:15+1."
+  clock            | "Time"                | "As in 14:30. It stays there until you change it. Leave it blank to follow the computer's clock."
+  holder           | "Held by"             | "Enough of the holder's name to tell who it is."
+  max_proxies      | "Most per holder"     | "Write 0 to accept no proxies, or leave it blank for no limit."
+  holders          | "Who may hold one"    | "A guest who holds a proxy has no vote of their own."
+  subject_name     | "Subject"             | "A kind of matter that has its own rules."
+  first_notice     | "First call: notice"  | period_hint
+  first_quorum     | "First call: quorum"  | threshold_hint
+  second_notice    | "Second call: notice" | period_hint
+  second_quorum    | "Second call: quorum" | threshold_hint
+  majority         | "Majority"            | threshold_hint
+  base             | "Majority out of"     | "What the votes in favor are compared with."
+  proxy_use        | "Proxies"             | "Whether they count toward the quorum and the vote on this subject."
 }
 
 pub type Answer = line(Text) | lines(Text) | choice(Choice)
@@ -30,6 +46,8 @@ pub fn choice(question: Question, take options: List<Text>, chosen: Size) -> Fie
 
 pub type Purpose =
   | notice
+  | proxy_rules
+  | subject(SubjectId)
   | new_people(is_member: Bool)
   | person(PersonId)
   | clock
@@ -77,4 +95,8 @@ pub fn Form.required(self, question: Question) -> Text {
 pub fn Form.parsed<T: Owned>(self, question: Question, parse: fn(Str) -> T?) -> T {
   typed = @required(question)
   parse(typed) else fail Invalid { question, message: "\"{typed}\" isn't valid here." }
+}
+
+pub fn Form.count(self, question: Question) -> Size {
+  @parsed(question, typed => Size.of(try typed.parse_digits(10)))
 }

@@ -6,6 +6,7 @@ import ./dialogs
 import ./forms/door_forms
 import ./pages/notice_page
 import ./pages/people_page
+import ./pages/rules_page
 import ./widgets { bad, caution, good, plain, strong }
 
 // This runs again after every key or timer, so the state changes only inside a handler.
@@ -56,6 +57,7 @@ fn page(edit app: App) {
   match app.page {
     :notice => notice_page.show(edit app)
     :people => people_page.show(edit app)
+    :rules => rules_page.show(edit app)
   }
 }
 

@@ -17,3 +17,8 @@ pub fn fact(label: Str, value: Str, style: Style = plain) {
     ui.text(value, style: style, width: :fill)
   })
 }
+
+// An indented paragraph, below the title of an item in a list.
+pub fn detail(text: Str, style: Style = plain) {
+  ui.column(padding: (1, 0), () => ui.text(text, style: style))
+}

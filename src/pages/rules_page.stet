@@ -1,0 +1,46 @@
+// Lists the community's rules: first those for proxies, and then each subject's.
+import extra/term_ui as ui
+import /src/app { App }
+import /src/forms/rules_forms
+import /src/subject { CallRules, Subject }
+import /src/widgets { detail, muted, strong }
+import /src/wording
+
+pub fn show(edit app: App) {
+  ui.text(
+    "A new record's rules are only examples. Check them against the community's.",
+    style: muted,
+  )
+  subjects = app.record().subjects.keys()
+  app.selected = ui.list("rules", subjects.size + 1, app.selected, row => {
+    if row > 0 {
+      return subject_rules(app.record().subjects[subjects[row - 1]])
+    }
+
+    ui.label("Proxies", style: strong)
+    detail(wording.proxy_rules(app.record().proxy_rules))
+  })
+
+  chosen = subjects.get(app.selected - 1)
+  if ui.is_pressed(:char('e'), help: "edit") {
+    app.form = match chosen {
+      some(id) => rules_forms.open_subject(id, app.record().subjects[id])
+      none => rules_forms.open_proxy_rules(app.record().proxy_rules)
+    }
+  }
+
+  if ui.is_pressed(:char('a'), help: "add a subject") {
+    app.form = rules_forms.open_new_subject(app.record())
+  }
+}
+
+fn subject_rules(subject: Subject) {
+  ui.label(subject.name, style: strong)
+  detail("First call: {call_rules(subject.first_call)}")
+  detail("Second call: {call_rules(subject.second_call)}")
+  detail("Majority: {wording.majority(subject)}. {wording.proxy_use(subject)}")
+}
+
+fn call_rules(rules: CallRules) -> Text {
+  "{rules.quorum} of the members, and {rules.notice} days of notice."
+}

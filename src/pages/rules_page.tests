@@ -1,0 +1,35 @@
+import /src/desk { Desk, clear, down, save }
+import /src/samples { ana, guest, proxy, record_of, village_record }
+
+test "the community adds a subject with rules of its own" {
+  var desk = Desk(village_record())
+  screen =
+    desk.screen("2aWater\r{clear}20\r{clear}3/5\r{clear}5-9\r{clear}>1/3\r{clear}4/7\r \r \r")
+  expect screen.contains("First call: at least 3/5 of the members, and at least 20 days")
+  expect screen.contains("Second call: more than 1/3 of the members, and 5 to 9 days")
+  expect screen.contains("at least 4/7 of the votes for and against. Proxies don't count.")
+}
+
+test "saving a form as it opened changes no rule" {
+  var desk = Desk(village_record())
+  desk.press("2{down.repeat(each(0..3))}e{save}")
+  expect desk.app.form is none and desk.app.record() == village_record()
+}
+
+test "a decimal isn't a threshold, and two subjects can't share a name" {
+  var desk = Desk(village_record())
+  expect desk.screen("2aland rights{save}").contains("Another subject has that name.")
+  expect desk.screen("!\r\r{clear}0.66{save}").contains(`"0.66" isn't valid here.`)
+}
+
+test "proxies can be unlimited or forbidden" {
+  var desk = Desk(village_record())
+  expect desk.screen("2e{clear}\r \r").contains("Only a member may hold proxies, with no limit.")
+  expect desk.screen("e0{save}").contains("Proxies aren't accepted.")
+}
+
+test "a rule is refused if a proxy in the log would break it" {
+  var desk = Desk(record_of([proxy("09:00", ana, guest)]))
+  expect desk.screen("2e\r \r").contains("At 09:00, Gil isn't a member")
+  expect not desk.app.record().proxy_rules.holder_must_be_member
+}
