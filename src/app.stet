@@ -3,6 +3,7 @@
 import zone { LocalTime }
 import ./form { Form, Invalid, Question }
 import ./forms/door_forms
+import ./forms/motion_forms
 import ./forms/notice_form
 import ./forms/people_forms
 import ./forms/rules_forms
@@ -10,7 +11,7 @@ import ./hall { Hall, Movement }
 import ./meeting_time { Minute }
 import ./notice { Notice }
 import ./proceedings { Proceedings }
-import ./record { Entry, Record }
+import ./record { Entry, MotionId, Record }
 import ./roll { PersonId }
 import ./wording
 
@@ -18,6 +19,7 @@ pub table Page | key: Char | title: Str {
   notice       | '1'       | "Notice"
   rules        | '2'       | "Rules"
   people       | '3'       | "People"
+  motions      | '4'       | "Motions"
 }
 
 // What came of the last thing that the secretary did.
@@ -39,6 +41,7 @@ pub type App {
   pub selected: Size = 0,
   pub search: Text = "",
   pub is_searching: Bool = false,
+  pub is_listing_voters: Bool = false,
   pub form: Form? = none,
   pub status: Status = :blank,
 }
@@ -116,6 +119,22 @@ fn App.log_passage(edit self, person: PersonId, at: Minute) {
   @log(Entry { at, event: :movement(movement) })
 }
 
+pub fn App.begin_motion(edit self) {
+  if @record().subjects.is_empty() {
+    @status = :refused("A motion needs a subject. Add one on the Rules page.")
+  } else {
+    @form = motion_forms.open_new(@record())
+  }
+}
+
+pub fn App.begin_vote(edit self, motion: MotionId) {
+  if @proceedings.waiting().has(motion) {
+    @form = motion_forms.open_vote(@record(), motion, @shown_time())
+  } else {
+    @status = :refused("That motion has been decided. Its vote can be corrected on the Log page.")
+  }
+}
+
 // If the form is refused, it stays open with the reason. Returns the question that's at fault.
 pub fn App.submit(edit self) -> Question? {
   form = try @form
@@ -147,6 +166,14 @@ fn App.apply(edit self, form: Form) {
     }
     :proxy(member) => @log(door_forms.read_proxy(form, @record().people, member))
     :revocation(member) => @log(door_forms.read_revocation(form, member))
+    :motion(id) => @amend(form, (edit record) => motion_forms.apply(form, id, edit record))
+    :vote(motion) => {
+      entry = motion_forms.read_vote(form, motion)
+      @log(entry)
+
+      // Otherwise the next person to leave would be recorded as leaving before this vote.
+      if @set_time is some(held) { @set_time = max(held, entry.at) }
+    }
   }
 }
 

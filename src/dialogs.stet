@@ -3,13 +3,18 @@ import extra/term_ui as ui
 import ./app { App }
 import ./form { Choice, Field, Form }
 import ./forms/door_forms
+import ./forms/motion_forms
+import ./proceedings { Proceedings }
+import ./wording
 import ./widgets { bad, label_width, muted, plain, strong }
 
 const dialog_width: ui.Length = :fixed(74)
 
 pub fn form_dialog(edit app: App) {
-  remark = preview(app)
   edit form = app.form else return
+
+  // A field that's half typed isn't an error until the form is submitted.
+  remark = preview(app.proceedings.value, form) catch _ { none }
   var is_submitted = false, is_canceled = false
   ui.dialog("form", copy form.title, width: dialog_width, () => {
     is_submitted = fields(edit form)
@@ -26,12 +31,21 @@ pub fn form_dialog(edit app: App) {
 }
 
 // Says what the form would record as it stands, where that isn't plain from its fields.
-fn preview(app: App) -> Text? {
-  form = try app.form
-  people = app.record().people
+fn preview(proceedings: Proceedings, form: Form) -> Text? {
+  people = proceedings.record.people
   match form.purpose {
-    :proxy(_) =>
-      "To be held by {people[door_forms.read_holder(form, people) catch _ { return none }].name}."
+    :proxy(_) => "To be held by {people[door_forms.read_holder(form, people)].name}."
+    :vote(motion) => {
+      at = door_forms.read_time(form)
+      vote = proceedings.foresee(proceedings.hall_at(at), at, motion, motion_forms.read_tally(form))
+      outcome = if vote.verdict is :no_votes {
+        ""
+      } else {
+        wording.outcome(proceedings.record, vote)
+      }
+
+      "Entitled at {at.label()}: {wording.attendance(vote.voters, vote.turnout.members)}.\n{outcome}"
+    }
     else => none
   }
 }

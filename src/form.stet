@@ -1,11 +1,12 @@
 // A form that's being filled in. The modules in forms/ make each kind, and apply it to the record.
 import ./names
-import ./record { SubjectId }
+import ./record { MotionId, SubjectId }
 import ./roll { PersonId }
 
 const period_hint =
   "The days from posting the notice to the meeting, as in 8 to 15, or at least 30."
 
+const tally_hint = "The number counted, including proxies. A blank is zero."
 const threshold_hint = "An exact fraction, as in: at least 2/3, more than 1/2, 1/2 plus one, or any number. For short: 2/3, >1/2, 1/2+1, any."
 
 pub table Question | label: Str            | hint: Str {
@@ -30,6 +31,11 @@ pub table Question | label: Str            | hint: Str {
   majority         | "Majority"            | threshold_hint
   base             | "Majority out of"     | "What the votes in favor are compared with."
   proxy_use        | "Proxies"             | "Whether they count toward the quorum and the vote on this subject."
+  motion_title     | "Motion"              | "What the assembly is asked to decide."
+  motion_subject   | "Subject"             | "This sets the notice, the quorum and the majority that it needs."
+  in_favor         | "For"                 | tally_hint
+  against          | "Against"             | tally_hint
+  abstaining       | "Abstaining"          | tally_hint
 }
 
 pub type Answer = line(Text) | lines(Text) | choice(Choice)
@@ -54,6 +60,8 @@ pub type Purpose =
   | passage(PersonId)
   | proxy(PersonId)
   | revocation(PersonId)
+  | motion(MotionId)
+  | vote(MotionId)
 
 pub data Form { purpose: Purpose, title: Text, fields: List<Field>, error: Text = "" }
 
@@ -97,6 +105,8 @@ pub fn Form.parsed<T: Owned>(self, question: Question, parse: fn(Str) -> T?) -> 
   parse(typed) else fail Invalid { question, message: "\"{typed}\" isn't valid here." }
 }
 
-pub fn Form.count(self, question: Question) -> Size {
-  @parsed(question, typed => Size.of(try typed.parse_digits(10)))
+// Returns none if the field is blank.
+pub fn Form.count(self, question: Question) -> Size? {
+  if @text(question).is_empty() { return none }
+  some(@parsed(question, typed => Size.of(try typed.parse_digits(10))))
 }

@@ -107,7 +107,7 @@ fn judge_votes(record: Record) -> List<Vote> {
           fail Flaw.already_decided(entry.at, motion)
         }
 
-        votes.push(judge_vote(record, hall, position, motion, tally))
+        votes.push(judge_vote(record, hall, position, entry.at, motion, tally))
       }
     }
   }
@@ -115,12 +115,19 @@ fn judge_votes(record: Record) -> List<Vote> {
   votes
 }
 
-fn judge_vote(record: Record, hall: Hall, position: Size, motion: MotionId, tally: Tally) -> Vote {
+fn judge_vote(
+  record: Record,
+  hall: Hall,
+  position: Size,
+  at: Minute,
+  motion: MotionId,
+  tally: Tally,
+) -> Vote {
   subject = record.subject_of(motion)
   voters = hall.electorate(subject.allows_proxies)
   turnout = Turnout { members: member_count(record.people), eligible: voters.size }
   verdict = judge(subject, record.notice, turnout, tally)
-  Vote { position, at: record.log[position].at, motion, tally, voters, turnout, verdict }
+  Vote { position, at, motion, tally, voters, turnout, verdict }
 }
 
 // The hall at the end of this minute.
@@ -133,6 +140,11 @@ pub fn Proceedings.hall_at(self, minute: Minute) -> Hall {
   }
 
   hall
+}
+
+// How a vote would be judged if it were entered for this minute, whose hall is given.
+pub fn Proceedings.foresee(self, hall: Hall, at: Minute, motion: MotionId, tally: Tally) -> Vote {
+  judge_vote(@record, hall, @record.position_for(at), at, motion, tally)
 }
 
 // A motion can be put again until it's decided, so its last vote is the one that stands.

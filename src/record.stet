@@ -48,9 +48,11 @@ pub fn Record.subject_of(self, motion: MotionId) -> read Subject {
 }
 
 // An entry that's made late goes where its time puts it.
-pub fn Record.add_entry(edit self, entry: Entry) {
-  @log.insert(@log.partition_point(earlier => earlier.at <= entry.at), entry)
+pub fn Record.position_for(self, at: Minute) -> Size {
+  @log.partition_point(earlier => earlier.at <= at)
 }
+
+pub fn Record.add_entry(edit self, entry: Entry) { @log.insert(@position_for(entry.at), entry) }
 
 // The entry keeps its place among those of the same minute, unless its time changes.
 pub fn Record.correct_entry(edit self, position: Size, entry: Entry) {

@@ -81,3 +81,9 @@ pub fn record_of(entries: [Entry]) -> Record {
   for entry in entries { record.add_entry(entry) }
   record
 }
+
+// Since nine o'clock, three members and Darío's proxy have made the quorum for the well.
+pub fn quorate_record(later: [Entry]) -> Record {
+  opening = [ana, beto, celia, guest].map(person => arrival("09:00", person))
+  record_of(opening + [proxy("09:00", dario, guest)] + later)
+}

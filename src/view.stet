@@ -7,6 +7,7 @@ import ./forms/door_forms
 import ./pages/notice_page
 import ./pages/people_page
 import ./pages/rules_page
+import ./pages/motions_page
 import ./widgets { bad, caution, good, plain, strong }
 
 // This runs again after every key or timer, so the state changes only inside a handler.
@@ -58,6 +59,7 @@ fn page(edit app: App) {
     :notice => notice_page.show(edit app)
     :people => people_page.show(edit app)
     :rules => rules_page.show(edit app)
+    :motions => motions_page.show(edit app)
   }
 }
 

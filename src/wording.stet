@@ -62,16 +62,9 @@ fn movement(record: Record, moved: Movement) -> Text {
 
 // Gives a vote's verdict, and the numbers that led to it.
 pub fn outcome(record: Record, vote: Vote) -> Text {
-  explain(vote.verdict, record.subject_of(vote.motion), record.notice, vote.turnout, vote.tally)
-}
-
-pub fn explain(
-  verdict: Verdict,
-  subject: Subject,
-  notice: Notice,
-  turnout: Turnout,
-  counted: Tally,
-) -> Text {
+  subject = record.subject_of(vote.motion)
+  notice = record.notice
+  (verdict, turnout, counted) = (vote.verdict, vote.turnout, vote.tally)
   reason = match verdict {
     :approved | :rejected => majority_reason(subject, turnout, counted)
     :improper_notice => "it was posted {notice.days_given().with_noun("day", "days")} ahead, and"

@@ -24,11 +24,7 @@ pub fn open_proxy_rules(rules: ProxyRules) -> Form {
 
 pub fn apply_proxy_rules(form: Form, edit record: Record) {
   record.proxy_rules = ProxyRules {
-    max_per_holder: if form.text(:max_proxies).is_empty() {
-      none
-    } else {
-      form.count(:max_proxies)
-    },
+    max_per_holder: form.count(:max_proxies),
     holder_must_be_member: form.chosen(:holders) == 1,
   }
 }

@@ -1,0 +1,96 @@
+// The agenda, with each motion's result, or whether it could be decided now.
+import extra/term_ui as ui
+import extra/tui { Style }
+import /src/app { App }
+import /src/forms/motion_forms
+import /src/hall { Hall }
+import /src/proceedings { Vote }
+import /src/record { MotionId }
+import /src/verdict { Tally, Verdict }
+import /src/widgets { bad, caution, detail, good, muted, plain, strong }
+import /src/wording
+
+pub fn show(edit app: App) {
+  motions = app.record().motions.keys()
+  hall = app.hall()
+  if motions.is_empty() {
+    ui.text("Press a to put a motion on the agenda.", style: muted)
+  }
+
+  app.selected = ui.list("motions", motions.size, app.selected, row => {
+    motion = motions[row]
+    title = app.record().motions[motion].title
+    ui.text("{row + 1}. {title} ({app.record().subject_of(motion).name})", style: strong)
+    progress(app, hall, motion)
+  })
+
+  if motions.get(app.selected) is some(motion) {
+    motion_keys(edit app, motion)
+    if app.is_listing_voters { voters_dialog(edit app, hall, motion) }
+  }
+
+  if ui.is_pressed(:char('a'), help: "add") { app.begin_motion() }
+}
+
+table verdict_style(verdict: Verdict) -> Style {
+  :approved                      => good
+  :rejected                      => plain
+  :improper_notice or :no_quorum => caution
+  :tally_too_large or :no_votes  => bad
+}
+
+// A vote taken now, before anyone is counted. Its verdict is `no_votes` unless something else is
+// in the way.
+fn uncounted_vote(app: App, hall: Hall, motion: MotionId) -> Vote {
+  app.proceedings.foresee(hall, app.shown_time(), motion, Tally {
+    in_favor: 0,
+    against: 0,
+    abstaining: 0,
+  })
+}
+
+fn progress(app: App, hall: Hall, motion: MotionId) {
+  if app.proceedings.last_vote(motion) is some(vote) {
+    detail(
+      "At {vote.at.label()}: {wording.tally(vote.tally)}, of {vote.turnout.eligible} entitled."
+    )
+    detail(wording.outcome(app.record(), vote), verdict_style(vote.verdict))
+    if vote.verdict.is_certified or vote.verdict is :improper_notice { return }
+  }
+
+  next = uncounted_vote(app, hall, motion)
+  detail("Entitled now: {wording.attendance(next.voters, next.turnout.members)}.")
+  if next.verdict is :no_votes {
+    detail("Ready for a vote.", good)
+  } else {
+    detail("Must wait. {wording.outcome(app.record(), next)}", caution)
+  }
+}
+
+fn motion_keys(edit app: App, motion: MotionId) {
+  if ui.is_pressed(:char('v'), help: "vote") or ui.is_pressed(:enter) { app.begin_vote(motion) }
+  if ui.is_pressed(:char('w'), help: "who votes") { app.is_listing_voters = true }
+  if ui.is_pressed(:char('e'), help: "edit") {
+    app.form = motion_forms.open(app.record(), motion, app.record().motions[motion])
+  }
+}
+
+// Lists those who could vote when the motion was decided, or else those who could now.
+fn voters_dialog(edit app: App, hall: Hall, motion: MotionId) {
+  vote = match app.proceedings.last_vote(motion) {
+    some(last) if last.verdict.is_certified => copy last
+    else => uncounted_vote(app, hall, motion)
+  }
+
+  members = vote.voters.keys()
+  title = "Entitled to vote at {vote.at.label()}"
+  ui.dialog("voters", title, width: :fixed(74), height: :percent(80), () => {
+    ui.text(wording.attendance(vote.voters, vote.turnout.members), style: strong)
+    ui.scroll_list("names", members.size, row => {
+      ui.text(wording.voter(hall.people, members[row], vote.voters[members[row]]))
+    })
+
+    if ui.is_pressed(:escape, help: "close") { app.is_listing_voters = false }
+    ui.key_help()
+  })
+}
