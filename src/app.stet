@@ -3,6 +3,7 @@
 import zone { LocalTime }
 import ./form { Form, Invalid, Question }
 import ./forms/door_forms
+import ./forms/entry_form
 import ./forms/motion_forms
 import ./forms/notice_form
 import ./forms/people_forms
@@ -20,12 +21,16 @@ pub table Page | key: Char | title: Str {
   rules        | '2'       | "Rules"
   people       | '3'       | "People"
   motions      | '4'       | "Motions"
+  log          | '5'       | "Log"
 }
 
 // What came of the last thing that the secretary did.
 pub type Status = blank | done(Text) | refused(Text)
 
 pub data Refused { message: Text }
+
+// A change that the secretary has yet to confirm.
+pub data Pending { next: Frozen<Proceedings>, summary: Text, warnings: List<Text> }
 
 pub type App {
   // It's frozen because the whole App is copied for each key.
@@ -43,6 +48,7 @@ pub type App {
   pub is_searching: Bool = false,
   pub is_listing_voters: Bool = false,
   pub form: Form? = none,
+  pub readonly pending: Pending? = none,
   pub status: Status = :blank,
 }
 
@@ -82,10 +88,42 @@ pub fn App.show_page(edit self, page: Page) {
   @status = :blank
 }
 
-// Replaces the record, unless the new one has a flaw.
+// Replaces the record, unless the new one has a flaw. If that would change a vote that's already
+// recorded, the secretary is asked first.
 fn App.propose(edit self, changed: Record, summary: Str) {
   next = Proceedings(changed) catch flaw { fail Refused { message: wording.flaw(changed, flaw) } }
-  @proceedings = Frozen.of(next)
+  warnings = changed_votes(@proceedings.value, next)
+  if warnings.is_empty() {
+    @adopt(Frozen.of(next), summary)
+  } else {
+    @pending = Pending { next: Frozen.of(next), summary, warnings }
+  }
+}
+
+fn changed_votes(before: Proceedings, after: Proceedings) -> List<Text> {
+  lost = before.votes_not_in(after)
+  if lost.is_empty() { return [] }
+
+  var lines: List<Text> = ["This changes a vote that's already recorded."]
+  for vote in lost {
+    lines.push("Before: {wording.vote_in_brief(before.record, vote)}")
+  }
+
+  for vote in after.votes_not_in(before) {
+    lines.push("After: {wording.vote_in_brief(after.record, vote)}")
+  }
+
+  lines
+}
+
+pub fn App.confirm(edit self) {
+  if @pending.take() is some(pending) { @adopt(pending.next, pending.summary) }
+}
+
+pub fn App.decline(edit self) { @pending = none }
+
+fn App.adopt(edit self, take next: Frozen<Proceedings>, summary: Str) {
+  @proceedings = next
   @revision += 1
   @status = :done(summary)
 
@@ -100,7 +138,7 @@ fn App.propose(edit self, changed: Record, summary: Str) {
 fn App.log(edit self, entry: Entry) {
   var changed = copy @record()
   changed.add_entry(entry)
-  @propose(changed, "{entry.at.label()} {wording.event(changed, entry.event)}.")
+  @propose(changed, "{wording.entry(changed, entry)}.")
 }
 
 // Records that this person has arrived, or has left if they were present.
@@ -167,6 +205,7 @@ fn App.apply(edit self, form: Form) {
     :proxy(member) => @log(door_forms.read_proxy(form, @record().people, member))
     :revocation(member) => @log(door_forms.read_revocation(form, member))
     :motion(id) => @amend(form, (edit record) => motion_forms.apply(form, id, edit record))
+    :entry(position) => @amend(form, (edit record) => entry_form.apply(form, position, edit record))
     :vote(motion) => {
       entry = motion_forms.read_vote(form, motion)
       @log(entry)

@@ -10,6 +10,18 @@ import ./widgets { bad, label_width, muted, plain, strong }
 
 const dialog_width: ui.Length = :fixed(74)
 
+// Enter doesn't confirm, since it's the key that has just submitted the form.
+pub fn confirmation(edit app: App) {
+  pending = app.pending else return
+  ui.dialog("confirmation", "Are you sure?", width: dialog_width, () => {
+    for warning in pending.warnings { ui.text(warning) }
+    if ui.is_pressed(:char('y'), help: "go ahead") { app.confirm() }
+    if ui.is_pressed(:char('n'), help: "go back") or ui.is_pressed(:escape) { app.decline() }
+    ui.separator()
+    ui.key_help()
+  })
+}
+
 pub fn form_dialog(edit app: App) {
   edit form = app.form else return
 

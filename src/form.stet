@@ -62,6 +62,7 @@ pub type Purpose =
   | revocation(PersonId)
   | motion(MotionId)
   | vote(MotionId)
+  | entry(Size)
 
 pub data Form { purpose: Purpose, title: Text, fields: List<Field>, error: Text = "" }
 

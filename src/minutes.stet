@@ -112,9 +112,7 @@ fn Draft.movements(edit self, record: Record) {
   @lines.push("")
   movements = record.log.filter(entry => entry.event is :movement(_))
   if movements.is_empty() { @write("None.") }
-  for entry in movements {
-    @write("{entry.at.label()} {wording.event(record, entry.event)}")
-  }
+  for entry in movements { @write(wording.entry(record, entry)) }
 
   others = record.people.values().filter(person => not person.is_member)
   if not others.is_empty() {

@@ -165,3 +165,15 @@ pub fn Proceedings.waiting(self) -> List<MotionId> {
     not @votes.any(vote => vote.motion == motion and vote.verdict.is_certified)
   })
 }
+
+// The votes that `other` lacks, or has with other voters or another result.
+pub fn Proceedings.votes_not_in(self, other: Proceedings) -> List<Vote> {
+  @votes.filter(vote => not other.votes.any(candidate => candidate.is_same_as(vote)))
+}
+
+// An entry that has nothing to do with a vote can still change its position, so that's left out.
+fn Vote.is_same_as(self, other: Vote) -> Bool {
+  (@at, @motion, @tally) == (other.at, other.motion, other.tally)
+    and (@turnout, @verdict) == (other.turnout, other.verdict)
+    and @voters == other.voters
+}

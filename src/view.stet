@@ -8,6 +8,7 @@ import ./pages/notice_page
 import ./pages/people_page
 import ./pages/rules_page
 import ./pages/motions_page
+import ./pages/log_page
 import ./widgets { bad, caution, good, plain, strong }
 
 // This runs again after every key or timer, so the state changes only inside a handler.
@@ -21,6 +22,7 @@ pub fn show(edit app: App) {
   if ui.is_pressed(:char('q'), help: "quit") { ui.quit() }
   ui.key_help()
   dialogs.form_dialog(edit app)
+  dialogs.confirmation(edit app)
 }
 
 fn heading(app: App) {
@@ -60,6 +62,7 @@ fn page(edit app: App) {
     :people => people_page.show(edit app)
     :rules => rules_page.show(edit app)
     :motions => motions_page.show(edit app)
+    :log => log_page.show(edit app)
   }
 }
 

@@ -2,7 +2,7 @@
 import ./hall { Electorate, Movement, Presence, ProxyRules }
 import ./notice { Notice }
 import ./proceedings { Flaw, Vote }
-import ./record { Event, Record }
+import ./record { Entry, Event, Record }
 import ./roll { PersonId, Roll }
 import ./subject { Subject }
 import ./verdict { Tally, Turnout, Verdict, base_size, quorum_needed }
@@ -43,7 +43,11 @@ pub fn tally(counted: Tally) -> Text {
   "{counted.in_favor} for, {counted.against} against, {counted.abstaining} abstaining"
 }
 
-pub fn event(record: Record, happened: Event) -> Text {
+pub fn entry(record: Record, logged: Entry) -> Text {
+  "{logged.at.label()} {event(record, logged.event)}"
+}
+
+fn event(record: Record, happened: Event) -> Text {
   match happened {
     :movement(moved) => movement(record, moved)
     :vote(motion, counted) => "Vote on \"{record.motions[motion].title}\": {tally(counted)}"
@@ -58,6 +62,11 @@ fn movement(record: Record, moved: Movement) -> Text {
     :proxy(proxy) => "{people[proxy.member].name} gave a proxy to {people[proxy.holder].name}"
     :revocation(member) => "{people[member].name} revoked their proxy"
   }
+}
+
+pub fn vote_in_brief(record: Record, vote: Vote) -> Text {
+  "{vote.at.label()} {record.motions[vote.motion].title}: {vote.verdict.title}"
+    + " ({vote.turnout.eligible} of {vote.turnout.members} entitled)"
 }
 
 // Gives a vote's verdict, and the numbers that led to it.

@@ -1,0 +1,23 @@
+// The form that corrects an entry's time, and a vote's tally.
+import /src/form { Field, Form }
+import /src/record { Entry, Event, Record }
+import ./door_forms { read_time, time_field }
+import ./motion_forms { read_tally, tally_fields }
+
+pub fn open(position: Size, entry: Entry) -> Form {
+  counts: List<Field> = if entry.event is :vote(_, tally) { tally_fields(tally) } else { [] }
+  Form {
+    purpose: :entry(position),
+    title: "Correction to the entry of {entry.at.label()}",
+    fields: counts + [time_field(entry.at)],
+  }
+}
+
+pub fn apply(form: Form, position: Size, edit record: Record) {
+  event: Event = match record.log[position].event {
+    :vote(motion, _) => :vote(motion, read_tally(form))
+    :movement(movement) => :movement(movement)
+  }
+
+  record.correct_entry(position, Entry { at: read_time(form), event })
+}

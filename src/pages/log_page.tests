@@ -1,0 +1,37 @@
+import /src/desk { Desk, clear, down, escape, save }
+import /src/record { Record }
+import /src/samples { ana, departure, quorate_record, vote_on, well }
+
+fn decided_record() -> Record {
+  quorate_record([vote_on("09:30", well, 3, 1), departure("09:45", ana)])
+}
+
+test "a correction that touches no vote is made at once" {
+  var desk = Desk(decided_record())
+  expect desk.screen("5e{clear}9:31\r").contains("09:31 Ana left")
+}
+
+test "a correction that changes a vote shows how, and waits for y" {
+  var desk = Desk(decided_record())
+  screen = desk.screen("5e{clear}9:29\r\r")
+  expect screen.contains("Before: 09:30 Repair the well: Approved (4 of 5 entitled)")
+  expect screen.contains("After: 09:30 Repair the well: No quorum (3 of 5 entitled)")
+  expect desk.app.record() == decided_record()
+  desk.press("y")
+  expect desk.app.proceedings.waiting().has(well) and desk.app.form is none
+}
+
+test "no page changes a recorded vote without asking" {
+  keys = each(
+    "1e\r\r{clear}2027-03-13{save}",
+    "2{down}e\r\r\r\r\r{clear}4/5{save}",
+    "3aZoe\r",
+    "3t9:15\r{down} ",
+    "4e\r \r",
+    "5{down}e{clear}2{save}",
+  )
+  var desk = Desk(decided_record())
+  expect desk.screen(keys).contains("Before: 09:30")
+  desk.press(each("n", escape))
+  expect desk.app.pending is none and desk.app.record() == decided_record()
+}
