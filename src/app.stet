@@ -12,9 +12,12 @@ import ./hall { Hall, Movement }
 import ./meeting_time { Minute }
 import ./notice { Notice }
 import ./proceedings { Proceedings }
-import ./record { Entry, MotionId, Record }
+import ./record { Entry, Item, MotionId, Record }
 import ./roll { PersonId }
 import ./wording
+
+// Each step holds a copy of the record. An older mistake can be corrected where it's listed.
+const undo_steps = 20
 
 pub table Page | key: Char | title: Str {
   notice       | '1'       | "Notice"
@@ -32,9 +35,12 @@ pub data Refused { message: Text }
 // A change that the secretary has yet to confirm.
 pub data Pending { next: Frozen<Proceedings>, summary: Text, warnings: List<Text> }
 
+type Change { before: Frozen<Proceedings>, summary: Text }
+
 pub type App {
   // It's frozen because the whole App is copied for each key.
   pub readonly proceedings: Frozen<Proceedings>,
+  history: List<Change> = [],
   // Counts the changes to the record, so that the caller knows when to save it.
   pub readonly revision: Int = 0,
   pub save_problem: Text? = none,
@@ -100,6 +106,25 @@ fn App.propose(edit self, changed: Record, summary: Str) {
   }
 }
 
+// A removal always has to be confirmed.
+pub fn App.propose_removal(edit self, item: Item) {
+  name = wording.item(@record(), item)
+  var changed = copy @record()
+  changed.remove(item)
+  next = Proceedings(changed) catch flaw {
+    @status = :refused(match flaw {
+      :unknown_id => "{name} can't be removed while the log or the agenda refers to it."
+      else => "That can't be removed yet. {wording.flaw(changed, flaw)}"
+    })
+
+    return
+  }
+
+  var warnings = changed_votes(@proceedings.value, next)
+  warnings.insert(0, "Remove {name}?")
+  @pending = Pending { next: Frozen.of(next), summary: "Removed {name}.", warnings }
+}
+
 fn changed_votes(before: Proceedings, after: Proceedings) -> List<Text> {
   lost = before.votes_not_in(after)
   if lost.is_empty() { return [] }
@@ -123,7 +148,8 @@ pub fn App.confirm(edit self) {
 pub fn App.decline(edit self) { @pending = none }
 
 fn App.adopt(edit self, take next: Frozen<Proceedings>, summary: Str) {
-  @proceedings = next
+  if @history.size == undo_steps { @history.remove(0) }
+  @history.push(Change { before: replace(edit @proceedings, next), summary })
   @revision += 1
   @status = :done(summary)
 
@@ -133,6 +159,17 @@ fn App.adopt(edit self, take next: Frozen<Proceedings>, summary: Str) {
   } else {
     none
   }
+}
+
+pub fn App.undo(edit self) {
+  change = @history.pop() else {
+    @status = :refused("There's nothing to undo.")
+    return
+  }
+
+  @proceedings = change.before
+  @revision += 1
+  @status = :done("Undone: {change.summary}")
 }
 
 fn App.log(edit self, entry: Entry) {

@@ -4,7 +4,7 @@ import json { Json }
 import ./hall { Movement, ProxyRules }
 import ./meeting_time { Minute }
 import ./notice { Notice }
-import ./roll { Roll }
+import ./roll { PersonId, Roll }
 import ./subject { Subject, land_rights, ordinary_business }
 import ./verdict { Tally }
 
@@ -63,5 +63,16 @@ pub fn Record.correct_entry(edit self, position: Size, entry: Entry) {
   } else {
     @log.remove(position)
     @add_entry(entry)
+  }
+}
+
+pub type Item = person(PersonId) | subject(SubjectId) | motion(MotionId) | entry(Size)
+
+pub fn Record.remove(edit self, item: Item) {
+  match item {
+    :person(removed) => @people.retain((id, _) => id != removed)
+    :subject(removed) => @subjects.retain((id, _) => id != removed)
+    :motion(removed) => @motions.retain((id, _) => id != removed)
+    :entry(position) => @log.remove(position)
   }
 }

@@ -19,6 +19,7 @@ pub fn show(edit app: App) {
   ui.panel("", height: :fill, padding: (1, 0), () => page(edit app))
   status_line(app.status)
   if ui.is_pressed(:char('t'), help: "time") { app.form = door_forms.open_clock(app.set_time) }
+  if ui.is_pressed(:char('u'), help: "undo") { app.undo() }
   if ui.is_pressed(:char('q'), help: "quit") { ui.quit() }
   ui.key_help()
   dialogs.form_dialog(edit app)

@@ -2,7 +2,7 @@
 import ./hall { Electorate, Movement, Presence, ProxyRules }
 import ./notice { Notice }
 import ./proceedings { Flaw, Vote }
-import ./record { Entry, Event, Record }
+import ./record { Entry, Event, Item, Record }
 import ./roll { PersonId, Roll }
 import ./subject { Subject }
 import ./verdict { Tally, Turnout, Verdict, base_size, quorum_needed }
@@ -41,6 +41,15 @@ pub fn voter(people: Roll, member: PersonId, presence: Presence) -> Text {
 
 pub fn tally(counted: Tally) -> Text {
   "{counted.in_favor} for, {counted.against} against, {counted.abstaining} abstaining"
+}
+
+pub fn item(record: Record, named: Item) -> Text {
+  match named {
+    :person(id) => record.people[id].name
+    :subject(id) => "\"{record.subjects[id].name}\""
+    :motion(id) => "\"{record.motions[id].title}\""
+    :entry(position) => "the entry {entry(record, record.log[position])}"
+  }
 }
 
 pub fn entry(record: Record, logged: Entry) -> Text {

@@ -23,4 +23,6 @@ pub fn show(edit app: App) {
   if ui.is_pressed(:char('e'), help: "correct") {
     app.form = entry_form.open(position, app.record().log[position])
   }
+
+  if ui.is_pressed(:char('d'), help: "delete") { app.propose_removal(:entry(position)) }
 }

@@ -73,6 +73,8 @@ fn motion_keys(edit app: App, motion: MotionId) {
   if ui.is_pressed(:char('e'), help: "edit") {
     app.form = motion_forms.open(app.record(), motion, app.record().motions[motion])
   }
+
+  if ui.is_pressed(:char('d'), help: "delete") { app.propose_removal(:motion(motion)) }
 }
 
 // Lists those who could vote when the motion was decided, or else those who could now.

@@ -91,4 +91,6 @@ fn person_keys(edit app: App, hall: Hall, person: PersonId) {
   if ui.is_pressed(:char('e'), help: "edit") {
     app.form = people_forms.open(person, hall.people[person])
   }
+
+  if ui.is_pressed(:char('d'), help: "delete") { app.propose_removal(:person(person)) }
 }

@@ -29,6 +29,10 @@ pub fn show(edit app: App) {
     }
   }
 
+  if chosen is some(id) and ui.is_pressed(:char('d'), help: "delete") {
+    app.propose_removal(:subject(id))
+  }
+
   if ui.is_pressed(:char('a'), help: "add a subject") {
     app.form = rules_forms.open_new_subject(app.record())
   }
