@@ -10,6 +10,7 @@ import ./forms/people_forms
 import ./forms/rules_forms
 import ./hall { Hall, Movement }
 import ./meeting_time { Minute }
+import ./minutes
 import ./notice { Notice }
 import ./proceedings { Proceedings }
 import ./record { Entry, Item, MotionId, Record }
@@ -25,6 +26,7 @@ pub table Page | key: Char | title: Str {
   people       | '3'       | "People"
   motions      | '4'       | "Motions"
   log          | '5'       | "Log"
+  minutes      | '6'       | "Minutes"
 }
 
 // What came of the last thing that the secretary did.
@@ -37,6 +39,8 @@ pub data Pending { next: Frozen<Proceedings>, summary: Text, warnings: List<Text
 
 type Change { before: Frozen<Proceedings>, summary: Text }
 
+type Drafted { revision: Int, lines: Frozen<List<Text>> }
+
 pub type App {
   // It's frozen because the whole App is copied for each key.
   pub readonly proceedings: Frozen<Proceedings>,
@@ -44,6 +48,8 @@ pub type App {
   // Counts the changes to the record, so that the caller knows when to save it.
   pub readonly revision: Int = 0,
   pub save_problem: Text? = none,
+  drafted: Drafted? = none,
+  pub wants_minutes_written: Bool = false,
   pub now: LocalTime,
   // A time that the secretary has set, in place of the computer's.
   pub readonly set_time: Minute? = none,
@@ -87,6 +93,14 @@ pub fn App.time(self) -> Minute? {
 pub fn App.shown_time(self) -> Minute { @time() else @record().log.last()?.at else Minute(0) }
 
 pub fn App.hall(self) -> Hall { @proceedings.hall_at(@shown_time()) }
+
+// The minutes name every voter at every vote, which is too much to draft again for each key.
+pub fn App.minutes(edit self) -> Frozen<List<Text>> {
+  if @drafted is some(drafted) and drafted.revision == @revision { return drafted.lines }
+  lines = Frozen.of(minutes.lines(@proceedings.value))
+  @drafted = Drafted { revision: @revision, lines }
+  lines
+}
 
 pub fn App.show_page(edit self, page: Page) {
   @page = page

@@ -41,6 +41,17 @@ fn autosave(edit state: State) {
   if state.has_new_change() or is_retry_due { state.save() }
 }
 
+// Each draft gets a new file, since the secretary may have edited an earlier one.
+fn write_minutes(edit app: App) {
+  stem = "minutes-{app.record().notice.meets_on}-draft"
+  name = storage.save_numbered(stem, "txt", minutes.text(app.proceedings.value)) catch problem {
+    app.status = :refused("Can't write the minutes: {problem.message}")
+    return
+  }
+
+  app.status = :done("The minutes are in {name}.")
+}
+
 // If the record still can't be saved, this leaves a copy in another file, or else prints it.
 fn save_at_exit(edit state: State) {
   if state.has_new_change() or state.app.save_problem is not none { state.save() }
@@ -65,6 +76,7 @@ fn run_form(path: Path) -> ui.Ending {
       draft.app.now = local.to_local(Clock.now())
       view.show(edit draft.app)
       autosave(edit draft)
+      if replace(edit draft.app.wants_minutes_written, false) { write_minutes(edit draft.app) }
     })
   }) catch e {
     fail Problem { message: "can't use the terminal: {e}" }

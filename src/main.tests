@@ -93,3 +93,12 @@ test "a file that isn't a record is left alone" {
   io.save("assembly.json", "shopping list")
   expect main() == 1 and io.read_text("assembly.json") == "shopping list"
 }
+
+test "w writes the minutes of a record that was opened again" {
+  run_as_written()
+  io.save("assembly.json", storage.encode(samples.quorate_record([])))
+  Stdin.after(1s, "6w")
+  Stdin.after(2s, "q")
+  expect main() == 0
+  expect io.read_text("./minutes-2027-03-14-draft-1.txt").contains("09:00 Ana arrived")
+}

@@ -9,6 +9,7 @@ import ./pages/people_page
 import ./pages/rules_page
 import ./pages/motions_page
 import ./pages/log_page
+import ./pages/minutes_page
 import ./widgets { bad, caution, good, plain, strong }
 
 // This runs again after every key or timer, so the state changes only inside a handler.
@@ -64,6 +65,7 @@ fn page(edit app: App) {
     :rules => rules_page.show(edit app)
     :motions => motions_page.show(edit app)
     :log => log_page.show(edit app)
+    :minutes => minutes_page.show(edit app)
   }
 }
 
