@@ -255,7 +255,12 @@ fn App.apply(edit self, form: Form) {
     }
     :proxy(member) => @log(door_forms.read_proxy(form, @record().people, member))
     :revocation(member) => @log(door_forms.read_revocation(form, member))
-    :motion(id) => @amend(form, (edit record) => motion_forms.apply(form, id, edit record))
+    :motion(id) => {
+      @amend(form, (edit record) => motion_forms.apply(form, id, edit record))
+
+      // A motion from the floor is usually the next one to be voted on.
+      if @record().motions.keys().find(id) is some(row) { @selected = row }
+    }
     :entry(position) => @amend(form, (edit record) => entry_form.apply(form, position, edit record))
     :vote(motion) => {
       entry = motion_forms.read_vote(form, motion)

@@ -4,10 +4,11 @@ import /src/samples {
   vote_on, well,
 }
 
-test "a motion is added under the subject that's chosen, and can be reworded" {
+test "a motion is added under the subject that's chosen, and becomes the selected one" {
   var desk = Desk(record_of([]))
   expect desk.screen("4aLease the quarry\r \r").contains("3. Lease the quarry (Land rights)")
-  expect desk.screen("e pump{save}").contains("1. Repair the well pump (Ordinary business)")
+  expect desk.screen("e road{save}").contains("3. Lease the quarry road (Land rights)")
+  expect desk.screen("v").contains("Vote on Lease the quarry road")
 }
 
 test "the agenda says which motions could be decided now" {
