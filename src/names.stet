@@ -9,14 +9,14 @@ pub fn tidy(typed: Str) -> Text {
 
 expect tidy(" María\t de  la\x1bLuz\n") == "María de la Luz"
 
-// Drops case and accents, which nobody has time to type at the door.
-pub fn search_key(name: Str) -> Text {
-  var key = ""
+// Names are compared without case or accents, which are often left out in a hurry.
+pub fn key(name: Str) -> Text {
+  var plain = ""
   for char in unicode.nfd(unicode.lower(name)).chars {
-    if char is not '\u{300}'..='\u{36f}' { key.push_char(char) }
+    if char is not '\u{300}'..='\u{36f}' { plain.push_char(char) }
   }
 
-  key
+  plain
 }
 
-expect search_key("Ángel MUÑOZ Güemes") == "angel munoz guemes"
+expect key("Ángel MUÑOZ Güemes") == "angel munoz guemes"

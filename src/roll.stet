@@ -1,5 +1,4 @@
 // The members, and anyone else who comes to the assembly.
-import unicode
 import ./names
 
 pub type PersonId = distinct Int
@@ -16,16 +15,16 @@ pub fn is_member(people: Roll, id: PersonId) -> Bool {
 }
 
 pub fn named(people: Roll, name: Str) -> PersonId? {
-  key = unicode.name_key(name)
-  people.keys().first_where(id => unicode.name_key(people[id].name) == key)
+  key = names.key(name)
+  people.keys().first_where(id => names.key(people[id].name) == key)
 }
 
 // Returns those whose names contain every word of the query, in the order of the roll.
 pub fn search(people: Roll, query: Str) -> List<PersonId> {
   if query.is_blank() { return people.keys() }
-  wanted = names.search_key(query)
+  wanted = names.key(query)
   people.keys().filter(id => {
-    name = names.search_key(people[id].name)
+    name = names.key(people[id].name)
     wanted.words().all(word => name.contains(word))
   })
 }

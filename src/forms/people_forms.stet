@@ -1,6 +1,6 @@
 // The forms that put people on the roll and correct them.
-import unicode
 import /src/form { Field, Form, Invalid, Question, choice, line }
+import /src/names
 import /src/record { Record, next_id }
 import /src/roll { Person, PersonId }
 
@@ -27,11 +27,11 @@ pub fn open_new(is_member: Bool) -> Form {
 
 // Returns the names that were added.
 pub fn apply_new(form: Form, is_member: Bool, edit record: Record) -> List<Text> {
-  var taken = Set.of(record.people.map((_, person) => unicode.name_key(person.name)))
+  var taken = Set.of(record.people.map((_, person) => names.key(person.name)))
   first_id = next_id(record.people.map((id, _) => Int(id)))
   added = form.lines(:names)
   for position, name in added {
-    if not taken.add(unicode.name_key(name)) { fail name_taken(:names, name) }
+    if not taken.add(names.key(name)) { fail name_taken(:names, name) }
     record.people[PersonId(first_id + position)] = Person { name, is_member }
   }
 

@@ -1,7 +1,7 @@
 // The forms in which the community supplies its own rules.
-import unicode
 import /src/form { Form, Invalid, Question, choice, line }
 import /src/hall { ProxyRules }
+import /src/names
 import /src/notice { Period }
 import /src/record { Record, SubjectId, next_id }
 import /src/subject { Base, CallRules, Subject, ordinary_business }
@@ -53,10 +53,8 @@ pub fn open_subject(id: SubjectId, subject: Subject) -> Form {
 
 pub fn apply_subject(form: Form, id: SubjectId, edit record: Record) {
   name = form.required(:subject_name)
-  key = unicode.name_key(name)
-  if record.subjects.any(
-    (other, subject) => other != id and unicode.name_key(subject.name) == key
-  ) {
+  key = names.key(name)
+  if record.subjects.any((other, subject) => other != id and names.key(subject.name) == key) {
     fail Invalid { question: :subject_name, message: "Another subject has that name." }
   }
 

@@ -17,7 +17,7 @@ test "names are entered one after another, or pasted as a list" {
 
 test "nobody is listed twice" {
   var desk = Desk(village_record())
-  keys = each("a DARÍO", "a{paste("Zoe\rzoe")}", "e{clear}beto")
+  keys = each("a DARÍO", "aDario", "a{paste("Zoe\rzoe")}", "e{clear}beto")
   expect desk.screen("3{keys}{save}").contains("is already listed")
   expect desk.app.record() == village_record()
 }
