@@ -102,3 +102,20 @@ test "w writes the minutes of a record that was opened again" {
   expect main() == 0
   expect io.read_text("./minutes-2027-03-14-draft-1.txt").contains("09:00 Ana arrived")
 }
+
+test "a save that failed is tried again without another key" {
+  run_as_written()
+  Fs.free_bytes = 0
+  Stdin.after(1s, notice_keys)
+  Stdin.after(9s, "q")
+  (code, was_saved) = tasks.all(
+    () => main(),
+    () => {
+      _ = tasks.sleep(2s)
+      Fs.free_bytes = 1 << 20
+      _ = tasks.sleep(3s)
+      io.exists("assembly.json")
+    },
+  )
+  expect code == 0 and was_saved
+}

@@ -1,0 +1,71 @@
+import json
+import ./desk { Desk, clear, down, escape, save, up }
+import ./minutes
+import ./proceedings { Proceedings }
+import ./record { Record }
+import ./samples { quorate_record, vote_on, well }
+import ./storage
+
+// Single keys, and whole errands, since single keys alone would seldom get through a form.
+const moves: List<Text> = [
+  "1",
+  "2",
+  "3",
+  "4",
+  "5",
+  "6",
+  "a",
+  "d",
+  "e",
+  "g",
+  "n",
+  "p",
+  "r",
+  "t",
+  "u",
+  "v",
+  "w",
+  "y",
+  "/",
+  " ",
+  "\r",
+  "\t",
+  up,
+  down,
+  escape,
+  clear,
+  save,
+  "3aZoe\r",
+  "3pAna{save}",
+  "3r\r",
+  "3{down} ",
+  "4aFence{save}",
+  "4v2\r1{save}",
+  "5d",
+  "5e{clear}9:20{save}",
+  "t{clear}9:10\r",
+]
+
+test "whatever is typed, the record can be reopened, and only y or u changes a past vote" (
+  choices: List<u8>,
+) {
+  var desk = Desk(quorate_record([vote_on("09:30", well, 3, 1)]))
+  for choice in choices {
+    keys = moves[choice % moves.size]
+    before = copy desk.app.proceedings.value
+    desk.press(keys)
+    expect keys is "y" | "u" or before.votes_not_in(desk.app.proceedings.value).is_empty()
+  }
+
+  reopened = Proceedings(json.decode_saved<Record>(storage.encode(desk.app.record())))
+  expect minutes.text(reopened) == minutes.text(desk.app.proceedings.value)
+}
+
+test "every page and dialog can be drawn at any size" (columns: u8, rows: u8) {
+  var desk = Desk(quorate_record([vote_on("09:30", well, 3, 2)]))
+  desk.session.resize((Int(columns), Int(rows)))
+  for keys in ["1e", "2a", "3p", "3/", "4v", "4w", "5d", "6"] {
+    desk.press(keys)
+    desk.press(escape)
+  }
+}
