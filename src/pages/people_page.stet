@@ -16,9 +16,12 @@ pub fn show(edit app: App) {
   attendance = wording.attendance(hall.electorate(allows_proxies: true), member_count(hall.people))
   ui.text("Attendance: {attendance}", style: strong)
   search_line(edit app)
-  if hall.people.is_empty() { ui.text("Press a to enter the roll.", style: muted) }
-
   listed = roll.search(hall.people, app.search)
+  if listed.is_empty() {
+    advice = if hall.people.is_empty() { "Press a to enter the roll." } else { "Nobody matches." }
+    ui.text(advice, style: muted)
+  }
+
   app.selected = ui.table_list(
     "people",
     columns,

@@ -41,7 +41,7 @@ test "a search ignores accents and case, and the keys act on what it found" {
 
 test "the letters of a search aren't shortcuts" {
   var desk = Desk(village_record())
-  desk.press("3/qa1\re")
+  expect desk.screen("3/qa1\re").contains("Nobody matches.")
   expect not desk.session.has_quit() and desk.app.form is none and desk.app.page is :people
 }
 
