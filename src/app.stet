@@ -70,14 +70,7 @@ pub fn App.new(take saved: Proceedings, now: LocalTime) -> App {
 
 // A new record begins by asking for its notice.
 pub fn App.blank(now: LocalTime) -> App {
-  notice = Notice {
-    community: "",
-    place: "",
-    call: :first,
-    posted_on: now.date,
-    meets_on: now.date,
-  }
-
+  notice = Notice.placeholder(now.date)
   empty = Proceedings(Record.new(notice)) catch _ { panic("an empty record has no flaw") }
   App { proceedings: Frozen.of(empty), now, form: notice_form.open(notice) }
 }

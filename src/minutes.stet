@@ -51,7 +51,12 @@ pub fn text(proceedings: Proceedings) -> Text { lines(proceedings).join("\n") + 
 fn Draft.opening(edit self, record: Record) {
   notice = record.notice
   @write("DRAFT MINUTES OF THE ASSEMBLY")
-  @write(notice.community)
+  if notice.is_placeholder() {
+    @write("THE NOTICE HASN'T BEEN ENTERED, so these dates are only placeholders.")
+  } else {
+    @write(notice.community)
+  }
+
   @new_paragraph("Date: {notice.meets_on}, on {wording.call(notice)}")
   if notice.call is :second(first_meeting) { @write("First called for: {first_meeting}") }
   if not notice.place.is_empty() { @write("Place: {notice.place}") }

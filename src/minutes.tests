@@ -1,3 +1,4 @@
+import ./notice { Notice }
 import ./samples {
   ana, arrival, beto, celia, dario, departure, first_call, guest, parcels, proxy, record_of,
   vote_on, well,
@@ -105,4 +106,9 @@ test "a matter that must wait is listed with its reason" {
 
 test "an empty record has minutes too" {
   expect text(Proceedings(Record.new(first_call()))).count("None.") == 3
+}
+
+test "the minutes don't pass off a missing notice as a real one" {
+  record = Record.new(Notice.placeholder(first_call().meets_on))
+  expect text(Proceedings(record)).contains("THE NOTICE HASN'T BEEN ENTERED")
 }

@@ -7,6 +7,13 @@ pub type Call = first | second(Date)
 
 pub data Notice { community: Text, place: Text, call: Call, posted_on: Date, meets_on: Date }
 
+// A new record has this until the secretary fills in the form, which requires a community.
+pub fn Notice.placeholder(today: Date) -> Notice {
+  Notice { community: "", place: "", call: :first, posted_on: today, meets_on: today }
+}
+
+pub fn Notice.is_placeholder(self) -> Bool { @community.is_empty() }
+
 pub fn Notice.days_given(self) -> Int { @meets_on.day_number() - @posted_on.day_number() }
 
 pub table DateProblem      | message: Str {

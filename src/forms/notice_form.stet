@@ -5,8 +5,7 @@ import /src/notice { Call, Notice }
 import /src/record { Record }
 
 pub fn open(notice: Notice) -> Form {
-  // Until this form has been filled in once, the date of posting is only a placeholder.
-  posted_on = if notice.community.is_empty() { "" } else { "{notice.posted_on}" }
+  posted_on = if notice.is_placeholder() { "" } else { "{notice.posted_on}" }
   first_meeting = if notice.call is :second(date) { "{date}" } else { "" }
   Form {
     purpose: :notice,

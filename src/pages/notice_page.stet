@@ -13,7 +13,7 @@ pub fn show(edit app: App) {
 
 fn facts(record: Record) {
   notice = record.notice
-  if notice.community.is_empty() { return ui.text("Press e to enter the notice.") }
+  if notice.is_placeholder() { return ui.text("Press e to enter the notice.") }
 
   fact("Community", notice.community)
   fact("Place", notice.place)
