@@ -30,6 +30,11 @@ pub type Flaw =
 pub type Proceedings { pub readonly record: Record, pub readonly votes: List<Vote> }
   claim every vote in @votes { is_faithful(@record, vote) }
 
+  // No vote in the log is passed over.
+  claim every position, entry in @record.log {
+    if entry.event is :vote(_, _) { @votes.any(vote => vote.position == position) }
+  }
+
 // The vote is one that's in the log. Its voters are exactly those whom the entries before it
 // entitle, whatever comes later, and its verdict is the one for that many voters.
 spec fn is_faithful(record: Record, vote: Vote) -> Bool {
@@ -74,17 +79,6 @@ fn is_known(record: Record, event: Event) -> Bool {
 }
 
 fn judge_votes(record: Record) -> List<Vote> {
-  claim if succeeds {
-    every vote in result { is_faithful(record, vote) }
-  }
-
-  // No vote in the log is passed over.
-  claim if succeeds {
-    every position, entry in record.log {
-      if entry.event is :vote(_, _) { result.any(vote => vote.position == position) }
-    }
-  }
-
   var hall = Hall.new(record.people, record.proxy_rules), votes = List<Vote>()
   for position, entry in record.log {
     invariant identical(hall.people, record.people)

@@ -11,6 +11,8 @@ pub type Roll = Map<PersonId, Person>
 pub fn member_count(people: Roll) -> Size { people.count((_, person) => person.is_member) }
 
 pub fn is_member(people: Roll, id: PersonId) -> Bool {
+  claim result == (people.has(id) and people[id].is_member)
+
   people.get(id) is some(person) and person.is_member
 }
 
