@@ -19,3 +19,26 @@
 5. A tally larger than the eligible attendance is never certified.
 6. Every motion that wasn't decided is in the minutes as waiting for another meeting.
 7. What the secretary has entered is saved, or the screen says that it isn't.
+
+## Other rules
+- A file is one meeting. Nothing is carried over to the next, not even to a second call.
+- The roll and the rules hold for the whole meeting, so changing them judges earlier votes again. Any
+  change that would alter a recorded vote is shown first, and needs `y`. Undo doesn't ask.
+- A quorum is a share of all the members on the roll. Guests aren't counted.
+- Notice is the difference between the two dates in calendar days, and both ends of a period count.
+  A second call can't be posted before the day of the first meeting.
+- Two people can't have names that differ only in case, accents or spacing.
+- A member has one proxy at a time, and its holder can't pass it on. A suspended proxy still counts
+  toward its holder's limit.
+- Entries for the same minute are in the order in which they were made.
+- The computer's clock is used on the day of the meeting and until 06:00 the next morning. On other
+  days the first arrival or departure asks for the time, which is then held. A held time moves up to
+  any later vote.
+- A motion can be put again until a tally is certified. The minutes keep every attempt.
+- If a vote has several faults, the one that's named is the first of notice, quorum and tally.
+- A change is refused if it would make a later entry impossible. So to add a forgotten absence before
+  someone's recorded departure, delete that departure first, and enter it again afterward.
+- A person, a motion or a subject can't be deleted while the log or the agenda refers to it.
+- Undo goes back 20 changes, and only within one run.
+- A file that another program has changed isn't overwritten. If the record can't be saved at exit,
+  it goes to unsaved-assembly-N.json in the working folder, or else is printed, and the exit code is 1.
