@@ -27,7 +27,8 @@
 - A quorum is a share of all the members on the roll. Guests aren't counted.
 - Notice is the difference between the two dates in calendar days, and both ends of a period count.
   A second call can't be posted before the day of the first meeting.
-- Two people can't have names that differ only in case, accents or spacing.
+- Two people can't have names that differ only in case, accents, spacing or characters that can't be
+  seen. So "De León" and "Deleon" are one name.
 - A member has one proxy at a time, and its holder can't pass it on. A suspended proxy still counts
   toward its holder's limit.
 - Entries for the same minute are in the order in which they were made.

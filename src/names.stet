@@ -2,21 +2,36 @@
 import unicode
 
 // Leaves one space between words, and drops whatever could disturb a terminal or a printed page.
+// A word that can't be seen at all is dropped too.
 pub fn tidy(typed: Str) -> Text {
   words = unicode.split_where(typed, char => char.is_space() or char.is_unsafe_to_print())
-  words.filter(word => not word.is_empty()).join(" ")
+  words.filter(word => not word.chars.all(is_invisible)).join(" ")
 }
 
 expect tidy(" María\t de  la\x1bLuz\n") == "María de la Luz"
 
-// Names are compared without case or accents, which are often left out in a hurry.
-pub fn key(name: Str) -> Text {
+// Pasted text often has such characters, like the zero-width space. They're kept inside a word,
+// since some scripts are spelled with them.
+fn is_invisible(char: Char) -> Bool { Int(char) > 0x7f and unicode.is_default_ignorable(char) }
+
+// Leaves out case and accents, as people do in a hurry, and what can't be seen.
+pub fn fold(name: Str) -> Text {
   var plain = ""
-  for char in unicode.nfd(unicode.lower(name)).chars {
-    if char is not '\u{300}'..='\u{36f}' { plain.push_char(char) }
+  for char in unicode.fold_full(unicode.nfkd(name)).chars {
+    if char is not '\u{300}'..='\u{36f}' and not is_invisible(char) { plain.push_char(char) }
   }
 
   plain
 }
 
-expect key("Ángel MUÑOZ Güemes") == "angel munoz guemes"
+expect fold("Ángel MUÑOZ Güemes") == "angel munoz guemes"
+
+// Two names are the same if they have the same key, which leaves out their spacing too.
+pub fn key(name: Str) -> Text {
+  var joined = ""
+  for char in fold(name).chars {
+    if not char.is_space() and not char.is_unsafe_to_print() { joined.push_char(char) }
+  }
+
+  joined
+}

@@ -24,9 +24,9 @@ pub fn named(people: Roll, name: Str) -> PersonId? {
 // Returns those whose names contain every word of the query, in the order of the roll.
 pub fn search(people: Roll, query: Str) -> List<PersonId> {
   if query.is_blank() { return people.keys() }
-  wanted = names.key(query)
+  wanted = names.fold(query)
   people.keys().filter(id => {
-    name = names.key(people[id].name)
+    name = names.fold(people[id].name)
     wanted.words().all(word => name.contains(word))
   })
 }

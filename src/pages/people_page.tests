@@ -22,6 +22,20 @@ test "nobody is listed twice" {
   expect desk.app.record() == village_record()
 }
 
+test "a pasted name isn't a new one because of a character that can't be seen" {
+  var desk = Desk(village_record())
+  name = each("Da\u{200b}río", "Darío\u{feff}", "Da\u{200e}río")
+  expect desk.screen("3{each("a", "g", "e{clear}")}{paste(name)}{save}")
+    .contains("is already listed")
+  expect desk.app.record() == village_record()
+}
+
+test "a name that can't be seen is blank" {
+  var desk = Desk(village_record())
+  expect desk.screen("3{each("a", "e{clear}")}{paste("\u{200b}")}{save}").contains("can't be blank")
+  expect desk.app.record() == village_record()
+}
+
 test "a name and a membership can be corrected" {
   var desk = Desk(village_record())
   desk.press("3e María\r \r")
