@@ -21,6 +21,7 @@ pub data Vote {
 // Why a record can't be an account of a real meeting.
 pub type Flaw =
   | dates(DateProblem)
+  | listed_twice(PersonId)
   | unknown_id
   | out_of_order
   | impossible(Minute, Refusal)
@@ -29,6 +30,9 @@ pub type Flaw =
 // A record that has no flaw, and the result of each vote in it.
 pub type Proceedings { pub readonly record: Record, pub readonly votes: List<Vote> }
   claim every vote in @votes { is_faithful(@record, vote) }
+
+  // Votes are counted by id, so one person mustn't have two.
+  claim roll.has_distinct_names(@record.people)
 
   // No vote in the log is passed over.
   claim every position, entry in @record.log {
@@ -57,6 +61,7 @@ pub fn Proceedings.new(take record: Record) -> Proceedings {
   claim if succeeds { identical(result.record, old record) }
 
   if record.notice.date_problem() is some(problem) { fail Flaw.dates(problem) }
+  if roll.listed_twice(record.people) is some(person) { fail Flaw.listed_twice(person) }
   if not has_only_known_ids(record) { fail Flaw.unknown_id }
   if not record.log.map(entry => entry.at).is_sorted() { fail Flaw.out_of_order }
 

@@ -62,6 +62,14 @@ test "a file that was edited into something impossible is refused" {
   expect open("a.json") fails Problem { .. }
 }
 
+test "a file that lists someone twice is refused, and the message says who" {
+  (other, spelling) = (each("Elena", "Gil"), each("Darío", "DARIO", "Darío\u{200b}"))
+  io.save("a.json", encode(busy_record()).replace(other, spelling))
+  expect open("a.json") fails Problem {
+    message: "that record can't be right. {spelling} is listed twice.",
+  }
+}
+
 test "a numbered file never replaces an earlier one" {
   expect save_numbered("draft", "txt", "first") == "draft-1.txt"
   expect save_numbered("draft", "txt", "second") == "draft-2.txt"

@@ -1,5 +1,6 @@
 // The sentences that the screen and the minutes share.
 import ./hall { Electorate, Movement, Presence, ProxyRules }
+import ./names
 import ./notice { Notice }
 import ./proceedings { Flaw, Vote }
 import ./record { Entry, Event, Item, Record }
@@ -110,6 +111,7 @@ fn majority_reason(subject: Subject, turnout: Turnout, counted: Tally) -> Text {
 pub fn flaw(record: Record, found: Flaw) -> Text {
   match found {
     :dates(problem) => problem.message
+    :listed_twice(person) => "{names.tidy(record.people[person].name)} is listed twice."
     :unknown_id => "It refers to a person, a motion or a subject that isn't in the record."
     :out_of_order => "The log isn't in order of time."
     :impossible(at, refusal) =>
