@@ -110,6 +110,20 @@ pub fn Hall.presence(self, person: PersonId, allows_proxies: Bool) -> Presence? 
 // The members who are entitled to vote. Since it's a map, nobody can be in it twice.
 pub type Electorate = Map<PersonId, Presence>
 
+// Every proxy that's counted is held by someone who may hold it, and nobody casts too many.
+pub spec fn obeys_proxy_rules(people: Roll, rules: ProxyRules, voters: Electorate) -> Bool {
+  every member, presence in voters {
+    if presence is :by_proxy(holder) {
+      holder != member and (is_member(people, holder) or not rules.holder_must_be_member)
+    }
+  }
+    and if rules.max_per_holder is some(most) {
+      every holder: PersonId {
+        voters.values().count(presence => presence == :by_proxy(holder)) <= most
+      }
+    }
+}
+
 pub fn Hall.electorate(self, allows_proxies: Bool) -> Electorate {
   claim every person: PersonId { result.get(person) == @presence(person, allows_proxies) }
 
@@ -125,4 +139,38 @@ pub fn Hall.electorate(self, allows_proxies: Bool) -> Electorate {
   }
 
   voters
+}
+
+pub proof fn electorate_obeys_proxy_rules(hall: Hall, allows_proxies: Bool, voters: Electorate) {
+  require every person: PersonId { voters.get(person) == hall.presence(person, allows_proxies) }
+
+  claim obeys_proxy_rules(hall.people, hall.rules, voters)
+
+  prove every member, presence in voters {
+    if presence is :by_proxy(holder) { hall.holders.get(member) == some(holder) }
+  }
+
+  prove every holder: PersonId {
+    voters.values().count(presence => presence == :by_proxy(holder))
+      <= hall.holders.values().count(other => other == holder)
+  } by {
+    casts_no_more_than_held(voters, hall.holders, holder)
+  }
+}
+
+proof fn casts_no_more_than_held(
+  voters: Electorate,
+  holders: Map<PersonId, PersonId>,
+  holder: PersonId,
+) {
+  require every member, presence in voters {
+    if presence == :by_proxy(holder) { holders.get(member) == some(holder) }
+  }
+
+  claim voters.values().count(presence => presence == :by_proxy(holder))
+    <= holders.values().count(other => other == holder)
+
+  cast = voters.entry_list().filter(entry => entry.value == :by_proxy(holder))
+  held = holders.entry_list().filter(entry => entry.value == holder)
+  pigeonhole(cast, entry => entry.key, held.map(entry => entry.key))
 }

@@ -1,6 +1,6 @@
 // Plays a record's log from the start, and judges each vote by the hall as it was then.
 import ./entitlement { holder_of, is_present, right_to_vote }
-import ./hall { Electorate, Hall, Refusal }
+import ./hall { Electorate, Hall, Refusal, electorate_obeys_proxy_rules, obeys_proxy_rules }
 import ./meeting_time { Minute }
 import ./notice { DateProblem }
 import ./record { Event, MotionId, Record }
@@ -30,6 +30,10 @@ pub type Flaw =
 // A record that has no flaw, and the result of each vote in it.
 pub type Proceedings { pub readonly record: Record, pub readonly votes: List<Vote> }
   claim every vote in @votes { is_faithful(@record, vote) }
+
+  claim every vote in @votes {
+    obeys_proxy_rules(@record.people, @record.proxy_rules, vote.voters)
+  }
 
   // Votes are counted by id, so one person mustn't have two.
   claim roll.has_distinct_names(@record.people)
@@ -86,7 +90,7 @@ fn is_known(record: Record, event: Event) -> Bool {
 fn judge_votes(record: Record) -> List<Vote> {
   var hall = Hall.new(record.people, record.proxy_rules), votes = List<Vote>()
   for position, entry in record.log {
-    invariant identical(hall.people, record.people)
+    invariant identical(hall.people, record.people) and hall.rules == record.proxy_rules
     invariant every person: PersonId {
       hall.present.has(person) == is_present(record.log[..position], person)
     }
@@ -96,6 +100,9 @@ fn judge_votes(record: Record) -> List<Vote> {
     }
 
     invariant every vote in votes { is_faithful(record, vote) }
+    invariant every vote in votes {
+      obeys_proxy_rules(record.people, record.proxy_rules, vote.voters)
+    }
 
     match entry.event {
       :movement(movement) => hall.apply(movement) catch refusal {
@@ -122,8 +129,11 @@ fn judge_vote(
   motion: MotionId,
   tally: Tally,
 ) -> Vote {
+  claim obeys_proxy_rules(hall.people, hall.rules, result.voters)
+
   subject = record.subject_of(motion)
   voters = hall.electorate(subject.allows_proxies)
+  proof electorate_obeys_proxy_rules(hall, subject.allows_proxies, voters)
   turnout = Turnout { members: member_count(record.people), eligible: voters.size }
   verdict = judge(subject, record.notice, turnout, tally)
   Vote { position, at, motion, tally, voters, turnout, verdict }
