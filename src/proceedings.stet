@@ -43,6 +43,35 @@ pub type Proceedings { pub readonly record: Record, pub readonly votes: List<Vot
     if entry.event is :vote(_, _) { @votes.any(vote => vote.position == position) }
   }
 
+  // The votes are in the order of the log, so none is judged twice.
+  claim are_in_order(@votes)
+
+  // Once a motion is decided, it isn't put again.
+  claim are_final(@votes)
+
+  // No motion is both approved and rejected.
+  claim every vote in @votes {
+    every other in @votes {
+      if vote.verdict is :approved and other.verdict is :rejected { vote.motion != other.motion }
+    }
+  }
+
+spec fn are_in_order(votes: [Vote]) -> Bool {
+  every later in 0..votes.size {
+    every earlier in 0..later { votes[earlier].position < votes[later].position }
+  }
+}
+
+spec fn are_final(votes: [Vote]) -> Bool {
+  every later in 0..votes.size {
+    every earlier in 0..later {
+      if votes[earlier].verdict is :approved | :rejected {
+        votes[earlier].motion != votes[later].motion
+      }
+    }
+  }
+}
+
 // The vote is one that's in the log. Its voters are exactly those whom the entries before it
 // entitle, whatever comes later, and its verdict is the one for that many voters.
 spec fn is_faithful(record: Record, vote: Vote) -> Bool {
@@ -104,6 +133,9 @@ fn judge_votes(record: Record) -> List<Vote> {
       obeys_proxy_rules(record.people, record.proxy_rules, vote.voters)
     }
 
+    invariant every vote in votes { vote.position < position }
+    invariant are_in_order(votes) and are_final(votes)
+
     match entry.event {
       :movement(movement) => hall.apply(movement) catch refusal {
         fail Flaw.impossible(entry.at, refusal)
@@ -158,6 +190,20 @@ pub fn Proceedings.foresee(self, hall: Hall, at: Minute, motion: MotionId, tally
 
 // A motion can be put again until it's decided, so its last vote is the one that stands.
 pub fn Proceedings.last_vote(self, motion: MotionId) -> read Vote? {
+  claim (result is none) == every vote in @votes { vote.motion != motion }
+  claim if result is some(last) {
+    last.motion == motion and @votes.any(vote => identical(vote, last)) and every vote in @votes {
+      if vote.motion == motion { vote.position <= last.position }
+    }
+  }
+
+  // A decision is never hidden behind another attempt.
+  claim every vote in @votes {
+    if vote.motion == motion and vote.verdict is :approved | :rejected {
+      result is some(last) and identical(last, vote)
+    }
+  }
+
   @votes.last_where(vote => vote.motion == motion)
 }
 
