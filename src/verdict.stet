@@ -68,18 +68,49 @@ pub spec fn follows_the_rules(
   turnout: Turnout,
   tally: Tally,
 ) -> Bool {
-  counted = tally.in_favor + tally.against + tally.abstaining
-  if is_duly_convened(subject, notice, turnout) and 1 <= counted <= turnout.eligible {
+  if is_certifiable(subject, notice, turnout.members, turnout.eligible, tally) {
     if has_majority(subject, turnout, tally) { verdict is :approved } else { verdict is :rejected }
   } else {
-    verdict is not :approved and verdict is not :rejected
+    names_first_fault(verdict, subject, notice, turnout, tally)
   }
 }
 
-spec fn is_duly_convened(subject: Subject, notice: Notice, turnout: Turnout) -> Bool {
+pub spec fn is_certifiable(
+  subject: Subject,
+  notice: Notice,
+  members: Int,
+  eligible: Int,
+  tally: Tally,
+) -> Bool {
+  has_due_notice(subject, notice)
+    and has_quorum(subject, notice, members, eligible)
+    and 1 <= tally.in_favor + tally.against + tally.abstaining <= eligible
+}
+
+spec fn names_first_fault(
+  verdict: Verdict,
+  subject: Subject,
+  notice: Notice,
+  turnout: Turnout,
+  tally: Tally,
+) -> Bool {
+  if not has_due_notice(subject, notice) { return verdict is :improper_notice }
+  if not has_quorum(subject, notice, turnout.members, turnout.eligible) {
+    return verdict is :no_quorum
+  }
+
+  if tally.in_favor + tally.against + tally.abstaining == 0 { return verdict is :no_votes }
+  verdict is :tally_too_large
+}
+
+spec fn has_due_notice(subject: Subject, notice: Notice) -> Bool {
   rules = if notice.call is :first { subject.first_call } else { subject.second_call }
   rules.notice.allows(notice.meets_on.day_number() - notice.posted_on.day_number())
-    and rules.quorum.is_met(turnout.eligible, turnout.members)
+}
+
+spec fn has_quorum(subject: Subject, notice: Notice, members: Int, eligible: Int) -> Bool {
+  rules = if notice.call is :first { subject.first_call } else { subject.second_call }
+  eligible >= 1 and rules.quorum.is_met(eligible, members)
 }
 
 spec fn has_majority(subject: Subject, turnout: Turnout, tally: Tally) -> Bool {
