@@ -39,3 +39,7 @@ pub spec fn right_to_vote(
 
   none
 }
+
+pub spec fn eligible_count(people: Roll, log: [Entry], allows_proxies: Bool) -> Int {
+  people.keys().count(person => right_to_vote(people, log, allows_proxies, person) is not none)
+}

@@ -31,7 +31,9 @@ pub type Hall {
 }
   // Every proxy in force is one that the community's rules allow.
   claim every member, holder in @holders {
-    member != holder and (is_member(@people, holder) or not @rules.holder_must_be_member)
+    is_member(@people, member)
+      and member != holder
+      and (is_member(@people, holder) or not @rules.holder_must_be_member)
   }
   claim if @rules.max_per_holder is some(most) {
     every person: PersonId { @holders.values().count(holder => holder == person) <= most }
@@ -41,7 +43,17 @@ pub fn Hall.new(take people: Roll, rules: ProxyRules) -> Hall {
   Hall { people, rules, present: Set(), holders: Map() }
 }
 
+pub spec fn Hall.allows(self, movement: Movement) -> Bool {
+  match movement {
+    :arrival(person) => not @present.has(person)
+    :departure(person) => @present.has(person)
+    :proxy(proxy) => @proxy_refusal(proxy) is none
+    :revocation(person) => @holders.has(person)
+  }
+}
+
 pub fn Hall.apply(edit self, movement: Movement) {
+  claim succeeds == (old self).allows(movement)
   claim if fails { identical(self, old self) }
 
   match movement {

@@ -1,10 +1,15 @@
 // Plays a record's log from the start, and judges each vote by the hall as it was then.
-import ./entitlement { holder_of, is_present, right_to_vote }
-import ./hall { Electorate, Hall, Refusal, electorate_obeys_proxy_rules, obeys_proxy_rules }
+part proofs/proceedings
+
+import ./entitlement { eligible_count, holder_of, is_present, right_to_vote }
+import ./hall {
+  Electorate, Hall, Movement, Refusal, electorate_obeys_proxy_rules, obeys_proxy_rules,
+}
 import ./meeting_time { Minute }
 import ./notice { DateProblem }
-import ./record { Event, MotionId, Record }
-import ./roll { PersonId, member_count }
+import ./possibility { can_follow, is_decided, is_possible, proxies_held, would_decide }
+import ./record { Entry, Event, MotionId, Record, is_in_time_order }
+import ./roll { PersonId, Roll, member_count }
 import ./verdict { Tally, Turnout, Verdict, judge }
 
 pub data Vote {
@@ -91,6 +96,8 @@ spec fn is_faithful(record: Record, vote: Vote) -> Bool {
 }
 
 pub fn Proceedings.new(take record: Record) -> Proceedings {
+  // A record is refused only if it can't be true.
+  claim succeeds == is_possible(old record)
   claim if succeeds { identical(result.record, old record) }
 
   if record.notice.date_problem() is some(problem) { fail Flaw.dates(problem) }
@@ -98,6 +105,7 @@ pub fn Proceedings.new(take record: Record) -> Proceedings {
   if not has_only_known_ids(record) { fail Flaw.unknown_id }
   if not record.log.map(entry => entry.at).is_sorted() { fail Flaw.out_of_order }
 
+  prove is_in_time_order(record.log)
   votes = judge_votes(record)
   Proceedings { record, votes }
 }
@@ -116,16 +124,43 @@ fn is_known(record: Record, event: Event) -> Bool {
   }
 }
 
+// The hall is the one that the entries in `log` lead to.
+spec fn is_hall_after(record: Record, log: [Entry], hall: Hall) -> Bool {
+  identical(hall.people, record.people)
+    and hall.rules == record.proxy_rules
+    and every person: PersonId { hall.present.has(person) == is_present(log, person) }
+    and every person: PersonId { hall.holders.get(person) == holder_of(log, person) }
+}
+
 fn judge_votes(record: Record) -> List<Vote> {
+  proved require has_only_known_ids(record)
+
+  claim succeeds == every position, entry in record.log {
+    can_follow(record, record.log[..position], entry.event)
+  }
+
+  claim if succeeds {
+    are_in_order(result)
+      and are_final(result)
+      and every vote in result {
+        is_faithful(record, vote)
+          and obeys_proxy_rules(record.people, record.proxy_rules, vote.voters)
+      }
+      and every position, entry in record.log {
+        if entry.event is :vote(_, _) { result.any(vote => vote.position == position) }
+      }
+  }
+
   var hall = Hall.new(record.people, record.proxy_rules), votes = List<Vote>()
   for position, entry in record.log {
-    invariant identical(hall.people, record.people) and hall.rules == record.proxy_rules
-    invariant every person: PersonId {
-      hall.present.has(person) == is_present(record.log[..position], person)
+    invariant is_hall_after(record, record.log[..position], hall)
+    invariant every done in 0..position {
+      can_follow(record, record.log[..done], record.log[done].event)
     }
 
-    invariant every person: PersonId {
-      hall.holders.get(person) == holder_of(record.log[..position], person)
+    invariant every motion: MotionId {
+      is_decided(record, record.log[..position], motion)
+        == votes.any(vote => vote.motion == motion and vote.verdict.is_certified)
     }
 
     invariant every vote in votes { is_faithful(record, vote) }
@@ -137,15 +172,18 @@ fn judge_votes(record: Record) -> List<Vote> {
     invariant are_in_order(votes) and are_final(votes)
 
     match entry.event {
-      :movement(movement) => hall.apply(movement) catch refusal {
-        fail Flaw.impossible(entry.at, refusal)
+      :movement(movement) => {
+        proof hall_refuses_the_impossible(record, record.log[..position], hall, movement)
+        hall.apply(movement) catch refusal { fail Flaw.impossible(entry.at, refusal) }
       }
       :vote(motion, tally) => {
         if votes.any(vote => vote.motion == motion and vote.verdict.is_certified) {
           fail Flaw.already_decided(entry.at, motion)
         }
 
-        votes.push(judge_vote(record, hall, position, entry.at, motion, tally))
+        vote = judge_vote(record, hall, position, entry.at, motion, tally)
+        proof certified_if_it_decides(record, vote)
+        votes.push(vote)
       }
     }
   }

@@ -17,6 +17,12 @@ pub type Event = movement(Movement) | vote(MotionId, Tally)
 
 pub data Entry { at: Minute, event: Event }
 
+pub spec fn is_in_time_order(log: [Entry]) -> Bool {
+  every later in 0..log.size {
+    every earlier in 0..later { log[earlier].at <= log[later].at }
+  }
+}
+
 pub data Record {
   notice: Notice,
   proxy_rules: ProxyRules,
