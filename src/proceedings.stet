@@ -99,6 +99,8 @@ pub fn Proceedings.new(take record: Record) -> Proceedings {
   // A record is refused only if it can't be true.
   claim succeeds == is_possible(old record)
   claim if succeeds { identical(result.record, old record) }
+  claim never panics
+  claim terminates
 
   if record.notice.date_problem() is some(problem) { fail Flaw.dates(problem) }
   if roll.listed_twice(record.people) is some(person) { fail Flaw.listed_twice(person) }
