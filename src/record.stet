@@ -55,14 +55,58 @@ pub fn Record.subject_of(self, motion: MotionId) -> read Subject {
 
 // An entry that's made late goes where its time puts it.
 pub fn Record.position_for(self, at: Minute) -> Size {
+  claim result <= @log.size
+  claim if is_in_time_order(@log) {
+    every position, entry in @log { (position < result) == (entry.at <= at) }
+  }
+
   @log.partition_point(earlier => earlier.at <= at)
 }
 
-pub fn Record.add_entry(edit self, entry: Entry) { @log.insert(@position_for(entry.at), entry) }
+// All that had happened by the end of this minute.
+pub spec fn entries_until(log: [Entry], at: Minute) -> [Entry] {
+  log.filter(entry => entry.at <= at)
+}
+
+// The log with one more entry, after those of its minute or earlier, and before all the others.
+pub spec fn with_entry(log: [Entry], added: Entry) -> [Entry] {
+  entries_until(log, added.at) + [added] + log.filter(entry => entry.at > added.at)
+}
+
+pub fn Record.add_entry(edit self, entry: Entry) {
+  claim if is_in_time_order(old @log) {
+    @log == with_entry(old @log, entry) and is_in_time_order(@log)
+  }
+
+  claim identical(self, Record { ..old self, log: @log })
+
+  position = @position_for(entry.at)
+  proof splits_at(@log, entry.at, position)
+  @log.insert(position, entry)
+}
+
+pub proof fn splits_at(log: [Entry], at: Minute, split: Int) {
+  claim if 0 <= split <= log.size
+      and every position, entry in log { (position < split) == (entry.at <= at) } {
+    entries_until(log, at) == log[..split] and log.filter(entry => entry.at > at) == log[split..]
+  }
+}
 
 // The entry keeps its place among those of the same minute, unless its time changes.
 pub fn Record.correct_entry(edit self, position: Size, entry: Entry) {
   require position < @log.size
+
+  claim if is_in_time_order(old @log) {
+    is_in_time_order(@log)
+      and @log
+        == if (old @log)[position].at == entry.at {
+          (old @log).with_item_at(position, entry)
+        } else {
+          with_entry((old @log).without(position), entry)
+        }
+  }
+
+  claim identical(self, Record { ..old self, log: @log })
 
   if @log[position].at == entry.at {
     @log[position] = entry
