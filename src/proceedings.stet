@@ -8,7 +8,10 @@ import ./hall {
 import ./meeting_time { Minute }
 import ./notice { DateProblem }
 import ./possibility { can_follow, is_decided, is_possible, proxies_held, would_decide }
-import ./record { Entry, Event, MotionId, Record, is_in_time_order }
+import ./record {
+  Entry, Event, MotionId, Record, adds_entry, entries_until, is_in_time_order, splits_at,
+  with_entry,
+}
 import ./roll { PersonId, Roll, member_count }
 import ./verdict { Tally, Turnout, Verdict, judge }
 
@@ -39,6 +42,11 @@ pub type Proceedings { pub readonly record: Record, pub readonly votes: List<Vot
   claim every vote in @votes {
     obeys_proxy_rules(@record.people, @record.proxy_rules, vote.voters)
   }
+
+  // So a position in the log stands for a time.
+  claim is_in_time_order(@record.log)
+
+  claim is_possible(@record)
 
   // Votes are counted by id, so one person mustn't have two.
   claim roll.has_distinct_names(@record.people)
@@ -77,20 +85,22 @@ spec fn are_final(votes: [Vote]) -> Bool {
   }
 }
 
-// The vote is one that's in the log. Its voters are exactly those whom the entries before it
-// entitle, whatever comes later, and its verdict is the one for that many voters.
+// The vote is one that's in the log, and is judged by the entries before it, whatever comes later.
 spec fn is_faithful(record: Record, vote: Vote) -> Bool {
   entry = record.log.get(vote.position) else return false
-  motion = record.motions.get(vote.motion) else return false
-  subject = record.subjects.get(motion.subject) else return false
-  earlier = record.log[..vote.position]
   entry.at == vote.at
     and entry.event == :vote(vote.motion, vote.tally)
-    and vote.turnout.members == record.people.values().count(person => person.is_member)
+    and is_judged_after(record, record.log[..vote.position], vote)
+}
+
+// Its voters are exactly those whom `log` entitles, and its verdict is the one for that many.
+spec fn is_judged_after(record: Record, log: [Entry], vote: Vote) -> Bool {
+  motion = record.motions.get(vote.motion) else return false
+  subject = record.subjects.get(motion.subject) else return false
+  vote.turnout.members == record.people.values().count(person => person.is_member)
     and vote.turnout.eligible == vote.voters.size
     and every person: PersonId {
-      vote.voters.get(person)
-        == right_to_vote(record.people, earlier, subject.allows_proxies, person)
+      vote.voters.get(person) == right_to_vote(record.people, log, subject.allows_proxies, person)
     }
     and verdict.follows_the_rules(vote.verdict, subject, record.notice, vote.turnout, vote.tally)
 }
@@ -211,11 +221,23 @@ fn judge_vote(
   Vote { position, at, motion, tally, voters, turnout, verdict }
 }
 
+pub spec fn Proceedings.is_hall_at(self, minute: Minute, hall: Hall) -> Bool {
+  is_hall_after(@record, entries_until(@record.log, minute), hall)
+}
+
 // The hall at the end of this minute.
 pub fn Proceedings.hall_at(self, minute: Minute) -> Hall {
+  claim @is_hall_at(minute, result)
+  claim never panics
+
+  end = @record.position_for(minute)
+  proof splits_at(@record.log, minute, end)
   var hall = Hall.new(@record.people, @record.proxy_rules)
-  for entry in @record.log {
-    if entry.at <= minute and entry.event is :movement(movement) {
+  for position in 0..end {
+    invariant is_hall_after(@record, @record.log[..position], hall)
+
+    if @record.log[position].event is :movement(movement) {
+      proof hall_refuses_the_impossible(@record, @record.log[..position], hall, movement)
       hall.apply(movement) catch _ { panic("this log has been played before") }
     }
   }
@@ -225,6 +247,13 @@ pub fn Proceedings.hall_at(self, minute: Minute) -> Hall {
 
 // How a vote would be judged if it were entered for this minute, whose hall is given.
 pub fn Proceedings.foresee(self, hall: Hall, at: Minute, motion: MotionId, tally: Tally) -> Vote {
+  proved require @is_hall_at(at, hall)
+
+  claim (result.at, result.motion, result.tally) == (at, motion, tally)
+  claim result.position == entries_until(@record.log, at).size
+  claim is_judged_after(@record, entries_until(@record.log, at), result)
+
+  proof splits_at(@record.log, at, @record.position_for(at))
   judge_vote(@record, hall, @record.position_for(at), at, motion, tally)
 }
 
@@ -271,4 +300,23 @@ fn Vote.is_same_as(self, other: Vote) -> Bool {
   (@at, @motion, @tally) == (other.at, other.motion, other.tally)
     and (@turnout, @verdict) == (other.turnout, other.verdict)
     and @voters == other.voters
+}
+
+// The forecast for a vote is what's recorded when that vote is entered.
+pub proof fn forecast_comes_true(
+  before: Proceedings,
+  after: Proceedings,
+  at: Minute,
+  motion: MotionId,
+  tally: Tally,
+) {
+  require adds_entry(before.record, after.record, Entry { at, event: :vote(motion, tally) })
+
+  claim if before.foresee(before.hall_at(at), at, motion, tally) returns forecast {
+    after.votes.any(vote => vote == forecast)
+  }
+
+  if before.foresee(before.hall_at(at), at, motion, tally) returns forecast {
+    recorded_as_foreseen(before, after, forecast)
+  }
 }

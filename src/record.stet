@@ -73,12 +73,15 @@ pub spec fn with_entry(log: [Entry], added: Entry) -> [Entry] {
   entries_until(log, added.at) + [added] + log.filter(entry => entry.at > added.at)
 }
 
+pub spec fn adds_entry(before: Record, after: Record, added: Entry) -> Bool {
+  after.log == with_entry(before.log, added)
+    and identical(after, Record { ..before, log: after.log })
+}
+
 pub fn Record.add_entry(edit self, entry: Entry) {
   claim if is_in_time_order(old @log) {
-    @log == with_entry(old @log, entry) and is_in_time_order(@log)
+    adds_entry(old self, self, entry) and is_in_time_order(@log)
   }
-
-  claim identical(self, Record { ..old self, log: @log })
 
   position = @position_for(entry.at)
   proof splits_at(@log, entry.at, position)

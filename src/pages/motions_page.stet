@@ -42,6 +42,8 @@ table verdict_style(verdict: Verdict) -> Style {
 // A vote taken now, before anyone is counted. Its verdict is `no_votes` unless something else is
 // in the way.
 fn uncounted_vote(app: App, hall: Hall, motion: MotionId) -> Vote {
+  proved require app.proceedings.is_hall_at(app.shown_time(), hall)
+
   app.proceedings.foresee(hall, app.shown_time(), motion, Tally {
     in_favor: 0,
     against: 0,
@@ -50,6 +52,8 @@ fn uncounted_vote(app: App, hall: Hall, motion: MotionId) -> Vote {
 }
 
 fn progress(app: App, hall: Hall, motion: MotionId) {
+  proved require app.proceedings.is_hall_at(app.shown_time(), hall)
+
   if app.proceedings.last_vote(motion) is some(vote) {
     detail(
       "At {vote.at.label()}: {wording.tally(vote.tally)}, of {vote.turnout.eligible} entitled."
@@ -79,6 +83,8 @@ fn motion_keys(edit app: App, motion: MotionId) {
 
 // Lists those who could vote when the motion was decided, or else those who could now.
 fn voters_dialog(edit app: App, hall: Hall, motion: MotionId) {
+  proved require app.proceedings.is_hall_at(app.shown_time(), hall)
+
   vote = match app.proceedings.last_vote(motion) {
     some(last) if last.verdict.is_certified => copy last
     else => uncounted_vote(app, hall, motion)

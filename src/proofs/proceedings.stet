@@ -73,3 +73,39 @@ proof fn hall_refuses_the_impossible(record: Record, log: [Entry], hall: Hall, m
 
   if movement is :proxy(proxy) { hall_counts_proxies_held(record, log, hall, proxy.holder) }
 }
+
+// The log and the rules leave only one way to judge a vote.
+proof fn judged_alike(record: Record, log: [Entry], vote: Vote, other: Vote) {
+  require is_judged_after(record, log, vote), is_judged_after(record, log, other)
+  require (vote.position, vote.at, vote.motion, vote.tally)
+    == (other.position, other.at, other.motion, other.tally)
+
+  claim vote == other
+
+  subject = record.subjects[record.motions[vote.motion].subject]
+  voters_are_the_eligible(record.people, log, subject.allows_proxies, vote.voters)
+  voters_are_the_eligible(record.people, log, subject.allows_proxies, other.voters)
+  prove vote.turnout == other.turnout
+  prove vote.verdict == other.verdict
+  prove vote.voters == other.voters
+}
+
+proof fn recorded_as_foreseen(before: Proceedings, after: Proceedings, forecast: Vote) {
+  require adds_entry(before.record, after.record, Entry {
+    at: forecast.at,
+    event: :vote(forecast.motion, forecast.tally),
+  })
+
+  require forecast.position == entries_until(before.record.log, forecast.at).size
+  require is_judged_after(before.record, entries_until(before.record.log, forecast.at), forecast)
+
+  claim after.votes.any(vote => vote == forecast)
+
+  earlier = entries_until(before.record.log, forecast.at)
+  prove after.record.log[..forecast.position] == earlier
+  prove after.record.log[forecast.position].event == :vote(forecast.motion, forecast.tally)
+  prove is_judged_after(after.record, earlier, forecast)
+  if after.votes.first_where(vote => vote.position == forecast.position) is some(vote) {
+    judged_alike(after.record, earlier, vote, forecast)
+  }
+}
