@@ -320,3 +320,23 @@ pub proof fn forecast_comes_true(
     recorded_as_foreseen(before, after, forecast)
   }
 }
+
+// Coming or going later doesn't change a vote, even in the same minute, and nor does a later vote.
+pub proof fn later_entry_changes_no_vote(
+  before: Proceedings,
+  after: Proceedings,
+  entry: Entry,
+  vote: Vote,
+) {
+  require adds_entry(before.record, after.record, entry)
+  require before.votes.any(recorded => identical(recorded, vote)), vote.at <= entry.at
+
+  claim after.votes.any(recorded => recorded == vote)
+
+  split = before.record.position_for(entry.at)
+  splits_at(before.record.log, entry.at, split)
+  prove vote.position < split
+  prove after.record.log[..vote.position] == before.record.log[..vote.position]
+  prove after.record.log[vote.position] == before.record.log[vote.position]
+  faithful_vote_is_recorded(after, vote)
+}

@@ -90,6 +90,16 @@ proof fn judged_alike(record: Record, log: [Entry], vote: Vote, other: Vote) {
   prove vote.voters == other.voters
 }
 
+proof fn faithful_vote_is_recorded(proceedings: Proceedings, vote: Vote) {
+  require is_faithful(proceedings.record, vote)
+
+  claim proceedings.votes.any(recorded => recorded == vote)
+
+  if proceedings.votes.first_where(recorded => recorded.position == vote.position) is some(found) {
+    judged_alike(proceedings.record, proceedings.record.log[..vote.position], found, vote)
+  }
+}
+
 proof fn recorded_as_foreseen(before: Proceedings, after: Proceedings, forecast: Vote) {
   require adds_entry(before.record, after.record, Entry {
     at: forecast.at,
@@ -104,8 +114,5 @@ proof fn recorded_as_foreseen(before: Proceedings, after: Proceedings, forecast:
   earlier = entries_until(before.record.log, forecast.at)
   prove after.record.log[..forecast.position] == earlier
   prove after.record.log[forecast.position].event == :vote(forecast.motion, forecast.tally)
-  prove is_judged_after(after.record, earlier, forecast)
-  if after.votes.first_where(vote => vote.position == forecast.position) is some(vote) {
-    judged_alike(after.record, earlier, vote, forecast)
-  }
+  faithful_vote_is_recorded(after, forecast)
 }
