@@ -1,7 +1,7 @@
 import json
 import ./desk { Desk, clear, down, escape, save, up }
 import ./minutes
-import ./proceedings { Proceedings }
+import ./proceedings { Proceedings, Vote }
 import ./record { Record }
 import ./samples { quorate_record, vote_on, well }
 import ./storage
@@ -46,6 +46,17 @@ const moves: List<Text> = [
   "t{clear}9:10\r",
 ]
 
+// This doesn't call `votes_not_in`, which is how the program decides whether to ask.
+fn keeps_every_vote(before: Proceedings, after: Proceedings) -> Bool {
+  var unmatched = after.votes.map(vote => Vote { ..vote, position: 0 })
+  for vote in before.votes {
+    found = unmatched.find(Vote { ..vote, position: 0 }) else return false
+    unmatched.remove(found)
+  }
+
+  true
+}
+
 test "whatever is typed, the record can be reopened, and only y or u changes a past vote" (
   choices: List<u8>,
 ) {
@@ -54,7 +65,7 @@ test "whatever is typed, the record can be reopened, and only y or u changes a p
     keys = moves[choice % moves.size]
     before = copy desk.app.proceedings.value
     desk.press(keys)
-    expect keys is "y" | "u" or before.votes_not_in(desk.app.proceedings.value).is_empty()
+    expect keys is "y" | "u" or keeps_every_vote(before, desk.app.proceedings.value)
   }
 
   reopened = Proceedings(json.decode_saved<Record>(storage.encode(desk.app.record())))

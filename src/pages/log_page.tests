@@ -21,6 +21,15 @@ test "a correction that changes a vote shows how, and waits for y" {
   expect desk.app.proceedings.waiting().has(well) and desk.app.form is none
 }
 
+test "correcting one of two votes that are alike waits for y too" {
+  record = quorate_record([vote_on("09:30", well, 5, 0), vote_on("09:30", well, 5, 0)])
+  var desk = Desk(record)
+  screen = desk.screen("5e{clear}4{save}")
+  expect screen.count("Before: 09:30 Repair the well: Tally too large") == 1
+  expect screen.count("After: 09:30 Repair the well: Approved") == 1
+  expect desk.app.record() == record
+}
+
 test "no page changes a recorded vote without asking" {
   keys = each(
     "1e\r\r{clear}2027-03-13{save}",
