@@ -1,10 +1,16 @@
+import random
 import ./notice { Notice }
+import ./random_meetings { random_meeting }
+import ./record { Entry }
+import ./recount
+import ./subject { Base }
+import ./verdict { Tally, Verdict }
 import ./samples {
   ana, arrival, beto, celia, dario, departure, first_call, guest, parcels, proxy, record_of,
   vote_on, well,
 }
 
-fn minutes_after(later: [record.Entry]) -> Text {
+fn minutes_after(later: [Entry]) -> Text {
   opening = [ana, beto, celia, guest].map(person => arrival("10:00", person))
   text(Proceedings(record_of(opening + [proxy("09:30", dario, guest)] + later)))
 }
@@ -111,4 +117,120 @@ test "an empty record has minutes too" {
 test "the minutes don't pass off a missing notice as a real one" {
   record = Record.new(Notice.placeholder(first_call().meets_on))
   expect text(Proceedings(record)).contains("THE NOTICE HASN'T BEEN ENTERED")
+}
+
+// What stands between two headings, on one line.
+fn section(minutes: Str, heading: Str, next_heading: Str) -> Text {
+  rest = minutes.cut_text(heading).1 else panic("the minutes have this heading")
+  rest.cut_text(next_heading).0.words().filter(word => not word.starts_with("--")).join(" ")
+}
+
+fn expected_vote(record: Record, position: Size, motion: MotionId, tally: Tally) -> Text {
+  earlier = record.log[..position]
+  outcome = recount.outcome(record, earlier, motion, tally)
+  spare =
+    recount.voters(record, earlier, motion).size - tally.in_favor - tally.against - tally.abstaining
+  var parts: List<Text> = [
+    "Vote at {record.log[position].at.label()}:",
+    "{tally.in_favor} for, {tally.against} against, {tally.abstaining} abstaining.",
+    "Entitled to vote: {recount.attendance(record, earlier, motion)}.",
+  ]
+  if spare > 0 { parts.push("Entitled, but not in the tally: {spare}.") }
+  if spare < 0 { parts.push("Counted beyond those entitled: {-spare}.") }
+  parts.push(outcome)
+  if recount.is_decision(outcome) { parts.push("The tally is certified.") }
+  parts.join(" ")
+}
+
+fn expected_motions(record: Record) -> Text {
+  var parts = List<Text>()
+  for row, motion in record.motions.keys() {
+    subject = record.subjects[record.motions[motion].subject]
+    base =
+      ["the eligible attendance", "the votes for and against", "the whole roll"][Int(subject.base)]
+    parts.append([
+      "{row + 1}. {record.motions[motion].title} Subject: {subject.name}.",
+      "Proxies {if subject.allows_proxies { "count" } else { "don't count" }}.",
+      "Quorum: {recount.call_rules(record, subject).quorum} of the members,",
+      "which takes {recount.quorum(record, subject)}. Majority: {subject.majority} of {base}.",
+    ])
+    if recount.outcomes(record, motion).is_empty() { parts.push("Not put to a vote.") }
+    for position, entry in record.log {
+      if entry.event is :vote(put, tally) and put == motion {
+        parts.push(expected_vote(record, position, motion, tally))
+      }
+    }
+  }
+
+  parts.join(" ")
+}
+
+fn expected_waiting(record: Record) -> Text {
+  var parts = List<Text>()
+  for row, motion in record.motions.keys() {
+    if recount.is_settled(record, motion) { continue }
+    outcomes = recount.outcomes(record, motion)
+    parts.push(
+      "{row + 1}. {record.motions[motion].title} {outcomes.last() else "Not put to a vote."}"
+    )
+  }
+
+  if parts.is_empty() { "None." } else { parts.join(" ") }
+}
+
+fn expected_movements(record: Record) -> Text {
+  people = record.people
+  var parts = List<Text>()
+  for entry in record.log {
+    :movement(movement) = entry.event else continue
+    parts.push(entry.at.label())
+    parts.push(match movement {
+      :arrival(id) => "{people[id].name} arrived"
+      :departure(id) => "{people[id].name} left"
+      :proxy(given) => "{people[given.member].name} gave a proxy to {people[given.holder].name}"
+      :revocation(id) => "{people[id].name} revoked their proxy"
+    })
+  }
+
+  if parts.is_empty() { parts.push("None.") }
+  guests = people.values().filter(person => not person.is_member).map(person => person.name)
+  if not guests.is_empty() { parts.push("Not members: {guests.join("; ")}") }
+  parts.join(" ")
+}
+
+fn expected_voters(record: Record) -> Text {
+  var parts = List<Text>()
+  for position, entry in record.log {
+    :vote(motion, _) = entry.event else continue
+    row = record.motions.keys().find(motion) else panic("it's on the agenda")
+    named = recount.voters(record, record.log[..position], motion)
+    parts.push("{row + 1}. {record.motions[motion].title}, at {entry.at.label()}")
+    parts.push(if named.is_empty() { "Nobody." } else { named.join(" ") })
+  }
+
+  if parts.is_empty() { "No votes were taken." } else { parts.join(" ") }
+}
+
+test "the minutes agree with a separate count, on either call and under every kind of rule" {
+  var rng = random.new(1), tried = Set<(Bool, Base, Verdict)>()
+  for _ in 0..400 {
+    record = random_meeting(edit rng)
+    proceedings = Proceedings(record)
+    minutes = text(proceedings)
+    is_first = record.notice.call is :first
+    call = if is_first { "first call" } else { "second call First called for: 2027-03-01" }
+    expect section(minutes, "Date:", "MOTIONS").starts_with(
+      "2027-03-14, on {call} Place: Casa ejidal Notice posted: 2027-03-04, 10 days ahead"
+        + " Members on the roll: {recount.members(record)} "
+    )
+    expect section(minutes, "MOTIONS", "MATTERS") == expected_motions(record)
+    expect section(minutes, "ANOTHER MEETING", "ARRIVALS") == expected_waiting(record)
+    expect section(minutes, "AND PROXIES", "WHO COULD") == expected_movements(record)
+    expect section(minutes, "WHO COULD VOTE", "SIGNATURES") == expected_voters(record)
+    for vote in proceedings.votes {
+      tried.add((is_first, record.subject_of(vote.motion).base, vote.verdict))
+    }
+  }
+
+  expect tried.size == 2 * Base.all.size * Verdict.all.size
 }

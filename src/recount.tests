@@ -1,0 +1,124 @@
+// A slow, plain count of a vote, for tests to compare with. It shares only the record's types with
+// the program, and has to stay that way.
+import ./record { Entry, MotionId, Record }
+import ./roll { PersonId }
+import ./subject { CallRules, Subject }
+import ./threshold { Threshold }
+import ./verdict { Tally }
+
+pub fn is_there(log: [Entry], person: PersonId) -> Bool {
+  log.count(entry => entry.event == :movement(:arrival(person)))
+    > log.count(entry => entry.event == :movement(:departure(person)))
+}
+
+pub fn proxy_holder(log: [Entry], member: PersonId) -> PersonId? {
+  var holder: PersonId? = none
+  for entry in log {
+    if entry.event is :movement(:proxy(proxy)) and proxy.member == member { holder = proxy.holder }
+    if entry.event == :movement(:revocation(member)) { holder = none }
+  }
+
+  holder
+}
+
+pub fn members(record: Record) -> Size { record.people.count((_, person) => person.is_member) }
+
+pub fn days_ahead(record: Record) -> Int {
+  record.notice.meets_on.day_number() - record.notice.posted_on.day_number()
+}
+
+pub fn call_rules(record: Record, subject: Subject) -> CallRules {
+  if record.notice.call is :first { subject.first_call } else { subject.second_call }
+}
+
+// Counts heads until there are enough.
+fn fewest(threshold: Threshold, total: Int) -> Int {
+  var heads = 0
+  while heads * threshold.denominator < total * threshold.numerator { heads += 1 }
+  is_exact = heads * threshold.denominator == total * threshold.numerator
+  match threshold.comparison {
+    :at_least => heads
+    :more_than => if is_exact { heads + 1 } else { heads }
+    :plus_one => heads + 1
+  }
+}
+
+pub fn quorum(record: Record, subject: Subject) -> Int {
+  max(fewest(call_rules(record, subject).quorum, members(record)), 1)
+}
+
+// Those who could vote after `log`, as the minutes name them.
+pub fn voters(record: Record, log: [Entry], motion: MotionId) -> List<Text> {
+  allows_proxies = record.subjects[record.motions[motion].subject].allows_proxies
+  var named = List<Text>()
+  for id, person in record.people {
+    if not person.is_member { continue }
+    if is_there(log, id) {
+      named.push(person.name)
+    } else if allows_proxies and proxy_holder(log, id) is some(holder) and is_there(log, holder) {
+      named.push("{person.name}, represented by {record.people[holder].name}")
+    }
+  }
+
+  named
+}
+
+pub fn attendance(record: Record, log: [Entry], motion: MotionId) -> Text {
+  named = voters(record, log, motion)
+  by_proxy = named.count(name => name.contains("represented by"))
+  "{named.size} of {members(record).with_noun("member", "members")}"
+    + " ({named.size - by_proxy} in person, {by_proxy} by proxy)"
+}
+
+// The verdict and its reason, for a vote that's taken after `log`.
+pub fn outcome(record: Record, log: [Entry], motion: MotionId, tally: Tally) -> Text {
+  subject = record.subjects[record.motions[motion].subject]
+  period = call_rules(record, subject).notice
+  days = days_ahead(record)
+  if days < period.min_days or (period.max_days is some(most) and days > most) {
+    return "Improper notice: it was posted {days} days ahead, and this subject needs {period}."
+  }
+
+  eligible = voters(record, log, motion).size
+  if eligible < quorum(record, subject) {
+    return "No quorum: {eligible} could vote, and this subject needs {quorum(record, subject)}."
+  }
+
+  counted = tally.in_favor + tally.against + tally.abstaining
+  if counted == 0 { return "No votes: an empty tally can't be certified." }
+  if counted > eligible {
+    return "Tally too large: {counted} were counted but only {eligible} could vote, so it can't be certified."
+  }
+
+  base = match subject.base {
+    :attendance => eligible
+    :votes_cast => tally.in_favor + tally.against
+    :roll => members(record)
+  }
+
+  needed = fewest(subject.majority, base)
+  numbers = "{tally.in_favor} voted for it, and it needed {needed} ({subject.majority} of {base})."
+  if tally.in_favor < needed { return "Rejected: {numbers}" }
+  if tally.in_favor > tally.against { return "Approved: {numbers}" }
+  "Rejected: a motion needs more votes for than against."
+}
+
+pub fn is_decision(sentence: Str) -> Bool {
+  sentence.starts_with("Approved") or sentence.starts_with("Rejected")
+}
+
+// The outcome of each attempt at this motion.
+pub fn outcomes(record: Record, motion: MotionId) -> List<Text> {
+  var sentences = List<Text>()
+  for position, entry in record.log {
+    if entry.event is :vote(put, tally) and put == motion {
+      sentences.push(outcome(record, record.log[..position], motion, tally))
+    }
+  }
+
+  sentences
+}
+
+pub fn is_settled(record: Record, motion: MotionId) -> Bool {
+  outcomes(record, motion).any(sentence => is_decision(sentence))
+}
