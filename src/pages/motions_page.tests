@@ -1,4 +1,9 @@
-import /src/desk { Desk, clear, escape, save }
+import random
+import /src/desk { Desk, clear, down, escape, save }
+import /src/meeting_time { Minute }
+import /src/random_meetings { random_meeting, random_tally }
+import /src/record { Entry }
+import /src/recount
 import /src/samples {
   ana, arrival, beto, celia, dario, departure, guest, minute, proxy, quorate_record, record_of,
   vote_on, well,
@@ -47,4 +52,71 @@ test "a count has to be a whole number" {
   var desk = Desk(quorate_record([]))
   count = each("-1", "1.5", "three", "99999999999999999999")
   expect desk.screen("4v{count}{save}").contains("isn't valid here")
+}
+
+// The words in the open dialog, on one line. Its borders are inside the page's.
+fn dialog_text(screen: Str) -> Text {
+  var inside = ""
+  for line in screen.lines() {
+    if line.split_text("│").list() is [_, _, row, _, _] { inside.add(row) }
+  }
+
+  inside.words().list().join(" ")
+}
+
+test "at any minute of a meeting, the forecast and the recorded vote match a separate count" {
+  var rng = random.new(2), verdicts = Set<Verdict>(), refusals = 0
+  for _ in 0..600 {
+    record = random_meeting(edit rng)
+    row = rng.below(record.motions.size)
+    motion = record.motions.keys()[row]
+    if recount.is_settled(record, motion) { continue }
+
+    at = Minute(9 * 60 + rng.between(-1, 15))
+    earlier = record.log.filter(entry => entry.at <= at)
+    later = record.log.filter(entry => entry.at > at)
+    tally = random_tally(edit rng, recount.voters(record, earlier, motion).size)
+    outcome = recount.outcome(record, earlier, motion, tally)
+
+    var desk = Desk(record)
+    counts = "{tally.in_favor}\r{tally.against}\r{tally.abstaining}"
+    forecast = dialog_text(desk.screen("4{down.repeat(row)}v{counts}\r{clear}{at.label()}"))
+    expect forecast.contains(
+      "Entitled at {at.label()}: {recount.attendance(record, earlier, motion)}."
+    )
+    expect forecast.contains(outcome) or outcome.starts_with("No votes")
+
+    screen = dialog_text(desk.screen(save))
+    if recount.is_decision(outcome)
+        and later.any(entry => entry.event is :vote(put, _) and put == motion) {
+      expect screen.contains("would already be decided") and desk.app.record() == record
+      refusals += 1
+      continue
+    }
+
+    expect desk.app.record().log == earlier + [Entry { at, event: :vote(motion, tally) }] + later
+    vote = desk.app.proceedings.votes.first_where(vote => vote.position == earlier.size)
+      else panic("it's judged")
+    expect wording.outcome(desk.app.record(), vote) == outcome
+    verdicts.add(vote.verdict)
+  }
+
+  expect verdicts.size == Verdict.all.size and refusals > 0
+}
+
+test "at any minute, the list of who can vote matches a separate count" {
+  var rng = random.new(3)
+  for _ in 0..50 {
+    record = random_meeting(edit rng)
+    motion = record.motions.keys()[0]
+    if recount.is_settled(record, motion) { continue }
+
+    at = Minute(9 * 60 + rng.below(15))
+    earlier = record.log.filter(entry => entry.at <= at)
+    var desk = Desk(record)
+    desk.session.resize((80, 40))
+    screen = dialog_text(desk.screen("t{at.label()}\r4w"))
+    named = recount.voters(record, earlier, motion)
+    expect screen.starts_with(([recount.attendance(record, earlier, motion)] + named).join(" "))
+  }
 }
