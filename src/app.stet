@@ -63,6 +63,19 @@ pub type App {
   pub readonly pending: Pending? = none,
   pub status: Status = :blank,
 }
+  // A change that wasn't counted wouldn't be saved.
+  claim every method {
+    @revision > old @revision
+      or (@revision == old @revision and identical(@proceedings, old @proceedings))
+  }
+
+  // The minutes on the screen are never those of an earlier record.
+  claim if @drafted is some(drafted) {
+    drafted.revision <= @revision
+      and if drafted.revision == @revision {
+        drafted.lines.value == minutes.lines(@proceedings.value)
+      }
+  }
 
 pub fn App.new(take saved: Proceedings, now: LocalTime) -> App {
   App { proceedings: Frozen.of(saved), now }
@@ -89,6 +102,8 @@ pub fn App.hall(self) -> Hall { @proceedings.hall_at(@shown_time()) }
 
 // The minutes name every voter at every vote, which is too much to draft again for each key.
 pub fn App.minutes(edit self) -> Frozen<List<Text>> {
+  claim result.value == minutes.lines(@proceedings.value)
+
   if @drafted is some(drafted) and drafted.revision == @revision { return drafted.lines }
   lines = Frozen.of(minutes.lines(@proceedings.value))
   @drafted = Drafted { revision: @revision, lines }
