@@ -31,6 +31,10 @@ fn State.has_new_change(self) -> Bool { @app.revision != @tried_revision }
 
 // The meeting won't wait for a full disk, so a failure is shown and the work goes on.
 fn State.save(edit self) {
+  // The warning is cleared only by a save that worked.
+  claim if @app.save_problem is none { RecordFile.save returned _ }
+  claim before RecordFile.save(_, saved) { identical(saved, (old @app).record()) }
+
   @tried_revision = @app.revision
   @app.save_problem = none
   @file.save(@app.record()) catch problem { @app.save_problem = problem.message }

@@ -1,5 +1,8 @@
+import random
 import system { FakeDisk }
 import tasks
+import ./minutes
+import ./random_meetings { random_meeting }
 import ./samples { ana, arrival, beto, guest, proxy, record_of, village_record, vote_on, well }
 
 with Fs, Disk, FileInfo, FileControl = FakeDisk.new()
@@ -16,6 +19,15 @@ test "a record reads back as it was saved" {
   file.save(village_record())
   file.save(busy_record())
   expect on_disk() == busy_record()
+}
+
+// Thresholds and periods are saved as words, so a slip in reading those would change a verdict.
+test "any meeting has the same minutes when it's opened again" (seed: u32) {
+  var rng = random.new(seed), file = open("a.json").0
+  record = random_meeting(edit rng)
+  file.save(record)
+  reopened = open("a.json").1 else panic("it was saved")
+  expect minutes.text(reopened) == minutes.text(Proceedings(record))
 }
 
 test "of two programs that save at once, one is kept and the other is told" {
