@@ -1,5 +1,9 @@
-import ./desk { Desk, down }
-import ./samples { elena, parcels, quorate_record, village_record, vote_on, well }
+import random
+import ./desk { Desk, down, save }
+import ./random_meetings { random_meeting }
+import ./samples {
+  arrival, departure, elena, parcels, quorate_record, record_of, village_record, vote_on, well,
+}
 
 fn decided_record() -> Record { quorate_record([vote_on("09:30", well, 3, 1)]) }
 
@@ -36,4 +40,32 @@ test "u takes back changes one at a time, and each has to be saved" {
   expect desk.screen("3 {down} u").contains("Undone: 10:00 Beto arrived.")
   expect desk.screen("uu").contains("nothing to undo")
   expect desk.app.record() == village_record() and desk.app.revision == 4
+}
+
+test "undo goes back 20 changes, and no further" {
+  var desk = Desk(village_record())
+  desk.press("3{" ".repeat(21)}{"u".repeat(20)}")
+  expect desk.app.record().log.size == 1
+  expect desk.screen("u").contains("nothing to undo")
+}
+
+test "an arrival can't be removed while a departure follows it" {
+  record = record_of([arrival("09:00", elena), departure("09:30", elena)])
+  var desk = Desk(record)
+  expect desk.screen("5{down}d").contains("At 09:30, Elena can't leave")
+  desk.press("y")
+  expect desk.app.record() == record
+}
+
+test "saving any form as it opened leaves the minutes as they were" {
+  var rng = random.new(4)
+  for _ in 0..20 {
+    var desk = Desk(random_meeting(edit rng))
+    before = minutes.text(desk.app.proceedings.value)
+    for page in ["1", "2", "3", "4", "5"] {
+      desk.press("{page}{down.repeat(rng.below(8))}e{save}")
+      expect desk.app.form is none and desk.app.pending is none
+      expect minutes.text(desk.app.proceedings.value) == before
+    }
+  }
 }
