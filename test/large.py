@@ -11,7 +11,7 @@ MEMBERS = range(1, 10_001)
 MOTIONS = range(1, 31)
 
 random.seed(1)
-log, expected = [], []
+log, expected, voters = [], [], []
 present, holders = set(), {}
 
 
@@ -23,6 +23,14 @@ def pass_door(at, people):
     for person in people:
         move(at, "departure" if person in present else "arrival", person)
         present.symmetric_difference_update({person})
+
+
+def name(person):
+    return f"Comunero Núñez {person}"
+
+
+def voter(member):
+    return name(member) + ("" if member in present else f", represented by {name(holders[member])}")
 
 
 def subject(name, allows_proxies):
@@ -48,7 +56,9 @@ for motion in MOTIONS:
     at = 600 + 10 * motion
     pass_door(at, random.sample(MEMBERS, 500))
     represented = {member for member, holder in holders.items() if holder in present}
-    eligible = len(present | represented) if motion % 2 else len(present)
+    entitled = present | represented if motion % 2 else present
+    voters.append([voter(member) for member in sorted(entitled)])
+    eligible = len(entitled)
     in_favor = 2 * eligible // 3 + random.choice([-1, 0, 1])
     against = eligible - in_favor + random.choice([-1, 0, 1])
     tally = {"in_favor": in_favor, "against": against, "abstaining": 0}
@@ -61,7 +71,7 @@ with open("large.json", "w") as file:
                    "posted_on": "2027-03-04", "meets_on": "2027-03-14"},
         "proxy_rules": {"max_per_holder": 1, "holder_must_be_member": True},
         "subjects": [[0, subject("In person", False)], [1, subject("With proxies", True)]],
-        "people": [[n, {"name": f"Comunero Núñez {n}", "is_member": True}] for n in MEMBERS],
+        "people": [[n, {"name": name(n), "is_member": True}] for n in MEMBERS],
         "motions": [[n, {"title": f"Motion {n}", "subject": n % 2}] for n in MOTIONS],
         "log": log,
     }, file)
@@ -73,3 +83,5 @@ assert len({result for _, result in expected}) == 4, "the sample should have eac
 assert re.findall(results, motions, re.S) == expected
 undecided = [n for n, (_, result) in zip(MOTIONS, expected) if result not in ("Approved", "Rejected")]
 assert [int(n) for n in re.findall(r"Motion (\d+)", waiting)] == undecided
+lists = re.split(r"\d+\. Motion \d+, at ", minutes.decode().split("WHO COULD VOTE")[1])[1:]
+assert [re.findall(r"^   (.+)", names, re.M) for names in lists] == voters
