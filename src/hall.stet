@@ -158,10 +158,6 @@ pub proof fn electorate_obeys_proxy_rules(hall: Hall, allows_proxies: Bool, vote
 
   claim obeys_proxy_rules(hall.people, hall.rules, voters)
 
-  prove every member, presence in voters {
-    if presence is :by_proxy(holder) { hall.holders.get(member) == some(holder) }
-  }
-
   prove every holder: PersonId {
     voters.values().count(presence => presence == :by_proxy(holder))
       <= hall.holders.values().count(other => other == holder)

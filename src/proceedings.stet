@@ -339,8 +339,5 @@ pub proof fn later_entry_changes_no_vote(
 
   split = before.record.position_for(entry.at)
   splits_at(before.record.log, entry.at, split)
-  prove vote.position < split
-  prove after.record.log[..vote.position] == before.record.log[..vote.position]
-  prove after.record.log[vote.position] == before.record.log[vote.position]
   faithful_vote_is_recorded(after, vote)
 }

@@ -24,11 +24,6 @@ proof fn hall_counts_proxies_held(record: Record, log: [Entry], hall: Hall, hold
   claim hall.holders.values().count(other => other == holder) == proxies_held(record, log, holder)
 
   count_by_keys(hall.holders, record.people.keys(), other => other == holder)
-  count_same(
-    record.people.keys(),
-    id => hall.holders.get(id) is some(other) and other == holder,
-    id => holder_of(log, id) == some(holder),
-  )
 }
 
 proof fn voters_are_the_eligible(
@@ -44,11 +39,6 @@ proof fn voters_are_the_eligible(
   claim voters.size == eligible_count(people, log, allows_proxies)
 
   count_by_keys(voters, people.keys(), _ => true)
-  count_same(
-    people.keys(),
-    id => voters.get(id) is not none and true,
-    id => right_to_vote(people, log, allows_proxies, id) is not none,
-  )
 }
 
 proof fn certified_if_it_decides(record: Record, vote: Vote) {
@@ -81,13 +71,6 @@ proof fn judged_alike(record: Record, log: [Entry], vote: Vote, other: Vote) {
     == (other.position, other.at, other.motion, other.tally)
 
   claim vote == other
-
-  subject = record.subjects[record.motions[vote.motion].subject]
-  voters_are_the_eligible(record.people, log, subject.allows_proxies, vote.voters)
-  voters_are_the_eligible(record.people, log, subject.allows_proxies, other.voters)
-  prove vote.turnout == other.turnout
-  prove vote.verdict == other.verdict
-  prove vote.voters == other.voters
 }
 
 proof fn faithful_vote_is_recorded(proceedings: Proceedings, vote: Vote) {
@@ -111,8 +94,7 @@ proof fn recorded_as_foreseen(before: Proceedings, after: Proceedings, forecast:
 
   claim after.votes.any(vote => vote == forecast)
 
-  earlier = entries_until(before.record.log, forecast.at)
-  prove after.record.log[..forecast.position] == earlier
-  prove after.record.log[forecast.position].event == :vote(forecast.motion, forecast.tally)
+  // The forecast was made from just the entries that end up before the vote.
+  prove after.record.log[..forecast.position] == entries_until(before.record.log, forecast.at)
   faithful_vote_is_recorded(after, forecast)
 }
