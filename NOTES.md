@@ -7,11 +7,16 @@
   once. So a motion needs more votes for than against, whatever its fraction, and a tie rejects it.
 - **Can a tally that's smaller than the attendance be certified?** The spec rules out only a larger
   one, so it can, unless it's empty. The minutes say how many voters it leaves out.
+- **What should happen to a saved file that lists one name twice?** It's refused, and the message
+  gives the name, since the program can't tell a repeat from a namesake. Someone has to mend that name
+  in the file. An earlier version could save such a file, if the two names differed only by a
+  character that can't be seen, or by a space.
 - **Should the screen and the minutes be in Spanish?** They're in English, as the spec is. Names and
   motions can be in any language.
 
 ## Rules that must always hold
-1. Each member counts once. If I come in person, my proxy doesn't count as well.
+1. Each member counts once. I'm on the roll once, and if I come in person, my proxy doesn't count as
+   well.
 2. My proxy counts only while its holder is there, and only as the community's rules allow.
 3. A vote is judged by who was there when it was taken. Coming or going later doesn't change it.
 4. Thresholds are exact. Two thirds of 100 takes 67, and nothing is decided without the notice,
@@ -28,7 +33,7 @@
 - Notice is the difference between the two dates in calendar days, and both ends of a period count.
   A second call can't be posted before the day of the first meeting.
 - Two people can't have names that differ only in case, accents, spacing or characters that can't be
-  seen. So "De León" and "Deleon" are one name.
+  seen. So "De León" and "Deleon" are one name. A name that has only such characters is blank.
 - A member has one proxy at a time, and its holder can't pass it on. A suspended proxy still counts
   toward its holder's limit.
 - Entries for the same minute are in the order in which they were made.

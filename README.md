@@ -37,26 +37,53 @@ A threshold is an exact fraction:
 
 ## What's proved
 
-For every record that the program accepts:
+**Which records are accepted.** A changed record, or one from a file, is accepted exactly when it
+could have happened: its dates and times are in order, no name is listed twice, all that it refers to
+exists, nobody arrives or leaves twice running or leaves without arriving, each proxy was allowed when
+it was given, only a proxy in force is revoked, and no motion is put after it's decided.
+src/possibility.stet has the exact terms. That check always ends, and never crashes.
 
-- Every vote in the log is judged. Its voters are exactly the members whom the entries before it
-  entitle, so nothing after it in the log changes them.
+**For every record that's accepted:**
+
+- Every vote in the log is judged just once, and no motion is both approved and rejected. The result
+  that's looked up for a motion is its last vote, which is the deciding one if there is one.
+- A vote's voters are exactly the members whom the entries before it entitle.
 - Each member counts once, and in person if they're there. A proxy counts exactly when its member is
   away, its holder is there and the subject allows proxies.
+- Every proxy that's counted obeys the record's rules on who may hold one, and how many.
 - A tally is certified exactly when the notice and the quorum are met, and it's neither empty nor
   larger than the eligible attendance. The motion is then approved exactly when it reaches its
-  majority and has more votes for than against. No fraction is rounded.
+  majority and has more votes for than against. No fraction is rounded. Otherwise the verdict names
+  the first fault of notice, quorum and tally.
 - The list of waiting motions has exactly those that were neither approved nor rejected.
 
-The part that keeps track of proxies is proved to obey the rules that it's given, on who may hold
-one and how many. That it's given the community's rules is only tested.
+**Time.**
 
-## What's checked or tested
+- A new entry goes after all those of its minute or earlier, and before the rest. So does one whose
+  time is corrected, and any other correction stays in place. Nothing else in the record changes.
+- A new entry changes no vote of its own minute or earlier.
+- If a vote is entered as it was forecast, and is accepted, it has the voters and the verdict of
+  that forecast. Each screen forecasts from the attendance at the minute that it asks about.
 
-Each change, and each file that's opened, is checked for what can't have happened, such as leaving
-before arriving or deciding a motion twice.
+**The running form.** Every change to the record, and every undo, is marked as needing a save. An
+attempt to save writes the current record, and clears NOT SAVED only if it reports success. The draft
+on the Minutes page is always made from the current record.
 
-The rest is only tested: that sensible records are accepted, reading what's typed, placing an entry
-by its time, the screens and their forecasts, the reason that's given for a wait, the text of the
-minutes, and saving through power cuts, a full disk and a second copy of the program. One test checks
-the minutes of 10,000 members and 30 votes against a separate count.
+## Where the proofs stop
+
+The proofs begin with a record and end with its verdicts. These are only tested:
+
+- **Which spellings are one name.** The proof takes that comparison as given. It's tested with every
+  space and invisible character in Unicode. The program can't tell that "M. López" is María López, or
+  that a Cyrillic letter stands in for a Latin one that looks the same.
+- **Getting things into the record:** reading what's typed, the time from the clock, and which entry
+  each key makes. The same goes for asking before a recorded vote is changed.
+- **The words in the minutes and on the screen.** The minutes of 400 random meetings are compared
+  with a separate count (src/recount.tests), on both calls and with each kind of majority and verdict,
+  down to the names under "Who could vote". Forecasts on the screen are compared with it too. Another
+  test checks the results and the voters of 10,000 members and 30 votes, through the built program.
+- **Saving:** that a marked change is saved at once, that it reads back with the same minutes, and
+  that it survives power cuts, a full disk and a second copy of the program.
+
+Outside the check of a record, indexes and sums are checked as the program runs, where the compiler
+hasn't shown them to be safe.
