@@ -96,5 +96,6 @@ proof fn recorded_as_foreseen(before: Proceedings, after: Proceedings, forecast:
 
   // The forecast was made from just the entries that end up before the vote.
   prove after.record.log[..forecast.position] == entries_until(before.record.log, forecast.at)
+
   faithful_vote_is_recorded(after, forecast)
 }
