@@ -44,3 +44,10 @@ test "no page changes a recorded vote without asking" {
   desk.press(each("n", escape))
   expect desk.app.pending is none and desk.app.record() == decided_record()
 }
+
+test "rewording a decided motion, renaming its voter or changing its majority waits for y" {
+  keys = each("4e{clear}Sell the well", "3e{clear}Zoe", "2{down}e\r\r\r\r\r{clear}2/3")
+  var desk = Desk(decided_record())
+  expect desk.screen("{keys}{save}").contains("Before: 09:30 Repair the well")
+  expect desk.app.record() == decided_record()
+}
