@@ -1,5 +1,5 @@
-import random
-import ./desk { Desk, down, save }
+import random { Rng }
+import ./desk { Desk, clear, down, save }
 import ./random_meetings { random_meeting }
 import ./samples {
   arrival, departure, elena, parcels, quorate_record, record_of, village_record, vote_on, well,
@@ -68,4 +68,42 @@ test "saving any form as it opened leaves the minutes as they were" {
       expect minutes.text(desk.app.proceedings.value) == before
     }
   }
+}
+
+// The keys that change one field, of any form that corrects the record. Many are refused.
+fn random_correction(edit rng: Rng) -> Text {
+  answers = [" ", "Zoe", "1", "3", "1/3", "9:04", "2027-03-03"]
+  form = "{rng.between(1, 5)}{down.repeat(rng.below(5))}e"
+  "{form}{down.repeat(rng.below(2) * rng.below(8))}{clear}{answers[rng.below(answers.size)]}{save}"
+}
+
+// Each vote's paragraph with the heading of its motion, and then the lists of voters.
+fn votes_in_minutes(proceedings: Proceedings) -> List<Text> {
+  (report, voters) = minutes.text(proceedings).cut_text("WHO COULD VOTE")
+  var motion = "", passages = List<Text>()
+  for paragraph in report.split_text("\n\n") {
+    if paragraph.contains("Subject:") { motion = paragraph }
+    if paragraph.contains("Vote at") { passages.push(motion + paragraph) }
+  }
+
+  passages.push(voters else panic("the minutes have this heading"))
+  passages
+}
+
+test "a correction waits for y exactly when it changes what the minutes say of a vote" {
+  var rng = random.new(5), asked = 0, unasked = 0
+  for _ in 0..600 {
+    var desk = Desk(random_meeting(edit rng))
+    before = votes_in_minutes(desk.app.proceedings.value)
+    desk.press(random_correction(edit rng))
+    if desk.app.pending is some(pending) {
+      expect votes_in_minutes(pending.next.value) != before
+      asked += 1
+    }
+
+    expect votes_in_minutes(desk.app.proceedings.value) == before
+    unasked += desk.app.revision
+  }
+
+  expect asked > 30 and unasked > 30
 }
