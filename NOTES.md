@@ -28,7 +28,8 @@
 ## Other rules
 - A file is one meeting. Nothing is carried over to the next, not even to a second call.
 - The roll and the rules hold for the whole meeting, so changing them judges earlier votes again. Any
-  change that would alter a recorded vote is shown first, and needs `y`. Undo doesn't ask.
+  change that would alter a recorded vote is shown first, and needs `y`. That includes its motion's
+  wording, its subject's quorum and majority, and its voters' names. Undo doesn't ask.
 - A quorum is a share of all the members on the roll. Guests aren't counted.
 - Notice is the difference between the two dates in calendar days, and both ends of a period count.
   A second call can't be posted before the day of the first meeting.

@@ -15,6 +15,7 @@ import ./notice { Notice }
 import ./proceedings { Proceedings }
 import ./record { Entry, Item, MotionId, Record }
 import ./roll { PersonId }
+import ./vote_changes
 import ./wording
 
 // Each step holds a copy of the record. An older mistake can be corrected where it's listed.
@@ -120,7 +121,7 @@ pub fn App.show_page(edit self, page: Page) {
 // recorded, the secretary is asked first.
 fn App.propose(edit self, changed: Record, summary: Str) {
   next = Proceedings(changed) catch flaw { fail Refused { message: wording.flaw(changed, flaw) } }
-  warnings = changed_votes(@proceedings.value, next)
+  warnings = vote_changes.warnings(@proceedings.value, next)
   if warnings.is_empty() {
     @adopt(Frozen.of(next), summary)
   } else {
@@ -142,25 +143,9 @@ pub fn App.propose_removal(edit self, item: Item) {
     return
   }
 
-  var warnings = changed_votes(@proceedings.value, next)
+  var warnings = vote_changes.warnings(@proceedings.value, next)
   warnings.insert(0, "Remove {name}?")
   @pending = Pending { next: Frozen.of(next), summary: "Removed {name}.", warnings }
-}
-
-fn changed_votes(before: Proceedings, after: Proceedings) -> List<Text> {
-  lost = before.votes_not_in(after)
-  if lost.is_empty() { return [] }
-
-  var lines: List<Text> = ["This changes a vote that's already recorded."]
-  for vote in lost {
-    lines.push("Before: {wording.vote_in_brief(before.record, vote)}")
-  }
-
-  for vote in after.votes_not_in(before) {
-    lines.push("After: {wording.vote_in_brief(after.record, vote)}")
-  }
-
-  lines
 }
 
 pub fn App.confirm(edit self) {

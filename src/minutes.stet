@@ -5,7 +5,6 @@ import ./names
 import ./proceedings { Proceedings, Vote }
 import ./record { MotionId, Record }
 import ./roll { member_count }
-import ./verdict { quorum_needed }
 import ./wording
 
 // This fits both a printed page and a panel on an 80-column screen.
@@ -75,13 +74,8 @@ fn Draft.motions(edit self, proceedings: Proceedings) {
   @heading("MOTIONS")
   if record.motions.is_empty() { @new_paragraph("None.") }
   for motion, _ in record.motions {
-    subject = record.subject_of(motion)
-    quorum = subject.rules_for(record.notice.call).quorum
     @new_paragraph(numbered_title(record, motion))
-    @write("Subject: {subject.name}. {wording.proxy_use(subject)}", 3)
-    needed = quorum_needed(subject, record.notice, member_count(record.people))
-    @write("Quorum: {quorum} of the members, which takes {needed}.", 3)
-    @write("Majority: {wording.majority(subject)}.", 3)
+    for rule in wording.motion_rules(record, motion) { @write(rule, 3) }
     if proceedings.last_vote(motion) is none { @new_paragraph("Not put to a vote.", 3) }
     for vote in proceedings.votes {
       if vote.motion == motion { @vote(record, vote) }

@@ -290,22 +290,6 @@ pub fn Proceedings.waiting(self) -> List<MotionId> {
   })
 }
 
-// The votes that `other` lacks, or has with other voters or another result.
-pub fn Proceedings.votes_not_in(self, other: Proceedings) -> List<Vote> {
-  // Two attempts in one minute can be alike, and then each needs a match of its own.
-  @votes.filter(vote => {
-    rank = @votes.count(earlier => earlier.position <= vote.position and earlier.is_same_as(vote))
-    other.votes.count(candidate => candidate.is_same_as(vote)) < rank
-  })
-}
-
-// An entry that has nothing to do with a vote can still change its position, so that's left out.
-fn Vote.is_same_as(self, other: Vote) -> Bool {
-  (@at, @motion, @tally) == (other.at, other.motion, other.tally)
-    and (@turnout, @verdict) == (other.turnout, other.verdict)
-    and @voters == other.voters
-}
-
 // The forecast for a vote is what's recorded when that vote is entered.
 pub proof fn forecast_comes_true(
   before: Proceedings,

@@ -46,7 +46,7 @@ const moves: List<Text> = [
   "t{clear}9:10\r",
 ]
 
-// This doesn't call `votes_not_in`, which is how the program decides whether to ask.
+// This doesn't call src/vote_changes.stet, which is how the program decides whether to ask.
 fn keeps_every_vote(before: Proceedings, after: Proceedings) -> Bool {
   var unmatched = after.votes.map(vote => Vote { ..vote, position: 0 })
   for vote in before.votes {

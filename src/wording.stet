@@ -3,8 +3,8 @@ import ./hall { Electorate, Movement, Presence, ProxyRules }
 import ./names
 import ./notice { Notice }
 import ./proceedings { Flaw, Vote }
-import ./record { Entry, Event, Item, Record }
-import ./roll { PersonId, Roll }
+import ./record { Entry, Event, Item, MotionId, Record }
+import ./roll { PersonId, Roll, member_count }
 import ./subject { Subject }
 import ./verdict { Tally, Turnout, Verdict, base_size, quorum_needed }
 
@@ -25,6 +25,17 @@ pub fn majority(subject: Subject) -> Text { "{subject.majority} of {subject.base
 
 pub fn proxy_use(subject: Subject) -> Str {
   if subject.allows_proxies { "Proxies count." } else { "Proxies don't count." }
+}
+
+pub fn motion_rules(record: Record, motion: MotionId) -> List<Text> {
+  subject = record.subject_of(motion)
+  quorum = subject.rules_for(record.notice.call).quorum
+  needed = quorum_needed(subject, record.notice, member_count(record.people))
+  [
+    "Subject: {subject.name}. {proxy_use(subject)}",
+    "Quorum: {quorum} of the members, which takes {needed}.",
+    "Majority: {majority(subject)}.",
+  ]
 }
 
 pub fn attendance(voters: Electorate, members: Size) -> Text {
