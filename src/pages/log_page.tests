@@ -1,6 +1,6 @@
 import /src/desk { Desk, clear, down, escape, save }
-import /src/record { Record }
-import /src/samples { ana, departure, quorate_record, vote_on, well }
+import /src/record { Motion, MotionId, Record }
+import /src/samples { ana, departure, guest, quorate_record, vote_on, well }
 
 fn decided_record() -> Record {
   quorate_record([vote_on("09:30", well, 3, 1), departure("09:45", ana)])
@@ -50,4 +50,28 @@ test "rewording a decided motion, renaming its voter or changing its majority wa
   var desk = Desk(decided_record())
   expect desk.screen("{keys}{save}").contains("Before: 09:30 Repair the well")
   expect desk.app.record() == decided_record()
+}
+
+test "the question shows a tally or a voter that changes, when the result doesn't" {
+  (keys, before, after) = each(
+    ("5{down}e{clear}4\r{clear}", "3 for, 1 against", "4 for, 0 against"),
+    ("3/gil\re{clear}Zoe", "Darío, represented by Gil", "Darío, represented by Zoe"),
+  )
+  var desk = Desk(decided_record())
+  question = desk.screen("{keys}{save}").cut_text("Before:").1 else panic("it asks")
+  (was, will_be) = question.cut_text("After:")
+  expect was.contains(before) and will_be?.contains(after) == true
+}
+
+test "a result that changes is in sight, however many other votes are touched" {
+  var record = quorate_record([])
+  record.people[guest].is_member = true
+  for number in 3..20 {
+    record.motions[MotionId(number)] = Motion { ..record.motions[well], title: "Parcel {number}" }
+    record.add_entry(vote_on("09:10", MotionId(number), 5, 0))
+  }
+
+  record.log.append([departure("09:20", ana), vote_on("09:30", well, 4, 0)])
+  var desk = Desk(record)
+  expect desk.screen("3aZoe\r").contains("After: 09:30 Repair the well: No quorum")
 }
