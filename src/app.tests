@@ -4,6 +4,7 @@ import ./random_meetings { random_meeting }
 import ./samples {
   arrival, departure, elena, parcels, quorate_record, record_of, village_record, vote_on, well,
 }
+import ./verdict { Verdict }
 
 fn decided_record() -> Record { quorate_record([vote_on("09:30", well, 3, 1)]) }
 
@@ -106,4 +107,38 @@ test "a correction waits for y exactly when it changes what the minutes say of a
   }
 
   expect asked > 30 and unasked > 30
+}
+
+fn verdicts_on(proceedings: Proceedings, motion: MotionId) -> List<Verdict> {
+  proceedings.votes.filter(vote => vote.motion == motion).map(vote => vote.verdict)
+}
+
+test "no question's Before reads like its After, and a changed result comes first" {
+  var rng = random.new(6), overturned = 0
+  for _ in 0..600 {
+    var desk = Desk(random_meeting(edit rng))
+    desk.press(random_correction(edit rng))
+    pending = desk.app.pending else continue
+
+    var passages = List<Text>()
+    for line in pending.warnings {
+      if line.starts_with("Before: ") or line.starts_with("After: ") { passages.push("") }
+      if not passages.is_empty() { passages[passages.size - 1].add(line) }
+    }
+
+    for passage in passages {
+      if passage.strip_prefix("Before: ") is some(was) { expect not passages.has("After: {was}") }
+    }
+
+    before = desk.app.proceedings.value
+    changed = before.record.motions.keys().filter(motion => {
+      verdicts_on(before, motion) != verdicts_on(pending.next.value, motion)
+    })
+
+    if changed.is_empty() { continue }
+    expect changed.any(motion => passages[0].contains(before.record.motions[motion].title))
+    overturned += 1
+  }
+
+  expect overturned > 10
 }
