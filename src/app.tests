@@ -71,11 +71,22 @@ test "saving any form as it opened leaves the minutes as they were" {
   }
 }
 
-// The keys that change one field, of any form that corrects the record. Many are refused.
+// Each form that corrects the record: its page, and an answer for each of its fields.
+const corrections: List<(Text, List<Text>)> = [
+  ("1", ["Zoe", "Zoe", "2027-03-03", "2027-03-13", "2027-03-02"]),
+  ("2", ["1", " "]),
+  ("2", ["Zoe", "12", "1/3", "3", "2/3", "3/4", " ", " "]),
+  ("3", ["Zoe", " "]),
+  ("4", ["Zoe", " "]),
+  ("5", ["9:04"]),
+  ("5", ["1", "3", "0", "9:04"]),
+]
+
+// The keys that change one field. If the row has another kind of form, that may be refused.
 fn random_correction(edit rng: Rng) -> Text {
-  answers = [" ", "Zoe", "1", "3", "1/3", "9:04", "2027-03-03"]
-  form = "{rng.between(1, 5)}{down.repeat(rng.below(5))}e"
-  "{form}{down.repeat(rng.below(2) * rng.below(8))}{clear}{answers[rng.below(answers.size)]}{save}"
+  (page, answers) = corrections[rng.below(corrections.size)]
+  field = rng.below(answers.size)
+  "{page}{down.repeat(rng.below(5))}e{down.repeat(field)}{clear}{answers[field]}{save}"
 }
 
 // Each vote's paragraph with the heading of its motion, and then the lists of voters.
