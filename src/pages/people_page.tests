@@ -109,3 +109,10 @@ test "an arrival before one that's already recorded is refused" {
   var desk = Desk(record_of([arrival("10:30", ana)]))
   expect desk.screen("3 ").contains("At 10:30, Ana is already present.")
 }
+
+test "a member who was found is still the selected one after their holder is listed" {
+  var desk = Desk(village_record())
+  expect desk.screen("3/elena\rpZoe{save}").contains("List a guest first, with g.")
+  for keys in [escape, "gZoe\r", escape] { desk.press(keys) }
+  expect desk.screen("pZoe{save}").contains("Elena gave a proxy to Zoe.")
+}
