@@ -1,6 +1,6 @@
 import /src/desk { Desk, clear, down, escape, paste, save }
 import /src/record { Record }
-import /src/roll { Person }
+import /src/roll { Person, PersonId }
 import /src/samples {
   ana, arrival, beto, dario, departure, elena, first_call, guest, local_time, proxy, record_of,
   village_record,
@@ -115,4 +115,32 @@ test "a member who was found is still the selected one after their holder is lis
   expect desk.screen("3/elena\rpZoe{save}").contains("List a guest first, with g.")
   for keys in [escape, "gZoe\r", escape] { desk.press(keys) }
   expect desk.screen("pZoe{save}").contains("Elena gave a proxy to Zoe.")
+}
+
+fn Desk.selected_person(edit self) -> PersonId {
+  @press("e")
+  some(:person(person)) = @app.form?.purpose else panic("someone is selected")
+  @press(escape)
+  person
+}
+
+// None of these asks for another row. The keys are split where Esc could be read as Alt.
+const errands: List<List<Text>> = [
+  [escape],
+  [" "],
+  ["aZoe\r", escape],
+  ["gAbel\r", escape],
+  ["e{clear}Yuri{save}", escape],
+  ["pAn{save}", escape],
+  ["t{clear}11:00\r"],
+]
+
+test "whoever is found stays selected until another row is chosen" (choices: List<u8>, row: u8) {
+  var desk = Desk(village_record())
+  desk.press("3/{each("", "l", "dario")}\r{down.repeat(row % 6)}")
+  found = desk.selected_person()
+  for choice in choices.first_items(6) {
+    for keys in errands[choice % errands.size] { desk.press(keys) }
+    expect desk.selected_person() == found
+  }
 }
