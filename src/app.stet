@@ -117,6 +117,14 @@ pub fn App.show_page(edit self, page: Page) {
   @status = :blank
 }
 
+// Lists everyone again, with the same person selected.
+pub fn App.end_search(edit self) {
+  people = @record().people
+  found = roll.search(people, @search).get(@selected)
+  if people.keys().find_where(person => person == found) is some(row) { @selected = row }
+  (@search, @is_searching) = ("", false)
+}
+
 // Replaces the record, unless the new one has a flaw. If that would change a vote that's already
 // recorded, the secretary is asked first.
 fn App.propose(edit self, changed: Record, summary: Str) {
@@ -239,7 +247,10 @@ fn App.apply(edit self, form: Form) {
     :proxy_rules => @amend(form, (edit record) => rules_forms.apply_proxy_rules(form, edit record))
     :subject(id) => @amend(form, (edit record) => rules_forms.apply_subject(form, id, edit record))
     :new_people(is_member) => @add_people(form, is_member)
-    :person(id) => @amend(form, (edit record) => people_forms.apply(form, id, edit record))
+    :person(id) => {
+      @end_search()  // The new name may not match it.
+      @amend(form, (edit record) => people_forms.apply(form, id, edit record))
+    }
     :clock => (@set_time, @form) = (door_forms.read_clock(form), none)
     :passage(person) => {
       at = door_forms.read_time(form)
@@ -275,5 +286,5 @@ fn App.add_people(edit self, form: Form, is_member: Bool) {
   var changed = copy @record()
   added = people_forms.apply_new(form, is_member, edit changed)
   @propose(changed, if added is [name] { "Added {name}." } else { "Added {added.size} people." })
-  @search.clear()
+  @end_search()
 }

@@ -58,7 +58,7 @@ fn search_line(edit app: App) {
     if ui.has_changed("query", app.search) { app.selected = 0 }
   })
 
-  if ui.is_pressed(:escape, help: "all") { (app.search, app.is_searching) = ("", false) }
+  if ui.is_pressed(:escape, help: "all") { app.end_search() }
 }
 
 fn standing(hall: Hall, person: PersonId) -> (Text, Style) {
