@@ -6,8 +6,8 @@ import ./recount
 import ./subject { Base }
 import ./verdict { Tally, Verdict }
 import ./samples {
-  ana, arrival, beto, celia, dario, departure, first_call, guest, parcels, proxy, record_of,
-  vote_on, well,
+  ana, arrival, beto, celia, dario, departure, first_call, guest, parcels, proxy, quorate_record,
+  record_of, vote_on, well,
 }
 
 fn minutes_after(later: [Entry]) -> Text {
@@ -117,6 +117,13 @@ test "an empty record has minutes too" {
 test "the minutes don't pass off a missing notice as a real one" {
   record = Record.new(Notice.placeholder(first_call().meets_on))
   expect text(Proceedings(record)).contains("THE NOTICE HASN'T BEEN ENTERED")
+}
+
+test "the end of a long line isn't mistaken for another voter" {
+  var record = quorate_record([vote_on("09:30", well, 3, 1)])
+  record.people[dario].name = "María de los Ángeles Hernández Rodríguez"
+  record.people[guest].name = "Francisco José Luis Martínez González"
+  expect text(Proceedings(record)).contains("Francisco José\n      Luis Martínez González\n")
 }
 
 // What stands between two headings, on one line.
