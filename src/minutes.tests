@@ -1,6 +1,6 @@
 import random
 import ./notice { Notice }
-import ./random_meetings { random_meeting }
+import ./random_meetings { list_items, random_meeting, wordy_meeting }
 import ./record { Entry }
 import ./recount
 import ./subject { Base }
@@ -126,10 +126,19 @@ test "the end of a long line isn't mistaken for another voter" {
   expect text(Proceedings(record)).contains("Francisco José\n      Luis Martínez González\n")
 }
 
+fn between(minutes: Str, start: Str, end: Str) -> Str {
+  from minutes
+
+  rest = minutes.cut_text(start).1 else panic("the minutes have this heading")
+  rest.cut_text(end).0
+}
+
 // What stands between two headings, on one line.
 fn section(minutes: Str, heading: Str, next_heading: Str) -> Text {
-  rest = minutes.cut_text(heading).1 else panic("the minutes have this heading")
-  rest.cut_text(next_heading).0.words().filter(word => not word.starts_with("--")).join(" ")
+  between(minutes, heading, next_heading)
+    .words()
+    .filter(word => not word.starts_with("--"))
+    .join(" ")
 }
 
 fn expected_vote(record: Record, position: Size, motion: MotionId, tally: Tally) -> Text {
@@ -240,4 +249,25 @@ test "the minutes agree with a separate count, on either call and under every ki
   }
 
   expect tried.size == 2 * Base.all.size * Verdict.all.size
+}
+
+test "however long the names are, the minutes list one item for each voter and each movement" {
+  var rng = random.new(7)
+  for _ in 0..100 {
+    record = wordy_meeting(edit rng)
+    var voters = List<Text>()
+    for position, entry in record.log {
+      :vote(motion, _) = entry.event else continue
+      voters.append(recount.voters(record, record.log[..position], motion))
+    }
+
+    minutes = text(Proceedings(record))
+    listed = between(minutes, "WHO COULD VOTE", "SIGNATURES").lines()
+    named = list_items(listed.filter_map(line => line.strip_prefix("   ")))
+    expect named.filter(item => item != "Nobody.") == voters
+
+    moved = record.log.count(entry => entry.event is :movement(_))
+    movements = between(between(minutes, "AND PROXIES", "WHO COULD"), "\n\n", "\n\n")
+    expect list_items(movements.lines()).count(item => item != "None.") == moved
+  }
 }

@@ -125,3 +125,28 @@ pub fn random_meeting(edit rng: Rng) -> Record {
 
   record
 }
+
+// A random meeting in which names and titles are of any length, and differ only at their ends.
+pub fn wordy_meeting(edit rng: Rng) -> Record {
+  var record = random_meeting(edit rng)
+  opening = "María de la Luz ".repeat(rng.below(7))
+  for id in record.people.keys() { record.people[id].name.insert(0, opening) }
+  for id in record.subjects.keys() { record.subjects[id].name.insert(0, opening) }
+  for id in record.motions.keys() { record.motions[id].title.insert(0, opening) }
+  record
+}
+
+// Reads a list as a person would: a line that's indented continues the one above it.
+pub fn list_items(lines: [Str]) -> List<Text> {
+  var items = List<Text>()
+  for line in lines {
+    if line.is_blank() { continue }
+    if line.starts_with(" ") {
+      items[items.size - 1].add(" {line.trim()}")
+    } else {
+      items.push(line.trim())
+    }
+  }
+
+  items
+}

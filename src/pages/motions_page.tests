@@ -1,7 +1,7 @@
 import random
 import /src/desk { Desk, clear, down, escape, save }
 import /src/meeting_time { Minute }
-import /src/random_meetings { random_meeting, random_tally }
+import /src/random_meetings { list_items, random_meeting, random_tally, wordy_meeting }
 import /src/record { Entry }
 import /src/recount
 import /src/samples {
@@ -54,15 +54,18 @@ test "a count has to be a whole number" {
   expect desk.screen("4v{count}{save}").contains("isn't valid here")
 }
 
-// The words in the open dialog, on one line. Its borders are inside the page's.
-fn dialog_text(screen: Str) -> Text {
-  var inside = ""
+// The rows of the open dialog, whose borders are inside the page's.
+fn dialog_rows(screen: Str) -> List<Text> {
+  var rows = List<Text>()
   for line in screen.lines() {
-    if line.split_text("│").list() is [_, _, row, _, _] { inside.add(row) }
+    if line.split_text("│").list() is [_, _, row, _, _] { rows.push(row) }
   }
 
-  inside.words().list().join(" ")
+  rows
 }
+
+// Its words, on one line.
+fn dialog_text(screen: Str) -> Text { dialog_rows(screen).join("").words().list().join(" ") }
 
 test "at any minute of a meeting, the forecast and the recorded vote match a separate count" {
   var rng = random.new(2), verdicts = Set<Verdict>(), refusals = 0
@@ -118,5 +121,20 @@ test "at any minute, the list of who can vote matches a separate count" {
     screen = dialog_text(desk.screen("t{at.label()}\r4w"))
     named = recount.voters(record, earlier, motion)
     expect screen.starts_with(([recount.attendance(record, earlier, motion)] + named).join(" "))
+  }
+}
+
+test "however long the names are, the screen lists one item for each voter" {
+  var rng = random.new(8)
+  for _ in 0..50 {
+    record = wordy_meeting(edit rng)
+    motion = record.motions.keys()[0]
+    if recount.is_settled(record, motion) { continue }
+
+    var desk = Desk(record)
+    desk.session.resize((80, 60))
+    rows = dialog_rows(desk.screen("4w"))
+    items = list_items(rows.map(row => row.trim_prefix(" ")))
+    expect items[1..items.size - 1] == recount.voters(record, record.log, motion)
   }
 }
