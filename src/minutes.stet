@@ -23,6 +23,12 @@ fn Draft.write(edit self, paragraph: Str, indent: Size = 0) {
   }
 }
 
+fn Draft.list_item(edit self, item: Str, indent: Size = 0) {
+  for row in wording.hanging_rows(names.tidy(item), line_width - indent) {
+    @lines.push(" ".repeat(indent) + row)
+  }
+}
+
 fn Draft.new_paragraph(edit self, paragraph: Str, indent: Size = 0) {
   @lines.push("")
   @write(paragraph, indent)
@@ -111,7 +117,7 @@ fn Draft.movements(edit self, record: Record) {
   @lines.push("")
   movements = record.log.filter(entry => entry.event is :movement(_))
   if movements.is_empty() { @write("None.") }
-  for entry in movements { @write(wording.entry(record, entry)) }
+  for entry in movements { @list_item(wording.entry(record, entry)) }
 
   others = record.people.values().filter(person => not person.is_member)
   if not others.is_empty() {
@@ -126,6 +132,6 @@ fn Draft.voter_lists(edit self, proceedings: Proceedings) {
   for vote in proceedings.votes {
     @new_paragraph("{numbered_title(proceedings.record, vote.motion)}, at {vote.at.label()}")
     if vote.voters.is_empty() { @write("Nobody.", 3) }
-    for member, presence in vote.voters { @write(wording.voter(people, member, presence), 3) }
+    for member, presence in vote.voters { @list_item(wording.voter(people, member, presence), 3) }
   }
 }

@@ -1,6 +1,7 @@
 // Styles and small pieces that several pages draw.
 import extra/term_ui as ui
 import extra/tui { Style }
+import ./wording
 
 pub const plain = Style {}
 pub const strong = Style { bold: true }
@@ -21,4 +22,11 @@ pub fn fact(label: Str, value: Str, style: Style = plain) {
 // An indented paragraph, below the title of an item in a list.
 pub fn detail(text: Str, style: Style = plain) {
   ui.column(padding: (1, 0), () => ui.text(text, style: style))
+}
+
+// An item in a list that has no numbers to show where each one begins.
+pub fn list_item(text: Str) {
+  ui.with_size(height: :fit, (columns, _) => {
+    for row in wording.hanging_rows(text, columns) { ui.label(row) }
+  })
 }

@@ -1,4 +1,5 @@
 // The sentences that the screen and the minutes share.
+import extra/ucd/breaks { WrapOptions }
 import ./hall { Electorate, Movement, Presence, ProxyRules }
 import ./names
 import ./notice { Notice }
@@ -49,6 +50,11 @@ pub fn voter(people: Roll, member: PersonId, presence: Presence) -> Text {
     :in_person => people[member].name
     :by_proxy(holder) => "{people[member].name}, represented by {people[holder].name}"
   }
+}
+
+// Wraps an item in a list. Without the indent, the end of a long name would look like another.
+pub fn hanging_rows(text: Str, columns: Int) -> List<Text> {
+  breaks.wrap(text, WrapOptions { columns, subsequent_indent: "   " })
 }
 
 pub fn tally(counted: Tally) -> Text {

@@ -7,7 +7,7 @@ import /src/hall { Hall }
 import /src/proceedings { Vote }
 import /src/record { MotionId }
 import /src/verdict { Tally, Verdict }
-import /src/widgets { bad, caution, detail, good, muted, plain, strong }
+import /src/widgets { bad, caution, detail, good, list_item, muted, plain, strong }
 import /src/wording
 
 pub fn show(edit app: App) {
@@ -95,7 +95,7 @@ fn voters_dialog(edit app: App, hall: Hall, motion: MotionId) {
   ui.dialog("voters", title, width: :fixed(74), height: :percent(80), () => {
     ui.text(wording.attendance(vote.voters, vote.turnout.members), style: strong)
     ui.scroll_list("names", members.size, row => {
-      ui.text(wording.voter(hall.people, members[row], vote.voters[members[row]]))
+      list_item(wording.voter(hall.people, members[row], vote.voters[members[row]]))
     })
 
     if ui.is_pressed(:escape, help: "close") { app.is_listing_voters = false }
