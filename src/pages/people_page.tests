@@ -144,3 +144,12 @@ test "whoever is found stays selected until another row is chosen" (choices: Lis
     expect desk.selected_person() == found
   }
 }
+
+test "namesakes can be told apart at the door by their certificate numbers" {
+  var record = village_record()
+  record.people[ana].name = "María Guadalupe Hernández Rodríguez (1041)"
+  record.people[beto].name = "María Guadalupe Hernández Rodríguez (2210)"
+  var desk = Desk(record)
+  screen = desk.screen("3")
+  expect screen.contains("(1041)") and screen.contains("(2210)")
+}
