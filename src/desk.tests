@@ -31,3 +31,16 @@ pub fn Desk.screen(edit self, keys: Str = "") -> Text {
 }
 
 pub fn Desk.press(edit self, keys: Str) { _ = @screen(keys) }
+
+// The rows of the open dialog, whose borders are inside the page's.
+pub fn dialog_rows(screen: Str) -> List<Text> {
+  var rows = List<Text>()
+  for line in screen.lines() {
+    if line.split_text("│").list() is [_, _, row, _, _] { rows.push(row) }
+  }
+
+  rows
+}
+
+// Its words, on one line.
+pub fn dialog_text(screen: Str) -> Text { dialog_rows(screen).join("").words().list().join(" ") }

@@ -1,7 +1,9 @@
 import json
-import ./desk { Desk, clear, down, escape, save, up }
+import random
+import ./desk { Desk, clear, dialog_text, down, escape, save, up }
 import ./minutes
 import ./proceedings { Proceedings, Vote }
+import ./random_meetings { wordy_meeting }
 import ./record { Record }
 import ./samples { quorate_record, vote_on, well }
 import ./storage
@@ -78,5 +80,24 @@ test "every page and dialog can be drawn at any size" (columns: u8, rows: u8) {
   for keys in ["1e", "2a", "3p", "3/", "4v", "4w", "5d", "6"] {
     desk.press(keys)
     desk.press(escape)
+  }
+}
+
+test "no page or form cuts a name or a title short" {
+  var rng = random.new(9)
+  for _ in 0..20 {
+    var desk = Desk(wordy_meeting(edit rng))
+    desk.session.resize((80, 100))
+    for keys in ["1", "2", "3", "3 ", "3p", "3r", "3e", "4", "4e", "4v", "4w", "5", "5d", "6"] {
+      screen = desk.screen(keys)
+
+      // A border has room for only the start of a title, so the rest has to be inside it.
+      expect screen.lines().filter(line => line.contains("…") and not line.contains("╭")) == []
+      if desk.app.form is some(form) {
+        expect screen.contains(form.title) or dialog_text(screen).contains(form.title)
+      }
+
+      desk.press(escape)
+    }
   }
 }

@@ -1,5 +1,5 @@
 import random
-import /src/desk { Desk, clear, down, escape, save }
+import /src/desk { Desk, clear, dialog_rows, dialog_text, down, escape, save }
 import /src/meeting_time { Minute }
 import /src/random_meetings { list_items, random_meeting, random_tally, wordy_meeting }
 import /src/record { Entry }
@@ -53,19 +53,6 @@ test "a count has to be a whole number" {
   count = each("-1", "1.5", "three", "99999999999999999999")
   expect desk.screen("4v{count}{save}").contains("isn't valid here")
 }
-
-// The rows of the open dialog, whose borders are inside the page's.
-fn dialog_rows(screen: Str) -> List<Text> {
-  var rows = List<Text>()
-  for line in screen.lines() {
-    if line.split_text("│").list() is [_, _, row, _, _] { rows.push(row) }
-  }
-
-  rows
-}
-
-// Its words, on one line.
-fn dialog_text(screen: Str) -> Text { dialog_rows(screen).join("").words().list().join(" ") }
 
 test "at any minute of a meeting, the forecast and the recorded vote match a separate count" {
   var rng = random.new(2), verdicts = Set<Verdict>(), refusals = 0
