@@ -1,5 +1,7 @@
 // The boxes that open over a page.
+import unicode
 import extra/term_ui as ui
+import extra/tui { Run }
 import ./app { App }
 import ./form { Choice, Field, Form }
 import ./forms/door_forms
@@ -8,7 +10,8 @@ import ./proceedings { Proceedings }
 import ./wording
 import ./widgets { bad, label_width, muted, plain, strong }
 
-const dialog_width: ui.Length = :fixed(74)
+const text_width = 70
+const dialog_width: ui.Length = :fixed(text_width + 4)
 
 // Enter doesn't confirm, since it's the key that has just submitted the form.
 pub fn confirmation(edit app: App) {
@@ -32,6 +35,9 @@ pub fn form_dialog(edit app: App) {
     is_submitted = fields(edit form)
     if remark is some(text) { ui.text(text, style: strong) }
     if not form.error.is_empty() { ui.text(form.error, style: bad) }
+
+    // The border cuts a long title short. It comes last, so that it can't push the fields away.
+    if unicode.display_width(form.title) > text_width { ui.text("\n{form.title}") }
     if ui.is_pressed(:char('s'), mods: :ctrl) { is_submitted = true }
     if ui.is_pressed(:escape) { is_canceled = true }
     ui.separator()
@@ -112,10 +118,10 @@ fn chooser(name: Str, edit choice: Choice) -> Bool {
     if ui.is_pressed(:left) { choice.chosen = (choice.chosen + count - 1) % count }
     is_entered = ui.is_pressed(:enter)
     style = if has_focus { ui.theme().selection } else { plain }
-    ui.row(gap: 2, () => {
-      ui.label("< {choice.options[choice.chosen]} >", style: style)
-      if has_focus { ui.label("Space changes it", style: muted) }
-    })
+    ui.styled_text([
+      Run { text: "< {choice.options[choice.chosen]} >", style },
+      Run { text: if has_focus { "  Space changes it" } else { "" }, style: muted },
+    ])
   })
 
   is_entered

@@ -72,7 +72,8 @@ fn page(edit app: App) {
 fn status_line(status: Status) {
   match status {
     :blank => ui.label("")
-    :done(summary) => ui.label(summary, style: good)
+    // That's room for two long names, but the whole text of a motion could crowd out the page.
+    :done(summary) => ui.column(height: :at_most(3), () => ui.text(summary, style: good))
     :refused(reason) => ui.text(reason, style: bad)
   }
 }

@@ -14,7 +14,7 @@ pub const label_width: ui.Length = :fixed(20)
 
 pub fn fact(label: Str, value: Str, style: Style = plain) {
   ui.row(gap: 1, () => {
-    ui.label(label, style: muted, width: label_width)
+    ui.text(label, style: muted, width: label_width)
     ui.text(value, style: style, width: :fill)
   })
 }

@@ -29,9 +29,9 @@ pub fn show(edit app: App) {
     app.selected,
     takes_focus: not app.is_searching,
     (row, column) => {
-      if column == 0 { return ui.label(hall.people[listed[row]].name) }
+      if column == 0 { return ui.text(hall.people[listed[row]].name) }
       (text, style) = standing(hall, listed[row])
-      ui.label(text, style: style)
+      ui.text(text, style: style)
     },
   )
   if app.is_searching { return }

@@ -39,7 +39,7 @@ pub fn show(edit app: App) {
 }
 
 fn subject_rules(subject: Subject) {
-  ui.label(subject.name, style: strong)
+  ui.text(subject.name, style: strong)
   detail("First call: {call_rules(subject.first_call)}")
   detail("Second call: {call_rules(subject.second_call)}")
   detail("Majority: {wording.majority(subject)}. {wording.proxy_use(subject)}")
