@@ -33,3 +33,9 @@ test "a rule is refused if a proxy in the log would break it" {
   expect desk.screen("2e\r \r").contains("At 09:00, Gil isn't a member")
   expect not desk.app.record().proxy_rules.holder_must_be_member
 }
+
+test "two numbers with a space between them aren't read as one" {
+  var desk = Desk(village_record())
+  keys = each("\r\r{clear}1/2 1", "\r{clear}8 15")
+  expect desk.screen("2{down}e{keys}{save}").contains("isn't valid here.")
+}
