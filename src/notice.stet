@@ -1,5 +1,6 @@
 // The notice that called the assembly, and how long before the meeting it has to be posted.
 import time { Date }
+import ./shorthand
 
 // An assembly that falls short of its attendance is called again, usually under easier rules. A
 // second call holds the date of the meeting that it follows.
@@ -48,7 +49,7 @@ pub Period is Shown {
 pub Period is FromText {
   // Reads what `text` writes, and the short forms "30" and "8-15".
   fn read(typed: Str) -> Period? {
-    compact = typed.lower_ascii().replace(" ", "").replace("to", "-")
+    compact = shorthand.compact(typed).replace("to", "-")
     (first, second) = compact.trim_prefix("atleast").cut('-')
     min_days = try Size.of(try first.parse_digits(10))
     most = second else return Period { min_days }

@@ -21,3 +21,13 @@ test "a threshold or a period that's accepted has just the numbers that were typ
 
   expect accepted > 1000
 }
+
+test "each form of words that a saved file has reads back" (low: u32, gap: u32) {
+  (least, most) = (Int(low) + 1, Int(low) + Int(gap) + 2)
+  fraction = "{least}/{most}"
+  for words in ["at least {fraction}", "more than {fraction}", "{fraction} plus one"] {
+    expect Threshold.read(words)?.text() == words
+  }
+
+  for words in ["at least {low}", "{low} to {most}"] { expect Period.read(words)?.text() == words }
+}

@@ -1,4 +1,5 @@
 // A share of some number of people that has to be reached, such as "at least 2/3".
+import ./shorthand
 
 pub type Comparison =
   | at_least
@@ -52,7 +53,7 @@ pub Threshold is FromText {
   // Reads what `text` writes, and the short forms "any", "2/3", ">=2/3", ">1/2" and "1/2+1".
   // Returns none for a threshold that even everyone together couldn't meet.
   fn read(typed: Str) -> Threshold? {
-    compact = typed.lower_ascii().replace(" ", "")
+    compact = shorthand.compact(typed)
     if compact is "any" | "anynumber" { return any_number }
 
     (comparison, fraction) = split_comparison(compact)
