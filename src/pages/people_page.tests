@@ -153,3 +153,9 @@ test "namesakes can be told apart at the door by their certificate numbers" {
   screen = desk.screen("3")
   expect screen.contains("(1041)") and screen.contains("(2210)")
 }
+
+test "a list pasted with a word processor's line breaks has a member for each line" {
+  var desk = Desk(Record.new(first_call()))
+  desk.press("3a{paste("Ana Ruiz\x0bBeto Paz")}\r")
+  expect desk.app.record().people.values().map(person => person.name) == ["Ana Ruiz", "Beto Paz"]
+}
