@@ -1,3 +1,4 @@
+import extra/ucd/breaks
 import /src/desk { Desk, clear, down, escape, paste, save }
 import /src/record { Record }
 import /src/roll { Person, PersonId }
@@ -158,4 +159,20 @@ test "a list pasted with a word processor's line breaks has a member for each li
   var desk = Desk(Record.new(first_call()))
   desk.press("3a{paste("Ana Ruiz\x0bBeto Paz")}\r")
   expect desk.app.record().people.values().map(person => person.name) == ["Ana Ruiz", "Beto Paz"]
+}
+
+test "a pasted list is split exactly where Unicode says that a line has to end" {
+  for code in 1..=0x3000 {
+    char = Char.of(u32(code)) else continue
+    if not char.is_space() and not char.is_unsafe_to_print() { continue }
+
+    pasted = "Ana{char}Ruiz"
+    has_break = breaks.line_segments(pasted).any(part => {
+      part.break_kind is :mandatory and not part.text.ends_with("Ruiz")
+    })
+
+    var desk = Desk(Record.new(first_call()))
+    desk.press("3a{paste(pasted)}\r")
+    expect desk.app.record().people.size == if has_break { 2 } else { 1 }
+  }
 }
