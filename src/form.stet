@@ -1,4 +1,5 @@
 // A form that's being filled in. The modules in forms/ make each kind, and apply it to the record.
+import unicode
 import ./names
 import ./record { MotionId, SubjectId }
 import ./roll { PersonId }
@@ -82,10 +83,14 @@ pub fn Form.text(self, question: Question) -> Text {
   names.tidy(typed)
 }
 
+// Text from a word processor can have any of Unicode's line breaks.
+fn ends_line(char: Char) -> Bool { char is '\n'..='\r' | '\u{85}' | '\u{2028}' | '\u{2029}' }
+
 // Returns the lines that aren't blank, of which there has to be one.
 pub fn Form.lines(self, question: Question) -> List<Text> {
   :lines(typed) = @answer(question) else panic("this question is answered in lines")
-  entered = typed.lines().map(row => names.tidy(row)).filter(row => not row.is_empty())
+  rows = unicode.split_where(typed, ends_line)
+  entered = rows.map(row => names.tidy(row)).filter(row => not row.is_empty())
   if entered.is_empty() { fail left_blank(question) }
   entered
 }
