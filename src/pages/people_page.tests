@@ -25,7 +25,7 @@ test "nobody is listed twice" {
 
 test "a pasted name isn't a new one because of a character that can't be seen" {
   var desk = Desk(village_record())
-  name = each("Da\u{200b}río", "Darío\u{feff}", "Da\u{200e}río")
+  name = each("Da\u{200b}río", "Darío\u{feff}", "Da\u{200e}río", "Darío\u{2800}")
   expect desk.screen("3{each("a", "g", "e{clear}")}{paste(name)}{save}")
     .contains("is already listed")
   expect desk.app.record() == village_record()
