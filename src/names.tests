@@ -30,3 +30,14 @@ test "no character that can't be seen makes another name, whether it's typed or 
 }
 
 test "tidying a name doesn't make it another" (name: Text) { expect key(tidy(name)) == key(name) }
+
+// Unicode has no property for the blank in Braille, which it counts as a symbol.
+test "no blank, and no formatting character that takes no room, makes another name" {
+  for code in 0..=0xe0fff {
+    char = Char.of(u32(code)) else continue
+    takes_no_room = unicode.category(char).label == "Cf" and unicode.char_width(char) == 0
+    if takes_no_room or char == '\u{2800}' {
+      expect key("Ma{char}ría{char}") == "maria" and tidy("{char}") == ""
+    }
+  }
+}
