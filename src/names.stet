@@ -1,6 +1,8 @@
 // Names and titles, as people type them.
 import unicode
 
+const braille_blank = '\u{2800}'
+
 // Leaves one space between words, and drops whatever could disturb a terminal or a printed page.
 // A word that can't be seen at all is dropped too.
 pub fn tidy(typed: Str) -> Text {
@@ -12,7 +14,10 @@ expect tidy(" María\t de  la\x1bLuz\n") == "María de la Luz"
 
 // Pasted text often has such characters, like the zero-width space. They're kept inside a word,
 // since some scripts are spelled with them.
-fn is_invisible(char: Char) -> Bool { Int(char) > 0x7f and unicode.is_default_ignorable(char) }
+fn is_invisible(char: Char) -> Bool {
+  if Int(char) <= 0x7f { return false }
+  unicode.is_default_ignorable(char) or unicode.category(char) is :format or char == braille_blank
+}
 
 // Leaves out case and accents, as people do in a hurry, and what can't be seen.
 pub fn fold(name: Str) -> Text {
