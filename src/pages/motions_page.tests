@@ -48,6 +48,17 @@ test "a clock that's held moves up to a later vote, so the next entries follow i
     == quorate_record([vote_on("11:00", well, 4, 0), departure("11:00", ana)])
 }
 
+test "undoing a vote whose time was mistyped puts the held clock back" {
+  var desk = Desk(quorate_record([]))
+  desk.press("4t9:30\rv4\r\r\r{clear}19:35\ru3 ")
+  expect desk.screen("4v4\r\r\r{clear}9:35\r").contains("No quorum: 3 could vote")
+}
+
+test "a held clock moves up to a vote whose time is corrected" {
+  var desk = Desk(quorate_record([vote_on("09:30", well, 4, 0)]))
+  expect desk.screen("t9:30\r5e\r\r\r{clear}11:00\ry").contains("Clock held at 11:00")
+}
+
 test "a count has to be a whole number" {
   var desk = Desk(quorate_record([]))
   count = each("-1", "1.5", "three", "99999999999999999999")

@@ -3,8 +3,8 @@ import /src/desk { Desk, clear, down, escape, paste, save }
 import /src/record { Record }
 import /src/roll { Person, PersonId }
 import /src/samples {
-  ana, arrival, beto, dario, departure, elena, first_call, guest, local_time, proxy, record_of,
-  village_record,
+  ana, arrival, beto, dario, departure, elena, first_call, guest, local_time, proxy, quorate_record,
+  record_of, village_record, vote_on, well,
 }
 
 test "names are entered one after another, or pasted as a list" {
@@ -98,6 +98,13 @@ test "on another day the time is asked for once, and then held until it's change
   expect desk.screen("9:30\r{down} t{clear}11:00\r ").contains("Clock held at 11:00")
   expect desk.app.record().log
     == [arrival("09:30", ana), arrival("09:30", beto), departure("11:00", beto)]
+}
+
+test "the time of an entry that's declined isn't held" {
+  var desk = Desk(quorate_record([vote_on("09:30", well, 4, 0)]))
+  desk.app.now = local_time("2027-04-01", "16:00")
+  desk.press("3 9:10\rn")
+  expect desk.app.set_time is none
 }
 
 test "a blank time goes back to the computer's clock" {
