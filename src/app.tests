@@ -1,8 +1,9 @@
 import random { Rng }
-import ./desk { Desk, clear, down, save }
+import ./desk { Desk, clear, down, escape, save }
 import ./random_meetings { random_meeting }
 import ./samples {
-  arrival, departure, elena, parcels, quorate_record, record_of, village_record, vote_on, well,
+  arrival, departure, elena, local_time, parcels, quorate_record, record_of, village_record,
+  vote_on, well,
 }
 import ./verdict { Verdict }
 
@@ -152,4 +153,39 @@ test "no question's Before reads like its After, and a changed result comes firs
   }
 
   expect overturned > 10
+}
+
+test "only a change that's kept moves the held clock, and never leaves it before that vote" {
+  var rng = random.new(10), moves = 0
+  for _ in 0..400 {
+    var desk = Desk(random_meeting(edit rng))
+    desk.app.now = local_time("2027-04-01", "16:00")
+    if rng.below(3) > 0 { desk.press("t9:05\r") }
+    (held, before) = (desk.app.set_time, copy desk.app.record())
+
+    (page, key) = [("3", " "), ("3", "r"), ("4", "v"), ("5", "e")][rng.below(4)]
+    desk.press("{page}{down.repeat(rng.below(5))}{key}")
+    if desk.app.form is not none {
+      desk.press("{down.repeat(3)}{clear}9:{rng.below(15).zero_pad(2)}{save}")
+      desk.press(if rng.below(2) == 0 { "y" } else { "n" })
+      desk.press(escape)
+    }
+
+    for entry in desk.app.record().log {
+      if entry.event is :vote(_, _) and not before.log.has(entry) and held is some(at) {
+        expect desk.app.set_time == max(at, entry.at)
+      }
+    }
+
+    if desk.app.set_time != held { moves += 1 }
+    desk.press("u")
+    expect desk.app.record() == before and desk.app.set_time == held
+  }
+
+  expect moves > 30
+}
+
+test "undo leaves a time that was set after the change" {
+  var desk = Desk(quorate_record([]))
+  expect desk.screen("4t9:30\rv4\r\r\r{clear}9:40\rt{clear}9:50\ru").contains("held at 09:50")
 }
