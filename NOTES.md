@@ -40,7 +40,8 @@
 - Entries for the same minute are in the order in which they were made.
 - The computer's clock is used on the day of the meeting and until 06:00 the next morning. On other
   days the first arrival or departure asks for the time, which is then held. A held time moves up to
-  any later vote.
+  a vote that's entered for a later time, or moved to one. Undoing a change puts the held time back
+  too, unless it has been set since.
 - A motion can be put again until a tally is certified. The minutes keep every attempt.
 - If a vote has several faults, the one that's named is the first of notice, quorum and tally.
 - A change is refused if it would make a later entry impossible. So to add a forgotten absence before

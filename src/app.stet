@@ -35,10 +35,20 @@ pub type Status = blank | done(Text) | refused(Text)
 
 pub data Refused { message: Text }
 
-// A change that the secretary has yet to confirm.
-pub data Pending { next: Frozen<Proceedings>, summary: Text, warnings: List<Text> }
+// A change that hasn't been made yet, and where the clock will be held once it is.
+pub data Pending {
+  next: Frozen<Proceedings>,
+  summary: Text,
+  warnings: List<Text>,
+  set_time: Minute?,
+}
 
-type Change { before: Frozen<Proceedings>, summary: Text }
+type Change {
+  before: Frozen<Proceedings>,
+  summary: Text,
+  set_time_before: Minute?,
+  set_time_after: Minute?,
+}
 
 type Drafted { revision: Int, lines: Frozen<List<Text>> }
 
@@ -127,14 +137,11 @@ pub fn App.end_search(edit self) {
 
 // Replaces the record, unless the new one has a flaw. If that would change a vote that's already
 // recorded, the secretary is asked first.
-fn App.propose(edit self, changed: Record, summary: Str) {
+fn App.propose(edit self, changed: Record, summary: Str, set_time: Minute?) {
   next = Proceedings(changed) catch flaw { fail Refused { message: wording.flaw(changed, flaw) } }
   warnings = vote_changes.warnings(@proceedings.value, next)
-  if warnings.is_empty() {
-    @adopt(Frozen.of(next), summary)
-  } else {
-    @pending = Pending { next: Frozen.of(next), summary, warnings }
-  }
+  pending = Pending { next: Frozen.of(next), summary, warnings, set_time }
+  if pending.warnings.is_empty() { @adopt(pending) } else { @pending = pending }
 }
 
 // A removal always has to be confirmed.
@@ -153,18 +160,30 @@ pub fn App.propose_removal(edit self, item: Item) {
 
   var warnings = vote_changes.warnings(@proceedings.value, next)
   warnings.insert(0, "Remove {name}?")
-  @pending = Pending { next: Frozen.of(next), summary: "Removed {name}.", warnings }
+  @pending = Pending {
+    next: Frozen.of(next),
+    summary: "Removed {name}.",
+    warnings,
+    set_time: @set_time,
+  }
 }
 
 pub fn App.confirm(edit self) {
-  if @pending.take() is some(pending) { @adopt(pending.next, pending.summary) }
+  if @pending.take() is some(pending) { @adopt(pending) }
 }
 
 pub fn App.decline(edit self) { @pending = none }
 
-fn App.adopt(edit self, take next: Frozen<Proceedings>, summary: Str) {
+fn App.adopt(edit self, take pending: Pending) {
+  Pending { next, summary, set_time, .. } = take pending
   if @history.size == undo_steps { @history.remove(0) }
-  @history.push(Change { before: replace(edit @proceedings, next), summary })
+  @history.push(Change {
+    before: replace(edit @proceedings, next),
+    summary,
+    set_time_before: replace(edit @set_time, set_time),
+    set_time_after: set_time,
+  })
+
   @revision += 1
   @status = :done(summary)
 
@@ -182,15 +201,25 @@ pub fn App.undo(edit self) {
     return
   }
 
+  // A time that the secretary has set since then stays.
+  if @set_time == change.set_time_after { @set_time = change.set_time_before }
   @proceedings = change.before
   @revision += 1
   @status = :done("Undone: {change.summary}")
 }
 
-fn App.log(edit self, entry: Entry) {
+// A held clock moves up to a vote. Otherwise the next person to leave would leave before it.
+fn App.set_time_after(self, entry: Entry) -> Minute? {
+  held = try @set_time
+  if entry.event is :vote(_, _) { max(held, entry.at) } else { held }
+}
+
+fn App.log(edit self, entry: Entry) { @log_and_hold(entry, @set_time_after(entry)) }
+
+fn App.log_and_hold(edit self, entry: Entry, set_time: Minute?) {
   var changed = copy @record()
   changed.add_entry(entry)
-  @propose(changed, "{wording.entry(changed, entry)}.")
+  @propose(changed, "{wording.entry(changed, entry)}.", set_time)
 }
 
 // Records that this person has arrived, or has left if they were present.
@@ -200,13 +229,13 @@ pub fn App.pass_door(edit self, person: PersonId) {
     return
   }
 
-  @log_passage(person, at) catch refused { @status = :refused(refused.message) }
+  @log(@passage(person, at)) catch refused { @status = :refused(refused.message) }
 }
 
-fn App.log_passage(edit self, person: PersonId, at: Minute) {
+fn App.passage(self, person: PersonId, at: Minute) -> Entry {
   is_present = @proceedings.hall_at(at).present.has(person)
   movement: Movement = if is_present { :departure(person) } else { :arrival(person) }
-  @log(Entry { at, event: :movement(movement) })
+  Entry { at, event: :movement(movement) }
 }
 
 pub fn App.begin_motion(edit self) {
@@ -254,8 +283,7 @@ fn App.apply(edit self, form: Form) {
     :clock => (@set_time, @form) = (door_forms.read_clock(form), none)
     :passage(person) => {
       at = door_forms.read_time(form)
-      @log_passage(person, at)
-      @set_time = at
+      @log_and_hold(@passage(person, at), at)
     }
     :proxy(member) => @log(door_forms.read_proxy(form, @record().people, member))
     :revocation(member) => @log(door_forms.read_revocation(form, member))
@@ -265,26 +293,29 @@ fn App.apply(edit self, form: Form) {
       // A motion from the floor is usually the next one to be voted on.
       if @record().motions.keys().find(id) is some(row) { @selected = row }
     }
-    :entry(position) => @amend(form, (edit record) => entry_form.apply(form, position, edit record))
-    :vote(motion) => {
-      entry = motion_forms.read_vote(form, motion)
-      @log(entry)
-
-      // Otherwise the next person to leave would be recorded as leaving before this vote.
-      if @set_time is some(held) { @set_time = max(held, entry.at) }
-    }
+    :entry(position) => @correct_entry(form, position)
+    :vote(motion) => @log(motion_forms.read_vote(form, motion))
   }
 }
 
 fn App.amend(edit self, form: Form, change: fn(edit Record) fails Invalid) {
   var changed = copy @record()
   change(edit changed)
-  @propose(changed, "{form.title}: recorded.")
+  @propose(changed, "{form.title}: recorded.", @set_time)
+}
+
+fn App.correct_entry(edit self, form: Form, position: Size) {
+  var changed = copy @record()
+  entry = entry_form.read_entry(form, changed.log[position])
+  set_time = if entry.at == changed.log[position].at { @set_time } else { @set_time_after(entry) }
+  changed.correct_entry(position, entry)
+  @propose(changed, "{form.title}: recorded.", set_time)
 }
 
 fn App.add_people(edit self, form: Form, is_member: Bool) {
   var changed = copy @record()
   added = people_forms.apply_new(form, is_member, edit changed)
-  @propose(changed, if added is [name] { "Added {name}." } else { "Added {added.size} people." })
+  summary = if added is [name] { "Added {name}." } else { "Added {added.size} people." }
+  @propose(changed, summary, @set_time)
   @end_search()
 }

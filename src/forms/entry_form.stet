@@ -1,6 +1,6 @@
 // The form that corrects an entry's time, and a vote's tally.
 import /src/form { Field, Form }
-import /src/record { Entry, Event, Record }
+import /src/record { Entry, Event }
 import ./door_forms { read_time, time_field }
 import ./motion_forms { read_tally, tally_fields }
 
@@ -13,11 +13,11 @@ pub fn open(position: Size, entry: Entry) -> Form {
   }
 }
 
-pub fn apply(form: Form, position: Size, edit record: Record) {
-  event: Event = match record.log[position].event {
+pub fn read_entry(form: Form, original: Entry) -> Entry {
+  event: Event = match original.event {
     :vote(motion, _) => :vote(motion, read_tally(form))
     :movement(movement) => :movement(movement)
   }
 
-  record.correct_entry(position, Entry { at: read_time(form), event })
+  Entry { at: read_time(form), event }
 }
