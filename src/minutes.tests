@@ -4,6 +4,7 @@ import ./random_meetings { list_items, random_meeting, wordy_meeting }
 import ./record { Entry }
 import ./recount
 import ./subject { Base }
+import ./threshold
 import ./verdict { Tally, Verdict }
 import ./samples {
   ana, arrival, beto, celia, dario, departure, first_call, guest, parcels, proxy, quorate_record,
@@ -108,6 +109,12 @@ test "a matter that must wait is listed with its reason" {
        least 30.
     """
   expect minutes_after(later).contains(waiting)
+}
+
+test "a majority of any number needs one vote" {
+  var record = quorate_record([vote_on("09:30", well, 1, 0)])
+  record.subjects[record.motions[well].subject].majority = threshold.any_number
+  expect text(Proceedings(record)).contains("1 voted for it, and it needed 1 (any number of 4)")
 }
 
 test "an empty record has minutes too" {
