@@ -97,7 +97,8 @@ pub fn outcome(record: Record, log: [Entry], motion: MotionId, tally: Tally) -> 
   }
 
   needed = fewest(subject.majority, base)
-  numbers = "{tally.in_favor} voted for it, and it needed {needed} ({subject.majority} of {base})."
+  stated = if needed == 0 { 1 } else { needed }
+  numbers = "{tally.in_favor} voted for it, and it needed {stated} ({subject.majority} of {base})."
   if tally.in_favor < needed { return "Rejected: {numbers}" }
   if tally.in_favor > tally.against { return "Approved: {numbers}" }
   "Rejected: a motion needs more votes for than against."
