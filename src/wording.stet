@@ -122,7 +122,8 @@ fn majority_reason(subject: Subject, turnout: Turnout, counted: Tally) -> Text {
     return "a motion needs more votes for than against"
   }
 
-  "{counted.in_favor} voted for it, and it needed {needed} ({subject.majority} of {base})"
+  // Even "any number" takes one vote.
+  "{counted.in_favor} voted for it, and it needed {max(needed, 1)} ({subject.majority} of {base})"
 }
 
 pub fn flaw(record: Record, found: Flaw) -> Text {
