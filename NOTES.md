@@ -6,7 +6,19 @@
 - **Can the chair break a tie?** Many assemblies allow it, but the spec says that each member counts
   once. So a motion needs more votes for than against, whatever its fraction, and a tie rejects it.
 - **Can a tally that's smaller than the attendance be certified?** The spec rules out only a larger
-  one, so it can, unless it's empty. The minutes say how many voters it leaves out.
+  one, so it can, unless it's empty. The minutes say how many voters it leaves out. If the majority is
+  a share of the votes for and against, one vote can then approve a motion in a full hall.
+- **Should a motion wait if too few are there to reach its majority?** With a majority of 2/3 of the
+  whole roll and 3 of 5 members present, a vote of 3 to 0 rejects it, so it isn't listed as waiting.
+- **Should a held time move up to a later proxy or revocation?** It moves only for a vote. If it's
+  held at 09:00 and a proxy is revoked for 10:00, the next vote is offered at 09:00, where it counts.
+- **Should names or motions that only look alike be refused?** "K'an" and "K’an" are two members, as
+  are names that differ by a Cyrillic "а". Refusing them would also lock any saved file that has such
+  a pair. Two motions with the same wording are separate too, and can have opposite results.
+- **Should quitting save again if the file has gone?** If another program deletes or replaces it
+  after the last change, that isn't noticed. Saving again would also bring back a file that was moved.
+- **Should there be one step for a forgotten absence?** If that person has a later departure, it takes
+  four: delete the departure, enter the leaving and the return, and enter the departure again.
 - **What should happen to a saved file that lists one name twice?** It's refused, and the message
   gives the name, since the program can't tell a repeat from a namesake. Someone has to mend that name
   in the file. An earlier version could save such a file, if the two names differed only by a
@@ -44,9 +56,10 @@
   too, unless it has been set since.
 - A motion can be put again until a tally is certified. The minutes keep every attempt.
 - If a vote has several faults, the one that's named is the first of notice, quorum and tally.
-- A change is refused if it would make a later entry impossible. So to add a forgotten absence before
-  someone's recorded departure, delete that departure first, and enter it again afterward.
+- A change is refused if it would make a later entry impossible.
 - A person, a motion or a subject can't be deleted while the log or the agenda refers to it.
+- Adding or correcting a person ends a search, as Esc does. The same person stays selected.
 - Undo goes back 20 changes, and only within one run.
 - A file that another program has changed isn't overwritten. If the record can't be saved at exit,
   it goes to unsaved-assembly-N.json in the working folder, or else is printed, and the exit code is 1.
+- A link in the working folder can't be opened if it leads out of that folder. Name the file itself.

@@ -66,18 +66,20 @@ src/possibility.stet has the exact terms. That check always ends, and never cras
   that forecast. Each screen forecasts from the attendance at the minute that it asks about.
 
 **The running form.** Every change to the record, and every undo, is marked as needing a save. An
-attempt to save writes the current record, and clears NOT SAVED only if it reports success. The draft
-on the Minutes page is always made from the current record.
+attempt to save is given the current record, and clears NOT SAVED only if it reports success. The
+draft on the Minutes page is always made from the current record.
 
 ## Where the proofs stop
 
 The proofs begin with a record and end with its verdicts. These are only tested:
 
-- **Which spellings are one name.** The proof takes that comparison as given. It's tested with every
-  space and invisible character in Unicode. The program can't tell that "M. López" is María López, or
-  that a Cyrillic letter stands in for a Latin one that looks the same.
-- **Getting things into the record:** reading what's typed, the time from the clock, and which entry
-  each key makes. The same goes for asking before a recorded vote is changed.
+- **Which spellings are one name.** The proof takes that comparison as given. It's tested with all of
+  Unicode's spaces and its control, formatting and ignorable characters. The program can't tell that
+  "M. López" is María López, or that one letter or apostrophe stands in for another that looks the
+  same. Motions aren't compared at all, so one that's put on the agenda twice is two motions.
+- **Getting things into the record:** reading what's typed, the time from the clock, which entry each
+  key makes, and what a deletion or an undo leaves. The same goes for asking before a recorded vote is
+  changed, which is tested by comparing the minutes before and after random corrections.
 - **The words in the minutes and on the screen.** The minutes of 400 random meetings are compared
   with a separate count (src/recount.tests), on both calls and with each kind of majority and verdict,
   down to the names under "Who could vote". Forecasts on the screen are compared with it too. Another
