@@ -1,6 +1,4 @@
 // Drafts the minutes as plain text, to be read out, printed and signed.
-import unicode
-import unicode/wrapping
 import ./names
 import ./proceedings { Proceedings, Vote }
 import ./record { MotionId, Record }
@@ -13,12 +11,7 @@ const line_width = 74
 type Draft { lines: List<Text> = [] }
 
 fn Draft.write(edit self, paragraph: Str, indent: Size = 0) {
-  width = F64(line_width - indent)
-  for line in wrapping.at_spaces(
-    names.tidy(paragraph),
-    width,
-    text => F64(unicode.display_width(text)),
-  ) {
+  for line in wording.rows(names.tidy(paragraph), line_width - indent) {
     @lines.push(" ".repeat(indent) + line)
   }
 }

@@ -1,5 +1,6 @@
 // The sentences that the screen and the minutes share.
-import extra/ucd/breaks { WrapOptions }
+import unicode
+import unicode/wrapping
 import ./hall { Electorate, Movement, Presence, ProxyRules }
 import ./names
 import ./notice { Notice }
@@ -52,9 +53,17 @@ pub fn voter(people: Roll, member: PersonId, presence: Presence) -> Text {
   }
 }
 
+pub fn rows(text: Str, columns: Int) -> List<Text> {
+  wrapping.at_spaces(text, F64(columns), word => F64(unicode.display_width(word)))
+}
+
 // Wraps an item in a list. Without the indent, the end of a long name would look like another.
 pub fn hanging_rows(text: Str, columns: Int) -> List<Text> {
-  breaks.wrap(text, WrapOptions { columns, subsequent_indent: "   " })
+  wrapped = rows(text, columns)
+  if wrapped.size <= 1 { return wrapped }
+
+  indent = "   "
+  wrapped[..1] + rows(wrapped[1..].join(" "), columns - indent.size).map(row => indent + row)
 }
 
 pub fn tally(counted: Tally) -> Text {

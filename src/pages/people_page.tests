@@ -1,4 +1,3 @@
-import extra/ucd/breaks
 import /src/desk { Desk, clear, down, escape, paste, save }
 import /src/record { Record }
 import /src/roll { Person, PersonId }
@@ -174,10 +173,7 @@ test "a pasted list is split exactly where Unicode says that a line has to end" 
     if not char.is_space() and not char.is_unsafe_to_print() { continue }
 
     pasted = "Ana{char}Ruiz"
-    has_break = breaks.line_segments(pasted).any(part => {
-      part.break_kind is :mandatory and not part.text.ends_with("Ruiz")
-    })
-
+    has_break = code is 0xa | 0xb | 0xc | 0xd | 0x85 | 0x2028 | 0x2029  // from UAX #14
     var desk = Desk(Record.new(first_call()))
     desk.press("3a{paste(pasted)}\r")
     expect desk.app.record().people.size == if has_break { 2 } else { 1 }
