@@ -23,6 +23,13 @@ pub fn Desk.new(record: Record?) -> Desk {
   Desk { app, session: ui.Session.new((80, 24)) }
 }
 
+// The meeting is being copied from paper, so the computer's clock isn't used.
+pub fn Desk.on_another_day(record: Record) -> Desk {
+  var desk = Desk(record)
+  desk.app.now = local_time("2027-04-01", "16:00")
+  desk
+}
+
 // Returns what's on the screen after these keys.
 pub fn Desk.screen(edit self, keys: Str = "") -> Text {
   @session.send_keys(keys)

@@ -7,6 +7,7 @@ import ./hall { Proxy }
 import ./verdict { Tally }
 import ./notice { Notice }
 import ./roll { Person, PersonId, Roll }
+import ./threshold { Threshold }
 
 pub fn date(text: Str) -> Date { Date.parse(text) else panic("a test's date is valid") }
 
@@ -86,4 +87,12 @@ pub fn record_of(entries: [Entry]) -> Record {
 pub fn quorate_record(later: [Entry]) -> Record {
   opening = [ana, beto, celia, guest].map(person => arrival("09:00", person))
   record_of(opening + [proxy("09:00", dario, guest)] + later)
+}
+
+// Here the quorum for the well is more than half, which is three of the five.
+pub fn low_quorum_record(entries: [Entry]) -> Record {
+  var record = record_of(entries)
+  edit subject = record.subjects[record.motions[well].subject]
+  subject.first_call.quorum = Threshold { comparison: :more_than, numerator: 1, denominator: 2 }
+  record
 }

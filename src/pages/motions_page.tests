@@ -1,13 +1,15 @@
 import random
 import /src/desk { Desk, clear, dialog_rows, dialog_text, down, escape, save }
 import /src/meeting_time { Minute }
+import /src/minutes
 import /src/random_meetings { list_items, random_meeting, random_tally, wordy_meeting }
-import /src/record { Entry }
+import /src/record { Entry, Record }
 import /src/recount
 import /src/samples {
-  ana, arrival, beto, celia, dario, departure, guest, minute, proxy, quorate_record, record_of,
-  vote_on, well,
+  ana, arrival, beto, celia, dario, date, departure, guest, low_quorum_record, minute, proxy,
+  quorate_record, record_of, vote_on, well,
 }
+import /src/threshold { Threshold }
 
 test "a motion is added under the subject that's chosen, and becomes the selected one" {
   var desk = Desk(record_of([]))
@@ -57,6 +59,59 @@ test "undoing a vote whose time was mistyped puts the held clock back" {
 test "a held clock moves up to a vote whose time is corrected" {
   var desk = Desk(quorate_record([vote_on("09:30", well, 4, 0)]))
   expect desk.screen("t9:30\r5e\r\r\r{clear}11:00\ry").contains("Clock held at 11:00")
+}
+
+// The well needs two thirds of the whole roll of five, and three members came at nine.
+fn thin_meeting(later: [Entry]) -> Record {
+  var record = low_quorum_record([ana, beto, celia].map(person => arrival("09:00", person)) + later)
+  edit subject = record.subjects[record.motions[well].subject]
+  subject.majority = Threshold { comparison: :at_least, numerator: 2, denominator: 3 }
+  subject.base = :roll
+  record
+}
+
+const out_of_reach = "Majority out of reach: 3 could vote, and approval takes 4."
+
+test "a motion waits if too few could vote to reach its share of the roll, whatever the tally" {
+  var desk = Desk.on_another_day(thin_meeting([]))
+  expect desk.screen("4").contains("Must wait. {out_of_reach}")
+  expect dialog_text(desk.screen("t10:00\rv{each("3", "\r3", "4", "")}")).contains(out_of_reach)
+  desk.press(save)
+  draft = minutes.text(desk.app.proceedings.value)
+  waiting = draft.cut_text("MUST WAIT").1 else panic("the minutes have this heading")
+  expect waiting.contains("1. Repair the well\n   {out_of_reach}")
+  expect not draft.contains("The tally is certified.")
+}
+
+test "a motion whose majority was out of reach is decided once enough have come" {
+  (tally, outcome) = each(("4", "Approved: 4 voted for it"), ("3\r1", "Rejected: 3 voted for it"))
+  record = thin_meeting([vote_on("10:00", well, 3, 0), arrival("10:30", dario)])
+  var desk = Desk.on_another_day(record)
+  expect desk.screen("4t11:00\rv{tally}{save}").contains(outcome)
+  expect not desk.app.proceedings.waiting().has(well)
+  draft = minutes.text(desk.app.proceedings.value)
+  expect draft.count(out_of_reach) == 1 and draft.contains(outcome)
+}
+
+test "the notice and the quorum are named before a majority that's out of reach" {
+  var two_present = Desk.on_another_day(thin_meeting([departure("09:30", celia)]))
+  two_present.press("4v2{save}")
+  expect two_present.app.proceedings.votes[0].verdict == :no_quorum
+
+  var record = thin_meeting([])
+  record.notice.posted_on = date("2027-03-13")
+  var short_notice = Desk.on_another_day(record)
+  short_notice.press("4v3{save}")
+  expect short_notice.app.proceedings.votes[0].verdict == :improper_notice
+}
+
+test "a proxy brings a majority within reach only if the subject allows proxies" {
+  (allows_proxies, outcome) = each((true, "Approved: 4 voted for it"), (false, out_of_reach))
+  var record = thin_meeting([proxy("09:00", dario, ana)])
+  record.subjects[record.motions[well].subject].allows_proxies = allows_proxies
+  var desk = Desk.on_another_day(record)
+  desk.press("4v4{save}")
+  expect minutes.text(desk.app.proceedings.value).contains(outcome)
 }
 
 test "a count has to be a whole number" {
