@@ -84,6 +84,11 @@ pub fn outcome(record: Record, log: [Entry], motion: MotionId, tally: Tally) -> 
     return "No quorum: {eligible} could vote, and this subject needs {quorum(record, subject)}."
   }
 
+  share_of_roll = fewest(subject.majority, members(record))
+  if subject.base is :roll and eligible < share_of_roll {
+    return "Majority out of reach: {eligible} could vote, and approval takes {share_of_roll}."
+  }
+
   counted = tally.in_favor + tally.against + tally.abstaining
   if counted == 0 { return "No votes: an empty tally can't be certified." }
   if counted > eligible {

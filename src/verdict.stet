@@ -51,6 +51,9 @@ pub fn judge(subject: Subject, notice: Notice, turnout: Turnout, tally: Tally) -
   // No rule, however lax, approves a motion that as many opposed as supported.
   claim if result is :approved { tally.in_favor > tally.against }
 
+  // A share of the roll never turns the support of everyone who could vote into a rejection.
+  claim if subject.base is :roll and result is :rejected { tally.in_favor < turnout.eligible }
+
   claim follows_the_rules(result, subject, notice, turnout, tally)
 
   if obstacle(subject, notice, turnout) is some(verdict) { return verdict }
@@ -84,6 +87,7 @@ pub spec fn is_certifiable(
 ) -> Bool {
   has_due_notice(subject, notice)
     and has_quorum(subject, notice, members, eligible)
+    and can_reach_majority(subject, members, eligible)
     and 1 <= tally.in_favor + tally.against + tally.abstaining <= eligible
 }
 
@@ -111,6 +115,10 @@ spec fn has_due_notice(subject: Subject, notice: Notice) -> Bool {
 spec fn has_quorum(subject: Subject, notice: Notice, members: Int, eligible: Int) -> Bool {
   rules = if notice.call is :first { subject.first_call } else { subject.second_call }
   eligible >= 1 and rules.quorum.is_met(eligible, members)
+}
+
+spec fn can_reach_majority(subject: Subject, members: Int, eligible: Int) -> Bool {
+  subject.base is not :roll or subject.majority.is_met(eligible, members)
 }
 
 spec fn has_majority(subject: Subject, turnout: Turnout, tally: Tally) -> Bool {
