@@ -1,6 +1,9 @@
 # Notes
 
 ## Open questions
+- **Should a motion also wait if another kind of majority is out of reach?** Only a share of the whole
+  roll makes it wait. A "plus one" majority of very few can take more votes than there are: "3/4 plus
+  one" of an attendance of 3 takes 4, so a vote of 3 to 0 rejects the motion.
 - **Does a proxy come back when its member leaves?** The spec says that arriving "suspends" it, so it
   does. The secretary can record that it was revoked.
 - **Can the chair break a tie?** Many assemblies allow it, but the spec says that each member counts
@@ -8,8 +11,6 @@
 - **Can a tally that's smaller than the attendance be certified?** The spec rules out only a larger
   one, so it can, unless it's empty. The minutes say how many voters it leaves out. If the majority is
   a share of the votes for and against, one vote can then approve a motion in a full hall.
-- **Should a motion wait if too few are there to reach its majority?** With a majority of 2/3 of the
-  whole roll and 3 of 5 members present, a vote of 3 to 0 rejects it, so it isn't listed as waiting.
 - **Should a held time move up to a later proxy or revocation?** It moves only for a vote. If it's
   held at 09:00 and a proxy is revoked for 10:00, the next vote is offered at 09:00, where it counts.
 - **Should names or motions that only look alike be refused?** "K'an" and "K’an" are two members, as
@@ -33,7 +34,8 @@
 3. A vote is judged by who was there when it was taken. Coming or going later doesn't change it.
 4. Thresholds are exact. Two thirds of 100 takes 67, and nothing is decided without the notice,
    the attendance and the majority that its subject needs.
-5. A tally larger than the eligible attendance is never certified.
+5. A tally larger than the eligible attendance is never certified. Nor is any tally, if too few were
+   entitled to vote to reach the motion's share of the whole roll.
 6. Every motion that wasn't decided is in the minutes as waiting for another meeting.
 7. What the secretary has entered is saved, or the screen says that it isn't.
 
@@ -55,7 +57,9 @@
   a vote that's entered for a later time, or moved to one. Undoing a change puts the held time back
   too, unless it has been set since.
 - A motion can be put again until a tally is certified. The minutes keep every attempt.
-- If a vote has several faults, the one that's named is the first of notice, quorum and tally.
+- If a vote has several faults, the one that's named is the first of notice, quorum, a majority out of
+  reach and tally. The Motions page forecasts the first three.
+- A file holds no verdicts, so an older one is judged by today's rules when it's opened.
 - A change is refused if it would make a later entry impossible.
 - A person, a motion or a subject can't be deleted while the log or the agenda refers to it.
 - Adding or correcting a person ends a search, as Esc does. The same person stays selected.

@@ -51,10 +51,12 @@ src/possibility.stet has the exact terms. That check always ends, and never cras
 - Each member counts once, and in person if they're there. A proxy counts exactly when its member is
   away, its holder is there and the subject allows proxies.
 - Every proxy that's counted obeys the record's rules on who may hold one, and how many.
-- A tally is certified exactly when the notice and the quorum are met, and it's neither empty nor
-  larger than the eligible attendance. The motion is then approved exactly when it reaches its
-  majority and has more votes for than against. No fraction is rounded. Otherwise the verdict names
-  the first fault of notice, quorum and tally.
+- A tally is certified exactly when the notice and the quorum are met, enough could vote to reach a
+  majority that's a share of the whole roll, and the tally is neither empty nor larger than the
+  eligible attendance. Otherwise the verdict names the first fault, in that order.
+- A certified motion is approved exactly when it reaches its majority and has more votes for than
+  against. No fraction is rounded. A share of the whole roll never rejects a motion that had the vote
+  of everyone entitled.
 - The list of waiting motions has exactly those that were neither approved nor rejected.
 
 **Time.**

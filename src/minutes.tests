@@ -255,7 +255,14 @@ test "the minutes agree with a separate count, on either call and under every ki
     }
   }
 
-  expect tried.size == 2 * Base.all.size * Verdict.all.size
+  for is_first in [true, false] {
+    for base in Base.all {
+      for verdict in Verdict.all {
+        expect tried.has((is_first, base, verdict))
+          == (base is :roll or verdict is not :out_of_reach)
+      }
+    }
+  }
 }
 
 test "however long the names are, the minutes list one item for each voter and each movement" {

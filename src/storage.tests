@@ -3,7 +3,9 @@ import system { FakeDisk }
 import tasks
 import ./minutes
 import ./random_meetings { random_meeting }
-import ./samples { ana, arrival, beto, guest, proxy, record_of, village_record, vote_on, well }
+import ./samples {
+  ana, arrival, beto, guest, proxy, quorate_record, record_of, village_record, vote_on, well,
+}
 
 with Fs, Disk, FileInfo, FileControl = FakeDisk.new()
 
@@ -80,6 +82,16 @@ test "a file that lists someone twice is refused, and the message says who" {
   expect open("a.json") fails Problem {
     message: "that record can't be right. {spelling} is listed twice.",
   }
+}
+
+test "a file holds no verdicts, so a vote that was once a rejection can open as waiting" {
+  saved = encode(quorate_record([vote_on("10:00", well, 4, 0)]))
+  io.save(
+    "a.json",
+    saved.replace(`"more than 1/2","base":"attendance"`, `"at least 9/10","base":"roll"`),
+  )
+  reopened = open("a.json").1 else panic("it was saved")
+  expect reopened.votes[0].verdict == :out_of_reach and reopened.waiting().has(well)
 }
 
 test "a numbered file never replaces an earlier one" {

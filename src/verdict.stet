@@ -14,6 +14,7 @@ pub table Verdict | is_certified: Bool | title: Str {
   rejected        | true               | "Rejected"
   improper_notice | false              | "Improper notice"
   no_quorum       | false              | "No quorum"
+  out_of_reach    | false              | "Majority out of reach"
   tally_too_large | false              | "Tally too large"
   no_votes        | false              | "No votes"
 }
@@ -30,6 +31,10 @@ pub fn obstacle(subject: Subject, notice: Notice, turnout: Turnout) -> Verdict? 
   }
 
   if turnout.eligible < quorum_needed(subject, notice, turnout.members) { return :no_quorum }
+  if subject.base is :roll and turnout.eligible < subject.majority.needed(turnout.members) {
+    return :out_of_reach
+  }
+
   none
 }
 
@@ -101,6 +106,10 @@ spec fn names_first_fault(
   if not has_due_notice(subject, notice) { return verdict is :improper_notice }
   if not has_quorum(subject, notice, turnout.members, turnout.eligible) {
     return verdict is :no_quorum
+  }
+
+  if not can_reach_majority(subject, turnout.members, turnout.eligible) {
+    return verdict is :out_of_reach
   }
 
   if tally.in_favor + tally.against + tally.abstaining == 0 { return verdict is :no_votes }

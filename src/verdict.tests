@@ -51,3 +51,21 @@ test "a tie rejects a motion under any rule" {
   expect of_100(lax, first_call(), 60, (30, 30, 0)) == :rejected
   expect of_100(lax, first_call(), 60, (0, 0, 60)) == :rejected
 }
+
+test "one member can bring a share of the roll within reach" {
+  rules = Subject { ..land_rights, base: :roll }
+  expect of_100(rules, second_call(), 66, (66, 0, 0)) == :out_of_reach
+  expect of_100(rules, second_call(), 67, (66, 0, 0)) == :rejected
+  expect of_100(rules, second_call(), 67, (67, 0, 0)) == :approved
+}
+
+test "no other kind of majority is out of reach, even if everyone together falls short" {
+  half_plus_one = ordinary_business.first_call.quorum
+  rules = Subject {
+    ..ordinary_business,
+    majority: half_plus_one,
+    base: each(:attendance, :votes_cast),
+  }
+
+  expect of_100(rules, second_call(), 1, (1, 0, 0)) == :rejected
+}

@@ -116,6 +116,8 @@ pub fn outcome(record: Record, vote: Vote) -> Text {
       + " this subject needs {subject.rules_for(notice.call).notice}"
     :no_quorum => "{turnout.eligible} could vote, and this subject needs"
       + " {quorum_needed(subject, notice, turnout.members)}"
+    :out_of_reach => "{turnout.eligible} could vote, and approval takes"
+      + " {subject.majority.needed(turnout.members)}"
     :tally_too_large => "{counted.total()} were counted but only {turnout.eligible} could vote,"
       + " so it can't be certified"
     :no_votes => "an empty tally can't be certified"

@@ -33,10 +33,10 @@ pub fn show(edit app: App) {
 }
 
 table verdict_style(verdict: Verdict) -> Style {
-  :approved                      => good
-  :rejected                      => plain
-  :improper_notice or :no_quorum => caution
-  :tally_too_large or :no_votes  => bad
+  :approved                                       => good
+  :rejected                                       => plain
+  :improper_notice or :no_quorum or :out_of_reach => caution
+  :tally_too_large or :no_votes                   => bad
 }
 
 // A vote taken now, before anyone is counted. Its verdict is `no_votes` unless something else is
