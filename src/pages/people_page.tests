@@ -2,8 +2,8 @@ import /src/desk { Desk, clear, down, escape, paste, save }
 import /src/record { Record }
 import /src/roll { Person, PersonId }
 import /src/samples {
-  ana, arrival, beto, dario, departure, elena, first_call, guest, local_time, proxy, quorate_record,
-  record_of, village_record, vote_on, well,
+  ana, arrival, beto, celia, dario, departure, elena, first_call, guest, local_time,
+  low_quorum_record, proxy, quorate_record, record_of, village_record, vote_on, well,
 }
 
 test "names are entered one after another, or pasted as a list" {
@@ -104,6 +104,27 @@ test "the time of an entry that's declined isn't held" {
   desk.app.now = local_time("2027-04-01", "16:00")
   desk.press("3 9:10\rn")
   expect desk.app.set_time is none
+}
+
+test "a held time moves up to a revocation, so that proxy doesn't count in the next vote" {
+  opening = [arrival("09:00", ana), arrival("09:00", beto), proxy("09:00", celia, ana)]
+  var desk = Desk.on_another_day(low_quorum_record(opening))
+  screen = desk.screen("t9:00\r3/celia\rr{clear}10:00\r")
+  expect screen.contains("Clock held at 10:00") and screen.contains("Attendance: 2 of 5")
+  expect desk.screen("4v").contains("Entitled at 10:00: 2 of 5")
+  desk.press("3{save}")
+  expect desk.app.proceedings.votes[0].verdict == :no_quorum
+  expect desk.screen("u").contains("Clock held at 10:00")
+  expect desk.screen("u").contains("Clock held at 09:00")
+}
+
+test "a held time moves up to a later proxy or a corrected departure, and never back" {
+  var desk = Desk.on_another_day(record_of([arrival("08:00", elena), departure("09:00", elena)]))
+  expect desk.screen("t9:00\r3pBeto\r{clear}8:30\r").contains("Clock held at 09:00")
+  expect desk.screen("{down}pGil\r{clear}9:20\r").contains("Clock held at 09:20")
+  expect desk.screen("5{down}e{clear}9:45\r").contains("Clock held at 09:45")
+  expect desk.app.record().log[1..]
+    == [proxy("08:30", ana, beto), proxy("09:20", beto, guest), departure("09:45", elena)]
 }
 
 test "a blank time goes back to the computer's clock" {
