@@ -11,8 +11,6 @@
 - **Can a tally that's smaller than the attendance be certified?** The spec rules out only a larger
   one, so it can, unless it's empty. The minutes say how many voters it leaves out. If the majority is
   a share of the votes for and against, one vote can then approve a motion in a full hall.
-- **Should a held time move up to a later proxy or revocation?** It moves only for a vote. If it's
-  held at 09:00 and a proxy is revoked for 10:00, the next vote is offered at 09:00, where it counts.
 - **Should names or motions that only look alike be refused?** "K'an" and "K’an" are two members, as
   are names that differ by a Cyrillic "а". Refusing them would also lock any saved file that has such
   a pair. Two motions with the same wording are separate too, and can have opposite results.
@@ -54,8 +52,9 @@
 - Entries for the same minute are in the order in which they were made.
 - The computer's clock is used on the day of the meeting and until 06:00 the next morning. On other
   days the first arrival or departure asks for the time, which is then held. A held time moves up to
-  a vote that's entered for a later time, or moved to one. Undoing a change puts the held time back
-  too, unless it has been set since.
+  any entry that's made for a later time, or moved to one. An earlier time never moves it back, and a
+  refused or declined change leaves it alone. Undoing a change puts the held time back too, unless it
+  has been set since.
 - A motion can be put again until a tally is certified. The minutes keep every attempt.
 - If a vote has several faults, the one that's named is the first of notice, quorum, a majority out of
   reach and tally. The Motions page forecasts the first three.

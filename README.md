@@ -23,7 +23,8 @@ The keys 1 to 6 choose a page, the arrows choose a row, and the last line lists 
 | 6 Minutes | `w` writes the draft to a new text file in the working folder. |
 
 `d` deletes a row, `u` undoes a change and `q` quits. Entries take their time from the computer's
-clock. To enter something late, or to copy a meeting from paper, set the time with `t`.
+clock. To enter something late, or to copy a meeting from paper, set the time with `t`. It's then
+held there, and moves up to any entry that you make for a later time.
 
 **The rules in a new record are examples, and not legal advice.** Replace them with the community's.
 A threshold is an exact fraction:

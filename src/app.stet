@@ -208,11 +208,9 @@ pub fn App.undo(edit self) {
   @status = :done("Undone: {change.summary}")
 }
 
-// A held clock moves up to a vote. Otherwise the next person to leave would leave before it.
-fn App.set_time_after(self, entry: Entry) -> Minute? {
-  held = try @set_time
-  if entry.event is :vote(_, _) { max(held, entry.at) } else { held }
-}
+// A held clock moves up to a later entry. Otherwise the screen would leave that entry out, and the
+// next one would go before it.
+fn App.set_time_after(self, entry: Entry) -> Minute? { max(try @set_time, entry.at) }
 
 fn App.log(edit self, entry: Entry) { @log_and_hold(entry, @set_time_after(entry)) }
 

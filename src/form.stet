@@ -20,7 +20,7 @@ pub table Question | label: Str            | hint: Str {
   person_name      | "Name"                | "As it should appear in the minutes."
   membership       | "Standing"            | "Only members vote. A guest is anyone else who attends or holds a proxy."
   time             | "Time"                | "On a 24-hour clock, as in 14:30. After midnight, write 00:15+1."
-  clock            | "Time"                | "As in 14:30. It stays there until you change it. Leave it blank to follow the computer's clock."
+  clock            | "Time"                | "As in 14:30. It stays there until you change it or make a later entry. Leave it blank to follow the computer's clock."
   holder           | "Held by"             | "Enough of the holder's name to tell who it is."
   max_proxies      | "Most per holder"     | "Write 0 to accept no proxies, or leave it blank for no limit."
   holders          | "Who may hold one"    | "A guest who holds a proxy has no vote of their own."
