@@ -84,6 +84,16 @@ test "a file that lists someone twice is refused, and the message says who" {
   }
 }
 
+test "a file with two names that differ only in an apostrophe is refused too" {
+  io.save(
+    "a.json",
+    encode(busy_record()).replace("Darío", "José K’an").replace("Elena", "José K'an"),
+  )
+  expect open("a.json") fails Problem {
+    message: "that record can't be right. José K'an is listed twice.",
+  }
+}
+
 test "a file holds no verdicts, so a vote that was once a rejection can open as waiting" {
   saved = encode(quorate_record([vote_on("10:00", well, 4, 0)]))
   io.save(

@@ -1,4 +1,5 @@
 import /src/desk { Desk, clear, down, escape, paste, save }
+import /src/minutes
 import /src/record { Record }
 import /src/roll { Person, PersonId }
 import /src/samples {
@@ -28,6 +29,25 @@ test "a pasted name isn't a new one because of a character that can't be seen" {
   expect desk.screen("3{each("a", "g", "e{clear}")}{paste(name)}{save}")
     .contains("is already listed")
   expect desk.app.record() == village_record()
+}
+
+fn desk_with_jose() -> Desk {
+  var desk = Desk.on_another_day(village_record())
+  for keys in ["3a{paste("José K’an")}\r", escape] { desk.press(keys) }
+  desk
+}
+
+test "a name is found with any apostrophe or none, and is shown as it was typed" {
+  var desk = desk_with_jose()
+  desk.press("/{each("K'an", "Kʼan", "K´an", "kan")}\r 9:00\r")
+  expect minutes.text(desk.app.proceedings.value).contains("09:00 José K’an arrived")
+}
+
+test "a name isn't a new one because of its apostrophe" {
+  var desk = desk_with_jose()
+  before = copy desk.app.record()
+  keys = "{each("a", "g", "e{clear}")}{each("José K'an", "Jose Kan")}{save}"
+  expect desk.screen(keys).contains("is already listed") and desk.app.record() == before
 }
 
 test "a name that can't be seen is blank" {
