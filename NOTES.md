@@ -11,9 +11,6 @@
 - **Can a tally that's smaller than the attendance be certified?** The spec rules out only a larger
   one, so it can, unless it's empty. The minutes say how many voters it leaves out. If the majority is
   a share of the votes for and against, one vote can then approve a motion in a full hall.
-- **Should names or motions that only look alike be refused?** "K'an" and "K’an" are two members, as
-  are names that differ by a Cyrillic "а". Refusing them would also lock any saved file that has such
-  a pair. Two motions with the same wording are separate too, and can have opposite results.
 - **Should quitting save again if the file has gone?** If another program deletes or replaces it
   after the last change, that isn't noticed. Saving again would also bring back a file that was moved.
 - **Should there be one step for a forgotten absence?** If that person has a later departure, it takes
@@ -26,8 +23,8 @@
   motions can be in any language.
 
 ## Rules that must always hold
-1. Each member counts once. I'm on the roll once, and if I come in person, my proxy doesn't count as
-   well.
+1. Each member counts once. I'm on the roll once, whichever apostrophe my name is typed with, and if I
+   come in person, my proxy doesn't count as well.
 2. My proxy counts only while its holder is there, and only as the community's rules allow.
 3. A vote is judged by who was there when it was taken. Coming or going later doesn't change it.
 4. Thresholds are exact. Two thirds of 100 takes 67, and nothing is decided without the notice,
@@ -45,8 +42,12 @@
 - A quorum is a share of all the members on the roll. Guests aren't counted.
 - Notice is the difference between the two dates in calendar days, and both ends of a period count.
   A second call can't be posted before the day of the first meeting.
-- Two people can't have names that differ only in case, accents, spacing or characters that can't be
-  seen. So "De León" and "Deleon" are one name. A name that has only such characters is blank.
+- Two people can't have names that differ only in case, accents, apostrophes, spacing or characters
+  that can't be seen. So "De León" and "Deleon" are one name, as are "K’an" and "Kan". A subject's name
+  is compared in the same way as it's entered. A name in which nothing can be seen is blank.
+- The apostrophes are U+0027, U+0060, U+00B4, U+02BC, U+2018, U+2019, U+A78B and U+A78C. A search leaves
+  them out too, and names are shown as they were typed.
+- Two motions with one wording are separate.
 - A member has one proxy at a time, and its holder can't pass it on. A suspended proxy still counts
   toward its holder's limit.
 - Entries for the same minute are in the order in which they were made.

@@ -77,9 +77,10 @@ draft on the Minutes page is always made from the current record.
 The proofs begin with a record and end with its verdicts. These are only tested:
 
 - **Which spellings are one name.** The proof takes that comparison as given. It's tested with all of
-  Unicode's spaces and its control, formatting and ignorable characters. The program can't tell that
-  "M. López" is María López, or that one letter or apostrophe stands in for another that looks the
-  same. Motions aren't compared at all, so one that's put on the agenda twice is two motions.
+  Unicode's spaces and its control, formatting and ignorable characters, and with eight kinds of
+  apostrophe. Letters that only look alike stay different, so "Ana" with a Cyrillic "а" is a second
+  member. Nor can the program tell that "M. López" is María López. Motions aren't compared at all, so
+  one that's put on the agenda twice is two motions.
 - **Getting things into the record:** reading what's typed, the time from the clock, which entry each
   key makes, and what a deletion or an undo leaves. The same goes for asking before a recorded vote is
   changed, which is tested by comparing the minutes before and after random corrections.

@@ -19,11 +19,19 @@ fn is_invisible(char: Char) -> Bool {
   unicode.is_default_ignorable(char) or unicode.category(char) is :format or char == braille_blank
 }
 
-// Leaves out case and accents, as people do in a hurry, and what can't be seen.
+// What a keyboard or a word processor may put in a name such as K'an.
+fn is_apostrophe(char: Char) -> Bool {
+  char is '\'' | '`' | '\u{b4}' | '\u{2bc}' | '\u{2018}' | '\u{2019}' | '\u{a78b}' | '\u{a78c}'
+}
+
+// Leaves out case, accents and apostrophes, as people do in a hurry, and what can't be seen.
 pub fn fold(name: Str) -> Text {
+  // Apostrophes go both before and after NFKD, which makes a space of "´" and finds one in "ŉ".
+  letters = unicode.split_where(name, is_apostrophe).join("")
   var plain = ""
-  for char in unicode.fold_full(unicode.nfkd(name)).chars {
-    if char is not '\u{300}'..='\u{36f}' and not is_invisible(char) { plain.push_char(char) }
+  for char in unicode.fold_full(unicode.nfkd(letters)).chars {
+    if char is '\u{300}'..='\u{36f}' or is_apostrophe(char) or is_invisible(char) { continue }
+    plain.push_char(char)
   }
 
   plain
