@@ -119,3 +119,53 @@ test "a save that failed is tried again without another key" {
   )
   expect code == 0 and was_saved
 }
+
+fn village_file() -> Text { storage.encode(samples.village_record()) }
+
+// The keys are typed, another program does something, and then the secretary quits.
+fn quit_after<E>(keys: Str, other_program: fn() fails E) -> u8 {
+  Stdin.after(1s, keys)
+  Stdin.after(3s, "q")
+  (code, _) = tasks.all(
+    () => main(),
+    () => {
+      _ = tasks.sleep(2s)
+      other_program()
+    },
+  )
+  code
+}
+
+const arrival_keys = "t9:00\r3 "
+
+fn has_arrival(path: Path) -> Bool {
+  storage.open(path).1?.record == samples.record_of([samples.arrival("09:00", samples.ana)])
+}
+
+test "if the file is deleted after the last change, the record goes to another at exit" {
+  run_as_written()
+  io.save("assembly.json", village_file())
+  expect quit_after(arrival_keys, () => io.remove("assembly.json")) == 1
+  expect Log.lines.any(
+    line => line.contains("in unsaved-assembly-1.json: the file has been deleted")
+  )
+  expect has_arrival("./unsaved-assembly-1.json") and not io.exists("assembly.json")
+}
+
+test "so it does if the file is replaced with an older copy, which is left alone" {
+  run_as_written()
+  io.save("assembly.json", village_file())
+  expect quit_after(arrival_keys, () => io.save("assembly.json", village_file())) == 1
+  expect Log.lines.any(
+    line => line.contains("in unsaved-assembly-1.json: another program has changed")
+  )
+  expect has_arrival("./unsaved-assembly-1.json")
+    and io.read_text("assembly.json") == village_file()
+}
+
+test "a run that changed nothing writes nothing, even if its file has gone" {
+  run_as_written()
+  io.save("assembly.json", village_file())
+  expect quit_after("23456", () => io.remove("assembly.json")) == 0
+  expect io.list_names(".").is_empty()
+}
