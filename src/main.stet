@@ -58,6 +58,11 @@ fn write_minutes(edit app: App) {
 
 // If the record still can't be saved, this leaves a copy in another file, or else prints it.
 fn save_at_exit(edit state: State) {
+  // A run that changed the record ends quietly only if it has read that very record back.
+  claim if succeeds and state.app.revision > 0 {
+    last io.read(_, _) returned found and found == storage.encode(state.app.record()).bytes
+  }
+
   if state.has_new_change() or state.app.save_problem is not none { state.save() }
   problem = state.app.save_problem else return
   unsaved = storage.encode(state.app.record())

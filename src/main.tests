@@ -169,3 +169,64 @@ test "a run that changed nothing writes nothing, even if its file has gone" {
   expect quit_after("23456", () => io.remove("assembly.json")) == 0
   expect io.list_names(".").is_empty()
 }
+
+type Fate = left_alone | written_again | deleted | older_copy | emptied | now_a_folder | unreadable
+
+fn Fate.befall(self, name: Str) {
+  path: Path = "./{name}"
+  match self {
+    :left_alone => {}
+    :written_again => io.save(path, io.read(path))
+    :deleted => io.remove(path)
+    :older_copy => io.save(path, village_file().replace("Elena", "Helena"))
+    :emptied => io.save(path, "")
+    :now_a_folder => {
+      io.remove(path)
+      io.make_folders(path)
+    }
+    :unreadable => Fs.denied = [name]
+  }
+}
+
+test "whatever becomes of the file, what was entered is in it at exit, or the program says where" {
+  run_as_written()
+  name = each("assembly.json", "unsaved-assembly-1.json")
+  (keys, entered) = each(
+    ("3", none),
+    ("3e\x13u", none),  // A form that's saved as it opened changes nothing.
+    (arrival_keys, some(samples.record_of([samples.arrival("09:00", samples.ana)]))),
+    ("t9:00\r3 u", some(samples.village_record())),
+  )
+  (fate, is_disk_full, ending) = (each(Fate.all), each(false, true), each("q", "\x03", "SIGTERM"))
+
+  Env.arguments = [name]
+  io.save("./{name}", village_file())
+  Stdin.after(1s, keys)
+  if ending == "SIGTERM" { Signals.after(3s, :term) } else { Stdin.after(3s, ending) }
+  (code, files_before_exit) = tasks.all(
+    () => main(),
+    () => {
+      _ = tasks.sleep(2s)
+      fate.befall(name)
+      if is_disk_full { Fs.free_bytes = 0 }
+      copy Fs.files
+    },
+  )
+
+  var expected_files = files_before_exit
+  if entered is some(record) and fate is not :left_alone | :written_again {
+    expect code == 1
+    if is_disk_full {
+      expect Stdout.out.contains(storage.encode(record))
+      expect Log.lines.any(line => line.contains("it's printed above"))
+    } else {
+      rescue = "unsaved-assembly-{if name == "assembly.json" { 1 } else { 2 }}.json"
+      expected_files[rescue] = storage.encode(record).into_bytes()
+      expect Log.lines.any(line => line.contains("it's in {rescue}"))
+    }
+  } else {
+    expect code == if ending == "q" { 0 } else { 130 }
+  }
+
+  expect Fs.files == expected_files
+}
