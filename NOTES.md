@@ -11,8 +11,6 @@
 - **Can a tally that's smaller than the attendance be certified?** The spec rules out only a larger
   one, so it can, unless it's empty. The minutes say how many voters it leaves out. If the majority is
   a share of the votes for and against, one vote can then approve a motion in a full hall.
-- **Should quitting save again if the file has gone?** If another program deletes or replaces it
-  after the last change, that isn't noticed. Saving again would also bring back a file that was moved.
 - **Should there be one step for a forgotten absence?** If that person has a later departure, it takes
   four: delete the departure, enter the leaving and the return, and enter the departure again.
 - **What should happen to a saved file that lists one name twice?** It's refused, and the message
@@ -32,7 +30,8 @@
 5. A tally larger than the eligible attendance is never certified. Nor is any tally, if too few were
    entitled to vote to reach the motion's share of the whole roll.
 6. Every motion that wasn't decided is in the minutes as waiting for another meeting.
-7. What the secretary has entered is saved, or the screen says that it isn't.
+7. What the secretary has entered is saved, or the screen says that it isn't. When I quit, what I
+   entered is on disk, or the program tells me that it isn't.
 
 ## Other rules
 - A file is one meeting. Nothing is carried over to the next, not even to a second call.
@@ -64,6 +63,12 @@
 - A person, a motion or a subject can't be deleted while the log or the agenda refers to it.
 - Adding or correcting a person ends a search, as Esc does. The same person stays selected.
 - Undo goes back 20 changes, and only within one run.
-- A file that another program has changed isn't overwritten. If the record can't be saved at exit,
-  it goes to unsaved-assembly-N.json in the working folder, or else is printed, and the exit code is 1.
+- A file that another program has changed isn't overwritten. One that has gone is written again by the
+  next change, or by the retry of a save that failed, but not by the check at exit.
+- A record that this run has changed is unsaved at exit if it can't be saved, or if its file is
+  missing, unreadable or not what was last saved. It then goes to unsaved-assembly-N.json in the working
+  folder, never under the record's own name, or else is printed. The reason is given, and the exit code
+  is 1, except that a run that a signal stopped still ends by that signal.
+- A run that changed nothing writes no record. A form that's saved as it opened isn't a change, and a
+  change that's undone still is one.
 - A link in the working folder can't be opened if it leads out of that folder. Name the file itself.

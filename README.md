@@ -8,6 +8,9 @@ and proxies, works out who could vote on each motion, checks the tally and draft
     tmp/main march.json --minutes    # prints the draft minutes
 
 Each change is saved at once. If it can't be, the screen says NOT SAVED and the program keeps trying.
+When you quit after a change, it checks the file again. If that has gone, can't be read or holds
+something else, it puts the record in unsaved-assembly-N.json or else prints it, says why and exits
+with 1.
 
 ## At the meeting
 
@@ -68,9 +71,10 @@ src/possibility.stet has the exact terms. That check always ends, and never cras
 - If a vote is entered as it was forecast, and is accepted, it has the voters and the verdict of
   that forecast. Each screen forecasts from the attendance at the minute that it asks about.
 
-**The running form.** Every change to the record, and every undo, is marked as needing a save. An
+**The running form.** Every change to the record, even by an undo, is marked as needing a save. An
 attempt to save is given the current record, and clears NOT SAVED only if it reports success. The
-draft on the Minutes page is always made from the current record.
+draft on the Minutes page is always made from the current record. Once the record has been changed,
+the check at exit passes only if it has read exactly that record back from its file.
 
 ## Where the proofs stop
 
@@ -89,7 +93,9 @@ The proofs begin with a record and end with its verdicts. These are only tested:
   down to the names under "Who could vote". Forecasts on the screen are compared with it too. Another
   test checks the results and the voters of 10,000 members and 30 votes, through the built program.
 - **Saving:** that a marked change is saved at once, that it reads back with the same minutes, and
-  that it survives power cuts, a full disk and a second copy of the program.
+  that it survives power cuts, a full disk and a second copy of the program. So is the rest of
+  quitting: that the check runs after `q`, Ctrl-C or a signal, that it accepts a file that's intact,
+  and where an unsaved record goes.
 
 Outside the check of a record, indexes and sums are checked as the program runs, where the compiler
 hasn't shown them to be safe.

@@ -174,17 +174,24 @@ pub fn App.confirm(edit self) {
 
 pub fn App.decline(edit self) { @pending = none }
 
+// A form that's saved as it opened isn't a change to the record.
+fn App.set_proceedings(edit self, take next: Frozen<Proceedings>) {
+  if next.record == @record() { return }
+  @proceedings = next
+  @revision += 1
+}
+
 fn App.adopt(edit self, take pending: Pending) {
   Pending { next, summary, set_time, .. } = take pending
   if @history.size == undo_steps { @history.remove(0) }
   @history.push(Change {
-    before: replace(edit @proceedings, next),
+    before: @proceedings,
     summary,
     set_time_before: replace(edit @set_time, set_time),
     set_time_after: set_time,
   })
 
-  @revision += 1
+  @set_proceedings(next)
   @status = :done(summary)
 
   // A roll is entered one name after another.
@@ -203,8 +210,7 @@ pub fn App.undo(edit self) {
 
   // A time that the secretary has set since then stays.
   if @set_time == change.set_time_after { @set_time = change.set_time_before }
-  @proceedings = change.before
-  @revision += 1
+  @set_proceedings(change.before)
   @status = :done("Undone: {change.summary}")
 }
 

@@ -56,17 +56,26 @@ fn write_minutes(edit app: App) {
   app.status = :done("The minutes are in {name}.")
 }
 
-// If the record still can't be saved, this leaves a copy in another file, or else prints it.
+// If the record still can't be saved, or its file no longer holds it, this leaves a copy in another
+// file, or else prints it.
 fn save_at_exit(edit state: State) {
   // A run that changed the record ends quietly only if it has read that very record back.
-  claim if succeeds and state.app.revision > 0 {
-    last io.read(_, _) returned found and found == storage.encode(state.app.record()).bytes
+  claim if succeeds and (old state).app.revision > 0 {
+    last io.read(path, _) returned found
+      and identical(path, state.file.path)
+      and found == storage.encode((old state).app.record()).bytes
   }
 
+  if state.app.revision == 0 { return }
   if state.has_new_change() or state.app.save_problem is not none { state.save() }
-  problem = state.app.save_problem else return
+  problem = state.app.save_problem else state.file.mismatch(state.app.record()) else return
   unsaved = storage.encode(state.app.record())
-  name = storage.save_numbered("unsaved-assembly", "json", unsaved) catch _ {
+  name = storage.save_numbered(
+    "unsaved-assembly",
+    "json",
+    unsaved,
+    reserved: state.file.path,
+  ) catch _ {
     Console.print(unsaved)
     fail Problem { message: "can't save the record, so it's printed above: {problem}" }
   }

@@ -6,7 +6,7 @@ import unix { FakeTerminal }
 import ./samples
 
 with Env = FakeEnv.new(),
-  Fs, Disk = FakeDisk.new(),
+  Fs, Disk, FileInfo, FileControl = FakeDisk.new(),
   Log = FakeLog.new(),
   Signals = FakeSignals.new(),
   Stdin = FakeStdin { input: [], stays_open: true },

@@ -8,6 +8,8 @@ import ./wording
 
 pub data Problem { message: Text }
 
+const changed_by_another = "another program has changed the file"
+
 type Fingerprint = missing | digest([u8; 32])
 
 fn fingerprint(contents: [u8]?) -> Fingerprint {
@@ -15,7 +17,7 @@ fn fingerprint(contents: [u8]?) -> Fingerprint {
 }
 
 pub type RecordFile {
-  path: Path,
+  pub readonly path: Path,
   // What the file may hold if nobody else has written to it. There can be several, because a save
   // that fails may still have replaced it.
   expected: List<Fingerprint>,
@@ -46,7 +48,7 @@ pub fn RecordFile.save(edit self, record: Record) {
   @expected.push_unique(saved)
   io.update(@path, wait: 2s, found => {
     if found is not none and not @expected.has(fingerprint(found)) {
-      fail Problem { message: "another program has changed the file" }
+      fail Problem { message: changed_by_another }
     }
 
     copy bytes
@@ -57,14 +59,32 @@ pub fn RecordFile.save(edit self, record: Record) {
   @expected = [saved]
 }
 
+// Says why the file doesn't hold this record, if it doesn't.
+pub fn RecordFile.mismatch(self, record: Record) -> Text? {
+  claim never uses files except [files.read]
+
+  is_intact = {
+    stat = io.stat(@path) else return "the file has been deleted or moved"
+
+    // Reading a named pipe would wait forever.
+    stat.kind is :file and io.read(@path) == encode(record).bytes
+  } catch e {
+    return "can't read {e}"
+  }
+
+  if is_intact { none } else { changed_by_another }
+}
+
 pub fn encode(record: Record) -> Text { json.encode(record) }
 
 // Saves a file in the working folder, under a name that isn't taken, and returns that name.
-pub fn save_numbered(stem: Str, extension: Str, contents: Str) -> Text {
+// `reserved` counts as taken even if it's missing.
+pub fn save_numbered(stem: Str, extension: Str, contents: Str, reserved: Path? = none) -> Text {
   var number = 0
   loop {
     number += 1
     name = "{stem}-{number}.{extension}"
+    if reserved is some(path) and leads_to(path, name) { continue }
     io.save_new("./{name}", contents, wait: 2s) catch e {
       if e.reason is :exists { continue }
       fail Problem { message: "{e}" }
@@ -72,4 +92,9 @@ pub fn save_numbered(stem: Str, extension: Str, contents: Str) -> Text {
 
     return name
   }
+}
+
+// Neither has to exist. If the path can't be followed, this goes by how it's spelled.
+fn leads_to(path: Path, name: Str) -> Bool {
+  io.is_within(path, "./{name}") catch _ { path.display().ends_with(name) }
 }
