@@ -163,6 +163,18 @@ test "so it does if the file is replaced with an older copy, which is left alone
     and io.read_text("assembly.json") == village_file()
 }
 
+test "the file is checked even if the terminal can't be put back" {
+  run_as_written()
+  io.save("assembly.json", village_file())
+  code = quit_after(arrival_keys, () => {
+    io.remove("assembly.json")
+    Terminal.attached = false
+    Stdout.lost = true
+  })
+
+  expect code == 1 and has_arrival("./unsaved-assembly-1.json")
+}
+
 test "a run that changed nothing writes nothing, even if its file has gone" {
   run_as_written()
   io.save("assembly.json", village_file())
