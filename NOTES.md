@@ -4,21 +4,6 @@
 - **Should a motion also wait if another kind of majority is out of reach?** Only a share of the whole
   roll makes it wait. A "plus one" majority of very few can take more votes than there are: "3/4 plus
   one" of an attendance of 3 takes 4, so a vote of 3 to 0 rejects the motion.
-- **Does a proxy come back when its member leaves?** The spec says that arriving "suspends" it, so it
-  does. The secretary can record that it was revoked.
-- **Can the chair break a tie?** Many assemblies allow it, but the spec says that each member counts
-  once. So a motion needs more votes for than against, whatever its fraction, and a tie rejects it.
-- **Can a tally that's smaller than the attendance be certified?** The spec rules out only a larger
-  one, so it can, unless it's empty. The minutes say how many voters it leaves out. If the majority is
-  a share of the votes for and against, one vote can then approve a motion in a full hall.
-- **Should there be one step for a forgotten absence?** If that person has a later departure, it takes
-  four: delete the departure, enter the leaving and the return, and enter the departure again.
-- **What should happen to a saved file that lists one name twice?** It's refused, and the message
-  gives the name, since the program can't tell a repeat from a namesake. Someone has to mend that name
-  in the file. An earlier version could save such a file, if the two names differed only by a
-  character that can't be seen, or by a space.
-- **Should the screen and the minutes be in Spanish?** They're in English, as the spec is. Names and
-  motions can be in any language.
 
 ## Rules that must always hold
 1. Each member counts once. I'm on the roll once, whichever apostrophe my name is typed with, and if I
@@ -46,7 +31,9 @@
   is compared in the same way as it's entered. A name in which nothing can be seen is blank.
 - The apostrophes are U+0027, U+0060, U+00B4, U+02BC, U+2018, U+2019, U+A78B and U+A78C. A search leaves
   them out too, and names are shown as they were typed.
-- Two motions with one wording are separate.
+- A file that lists a name twice is refused, even if an earlier version saved it. The message gives the
+  name, which someone has to mend in the file.
+- A proxy resumes when its member leaves, unless it has been revoked.
 - A member has one proxy at a time, and its holder can't pass it on. A suspended proxy still counts
   toward its holder's limit.
 - Entries for the same minute are in the order in which they were made.
@@ -56,10 +43,16 @@
   refused or declined change leaves it alone. Undoing a change puts the held time back too, unless it
   has been set since.
 - A motion can be put again until a tally is certified. The minutes keep every attempt.
+- Two motions with one wording are separate, and can have opposite results.
+- A motion needs more votes for than against, whatever its fraction, so a tie rejects it.
+- A tally that's smaller than the attendance can be certified, unless it's empty. The minutes say how
+  many voters it leaves out.
 - If a vote has several faults, the one that's named is the first of notice, quorum, a majority out of
   reach and tally. The Motions page forecasts the first three.
 - A file holds no verdicts, so an older one is judged by today's rules when it's opened.
 - A change is refused if it would make a later entry impossible.
+- A forgotten absence has no step of its own. If that person has a later departure, delete it, enter
+  the leaving and the return, and enter it again.
 - A person, a motion or a subject can't be deleted while the log or the agenda refers to it.
 - Adding or correcting a person ends a search, as Esc does. The same person stays selected.
 - Undo goes back 20 changes, and only within one run.
@@ -72,3 +65,4 @@
 - A run that changed nothing writes no record. A form that's saved as it opened isn't a change, and a
   change that's undone still is one.
 - A link in the working folder can't be opened if it leads out of that folder. Name the file itself.
+- The screen and the minutes are in English. Names and motions can be in any language.
