@@ -93,9 +93,9 @@ The proofs begin with a record and end with its verdicts. These are only tested:
   down to the names under "Who could vote". Forecasts on the screen are compared with it too. Another
   test checks the results and the voters of 10,000 members and 30 votes, through the built program.
 - **Saving:** that a marked change is saved at once, that it reads back with the same minutes, and
-  that it survives power cuts, a full disk and a second copy of the program. So is the rest of
-  quitting: that the check runs after `q`, Ctrl-C or a signal, that it accepts a file that's intact,
-  and where an unsaved record goes.
+  that it survives power cuts, a full disk and a second copy of the program.
+- **Quitting:** that the file is checked after `q`, Ctrl-C or a signal, that an intact one passes, where
+  an unsaved record goes, and that a run that changed nothing writes nothing.
 
 Outside the check of a record, indexes and sums are checked as the program runs, where the compiler
 hasn't shown them to be safe.
