@@ -1,9 +1,11 @@
 # Notes
 
 ## Open questions
-- **Should a motion also wait if another kind of majority is out of reach?** Only a share of the whole
-  roll makes it wait. A "plus one" majority of very few can take more votes than there are: "3/4 plus
-  one" of an attendance of 3 takes 4, so a vote of 3 to 0 rejects the motion.
+- **Should a motion from the floor earn a second call?** The record doesn't know which motions were in
+  the posted notice. So one that's added at the meeting, and lacks its quorum, goes to a second call
+  like any other.
+- **Should a second call outlast a change of subject?** A motion on second call stays on it if its
+  wording or its subject is edited. The call is on the same form, for the secretary to change.
 
 ## Rules that must always hold
 1. Each member counts once. I'm on the roll once, whichever apostrophe my name is typed with, and if I
@@ -12,17 +14,39 @@
 3. A vote is judged by who was there when it was taken. Coming or going later doesn't change it.
 4. Thresholds are exact. Two thirds of 100 takes 67, and nothing is decided without the notice,
    the attendance and the majority that its subject needs.
-5. A tally larger than the eligible attendance is never certified. Nor is any tally, if too few were
-   entitled to vote to reach the motion's share of the whole roll.
+5. A tally larger than the eligible attendance is never certified. Nor is any tally, if the support of
+   everyone entitled wouldn't approve the motion, whatever its kind of majority.
 6. Every motion that wasn't decided is in the minutes as waiting for another meeting.
 7. What the secretary has entered is saved, or the screen says that it isn't. When I quit, what I
    entered is on disk, or the program tells me that it isn't.
+8. Every waiting motion goes to the next meeting exactly once, and no decided motion does.
+9. Unless I choose it myself or it's in an older second-call file, a motion gets a second call's rules
+   only after a properly noticed first call lacked its quorum.
+10. Calling a meeting never changes this one's record, or overwrites any file.
 
 ## Other rules
-- A file is one meeting. Nothing is carried over to the next, not even to a second call.
+- A file is one meeting. The next one's record is a copy, so later changes to either don't reach the
+  other. It has the community, the members, the rules and the waiting motions, and no guests or entries.
+- Each motion has its own call, which sets its notice and quorum. A new motion is on first call, and so
+  is every motion in a record without "First called for". Entering that date changes no motion's call.
+  Clearing it puts them all on first call, where they stay if it's entered again. A file that has a
+  motion on second call without that date is refused.
+- In a second-call file from before motions had their own calls, every motion is on second call.
+- A meeting that has "First called for" is headed "on second call", whatever its motions' calls. Its
+  Notice page judges each subject on both calls.
+- A waiting motion's reason is its last vote's, even if it had its quorum at another time. One that was
+  never put is judged at the highest eligible attendance that its subject had after any entry, or else
+  0. That reason is given in the list of waiting matters.
+- A second call is next for a motion on first call whose reason is "No quorum". For any other, a first
+  call is next. The next record is "First called for" this meeting's date if it has a second call.
+- The next meeting's notice can't be posted before this meeting's day, or after its own. A notice
+  that's improper for some motions can still be saved or drafted, with a warning.
+- The next record and a drafted notice take the first free number, and never the open record's name.
+  Neither can be made until the notice has been entered, and undo doesn't remove them.
+- A drafted notice leaves a blank for the place, if none was entered.
 - The roll and the rules hold for the whole meeting, so changing them judges earlier votes again. Any
   change that would alter a recorded vote is shown first, and needs `y`. That includes its motion's
-  wording, its subject's quorum and majority, and its voters' names. Undo doesn't ask.
+  wording and call, its subject's quorum and majority, and its voters' names. Undo doesn't ask.
 - A quorum is a share of all the members on the roll. Guests aren't counted.
 - Notice is the difference between the two dates in calendar days, and both ends of a period count.
   A second call can't be posted before the day of the first meeting.
