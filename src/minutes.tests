@@ -257,10 +257,7 @@ test "the minutes agree with a separate count, on either call and under every ki
 
   for is_first in [true, false] {
     for base in Base.all {
-      for verdict in Verdict.all {
-        expect tried.has((is_first, base, verdict))
-          == (base is :roll or verdict is not :out_of_reach)
-      }
+      for verdict in Verdict.all { expect tried.has((is_first, base, verdict)) }
     }
   }
 }

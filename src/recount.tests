@@ -84,9 +84,10 @@ pub fn outcome(record: Record, log: [Entry], motion: MotionId, tally: Tally) -> 
     return "No quorum: {eligible} could vote, and this subject needs {quorum(record, subject)}."
   }
 
-  share_of_roll = fewest(subject.majority, members(record))
-  if subject.base is :roll and eligible < share_of_roll {
-    return "Majority out of reach: {eligible} could vote, and approval takes {share_of_roll}."
+  // If everyone entitled voted for it, they'd be all of the attendance and all of the votes cast.
+  takes = fewest(subject.majority, if subject.base is :roll { members(record) } else { eligible })
+  if eligible < takes {
+    return "Majority out of reach: {eligible} could vote, and approval takes {takes}."
   }
 
   counted = tally.in_favor + tally.against + tally.abstaining

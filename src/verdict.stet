@@ -31,11 +31,14 @@ pub fn obstacle(subject: Subject, notice: Notice, turnout: Turnout) -> Verdict? 
   }
 
   if turnout.eligible < quorum_needed(subject, notice, turnout.members) { return :no_quorum }
-  if subject.base is :roll and turnout.eligible < subject.majority.needed(turnout.members) {
-    return :out_of_reach
-  }
-
+  if turnout.eligible < needed_if_unanimous(subject, turnout) { return :out_of_reach }
   none
+}
+
+// The votes that approval would take if everyone entitled voted for the motion.
+pub fn needed_if_unanimous(subject: Subject, turnout: Turnout) -> Int {
+  unanimous = Tally { in_favor: turnout.eligible, against: 0, abstaining: 0 }
+  subject.majority.needed(base_size(subject.base, turnout, unanimous))
 }
 
 // The number that the majority is a share of.
@@ -56,8 +59,8 @@ pub fn judge(subject: Subject, notice: Notice, turnout: Turnout, tally: Tally) -
   // No rule, however lax, approves a motion that as many opposed as supported.
   claim if result is :approved { tally.in_favor > tally.against }
 
-  // A share of the roll never turns the support of everyone who could vote into a rejection.
-  claim if subject.base is :roll and result is :rejected { tally.in_favor < turnout.eligible }
+  // No rule turns the support of everyone who could vote into a rejection.
+  claim if result is :rejected { tally.in_favor < turnout.eligible }
 
   claim follows_the_rules(result, subject, notice, turnout, tally)
 
@@ -127,7 +130,7 @@ spec fn has_quorum(subject: Subject, notice: Notice, members: Int, eligible: Int
 }
 
 spec fn can_reach_majority(subject: Subject, members: Int, eligible: Int) -> Bool {
-  subject.base is not :roll or subject.majority.is_met(eligible, members)
+  subject.majority.is_met(eligible, if subject.base is :roll { members } else { eligible })
 }
 
 spec fn has_majority(subject: Subject, turnout: Turnout, tally: Tally) -> Bool {

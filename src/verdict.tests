@@ -59,7 +59,7 @@ test "one member can bring a share of the roll within reach" {
   expect of_100(rules, second_call(), 67, (67, 0, 0)) == :approved
 }
 
-test "no other kind of majority is out of reach, even if everyone together falls short" {
+test "any other kind of majority is out of reach too, if everyone together falls short" {
   half_plus_one = ordinary_business.first_call.quorum
   rules = Subject {
     ..ordinary_business,
@@ -67,5 +67,7 @@ test "no other kind of majority is out of reach, even if everyone together falls
     base: each(:attendance, :votes_cast),
   }
 
-  expect of_100(rules, second_call(), 1, (1, 0, 0)) == :rejected
+  expect of_100(rules, second_call(), 1, (1, 0, 0)) == :out_of_reach
+  expect of_100(rules, second_call(), 2, (1, 0, 0)) == :rejected
+  expect of_100(rules, second_call(), 2, (2, 0, 0)) == :approved
 }

@@ -8,7 +8,7 @@ import ./proceedings { Flaw, Vote }
 import ./record { Entry, Event, Item, MotionId, Record }
 import ./roll { PersonId, Roll, member_count }
 import ./subject { Subject }
-import ./verdict { Tally, Turnout, Verdict, base_size, quorum_needed }
+import ./verdict { Tally, Turnout, Verdict, base_size, needed_if_unanimous, quorum_needed }
 
 pub fn call(notice: Notice) -> Str {
   if notice.call is :first { "first call" } else { "second call" }
@@ -117,7 +117,7 @@ pub fn outcome(record: Record, vote: Vote) -> Text {
     :no_quorum => "{turnout.eligible} could vote, and this subject needs"
       + " {quorum_needed(subject, notice, turnout.members)}"
     :out_of_reach => "{turnout.eligible} could vote, and approval takes"
-      + " {subject.majority.needed(turnout.members)}"
+      + " {needed_if_unanimous(subject, turnout)}"
     :tally_too_large => "{counted.total()} were counted but only {turnout.eligible} could vote,"
       + " so it can't be certified"
     :no_votes => "an empty tally can't be certified"

@@ -114,6 +114,23 @@ test "a proxy brings a majority within reach only if the subject allows proxies"
   expect minutes.text(desk.app.proceedings.value).contains(outcome)
 }
 
+test "three can't reach 3/4 plus one of themselves, and four can" {
+  (has_dario, tally, outcome) = each(
+    (false, "3", out_of_reach),
+    (true, "4", "Approved: 4 voted for it"),
+    (true, "3\r1", "Rejected: 3 voted for it"),
+  )
+  var record = thin_meeting([])
+  if has_dario { record.add_entry(arrival("09:00", dario)) }
+  edit subject = record.subjects[record.motions[well].subject]
+  subject.first_call.quorum = threshold.any_number
+  subject.majority = Threshold { comparison: :plus_one, numerator: 3, denominator: 4 }
+  subject.base = each(:attendance, :votes_cast)
+  var desk = Desk(record)
+  expect desk.screen("4v{tally}{save}").contains(outcome)
+  expect desk.app.proceedings.waiting().has(well) != has_dario
+}
+
 test "a count has to be a whole number" {
   var desk = Desk(quorate_record([]))
   count = each("-1", "1.5", "three", "99999999999999999999")
