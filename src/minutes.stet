@@ -55,8 +55,8 @@ fn Draft.opening(edit self, record: Record) {
     @write(notice.community)
   }
 
-  @new_paragraph("Date: {notice.meets_on}, on {wording.call(notice)}")
-  if notice.call is :second(first_meeting) { @write("First called for: {first_meeting}") }
+  @new_paragraph("Date: {notice.meets_on}, on {wording.meeting_call(notice)}")
+  if notice.first_called_for is some(first_meeting) { @write("First called for: {first_meeting}") }
   if not notice.place.is_empty() { @write("Place: {notice.place}") }
   @write("Notice posted: {notice.posted_on}, {notice.days_given().with_noun("day", "days")} ahead")
   @write("Members on the roll: {member_count(record.people)}")

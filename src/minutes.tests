@@ -1,5 +1,5 @@
 import random
-import ./notice { Notice }
+import ./notice { Call, Notice }
 import ./random_meetings { list_items, random_meeting, wordy_meeting }
 import ./record { Entry }
 import ./recount
@@ -174,8 +174,8 @@ fn expected_motions(record: Record) -> Text {
     parts.append([
       "{row + 1}. {record.motions[motion].title} Subject: {subject.name}.",
       "Proxies {if subject.allows_proxies { "count" } else { "don't count" }}.",
-      "Quorum: {recount.call_rules(record, subject).quorum} of the members,",
-      "which takes {recount.quorum(record, subject)}. Majority: {subject.majority} of {base}.",
+      "Quorum: {recount.call_rules(record, motion).quorum} of the members,",
+      "which takes {recount.quorum(record, motion)}. Majority: {subject.majority} of {base}.",
     ])
     if recount.outcomes(record, motion).is_empty() { parts.push("Not put to a vote.") }
     for position, entry in record.log {
@@ -235,12 +235,12 @@ fn expected_voters(record: Record) -> Text {
 }
 
 test "the minutes agree with a separate count, on either call and under every kind of rule" {
-  var rng = random.new(1), tried = Set<(Bool, Base, Verdict)>()
+  var rng = random.new(1), tried = Set<(Call, Base, Verdict)>()
   for _ in 0..400 {
     record = random_meeting(edit rng)
     proceedings = Proceedings(record)
     minutes = text(proceedings)
-    is_first = record.notice.call is :first
+    is_first = record.notice.first_called_for is none
     call = if is_first { "first call" } else { "second call First called for: 2027-03-01" }
     expect section(minutes, "Date:", "MOTIONS").starts_with(
       "2027-03-14, on {call} Place: Casa ejidal Notice posted: 2027-03-04, 10 days ahead"
@@ -251,13 +251,15 @@ test "the minutes agree with a separate count, on either call and under every ki
     expect section(minutes, "AND PROXIES", "WHO COULD") == expected_movements(record)
     expect section(minutes, "WHO COULD VOTE", "SIGNATURES") == expected_voters(record)
     for vote in proceedings.votes {
-      tried.add((is_first, record.subject_of(vote.motion).base, vote.verdict))
+      tried.add(
+        (record.motions[vote.motion].call, record.subject_of(vote.motion).base, vote.verdict)
+      )
     }
   }
 
-  for is_first in [true, false] {
+  for call in Call.all {
     for base in Base.all {
-      for verdict in Verdict.all { expect tried.has((is_first, base, verdict)) }
+      for verdict in Verdict.all { expect tried.has((call, base, verdict)) }
     }
   }
 }

@@ -2,15 +2,24 @@
 import time { Date }
 import ./shorthand
 
-// An assembly that falls short of its attendance is called again, usually under easier rules. A
-// second call holds the date of the meeting that it follows.
-pub type Call = first | second(Date)
+// A motion that falls short of its attendance is called again, usually under easier rules.
+pub table Call | title: Str {
+  first        | "first call"
+  second       | "second call"
+}
 
-pub data Notice { community: Text, place: Text, call: Call, posted_on: Date, meets_on: Date }
+pub data Notice {
+  community: Text,
+  place: Text,
+  // The date of the meeting that fell short. Without it, no motion can be on second call.
+  first_called_for: Date?,
+  posted_on: Date,
+  meets_on: Date,
+}
 
 // A new record has this until the secretary fills in the form, which requires a community.
 pub fn Notice.placeholder(today: Date) -> Notice {
-  Notice { community: "", place: "", call: :first, posted_on: today, meets_on: today }
+  Notice { community: "", place: "", first_called_for: none, posted_on: today, meets_on: today }
 }
 
 pub fn Notice.is_placeholder(self) -> Bool { @community.is_empty() }
@@ -24,7 +33,7 @@ pub table DateProblem      | message: Str {
 
 pub fn Notice.date_problem(self) -> DateProblem? {
   if @days_given() < 0 { return :posted_after_meeting }
-  if @call is :second(first_meeting) and @posted_on.is_before(first_meeting) {
+  if @first_called_for is some(first_meeting) and @posted_on.is_before(first_meeting) {
     return :posted_before_first_call
   }
 

@@ -11,8 +11,8 @@ test "dates have to be in order" {
   expect Notice { ..first_call(), posted_on: date("2027-03-14") }.date_problem() is none
   expect Notice { ..first_call(), posted_on: date("2027-03-15") }.date_problem()
     == :posted_after_meeting
-  expect Notice { ..first_call(), call: :second(date("2027-03-04")) }.date_problem() is none
-  expect Notice { ..first_call(), call: :second(date("2027-03-05")) }.date_problem()
+  expect Notice { ..first_call(), first_called_for: date("2027-03-04") }.date_problem() is none
+  expect Notice { ..first_call(), first_called_for: date("2027-03-05") }.date_problem()
     == :posted_before_first_call
 }
 

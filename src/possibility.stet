@@ -12,6 +12,9 @@ pub spec fn is_possible(record: Record) -> Bool {
     and has_distinct_names(record.people)
     and is_in_time_order(record.log)
     and every _, motion in record.motions { record.subjects.has(motion.subject) }
+    and every _, motion in record.motions {
+      motion.call is :first or record.notice.first_called_for is not none
+    }
     and every position, entry in record.log {
       can_follow(record, record.log[..position], entry.event)
     }
@@ -19,7 +22,7 @@ pub spec fn is_possible(record: Record) -> Bool {
 
 spec fn has_dates_in_order(notice: Notice) -> Bool {
   notice.posted_on.day_number() <= notice.meets_on.day_number()
-    and if notice.call is :second(first_meeting) {
+    and if notice.first_called_for is some(first_meeting) {
       first_meeting.day_number() <= notice.posted_on.day_number()
     }
 }
@@ -64,5 +67,5 @@ pub spec fn would_decide(record: Record, log: [Entry], motion: MotionId, tally: 
   subject = record.subjects.get(listed.subject) else return false
   members = record.people.values().count(person => person.is_member)
   eligible = eligible_count(record.people, log, subject.allows_proxies)
-  is_certifiable(subject, record.notice, members, eligible, tally)
+  is_certifiable(subject, listed.call, record.notice, members, eligible, tally)
 }

@@ -31,6 +31,7 @@ pub type Flaw =
   | dates(DateProblem)
   | listed_twice(PersonId)
   | unknown_id
+  | second_call_without_first
   | out_of_order
   | impossible(Minute, Refusal)
   | already_decided(Minute, MotionId)
@@ -102,7 +103,9 @@ spec fn is_judged_after(record: Record, log: [Entry], vote: Vote) -> Bool {
     and every person: PersonId {
       vote.voters.get(person) == right_to_vote(record.people, log, subject.allows_proxies, person)
     }
-    and verdict.follows_the_rules(vote.verdict, subject, record.notice, vote.turnout, vote.tally)
+    and verdict.follows_the_rules(
+      vote.verdict, subject, motion.call, record.notice, vote.turnout, vote.tally,
+    )
 }
 
 pub fn Proceedings.new(take record: Record) -> Proceedings {
@@ -115,6 +118,11 @@ pub fn Proceedings.new(take record: Record) -> Proceedings {
   if record.notice.date_problem() is some(problem) { fail Flaw.dates(problem) }
   if roll.listed_twice(record.people) is some(person) { fail Flaw.listed_twice(person) }
   if not has_only_known_ids(record) { fail Flaw.unknown_id }
+  if record.notice.first_called_for is none
+      and record.motions.any((_, motion) => motion.call is :second) {
+    fail Flaw.second_call_without_first
+  }
+
   if not record.log.map(entry => entry.at).is_sorted() { fail Flaw.out_of_order }
 
   prove is_in_time_order(record.log)
@@ -217,7 +225,7 @@ fn judge_vote(
   voters = hall.electorate(subject.allows_proxies)
   proof electorate_obeys_proxy_rules(hall, subject.allows_proxies, voters)
   turnout = Turnout { members: member_count(record.people), eligible: voters.size }
-  verdict = judge(subject, record.notice, turnout, tally)
+  verdict = judge(subject, record.motions[motion].call, record.notice, turnout, tally)
   Vote { position, at, motion, tally, voters, turnout, verdict }
 }
 

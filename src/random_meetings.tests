@@ -88,7 +88,7 @@ pub fn random_meeting(edit rng: Rng) -> Record {
   var record = Record {
     notice: Notice {
       ..first_call(),
-      call: if rng.below(2) == 0 { :first } else { :second(date("2027-03-01")) },
+      first_called_for: if rng.below(3) == 0 { none } else { date("2027-03-01") },
     },
     proxy_rules: ProxyRules {
       max_per_holder: if rng.below(3) == 0 { none } else { rng.below(3) },
@@ -112,6 +112,11 @@ pub fn random_meeting(edit rng: Rng) -> Record {
     record.motions[MotionId(9 - row)] = Motion {
       title,
       subject: pick(edit rng, record.subjects.keys()),
+      call: if record.notice.first_called_for is none or rng.below(3) == 0 {
+        :first
+      } else {
+        :second
+      },
     }
   }
 

@@ -3,7 +3,8 @@
 import json { Json }
 import ./hall { Movement, ProxyRules }
 import ./meeting_time { Minute }
-import ./notice { Notice }
+import ./notice { Call, Notice }
+import ./record_v1 { RecordV1 }
 import ./roll { PersonId, Roll }
 import ./subject { Subject, land_rights, ordinary_business }
 import ./verdict { Tally }
@@ -11,7 +12,7 @@ import ./verdict { Tally }
 pub type SubjectId = distinct Int
 pub type MotionId = distinct Int
 
-pub data Motion { title: Text, subject: SubjectId }
+pub data Motion { title: Text, subject: SubjectId, call: Call }
 
 pub type Event = movement(Movement) | vote(MotionId, Tally)
 
@@ -34,7 +35,11 @@ pub data Record {
   log: List<Entry>,
 }
 
-pub Record is Json { is_saved = true }
+pub Record is Json {
+  is_saved = true
+  version = 2
+  fn upgrade(take old: RecordV1) -> Record { record_v1.upgrade(old) }
+}
 
 pub fn Record.new(take notice: Notice) -> Record {
   Record {

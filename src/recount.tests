@@ -2,7 +2,7 @@
 // the program, and has to stay that way.
 import ./record { Entry, MotionId, Record }
 import ./roll { PersonId }
-import ./subject { CallRules, Subject }
+import ./subject { CallRules }
 import ./threshold { Threshold }
 import ./verdict { Tally }
 
@@ -27,8 +27,9 @@ pub fn days_ahead(record: Record) -> Int {
   record.notice.meets_on.day_number() - record.notice.posted_on.day_number()
 }
 
-pub fn call_rules(record: Record, subject: Subject) -> CallRules {
-  if record.notice.call is :first { subject.first_call } else { subject.second_call }
+pub fn call_rules(record: Record, motion: MotionId) -> CallRules {
+  subject = record.subjects[record.motions[motion].subject]
+  if record.motions[motion].call is :first { subject.first_call } else { subject.second_call }
 }
 
 // Counts heads until there are enough.
@@ -43,8 +44,8 @@ fn fewest(threshold: Threshold, total: Int) -> Int {
   }
 }
 
-pub fn quorum(record: Record, subject: Subject) -> Int {
-  max(fewest(call_rules(record, subject).quorum, members(record)), 1)
+pub fn quorum(record: Record, motion: MotionId) -> Int {
+  max(fewest(call_rules(record, motion).quorum, members(record)), 1)
 }
 
 // Those who could vote after `log`, as the minutes name them.
@@ -73,15 +74,15 @@ pub fn attendance(record: Record, log: [Entry], motion: MotionId) -> Text {
 // The verdict and its reason, for a vote that's taken after `log`.
 pub fn outcome(record: Record, log: [Entry], motion: MotionId, tally: Tally) -> Text {
   subject = record.subjects[record.motions[motion].subject]
-  period = call_rules(record, subject).notice
+  period = call_rules(record, motion).notice
   days = days_ahead(record)
   if days < period.min_days or (period.max_days is some(most) and days > most) {
     return "Improper notice: it was posted {days} days ahead, and this subject needs {period}."
   }
 
   eligible = voters(record, log, motion).size
-  if eligible < quorum(record, subject) {
-    return "No quorum: {eligible} could vote, and this subject needs {quorum(record, subject)}."
+  if eligible < quorum(record, motion) {
+    return "No quorum: {eligible} could vote, and this subject needs {quorum(record, motion)}."
   }
 
   // If everyone entitled voted for it, they'd be all of the attendance and all of the votes cast.

@@ -15,7 +15,7 @@ pub fn first_call() -> Notice {
   Notice {
     community: "Ejido El Sabino",
     place: "Casa ejidal",
-    call: :first,
+    first_called_for: none,
     posted_on: date("2027-03-04"),
     meets_on: date("2027-03-14"),
   }
@@ -55,8 +55,8 @@ pub fn village_record() -> Record {
     ..Record.new(first_call()),
     people: villagers(),
     motions: Map.of_pairs([
-      (well, Motion { title: "Repair the well", subject: SubjectId(1) }),
-      (parcels, Motion { title: "Divide the pasture", subject: SubjectId(2) }),
+      (well, Motion { title: "Repair the well", subject: SubjectId(1), call: :first }),
+      (parcels, Motion { title: "Divide the pasture", subject: SubjectId(2), call: :first }),
     ]),
   }
 }
@@ -96,3 +96,19 @@ pub fn low_quorum_record(entries: [Entry]) -> Record {
   subject.first_call.quorum = Threshold { comparison: :more_than, numerator: 1, denominator: 2 }
   record
 }
+
+// As it was saved before each motion had its own call. Ana came alone, and voted for the fence.
+pub const older_file = `{"notice":{"community":"Ejido El Sabino","place":"Casa ejidal",`
+  + `"call":{"second":"2027-03-04"},"posted_on":"2027-03-04","meets_on":"2027-03-14"},`
+  + `"proxy_rules":{"max_per_holder":1,"holder_must_be_member":false},"subjects":[`
+  + `[1,{"name":"Ordinary business","first_call":{"notice":"8 to 15","quorum":"1/2 plus one"},`
+  + `"second_call":{"notice":"8 to 30","quorum":"any number"},"majority":"more than 1/2",`
+  + `"base":"attendance","allows_proxies":true}],`
+  + `[2,{"name":"Land rights","first_call":{"notice":"at least 30","quorum":"at least 3/4"},`
+  + `"second_call":{"notice":"8 to 30","quorum":"1/2 plus one"},"majority":"at least 2/3",`
+  + `"base":"attendance","allows_proxies":false}]],"people":[`
+  + `[1,{"name":"Ana","is_member":true}],[2,{"name":"Beto","is_member":true}],`
+  + `[3,{"name":"Celia","is_member":true}],[4,{"name":"Darío","is_member":true}],`
+  + `[5,{"name":"Elena","is_member":true}]],"motions":[[1,{"title":"Fence","subject":1}]],`
+  + `"log":[{"at":540,"event":{"movement":{"arrival":1}}},`
+  + `{"at":600,"event":{"vote":[1,{"in_favor":1,"against":0,"abstaining":0}]}}]}`

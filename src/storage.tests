@@ -2,9 +2,12 @@ import random
 import system { FakeDisk }
 import tasks
 import ./minutes
+import ./notice { Call }
+import ./verdict { Verdict }
 import ./random_meetings { random_meeting }
 import ./samples {
-  ana, arrival, beto, guest, proxy, quorate_record, record_of, village_record, vote_on, well,
+  ana, arrival, beto, guest, older_file, proxy, quorate_record, record_of, village_record, vote_on,
+  well,
 }
 
 with Fs, Disk, FileInfo, FileControl = FakeDisk.new()
@@ -71,6 +74,7 @@ test "a file that was edited into something impossible is refused" {
     (`"arrival"`, `"departure"`),
     (`"in_favor":1`, `"in_favor":-1`),
     (`"place"`, `"lugar":"","place"`),
+    (`"call":"first"`, `"call":"second"`),
   )
   io.save("a.json", encode(busy_record()).replace(before, after))
   expect open("a.json") fails Problem { .. }
@@ -102,6 +106,19 @@ test "a file holds no verdicts, so a vote that was once a rejection can open as 
   )
   reopened = open("a.json").1 else panic("it was saved")
   expect reopened.votes[0].verdict == :out_of_reach and reopened.waiting().has(well)
+}
+
+test "in a file from when the meeting had one call, every motion is on that call" {
+  (saved_call, call, verdict) = each(
+    (`{"second":"2027-03-04"}`, Call.second, Verdict.approved),
+    (`"first"`, Call.first, Verdict.no_quorum),
+  )
+  io.save("a.json", older_file.replace(`{"second":"2027-03-04"}`, saved_call))
+  reopened = open("a.json").1 else panic("it was saved")
+  expect reopened.record.motions.map((_, motion) => motion.call) == [call]
+  expect reopened.record.notice.first_called_for
+    == if call is :second { some(samples.date("2027-03-04")) } else { none }
+  expect reopened.votes[0].verdict == verdict
 }
 
 test "a numbered file never replaces an earlier one" {

@@ -24,7 +24,7 @@ pub data Subject {
 pub fn Subject.rules_for(self, call: Call) -> CallRules {
   match call {
     :first => @first_call
-    :second(_) => @second_call
+    :second => @second_call
   }
 }
 

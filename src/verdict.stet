@@ -1,5 +1,5 @@
 // Judges one tally, given how many were entitled to vote.
-import ./notice { Notice }
+import ./notice { Call, Notice }
 import ./subject { Base, Subject }
 
 pub data Tally { in_favor: Size, against: Size, abstaining: Size }
@@ -20,17 +20,14 @@ pub table Verdict | is_certified: Bool | title: Str {
 }
 
 // The eligible attendance that a vote on this subject needs. Even "any number" takes one member.
-pub fn quorum_needed(subject: Subject, notice: Notice, members: Size) -> Int {
-  max(subject.rules_for(notice.call).quorum.needed(members), 1)
+pub fn quorum_needed(subject: Subject, call: Call, members: Size) -> Int {
+  max(subject.rules_for(call).quorum.needed(members), 1)
 }
 
 // Returns why no vote on this subject could be certified, whatever its tally.
-pub fn obstacle(subject: Subject, notice: Notice, turnout: Turnout) -> Verdict? {
-  if not subject.rules_for(notice.call).notice.allows(notice.days_given()) {
-    return :improper_notice
-  }
-
-  if turnout.eligible < quorum_needed(subject, notice, turnout.members) { return :no_quorum }
+pub fn obstacle(subject: Subject, call: Call, notice: Notice, turnout: Turnout) -> Verdict? {
+  if not subject.rules_for(call).notice.allows(notice.days_given()) { return :improper_notice }
+  if turnout.eligible < quorum_needed(subject, call, turnout.members) { return :no_quorum }
   if turnout.eligible < needed_if_unanimous(subject, turnout) { return :out_of_reach }
   none
 }
@@ -50,7 +47,13 @@ pub fn base_size(base: Base, turnout: Turnout, tally: Tally) -> Int {
   }
 }
 
-pub fn judge(subject: Subject, notice: Notice, turnout: Turnout, tally: Tally) -> Verdict {
+pub fn judge(
+  subject: Subject,
+  call: Call,
+  notice: Notice,
+  turnout: Turnout,
+  tally: Tally,
+) -> Verdict {
   // A tally larger than the eligible attendance is never certified.
   claim if result.is_certified {
     tally.in_favor + tally.against + tally.abstaining <= turnout.eligible
@@ -62,9 +65,9 @@ pub fn judge(subject: Subject, notice: Notice, turnout: Turnout, tally: Tally) -
   // No rule turns the support of everyone who could vote into a rejection.
   claim if result is :rejected { tally.in_favor < turnout.eligible }
 
-  claim follows_the_rules(result, subject, notice, turnout, tally)
+  claim follows_the_rules(result, subject, call, notice, turnout, tally)
 
-  if obstacle(subject, notice, turnout) is some(verdict) { return verdict }
+  if obstacle(subject, call, notice, turnout) is some(verdict) { return verdict }
   if tally.total() > turnout.eligible { return :tally_too_large }
   if tally.total() == 0 { return :no_votes }
 
@@ -75,26 +78,28 @@ pub fn judge(subject: Subject, notice: Notice, turnout: Turnout, tally: Tally) -
 pub spec fn follows_the_rules(
   verdict: Verdict,
   subject: Subject,
+  call: Call,
   notice: Notice,
   turnout: Turnout,
   tally: Tally,
 ) -> Bool {
-  if is_certifiable(subject, notice, turnout.members, turnout.eligible, tally) {
+  if is_certifiable(subject, call, notice, turnout.members, turnout.eligible, tally) {
     if has_majority(subject, turnout, tally) { verdict is :approved } else { verdict is :rejected }
   } else {
-    names_first_fault(verdict, subject, notice, turnout, tally)
+    names_first_fault(verdict, subject, call, notice, turnout, tally)
   }
 }
 
 pub spec fn is_certifiable(
   subject: Subject,
+  call: Call,
   notice: Notice,
   members: Int,
   eligible: Int,
   tally: Tally,
 ) -> Bool {
-  has_due_notice(subject, notice)
-    and has_quorum(subject, notice, members, eligible)
+  has_due_notice(subject, call, notice)
+    and has_quorum(subject, call, members, eligible)
     and can_reach_majority(subject, members, eligible)
     and 1 <= tally.in_favor + tally.against + tally.abstaining <= eligible
 }
@@ -102,12 +107,13 @@ pub spec fn is_certifiable(
 spec fn names_first_fault(
   verdict: Verdict,
   subject: Subject,
+  call: Call,
   notice: Notice,
   turnout: Turnout,
   tally: Tally,
 ) -> Bool {
-  if not has_due_notice(subject, notice) { return verdict is :improper_notice }
-  if not has_quorum(subject, notice, turnout.members, turnout.eligible) {
+  if not has_due_notice(subject, call, notice) { return verdict is :improper_notice }
+  if not has_quorum(subject, call, turnout.members, turnout.eligible) {
     return verdict is :no_quorum
   }
 
@@ -119,13 +125,13 @@ spec fn names_first_fault(
   verdict is :tally_too_large
 }
 
-spec fn has_due_notice(subject: Subject, notice: Notice) -> Bool {
-  rules = if notice.call is :first { subject.first_call } else { subject.second_call }
+spec fn has_due_notice(subject: Subject, call: Call, notice: Notice) -> Bool {
+  rules = if call is :first { subject.first_call } else { subject.second_call }
   rules.notice.allows(notice.meets_on.day_number() - notice.posted_on.day_number())
 }
 
-spec fn has_quorum(subject: Subject, notice: Notice, members: Int, eligible: Int) -> Bool {
-  rules = if notice.call is :first { subject.first_call } else { subject.second_call }
+spec fn has_quorum(subject: Subject, call: Call, members: Int, eligible: Int) -> Bool {
+  rules = if call is :first { subject.first_call } else { subject.second_call }
   eligible >= 1 and rules.quorum.is_met(eligible, members)
 }
 

@@ -1,14 +1,29 @@
-import ./samples { date, first_call }
+import ./samples { date }
 import ./subject { land_rights, ordinary_business }
 import ./threshold
 
-fn long_notice() -> Notice { Notice { ..first_call(), posted_on: date("2027-02-12") } }
-fn second_call() -> Notice { Notice { ..first_call(), call: :second(date("2027-03-04")) } }
+// A motion's call, and the notice of its meeting.
+type Calling = (Call, Notice)
+
+fn first_call() -> Calling { (:first, samples.first_call()) }
+
+fn long_notice() -> Calling {
+  (:first, Notice { ..samples.first_call(), posted_on: date("2027-02-12") })
+}
+
+fn second_call() -> Calling {
+  (:second, Notice { ..samples.first_call(), first_called_for: date("2027-03-04") })
+}
 
 // Judges a vote in a community of 100 members.
-fn of_100(subject: Subject, notice: Notice, eligible: Size, votes: (Size, Size, Size)) -> Verdict {
+fn of_100(
+  subject: Subject,
+  calling: Calling,
+  eligible: Size,
+  votes: (Size, Size, Size),
+) -> Verdict {
   tally = Tally { in_favor: votes.0, against: votes.1, abstaining: votes.2 }
-  judge(subject, notice, Turnout { members: 100, eligible }, tally)
+  judge(subject, calling.0, calling.1, Turnout { members: 100, eligible }, tally)
 }
 
 test "one member can make the quorum" {

@@ -10,8 +10,8 @@ import ./roll { PersonId, Roll, member_count }
 import ./subject { Subject }
 import ./verdict { Tally, Turnout, Verdict, base_size, needed_if_unanimous, quorum_needed }
 
-pub fn call(notice: Notice) -> Str {
-  if notice.call is :first { "first call" } else { "second call" }
+pub fn meeting_call(notice: Notice) -> Str {
+  if notice.first_called_for is none { "first call" } else { "second call" }
 }
 
 pub fn proxy_rules(rules: ProxyRules) -> Text {
@@ -31,8 +31,9 @@ pub fn proxy_use(subject: Subject) -> Str {
 
 pub fn motion_rules(record: Record, motion: MotionId) -> List<Text> {
   subject = record.subject_of(motion)
-  quorum = subject.rules_for(record.notice.call).quorum
-  needed = quorum_needed(subject, record.notice, member_count(record.people))
+  call = record.motions[motion].call
+  quorum = subject.rules_for(call).quorum
+  needed = quorum_needed(subject, call, member_count(record.people))
   [
     "Subject: {subject.name}. {proxy_use(subject)}",
     "Quorum: {quorum} of the members, which takes {needed}.",
@@ -108,14 +109,14 @@ pub fn vote_in_brief(record: Record, vote: Vote) -> Text {
 // Gives a vote's verdict, and the numbers that led to it.
 pub fn outcome(record: Record, vote: Vote) -> Text {
   subject = record.subject_of(vote.motion)
-  notice = record.notice
+  (call, notice) = (record.motions[vote.motion].call, record.notice)
   (verdict, turnout, counted) = (vote.verdict, vote.turnout, vote.tally)
   reason = match verdict {
     :approved | :rejected => majority_reason(subject, turnout, counted)
     :improper_notice => "it was posted {notice.days_given().with_noun("day", "days")} ahead, and"
-      + " this subject needs {subject.rules_for(notice.call).notice}"
+      + " this subject needs {subject.rules_for(call).notice}"
     :no_quorum => "{turnout.eligible} could vote, and this subject needs"
-      + " {quorum_needed(subject, notice, turnout.members)}"
+      + " {quorum_needed(subject, call, turnout.members)}"
     :out_of_reach => "{turnout.eligible} could vote, and approval takes"
       + " {needed_if_unanimous(subject, turnout)}"
     :tally_too_large => "{counted.total()} were counted but only {turnout.eligible} could vote,"
@@ -142,6 +143,7 @@ pub fn flaw(record: Record, found: Flaw) -> Text {
     :dates(problem) => problem.message
     :listed_twice(person) => "{names.tidy(record.people[person].name)} is listed twice."
     :unknown_id => "It refers to a person, a motion or a subject that isn't in the record."
+    :second_call_without_first => "A motion is on second call, but there's no date of a first."
     :out_of_order => "The log isn't in order of time."
     :impossible(at, refusal) =>
       "At {at.label()}, {record.people[refusal.person].name} {refusal.reason.message}."

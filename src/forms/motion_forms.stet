@@ -9,7 +9,7 @@ pub fn open_new(record: Record) -> Form {
   require not record.subjects.is_empty()
 
   unused = MotionId(next_id(record.motions.map((id, _) => Int(id))))
-  open(record, unused, Motion { title: "", subject: record.subjects.keys()[0] })
+  open(record, unused, Motion { title: "", subject: record.subjects.keys()[0], call: :first })
 }
 
 pub fn open(record: Record, id: MotionId, motion: Motion) -> Form {
@@ -26,7 +26,8 @@ pub fn open(record: Record, id: MotionId, motion: Motion) -> Form {
 
 pub fn apply(form: Form, id: MotionId, edit record: Record) {
   subject = record.subjects.keys()[form.chosen(:motion_subject)]
-  record.motions[id] = Motion { title: form.required(:motion_title), subject }
+  call = record.motions.get(id)?.call else :first
+  record.motions[id] = Motion { title: form.required(:motion_title), subject, call }
 }
 
 pub fn open_vote(record: Record, motion: MotionId, at: Minute) -> Form {

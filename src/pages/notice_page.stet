@@ -2,8 +2,9 @@
 import extra/term_ui as ui
 import /src/app { App }
 import /src/forms/notice_form
+import /src/notice { Call }
 import /src/record { Record }
-import /src/widgets { caution, fact, good }
+import /src/widgets { caution, fact, good, strong }
 import /src/wording
 
 pub fn show(edit app: App) {
@@ -17,13 +18,23 @@ fn facts(record: Record) {
 
   fact("Community", notice.community)
   fact("Place", notice.place)
-  fact("Meeting date", "{notice.meets_on}, on {wording.call(notice)}")
-  if notice.call is :second(date) { fact("First called for", "{date}") }
+  fact("Meeting date", "{notice.meets_on}, on {wording.meeting_call(notice)}")
+  if notice.first_called_for is some(date) { fact("First called for", "{date}") }
   fact("Notice posted", "{notice.posted_on}, {notice.days_given().with_noun("day", "days")} ahead")
   ui.label("")
+  if notice.first_called_for is none { return subjects(record, :first) }
+
+  // A motion on any subject can be on either call.
+  for call in Call.all {
+    ui.label("On {call.title}", style: strong)
+    subjects(record, call)
+  }
+}
+
+fn subjects(record: Record, call: Call) {
   for _, subject in record.subjects {
-    period = subject.rules_for(notice.call).notice
-    if period.allows(notice.days_given()) {
+    period = subject.rules_for(call).notice
+    if period.allows(record.notice.days_given()) {
       fact(subject.name, "Can be decided: it needs {period} days of notice.", good)
     } else {
       fact(subject.name, "Must wait: it needs {period} days of notice.", caution)

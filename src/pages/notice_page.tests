@@ -1,5 +1,5 @@
 import /src/desk { Desk, clear, down, escape, save, up }
-import /src/samples { date, first_call, village_record }
+import /src/samples { ana, arrival, date, first_call, record_of, village_record, vote_on, well }
 
 test "a new record asks for its notice, and says which subjects that's enough for" {
   var desk = Desk(none)
@@ -9,11 +9,28 @@ test "a new record asks for its notice, and says which subjects that's enough fo
   expect screen.contains("Land rights          Must wait: it needs at least 30 days")
 }
 
-test "the date of a first meeting makes this a second call" {
+test "the date of a first meeting makes this a second call, but eases no motion's rules" {
   var desk = Desk(village_record())
   screen = desk.screen("e{down.repeat(9)}{up}\r2027-03-01\r")
-  expect desk.app.record().notice.call == :second(date("2027-03-01"))
-  expect screen.contains("Land rights          Can be decided")
+  expect desk.app.record().notice.first_called_for == date("2027-03-01")
+  expect desk.app.record().motions == village_record().motions
+  (on_first, some(on_second)) = screen.cut_text("On second call") else panic("it has both calls")
+  expect on_first.contains("Land rights          Must wait: it needs at least 30 days")
+  expect on_second.contains("Land rights          Can be decided")
+}
+
+test "without that date every motion is on first call, and stays there if it's entered again" {
+  var record = record_of([arrival("09:00", ana), vote_on("09:30", well, 1, 0)])
+  record.notice.first_called_for = date("2027-03-01")
+  record.motions[well].call = :second
+  var desk = Desk(record)
+  expect desk.screen("e{down.repeat(4)}{clear}\r")
+    .contains("After: 09:30 Repair the well: No quorum")
+  desk.press("ye{down.repeat(4)}2027-03-01\r")
+  expect desk.app.record().notice == record.notice
+  expect desk.app.record().motions[well].call == :first
+  desk.press("uu")
+  expect desk.app.record() == record
 }
 
 test "a date that doesn't exist gets the cursor, to be corrected" {
