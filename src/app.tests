@@ -79,7 +79,7 @@ const corrections: List<(Text, List<Text>)> = [
   ("2", ["1", " "]),
   ("2", ["Zoe", "12", "1/3", "3", "2/3", "3/4", " ", " "]),
   ("3", ["Zoe", " "]),
-  ("4", ["Zoe", " "]),
+  ("4", ["Zoe", " ", " "]),
   ("5", ["9:04"]),
   ("5", ["1", "3", "0", "9:04"]),
 ]
@@ -96,7 +96,11 @@ fn votes_in_minutes(proceedings: Proceedings) -> List<Text> {
   (report, voters) = minutes.text(proceedings).cut_text("WHO COULD VOTE")
   var motion = "", passages = List<Text>()
   for paragraph in report.split_text("\n\n") {
-    if paragraph.contains("Subject:") { motion = paragraph }
+    if paragraph.contains("Subject:") {
+      // A motion whose call isn't given is on first call.
+      motion = paragraph.replace("   Call: first call.\n", "")
+    }
+
     if paragraph.contains("Vote at") { passages.push(motion + paragraph) }
   }
 

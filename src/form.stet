@@ -34,6 +34,7 @@ pub table Question | label: Str            | hint: Str {
   proxy_use        | "Proxies"             | "Whether they count toward the quorum and the vote on this subject."
   motion_title     | "Motion"              | "What the assembly is asked to decide."
   motion_subject   | "Subject"             | "This sets the notice, the quorum and the majority that it needs."
+  motion_call      | "Call"                | "A second call is for a motion that lacked its quorum on a properly noticed first call."
   in_favor         | "For"                 | tally_hint
   against          | "Against"             | tally_hint
   abstaining       | "Abstaining"          | tally_hint

@@ -74,6 +74,7 @@ fn Draft.motions(edit self, proceedings: Proceedings) {
   if record.motions.is_empty() { @new_paragraph("None.") }
   for motion, _ in record.motions {
     @new_paragraph(numbered_title(record, motion))
+    if record.notice.first_called_for is not none { @write(wording.motion_call(record, motion), 3) }
     for rule in wording.motion_rules(record, motion) { @write(rule, 3) }
     if proceedings.last_vote(motion) is none { @new_paragraph("Not put to a vote.", 3) }
     for vote in proceedings.votes {

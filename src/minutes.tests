@@ -171,8 +171,13 @@ fn expected_motions(record: Record) -> Text {
     subject = record.subjects[record.motions[motion].subject]
     base =
       ["the eligible attendance", "the votes for and against", "the whole roll"][Int(subject.base)]
+    parts.push("{row + 1}. {record.motions[motion].title}")
+    if record.notice.first_called_for is not none {
+      parts.push("Call: {record.motions[motion].call.name} call.")
+    }
+
     parts.append([
-      "{row + 1}. {record.motions[motion].title} Subject: {subject.name}.",
+      "Subject: {subject.name}.",
       "Proxies {if subject.allows_proxies { "count" } else { "don't count" }}.",
       "Quorum: {recount.call_rules(record, motion).quorum} of the members,",
       "which takes {recount.quorum(record, motion)}. Majority: {subject.majority} of {base}.",

@@ -29,6 +29,10 @@ pub fn proxy_use(subject: Subject) -> Str {
   if subject.allows_proxies { "Proxies count." } else { "Proxies don't count." }
 }
 
+pub fn motion_call(record: Record, motion: MotionId) -> Text {
+  "Call: {record.motions[motion].call.title}."
+}
+
 pub fn motion_rules(record: Record, motion: MotionId) -> List<Text> {
   subject = record.subject_of(motion)
   call = record.motions[motion].call

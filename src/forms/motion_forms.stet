@@ -1,6 +1,7 @@
 // The forms for a motion and for its tally.
 import /src/form { Field, Form, Question, choice, line }
 import /src/meeting_time { Minute }
+import /src/notice { Call }
 import /src/record { Entry, Motion, MotionId, Record, next_id }
 import /src/verdict { Tally }
 import ./door_forms { read_time, time_field }
@@ -14,19 +15,25 @@ pub fn open_new(record: Record) -> Form {
 
 pub fn open(record: Record, id: MotionId, motion: Motion) -> Form {
   position = record.subjects.keys().find(motion.subject) else panic("a motion's subject exists")
-  Form {
-    purpose: :motion(id),
-    title: "Motion",
-    fields: [
-      line(:motion_title, motion.title),
-      choice(:motion_subject, record.subjects.map((_, subject) => subject.name), position),
-    ],
+  var fields: List<Field> = [
+    line(:motion_title, motion.title),
+    choice(:motion_subject, record.subjects.map((_, subject) => subject.name), position),
+  ]
+  if record.notice.first_called_for is not none {
+    fields.push(choice(:motion_call, Call.all.map(call => "{call.title}"), Int(motion.call)))
   }
+
+  Form { purpose: :motion(id), title: "Motion", fields }
 }
 
 pub fn apply(form: Form, id: MotionId, edit record: Record) {
   subject = record.subjects.keys()[form.chosen(:motion_subject)]
-  call = record.motions.get(id)?.call else :first
+  call: Call = if record.notice.first_called_for is none {
+    :first
+  } else {
+    Call.all[form.chosen(:motion_call)]
+  }
+
   record.motions[id] = Motion { title: form.required(:motion_title), subject, call }
 }
 

@@ -5,7 +5,7 @@ import /src/app { App }
 import /src/forms/motion_forms
 import /src/hall { Hall }
 import /src/proceedings { Vote }
-import /src/record { MotionId }
+import /src/record { MotionId, Record }
 import /src/verdict { Tally, Verdict }
 import /src/widgets { bad, caution, detail, good, list_item, muted, plain, strong }
 import /src/wording
@@ -19,8 +19,7 @@ pub fn show(edit app: App) {
 
   app.selected = ui.list("motions", motions.size, app.selected, row => {
     motion = motions[row]
-    title = app.record().motions[motion].title
-    ui.text("{row + 1}. {title} ({app.record().subject_of(motion).name})", style: strong)
+    ui.text("{row + 1}. {heading(app.record(), motion)}", style: strong)
     progress(app, hall, motion)
   })
 
@@ -30,6 +29,12 @@ pub fn show(edit app: App) {
   }
 
   if ui.is_pressed(:char('a'), help: "add") { app.begin_motion() }
+}
+
+fn heading(record: Record, motion: MotionId) -> Text {
+  listed = record.motions[motion]
+  call = if record.notice.first_called_for is none { "" } else { ", on {listed.call.title}" }
+  "{listed.title} ({record.subject_of(motion).name}){call}"
 }
 
 table verdict_style(verdict: Verdict) -> Style {

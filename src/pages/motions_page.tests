@@ -18,6 +18,47 @@ test "a motion is added under the subject that's chosen, and becomes the selecte
   expect desk.screen("v").contains("Vote on Lease the quarry road")
 }
 
+test "without a first meeting, no motion's call is shown or asked for" {
+  var desk = Desk(record_of([]))
+  expect not desk.screen("4").contains(" call") and not desk.screen("e").contains("Call")
+}
+
+// The notice was posted 30 days ahead, and only Ana came.
+fn mixed_meeting() -> Record {
+  var record = record_of([arrival("09:00", ana)])
+  record.notice.first_called_for = date("2027-02-12")
+  record.notice.posted_on = date("2027-02-12")
+  record.motions[well].call = :second
+  record
+}
+
+test "each motion is judged on its own call, and a new one begins on first call" {
+  var desk = Desk(mixed_meeting())
+  screen = desk.screen("4v1{save}")
+  expect screen.contains("1. Repair the well (Ordinary business), on second call")
+  expect screen.contains("Approved: 1 voted for it")
+  expect screen.contains("2. Divide the pasture (Land rights), on first call")
+  expect screen.contains("No quorum: 1 could vote, and this subject needs 4.")
+
+  added = desk.screen("aFence{save}")
+  expect added.contains("3. Fence (Ordinary business), on first call")
+  expect added.contains("Improper notice: it was posted 30 days ahead")
+  expect not added.contains("Ready for a vote.")
+  expect desk.screen("e\r\r \r").contains("Ready for a vote.")
+}
+
+test "changing the call of a motion that was put shows the changed vote, and needs y" {
+  var desk = Desk(mixed_meeting())
+  question = dialog_text(desk.screen("4v1{save}e\r\r \r"))
+  expect question.contains("Before: 10:00 Repair the well: Approved")
+  expect question.contains("After: 10:00 Repair the well: Improper notice")
+  expect question.contains("Call: second call.") and question.contains("Call: first call.")
+  desk.press("n")
+  expect desk.app.record().motions[well].call == :second
+  desk.press("{save}y")
+  expect desk.app.record().motions[well].call == :first
+}
+
 test "the agenda says which motions could be decided now" {
   var empty = Desk(record_of([])), full = Desk(quorate_record([]))
   expect empty.screen("4").contains("Must wait. No quorum: 0 could vote, and this subject needs 4.")
