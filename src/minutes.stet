@@ -3,6 +3,7 @@ import ./names
 import ./proceedings { Proceedings, Vote }
 import ./record { MotionId, Record }
 import ./roll { member_count }
+import ./waiting
 import ./wording
 
 // This fits both a printed page and a panel on an 80-column screen.
@@ -76,7 +77,7 @@ fn Draft.motions(edit self, proceedings: Proceedings) {
     @new_paragraph(numbered_title(record, motion))
     if record.notice.first_called_for is not none { @write(wording.motion_call(record, motion), 3) }
     for rule in wording.motion_rules(record, motion) { @write(rule, 3) }
-    if proceedings.last_vote(motion) is none { @new_paragraph("Not put to a vote.", 3) }
+    if proceedings.last_vote(motion) is none { @new_paragraph(wording.not_put, 3) }
     for vote in proceedings.votes {
       if vote.motion == motion { @vote(record, vote) }
     }
@@ -95,14 +96,12 @@ fn Draft.vote(edit self, record: Record, vote: Vote) {
 
 fn Draft.waiting_matters(edit self, proceedings: Proceedings) {
   @heading("MATTERS THAT MUST WAIT FOR ANOTHER MEETING")
-  waiting = proceedings.waiting()
-  if waiting.is_empty() { @new_paragraph("None.") }
-  for motion in waiting {
-    @new_paragraph(numbered_title(proceedings.record, motion))
-    match proceedings.last_vote(motion) {
-      some(vote) => @write(wording.outcome(proceedings.record, vote), 3)
-      none => @write("Not put to a vote.", 3)
-    }
+  matters = waiting.matters(proceedings)
+  if matters.is_empty() { @new_paragraph("None.") }
+  for matter in matters {
+    @new_paragraph(numbered_title(proceedings.record, matter.motion))
+    @write(wording.why_it_waits(proceedings, matter), 3)
+    @write("Next: {matter.next_call.title}.", 3)
   }
 }
 

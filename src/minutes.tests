@@ -4,7 +4,7 @@ import ./random_meetings { list_items, random_meeting, wordy_meeting }
 import ./record { Entry }
 import ./recount
 import ./subject { Base }
-import ./threshold
+import ./threshold { Threshold }
 import ./verdict { Tally, Verdict }
 import ./samples {
   ana, arrival, beto, celia, dario, departure, first_call, guest, parcels, proxy, quorate_record,
@@ -59,7 +59,9 @@ test "the minutes of a meeting with a recount and a matter left over" {
     ------------------------------------------
 
     2. Divide the pasture
-       Not put to a vote.
+       Not put to a vote. Improper notice: it was posted 10 days ahead, and
+       this subject needs at least 30.
+       Next: first call.
 
     ARRIVALS, DEPARTURES AND PROXIES
     --------------------------------
@@ -103,10 +105,12 @@ test "a matter that must wait is listed with its reason" {
 
     1. Repair the well
        No quorum: 3 could vote, and this subject needs 4.
+       Next: second call.
 
     2. Divide the pasture
        Improper notice: it was posted 10 days ahead, and this subject needs at
        least 30.
+       Next: first call.
     """
   expect minutes_after(later).contains(waiting)
 }
@@ -146,6 +150,58 @@ fn section(minutes: Str, heading: Str, next_heading: Str) -> Text {
     .words()
     .filter(word => not word.starts_with("--"))
     .join(" ")
+}
+
+fn waiting_in(record: Record) -> Text {
+  section(text(Proceedings(record)), "ANOTHER MEETING", "ARRIVALS")
+}
+
+test "a motion that was never put is judged at the highest attendance, not by all who came" {
+  expect waiting_in(samples.short_meeting())
+    == "1. Fence Not put to a vote. No quorum: at most 3 could vote, and this subject needs 4."
+      + " Next: second call. 2. Parcel Not put to a vote. Improper notice: it was posted 10 days"
+      + " ahead, and this subject needs at least 30. Next: first call."
+}
+
+test "a quorum that lasted for only one entry still counts" {
+  var record = samples.short_meeting()
+  record.log.truncate(3)
+  record.log.append([arrival("09:00", dario), departure("09:00", dario)])
+  expect waiting_in(record).starts_with("1. Fence Not put to a vote. Next: first call.")
+}
+
+test "with nothing in the log, at most 0 could vote" {
+  expect waiting_in(record_of([])).contains("No quorum: at most 0 could vote")
+}
+
+test "a motion that was put keeps its last vote's reason" {
+  expect waiting_in(samples.busy_meeting())
+    == "3. C Tally too large: 5 were counted but only 4 could vote, so it can't be certified."
+      + " Next: first call. 4. D No quorum: 3 could vote, and this subject needs 4."
+      + " Next: second call. 5. E Not put to a vote. Next: first call."
+}
+
+test "a proxy that doesn't count can't make the quorum, and a second call isn't repeated" {
+  var record = samples.parcel_meeting()
+  reason = "1. Parcel Not put to a vote. No quorum: at most 3 could vote, and this subject needs 4."
+  expect waiting_in(record) == "{reason} Next: second call."
+
+  record.notice.first_called_for = samples.date("2027-02-12")
+  record.motions[MotionId(1)].call = :second
+  expect waiting_in(record) == "{reason} Next: first call."
+}
+
+test "a first call is next if the majority was out of reach" {
+  var record = samples.short_meeting()
+  edit subject = record.subjects[record.motions[well].subject]
+  subject.first_call.quorum = threshold.any_number
+  subject.majority = Threshold { comparison: :plus_one, numerator: 3, denominator: 4 }
+  subject.base = each(:attendance, :votes_cast)
+  reason = "3 could vote, and approval takes 4. Next: first call."
+  expect waiting_in(record).contains("Not put to a vote. Majority out of reach: at most {reason}")
+
+  record.add_entry(vote_on("10:00", well, 3, 0))
+  expect waiting_in(record).starts_with("1. Fence Majority out of reach: {reason}")
 }
 
 fn expected_vote(record: Record, position: Size, motion: MotionId, tally: Tally) -> Text {
@@ -197,10 +253,8 @@ fn expected_waiting(record: Record) -> Text {
   var parts = List<Text>()
   for row, motion in record.motions.keys() {
     if recount.is_settled(record, motion) { continue }
-    outcomes = recount.outcomes(record, motion)
-    parts.push(
-      "{row + 1}. {record.motions[motion].title} {outcomes.last() else "Not put to a vote."}"
-    )
+    parts.push("{row + 1}. {record.motions[motion].title} {recount.reason(record, motion)}")
+    parts.push("Next: {recount.next_call(record, motion).name} call.")
   }
 
   if parts.is_empty() { "None." } else { parts.join(" ") }
@@ -240,7 +294,7 @@ fn expected_voters(record: Record) -> Text {
 }
 
 test "the minutes agree with a separate count, on either call and under every kind of rule" {
-  var rng = random.new(1), tried = Set<(Call, Base, Verdict)>()
+  var rng = random.new(1), tried = Set<(Call, Base, Verdict)>(), never_put = Set<(Call, Text)>()
   for _ in 0..400 {
     record = random_meeting(edit rng)
     proceedings = Proceedings(record)
@@ -260,7 +314,15 @@ test "the minutes agree with a separate count, on either call and under every ki
         (record.motions[vote.motion].call, record.subject_of(vote.motion).base, vote.verdict)
       )
     }
+
+    for matter in waiting.matters(proceedings) {
+      if proceedings.last_vote(matter.motion) is not none { continue }
+      never_put.add((record.motions[matter.motion].call, matter.reason?.name else "no reason"))
+    }
   }
+
+  // On each call: the notice, the quorum, a majority out of reach, and no reason at all.
+  expect never_put.size == 8
 
   for call in Call.all {
     for base in Base.all {

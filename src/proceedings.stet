@@ -5,6 +5,7 @@ import ./entitlement { eligible_count, holder_of, is_present, right_to_vote }
 import ./hall {
   Electorate, Hall, Movement, Refusal, electorate_obeys_proxy_rules, obeys_proxy_rules,
 }
+import ./headcount { Headcount }
 import ./meeting_time { Minute }
 import ./notice { DateProblem }
 import ./possibility { can_follow, is_decided, is_possible, proxies_held, would_decide }
@@ -251,6 +252,19 @@ pub fn Proceedings.hall_at(self, minute: Minute) -> Hall {
   }
 
   hall
+}
+
+// The most members who could vote after any entry, or 0 if there's none.
+pub fn Proceedings.highest_attendance(self, allows_proxies: Bool) -> Size {
+  var headcount = Headcount(@record.people, @record.proxy_rules, allows_proxies), highest: Size = 0
+  for entry in @record.log {
+    if entry.event is :movement(movement) {
+      headcount.apply(movement) catch _ { panic("this log has been played before") }
+      highest = max(highest, headcount.voters.size)
+    }
+  }
+
+  highest
 }
 
 // How a vote would be judged if it were entered for this minute, whose hall is given.

@@ -1,5 +1,6 @@
 // A slow, plain count of a vote, for tests to compare with. It shares only the record's types with
 // the program, and has to stay that way.
+import ./notice { Call }
 import ./record { Entry, MotionId, Record }
 import ./roll { PersonId }
 import ./subject { CallRules }
@@ -129,4 +130,28 @@ pub fn outcomes(record: Record, motion: MotionId) -> List<Text> {
 
 pub fn is_settled(record: Record, motion: MotionId) -> Bool {
   outcomes(record, motion).any(sentence => is_decision(sentence))
+}
+
+// Why a motion that wasn't decided has to wait.
+pub fn reason(record: Record, motion: MotionId) -> Text {
+  if outcomes(record, motion).last() is some(last) { return last }
+
+  var fullest = 0
+  for end in 1..=record.log.size {
+    if voters(record, record.log[..end], motion).size
+        > voters(record, record.log[..fullest], motion).size {
+      fullest = end
+    }
+  }
+
+  nobody = Tally { in_favor: 0, against: 0, abstaining: 0 }
+  stopped = outcome(record, record.log[..fullest], motion, nobody)
+  if stopped.starts_with("No votes") { return "Not put to a vote." }
+  if stopped.starts_with("Improper notice") { return "Not put to a vote. {stopped}" }
+  "Not put to a vote. {stopped.replace(": ", ": at most ")}"
+}
+
+pub fn next_call(record: Record, motion: MotionId) -> Call {
+  was_first = record.motions[motion].call is :first
+  if was_first and reason(record, motion).contains("No quorum") { :second } else { :first }
 }

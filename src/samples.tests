@@ -97,6 +97,50 @@ pub fn low_quorum_record(entries: [Entry]) -> Record {
   record
 }
 
+// "Parcel" is a matter of land rights, and any other title is ordinary business.
+pub fn meeting_on(titles: [Str], entries: [Entry]) -> Record {
+  var record = Record { ..record_of(entries), motions: Map() }
+  for row, title in titles {
+    subject = SubjectId(if title == "Parcel" { 2 } else { 1 })
+    record.motions[MotionId(row + 1)] = Motion { title, subject, call: :first }
+  }
+
+  record
+}
+
+fn three_arrivals() -> List<Entry> { [ana, beto, celia].map(person => arrival("09:00", person)) }
+
+// Four members came, but never more than three at once, and nothing was put.
+pub fn short_meeting() -> Record {
+  meeting_on(
+    ["Fence", "Parcel"],
+    three_arrivals() + [departure("09:30", celia), arrival("09:40", dario)],
+  )
+}
+
+// A and B were decided, C was miscounted, D was put after the quorum was lost, and E never was.
+pub fn busy_meeting() -> Record {
+  meeting_on(
+    ["A", "B", "C", "D", "E"],
+    three_arrivals() + [
+      arrival("09:00", guest),
+      proxy("09:00", dario, ana),
+      vote_on("10:00", MotionId(1), 4, 0),
+      vote_on("10:00", MotionId(2), 0, 4),
+      vote_on("10:00", MotionId(3), 5, 0),
+      departure("10:30", beto),
+      vote_on("11:00", MotionId(4), 0, 0),
+    ],
+  )
+}
+
+// The notice was long enough, but a proxy doesn't count on this subject.
+pub fn parcel_meeting() -> Record {
+  var record = meeting_on(["Parcel"], three_arrivals() + [proxy("09:00", dario, ana)])
+  record.notice.posted_on = date("2027-02-12")
+  record
+}
+
 // As it was saved before each motion had its own call. Ana came alone, and voted for the fence.
 pub const older_file = `{"notice":{"community":"Ejido El Sabino","place":"Casa ejidal",`
   + `"call":{"second":"2027-03-04"},"posted_on":"2027-03-04","meets_on":"2027-03-14"},`

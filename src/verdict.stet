@@ -4,6 +4,8 @@ import ./subject { Base, Subject }
 
 pub data Tally { in_favor: Size, against: Size, abstaining: Size }
 
+pub const empty_tally = Tally { in_favor: 0, against: 0, abstaining: 0 }
+
 pub fn Tally.total(self) -> Int { @in_favor + @against + @abstaining }
 
 // How many members are on the roll, and how many of them could vote.

@@ -4,11 +4,16 @@ import unicode/wrapping
 import ./hall { Electorate, Movement, Presence, ProxyRules }
 import ./names
 import ./notice { Notice }
-import ./proceedings { Flaw, Vote }
+import ./proceedings { Flaw, Proceedings, Vote }
 import ./record { Entry, Event, Item, MotionId, Record }
 import ./roll { PersonId, Roll, member_count }
 import ./subject { Subject }
-import ./verdict { Tally, Turnout, Verdict, base_size, needed_if_unanimous, quorum_needed }
+import ./verdict {
+  Tally, Turnout, Verdict, base_size, empty_tally, needed_if_unanimous, quorum_needed,
+}
+import ./waiting { Matter }
+
+pub const not_put = "Not put to a vote."
 
 pub fn meeting_call(notice: Notice) -> Str {
   if notice.first_called_for is none { "first call" } else { "second call" }
@@ -112,19 +117,38 @@ pub fn vote_in_brief(record: Record, vote: Vote) -> Text {
 
 // Gives a vote's verdict, and the numbers that led to it.
 pub fn outcome(record: Record, vote: Vote) -> Text {
-  subject = record.subject_of(vote.motion)
-  (call, notice) = (record.motions[vote.motion].call, record.notice)
-  (verdict, turnout, counted) = (vote.verdict, vote.turnout, vote.tally)
+  explain(record, vote.motion, vote.verdict, vote.turnout, vote.tally, "{vote.turnout.eligible}")
+}
+
+pub fn why_it_waits(proceedings: Proceedings, matter: Matter) -> Text {
+  record = proceedings.record
+  if proceedings.last_vote(matter.motion) is some(vote) { return outcome(record, vote) }
+  verdict = matter.reason else return not_put
+  voters = "at most {matter.turnout.eligible}"
+  "{not_put} {explain(record, matter.motion, verdict, matter.turnout, empty_tally, voters)}"
+}
+
+// `voters` is how to say the number who could vote.
+fn explain(
+  record: Record,
+  motion: MotionId,
+  verdict: Verdict,
+  turnout: Turnout,
+  counted: Tally,
+  voters: Str,
+) -> Text {
+  subject = record.subject_of(motion)
+  (call, notice) = (record.motions[motion].call, record.notice)
   reason = match verdict {
     :approved | :rejected => majority_reason(subject, turnout, counted)
     :improper_notice => "it was posted {notice.days_given().with_noun("day", "days")} ahead, and"
       + " this subject needs {subject.rules_for(call).notice}"
-    :no_quorum => "{turnout.eligible} could vote, and this subject needs"
+    :no_quorum => "{voters} could vote, and this subject needs"
       + " {quorum_needed(subject, call, turnout.members)}"
-    :out_of_reach => "{turnout.eligible} could vote, and approval takes"
-      + " {needed_if_unanimous(subject, turnout)}"
-    :tally_too_large => "{counted.total()} were counted but only {turnout.eligible} could vote,"
-      + " so it can't be certified"
+    :out_of_reach =>
+      "{voters} could vote, and approval takes" + " {needed_if_unanimous(subject, turnout)}"
+    :tally_too_large =>
+      "{counted.total()} were counted but only {voters} could vote," + " so it can't be certified"
     :no_votes => "an empty tally can't be certified"
   }
 

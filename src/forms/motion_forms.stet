@@ -3,7 +3,7 @@ import /src/form { Field, Form, Question, choice, line }
 import /src/meeting_time { Minute }
 import /src/notice { Call }
 import /src/record { Entry, Motion, MotionId, Record, next_id }
-import /src/verdict { Tally }
+import /src/verdict { Tally, empty_tally }
 import ./door_forms { read_time, time_field }
 
 pub fn open_new(record: Record) -> Form {
@@ -41,7 +41,7 @@ pub fn open_vote(record: Record, motion: MotionId, at: Minute) -> Form {
   Form {
     purpose: :vote(motion),
     title: "Vote on {record.motions[motion].title}",
-    fields: tally_fields(Tally { in_favor: 0, against: 0, abstaining: 0 }) + [time_field(at)],
+    fields: tally_fields(empty_tally) + [time_field(at)],
   }
 }
 

@@ -6,7 +6,7 @@ import /src/forms/motion_forms
 import /src/hall { Hall }
 import /src/proceedings { Vote }
 import /src/record { MotionId, Record }
-import /src/verdict { Tally, Verdict }
+import /src/verdict { Verdict, empty_tally }
 import /src/widgets { bad, caution, detail, good, list_item, muted, plain, strong }
 import /src/wording
 
@@ -49,11 +49,7 @@ table verdict_style(verdict: Verdict) -> Style {
 fn uncounted_vote(app: App, hall: Hall, motion: MotionId) -> Vote {
   proved require app.proceedings.is_hall_at(app.shown_time(), hall)
 
-  app.proceedings.foresee(hall, app.shown_time(), motion, Tally {
-    in_favor: 0,
-    against: 0,
-    abstaining: 0,
-  })
+  app.proceedings.foresee(hall, app.shown_time(), motion, empty_tally)
 }
 
 fn progress(app: App, hall: Hall, motion: MotionId) {

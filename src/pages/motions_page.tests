@@ -10,6 +10,7 @@ import /src/samples {
   quorate_record, record_of, vote_on, well,
 }
 import /src/threshold { Threshold }
+import /src/verdict { Tally }
 
 test "a motion is added under the subject that's chosen, and becomes the selected one" {
   var desk = Desk(record_of([]))
