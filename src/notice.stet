@@ -26,9 +26,10 @@ pub fn Notice.is_placeholder(self) -> Bool { @community.is_empty() }
 
 pub fn Notice.days_given(self) -> Int { @meets_on.day_number() - @posted_on.day_number() }
 
-pub table DateProblem      | message: Str {
-  posted_after_meeting     | "The notice can't be posted after the meeting."
-  posted_before_first_call | "A second call can't be posted before the day of the first meeting."
+pub table DateProblem        | message: Str {
+  posted_after_meeting       | "The notice can't be posted after the meeting."
+  posted_before_first_call   | "A second call can't be posted before the day of the first meeting."
+  posted_before_this_meeting | "The next notice can't be posted before the day of this meeting."
 }
 
 pub fn Notice.date_problem(self) -> DateProblem? {
