@@ -5,6 +5,7 @@ import ./form { Form, Invalid, Question }
 import ./forms/door_forms
 import ./forms/entry_form
 import ./forms/motion_forms
+import ./forms/next_meeting_form
 import ./forms/notice_form
 import ./forms/people_forms
 import ./forms/rules_forms
@@ -20,6 +21,8 @@ import ./wording
 
 // Each step holds a copy of the record. An older mistake can be corrected where it's listed.
 const undo_steps = 20
+
+const no_notice = "Enter this meeting's notice first, with e."
 
 pub table Page | key: Char | title: Str {
   notice       | '1'       | "Notice"
@@ -61,6 +64,8 @@ pub type App {
   pub save_problem: Text? = none,
   drafted: Drafted? = none,
   pub wants_minutes_written: Bool = false,
+  // The next meeting's record, for the caller to write. Its form stays open until that's done.
+  pub next_record: Record? = none,
   pub now: LocalTime,
   // A time that the secretary has set, in place of the computer's.
   pub readonly set_time: Minute? = none,
@@ -242,6 +247,14 @@ fn App.passage(self, person: PersonId, at: Minute) -> Entry {
   Entry { at, event: :movement(movement) }
 }
 
+pub fn App.begin_next_meeting(edit self) {
+  if @record().notice.is_placeholder() {
+    @status = :refused(no_notice)
+  } else {
+    @form = next_meeting_form.open(@record().notice)
+  }
+}
+
 pub fn App.begin_motion(edit self) {
   if @record().subjects.is_empty() {
     @status = :refused("A motion needs a subject. Add one on the Rules page.")
@@ -277,6 +290,7 @@ pub fn App.submit(edit self) -> Question? {
 fn App.apply(edit self, form: Form) {
   match form.purpose {
     :notice => @amend(form, (edit record) => notice_form.apply(form, edit record))
+    :next_meeting => @next_record = next_meeting_form.read_record(form, @proceedings.value)
     :proxy_rules => @amend(form, (edit record) => rules_forms.apply_proxy_rules(form, edit record))
     :subject(id) => @amend(form, (edit record) => rules_forms.apply_subject(form, id, edit record))
     :new_people(is_member) => @add_people(form, is_member)

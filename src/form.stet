@@ -54,6 +54,7 @@ pub fn choice(question: Question, take options: List<Text>, chosen: Size) -> Fie
 
 pub type Purpose =
   | notice
+  | next_meeting
   | proxy_rules
   | subject(SubjectId)
   | new_people(is_member: Bool)

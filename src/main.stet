@@ -10,6 +10,7 @@ import zone { Zone }
 import extra/term_ui as ui
 import ./app { App }
 import ./minutes
+import ./record { Record }
 import ./storage { Problem, RecordFile }
 import ./view
 
@@ -56,6 +57,25 @@ fn write_minutes(edit app: App) {
   app.status = :done("The minutes are in {name}.")
 }
 
+fn write_next_record(edit state: State, next: Record) {
+  stem = "assembly-{next.notice.meets_on}"
+  name = storage.save_numbered(
+    stem,
+    "json",
+    storage.encode(next),
+    reserved: state.file.path,
+  ) catch problem {
+    if edit state.app.form is some(form) {
+      form.error = "Can't write the new record: {problem.message}"
+    }
+
+    return
+  }
+
+  state.app.form = none
+  state.app.status = :done("The next meeting's record is in {name}.")
+}
+
 // If the record still can't be saved, or its file no longer holds it, this leaves a copy in another
 // file, or else prints it.
 fn save_at_exit(edit state: State) {
@@ -95,6 +115,7 @@ fn run_form(path: Path) -> ui.Ending {
       view.show(edit draft.app)
       autosave(edit draft)
       if replace(edit draft.app.wants_minutes_written, false) { write_minutes(edit draft.app) }
+      if draft.app.next_record.take() is some(next) { write_next_record(edit draft, next) }
     })
   }) catch e {
     fail Problem { message: "can't use the terminal: {e}" }

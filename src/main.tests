@@ -242,3 +242,68 @@ test "whatever becomes of the file, what was entered is in it at exit, or the pr
 
   expect Fs.files == expected_files
 }
+
+const next_meeting_keys = "n\r2027-03-14\r2027-04-13\r"
+
+fn short_file() -> Text { storage.encode(samples.short_meeting()) }
+
+fn record_in(path: Path) -> Record { storage.open(path).1?.record else panic("it was written") }
+
+test "n writes the next meeting's record under a free number, and leaves this one as it was" {
+  run_as_written()
+  io.save("assembly.json", short_file())
+  Stdin.after(1s, next_meeting_keys)
+  Stdin.after(2s, next_meeting_keys)
+  Stdin.after(3s, "q")
+  expect main() == 0 and Stdout.out.contains("assembly-2027-04-13-1.json")
+  expect io.list_names(".")
+    == ["assembly-2027-04-13-1.json", "assembly-2027-04-13-2.json", "assembly.json"]
+  expect io.read_text("assembly.json") == short_file()
+
+  next = record_in("./assembly-2027-04-13-1.json")
+  expect next.notice.first_called_for == samples.date("2027-03-14")
+  expect next.motions.map((_, motion) => "{motion.title}: {motion.call.name}")
+    == ["Fence: second", "Parcel: first"]
+  expect record_in("./assembly-2027-04-13-2.json") == next
+}
+
+test "a later change to this record doesn't reach the next" {
+  run_as_written()
+  io.save("assembly.json", short_file())
+  Stdin.after(1s, "{next_meeting_keys}4dy")
+  Stdin.after(2s, "q")
+  expect main() == 0 and record_in("assembly.json").motions.size == 1
+  expect record_in("./assembly-2027-04-13-1.json").motions.size == 2
+}
+
+test "calling a meeting doesn't bring an older file up to date" {
+  run_as_written()
+  io.save("assembly.json", samples.older_file)
+  Stdin.after(1s, next_meeting_keys)
+  Stdin.after(2s, "q")
+  expect main() == 0 and io.read_text("assembly.json") == samples.older_file
+  expect record_in("./assembly-2027-04-13-1.json").motions.is_empty()
+}
+
+test "the next record never takes the open record's name, even if its file has gone" {
+  run_as_written()
+  Env.arguments = ["assembly-2027-04-13-1.json"]
+  io.save("./assembly-2027-04-13-1.json", short_file())
+  Stdin.after(2500ms, next_meeting_keys)
+  expect quit_after("1", () => io.remove("./assembly-2027-04-13-1.json")) == 0
+  expect io.list_names(".") == ["assembly-2027-04-13-2.json"]
+}
+
+test "if the next record can't be written, nothing is left, and its form stays open to try again" {
+  run_as_written()
+  io.save("assembly.json", short_file())
+  Fs.free_bytes = each(0, 100)
+  Stdin.after(2500ms, "\r")
+  code = quit_after(next_meeting_keys, () => {
+    expect Stdout.out.contains("Can't write the new record")
+    expect io.list_names(".") == ["assembly.json"]
+    Fs.free_bytes = 1 << 20
+  })
+
+  expect code == 0 and io.list_names(".") == ["assembly-2027-04-13-1.json", "assembly.json"]
+}

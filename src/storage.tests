@@ -126,3 +126,24 @@ test "a numbered file never replaces an earlier one" {
   expect save_numbered("draft", "txt", "second") == "draft-2.txt"
   expect io.read_text("./draft-1.txt") == "first"
 }
+
+test "two programs that save a numbered file at once each get their own" {
+  contents: List<Text> = ["one", "other"]
+  names = tasks.map(contents, own => save_numbered("next", "json", own))
+  expect names.sorted() == ["next-1.json", "next-2.json"]
+  expect names.map(name => io.read_text("./{name}")) == contents
+}
+
+test "whatever fails, a numbered file is whole or missing, and an earlier one is untouched" {
+  io.save("./next-1.json", "earlier")
+  simulate(() => {
+    _ = save_numbered("next", "json", "whole") catch _ {}
+  })
+
+  expect io.read_text("./next-1.json") == "earlier"
+  for name in io.list_names(".") {
+    if name.ends_with(".json") and name != "next-1.json" {
+      expect io.read_text("./{name}") == "whole"
+    }
+  }
+}

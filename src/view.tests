@@ -37,6 +37,7 @@ const moves: List<Text> = [
   escape,
   clear,
   save,
+  "1n\r2027-03-14\r2027-03-28",
   "3aZoe\r",
   "3pAna{save}",
   "3r\r",
@@ -77,7 +78,7 @@ test "whatever is typed, the record can be reopened, and only y or u changes a p
 test "every page and dialog can be drawn at any size" (columns: u8, rows: u8) {
   var desk = Desk(quorate_record([vote_on("09:30", well, 3, 2)]))
   desk.session.resize((Int(columns), Int(rows)))
-  for keys in ["1e", "2a", "3p", "3/", "4v", "4w", "5d", "6"] {
+  for keys in ["1e", "1n", "2a", "3p", "3/", "4v", "4w", "5d", "6"] {
     desk.press(keys)
     desk.press(escape)
   }

@@ -38,6 +38,6 @@ fn read_first_meeting(form: Form) -> Date? {
   if form.text(:first_meeting).is_empty() { none } else { read_date(form, :first_meeting) }
 }
 
-fn read_date(form: Form, question: Question) -> Date {
+pub fn read_date(form: Form, question: Question) -> Date {
   form.parsed(question, text => Date.parse(text))
 }

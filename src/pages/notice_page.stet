@@ -10,6 +10,7 @@ import /src/wording
 pub fn show(edit app: App) {
   ui.scroll("notice", () => facts(app.record()))
   if ui.is_pressed(:char('e'), help: "edit") { app.form = notice_form.open(app.record().notice) }
+  if ui.is_pressed(:char('n'), help: "next meeting") { app.begin_next_meeting() }
 }
 
 fn facts(record: Record) {

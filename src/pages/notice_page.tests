@@ -1,4 +1,4 @@
-import /src/desk { Desk, clear, down, escape, save, up }
+import /src/desk { Desk, clear, dialog_text, down, escape, save, up }
 import /src/samples { ana, arrival, date, first_call, record_of, village_record, vote_on, well }
 
 test "a new record asks for its notice, and says which subjects that's enough for" {
@@ -45,4 +45,32 @@ test "a notice posted after the meeting is refused, and Esc leaves the record al
   expect desk.screen("e\r\r{clear}2027-04-01{save}").contains("can't be posted after")
   desk.press(escape)
   expect desk.app.form is none and desk.app.record() == village_record()
+}
+
+test "the next meeting can't be called until this one's notice has been entered" {
+  var desk = Desk(none)
+  desk.press(escape)
+  expect desk.screen("n").contains("Enter this meeting's notice first") and desk.app.form is none
+}
+
+test "the next meeting's form offers this place, and refuses dates that are out of order" {
+  (posted_on, refusal) = each(
+    ("2027-03-13", "can't be posted before the day of this meeting"),
+    ("2027-04-14", "can't be posted after the meeting"),
+    ("", "This can't be blank."),
+  )
+  var desk = Desk(samples.short_meeting())
+  expect dialog_text(desk.screen("n\r{posted_on}\r2027-04-13\r")).contains(refusal)
+  expect desk.app.next_record is none
+
+  desk.press("{clear}2027-03-14{save}")
+  expect desk.app.next_record?.notice.place == "Casa ejidal"
+  expect desk.app.record() == samples.short_meeting() and desk.app.revision == 0
+}
+
+test "n answers a question about a change, and doesn't call a meeting as well" {
+  var desk = Desk(samples.busy_meeting())
+  expect desk.screen("e\r\r{clear}2027-03-13{save}").contains("Are you sure?")
+  desk.press("n")
+  expect desk.app.pending is none and desk.app.form?.purpose == :notice
 }
