@@ -6,6 +6,7 @@ import ./app { App }
 import ./form { Choice, Field, Form }
 import ./forms/door_forms
 import ./forms/motion_forms
+import ./forms/next_meeting_form
 import ./proceedings { Proceedings }
 import ./wording
 import ./widgets { bad, label_width, muted, plain, strong }
@@ -52,6 +53,7 @@ pub fn form_dialog(edit app: App) {
 fn preview(proceedings: Proceedings, form: Form) -> Text? {
   people = proceedings.record.people
   match form.purpose {
+    :next_meeting => next_meeting_form.advice(form, proceedings)
     :proxy(_) => "To be held by {people[door_forms.read_holder(form, people)].name}."
     :vote(motion) => {
       at = door_forms.read_time(form)

@@ -50,6 +50,14 @@ pub fn Period.allows(self, days: Int) -> Bool {
   @min_days <= days <= (@max_days else days)
 }
 
+// The days that all of these periods allow, if there are any.
+pub fn common_period(periods: [Period]) -> Period? {
+  min_days = periods.map(period => period.min_days).max() else 0
+  max_days = periods.filter_map(period => period.max_days).min()
+  if max_days is some(most) and most < min_days { return none }
+  Period { min_days, max_days }
+}
+
 pub Period is Shown {
   fn text(self) -> Text {
     if @max_days is some(most) { "{@min_days} to {most}" } else { "at least {@min_days}" }

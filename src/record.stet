@@ -3,7 +3,7 @@
 import json { Json }
 import ./hall { Movement, ProxyRules }
 import ./meeting_time { Minute }
-import ./notice { Call, Notice }
+import ./notice { Call, Notice, Period }
 import ./record_v1 { RecordV1 }
 import ./roll { PersonId, Roll }
 import ./subject { Subject, land_rights, ordinary_business }
@@ -56,6 +56,15 @@ pub fn next_id(taken: [Int]) -> Int { (taken.max() else 0) + 1 }
 
 pub fn Record.subject_of(self, motion: MotionId) -> read Subject {
   @subjects[@motions[motion].subject]
+}
+
+// The days of notice that this motion needs, on its own call.
+pub fn Record.period_for(self, motion: MotionId) -> Period {
+  @subject_of(motion).rules_for(@motions[motion].call).notice
+}
+
+pub fn Record.improperly_noticed(self) -> List<MotionId> {
+  @motions.keys().filter(motion => not @period_for(motion).allows(@notice.days_given()))
 }
 
 // An entry that's made late goes where its time puts it.

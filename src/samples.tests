@@ -141,6 +141,15 @@ pub fn parcel_meeting() -> Record {
   record
 }
 
+// Everyone came and went, and nothing was put.
+pub fn idle_meeting() -> Record {
+  members = [ana, beto, celia, dario, elena]
+  meeting_on(
+    ["Fence", "Parcel"],
+    members.map(id => arrival("09:00", id)) + members.map(id => departure("12:00", id)),
+  )
+}
+
 // As it was saved before each motion had its own call. Ana came alone, and voted for the fence.
 pub const older_file = `{"notice":{"community":"Ejido El Sabino","place":"Casa ejidal",`
   + `"call":{"second":"2027-03-04"},"posted_on":"2027-03-04","meets_on":"2027-03-14"},`

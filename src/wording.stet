@@ -50,6 +50,15 @@ pub fn motion_rules(record: Record, motion: MotionId) -> List<Text> {
   ]
 }
 
+// Names each motion whose notice is improper, if there is one, and the notice that it needs.
+pub fn improperly_noticed(record: Record) -> Text? {
+  named = record.improperly_noticed().map(motion => {
+    "{item(record, :motion(motion))} (needs {record.period_for(motion)} days)"
+  })
+
+  if named.is_empty() { none } else { named.join("; ") }
+}
+
 pub fn attendance(voters: Electorate, members: Size) -> Text {
   in_person = voters.count((_, presence) => presence is :in_person)
   "{voters.size} of {members.with_noun("member", "members")}"

@@ -1,4 +1,9 @@
+import random
 import /src/desk { Desk, clear, dialog_text, down, escape, save, up }
+import /src/notice { Period }
+import /src/random_meetings { random_meeting }
+import /src/record { Motion }
+import /src/recount
 import /src/samples { ana, arrival, date, first_call, record_of, village_record, vote_on, well }
 
 test "a new record asks for its notice, and says which subjects that's enough for" {
@@ -73,4 +78,67 @@ test "n answers a question about a change, and doesn't call a meeting as well" {
   expect desk.screen("e\r\r{clear}2027-03-13{save}").contains("Are you sure?")
   desk.press("n")
   expect desk.app.pending is none and desk.app.form?.purpose == :notice
+}
+
+test "once the date posted is typed, the form gives the dates that suit, and names what doesn't" {
+  var desk = Desk(samples.short_meeting())
+  expect not dialog_text(desk.screen("n\r2027-03-1")).contains("suit")
+  suggested = dialog_text(desk.screen("4\r"))
+  expect suggested.contains("Only 2027-04-13 suits every waiting motion.")
+  expect not suggested.contains("improper")
+
+  warned = dialog_text(desk.screen("2027-03-28"))
+  expect warned.contains(`improper for "Parcel" (needs at least 30 days).`)
+  expect not warned.contains("Fence")
+  expect not dialog_text(desk.screen("{clear}2027-04-13")).contains("improper")
+}
+
+fn advice_after(record: Record) -> Text {
+  var desk = Desk(record)
+  dialog_text(desk.screen("n\r2027-03-14"))
+}
+
+test "the dates that suit can be a range, have no end, or be any" {
+  expect advice_after(samples.busy_meeting()).contains("from 2027-03-22 to 2027-03-29 suit")
+  expect advice_after(samples.meeting_on(["Parcel"], [])).contains("from 2027-04-13 onward suit")
+  expect advice_after(samples.meeting_on([], [])).contains("Nothing is waiting")
+}
+
+test "a period that runs past the end of the calendar has no last date, or none at all" {
+  (period, advice) = each(
+    (Period { min_days: 11, max_days: 1 << 56 }, "from 2027-03-25 onward suit"),
+    (Period { min_days: 1 << 56 }, "No meeting date suits"),
+  )
+  var record = samples.meeting_on(["Fence"], [])
+  record.subjects[record.motions[well].subject].first_call.notice = period
+  expect advice_after(record).contains(advice)
+}
+
+test "if no date suits every motion, the form says so and still saves" {
+  var desk = Desk(samples.idle_meeting())
+  expect desk.screen("n\r2027-03-14\r").contains("No meeting date suits every waiting motion.")
+  desk.press("2027-03-24\r")
+  next = desk.app.next_record else panic("it's to be written")
+  expect next.notice.first_called_for is none and next.motions == samples.idle_meeting().motions
+}
+
+test "the form names just the motions that a separate count finds improperly noticed" {
+  var rng = random.new(12), named = 0
+  for _ in 0..100 {
+    held = random_meeting(edit rng)
+    meets_on = date("2027-03-{rng.between(21, 26)}")
+    var desk = Desk(held)
+    form = dialog_text(desk.screen("n\r2027-03-14\r{meets_on}"))
+
+    var next = Record { ..held, log: [] }
+    (next.notice.posted_on, next.notice.meets_on) = (date("2027-03-14"), meets_on)
+    for id, motion in held.motions {
+      next.motions[id] = Motion { ..motion, call: recount.next_call(held, id) }
+      is_improper = recount.reason(next, id).contains("Improper notice")
+      expect form.contains(motion.title) == (is_improper and not recount.is_settled(held, id))
+      if form.contains(motion.title) { named += 1 }
+    }
+  }
+
+  expect 30 < named < 200
 }
