@@ -34,7 +34,7 @@ pub table Page | key: Char | title: Str {
 }
 
 // What came of the last thing that the secretary did.
-pub type Status = blank | done(Text) | refused(Text)
+pub type Status = blank | done(Text) | warned(Text) | refused(Text)
 
 pub data Refused { message: Text }
 
@@ -64,6 +64,7 @@ pub type App {
   pub save_problem: Text? = none,
   drafted: Drafted? = none,
   pub wants_minutes_written: Bool = false,
+  pub wants_notice_written: Bool = false,
   // The next meeting's record, for the caller to write. Its form stays open until that's done.
   pub next_record: Record? = none,
   pub now: LocalTime,
@@ -252,6 +253,14 @@ pub fn App.begin_next_meeting(edit self) {
     @status = :refused(no_notice)
   } else {
     @form = next_meeting_form.open(@record().notice)
+  }
+}
+
+pub fn App.draft_notice(edit self) {
+  if @record().notice.is_placeholder() {
+    @status = :refused(no_notice)
+  } else {
+    @wants_notice_written = true
   }
 }
 

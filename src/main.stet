@@ -10,9 +10,11 @@ import zone { Zone }
 import extra/term_ui as ui
 import ./app { App }
 import ./minutes
+import ./notice_draft
 import ./record { Record }
 import ./storage { Problem, RecordFile }
 import ./view
+import ./wording
 
 // Keeps the record of a landholders' assembly: who could vote on each motion, and what was decided.
 data Options {
@@ -55,6 +57,20 @@ fn write_minutes(edit app: App) {
   }
 
   app.status = :done("The minutes are in {name}.")
+}
+
+fn write_notice(edit state: State) {
+  stem = "notice-{state.app.record().notice.meets_on}-draft"
+  draft = notice_draft.text(state.app.record())
+  name = storage.save_numbered(stem, "txt", draft, reserved: state.file.path) catch problem {
+    state.app.status = :refused("Can't write the notice: {problem.message}")
+    return
+  }
+
+  state.app.status = match wording.improperly_noticed(state.app.record()) {
+    some(motions) => :warned("The notice is in {name}, but it's improper for {motions}.")
+    none => :done("The notice is in {name}.")
+  }
 }
 
 fn write_next_record(edit state: State, next: Record) {
@@ -115,6 +131,7 @@ fn run_form(path: Path) -> ui.Ending {
       view.show(edit draft.app)
       autosave(edit draft)
       if replace(edit draft.app.wants_minutes_written, false) { write_minutes(edit draft.app) }
+      if replace(edit draft.app.wants_notice_written, false) { write_notice(edit draft) }
       if draft.app.next_record.take() is some(next) { write_next_record(edit draft, next) }
     })
   }) catch e {

@@ -3,6 +3,8 @@ import sockets { FakeSignals }
 import system { FakeDisk, FakeEnv, FakeLog, FakeStdin, FakeStdout }
 import tasks
 import unix { FakeTerminal }
+import ./next_meeting
+import ./proceedings { Proceedings }
 import ./samples
 
 with Env = FakeEnv.new(),
@@ -306,4 +308,32 @@ test "if the next record can't be written, nothing is left, and its form stays o
   })
 
   expect code == 0 and io.list_names(".") == ["assembly-2027-04-13-1.json", "assembly.json"]
+}
+
+test "w drafts the open record's notice in a new file, and warns if it's improper for a motion" {
+  run_as_written()
+  (held, meets_on, is_improper) = each(
+    (samples.short_meeting(), "2027-04-13", false),
+    (samples.idle_meeting(), "2027-03-24", true),
+  )
+  next =
+    next_meeting.call(Proceedings(held), "", samples.date("2027-03-14"), samples.date(meets_on))
+  io.save("assembly.json", storage.encode(next))
+  io.save("./notice-{meets_on}-draft-2.txt", "edited")
+  Stdin.after(1s, "w")
+  Stdin.after(2s, "w")
+  Stdin.after(3s, "q")
+  expect main() == 0 and Stdout.out.contains("notice-{meets_on}-draft-1.txt")
+  expect Stdout.out.contains(`"Parcel"`) == is_improper and not Stdout.out.contains("Fence")
+  expect [1, 2, 3].map(number => io.read_text("./notice-{meets_on}-draft-{number}.txt"))
+    == [notice_draft.text(next), "edited", notice_draft.text(next)]
+  expect io.read_text("assembly.json") == storage.encode(next)
+}
+
+test "the screen says if the notice can't be written" {
+  run_as_written()
+  io.save("assembly.json", short_file())
+  Fs.free_bytes = 0
+  expect quit_after("w", () => {}) == 0 and Stdout.out.contains("Can't write the notice")
+  expect io.list_names(".") == ["assembly.json"]
 }

@@ -74,6 +74,7 @@ fn status_line(status: Status) {
     :blank => ui.label("")
     // That's room for two long names, but the whole text of a motion could crowd out the page.
     :done(summary) => ui.column(height: :at_most(3), () => ui.text(summary, style: good))
+    :warned(warning) => ui.column(height: :at_most(5), () => ui.text(warning, style: caution))
     :refused(reason) => ui.text(reason, style: bad)
   }
 }

@@ -38,15 +38,24 @@ pub fn motion_call(record: Record, motion: MotionId) -> Text {
   "Call: {record.motions[motion].call.title}."
 }
 
-pub fn motion_rules(record: Record, motion: MotionId) -> List<Text> {
+pub fn motion_subject(record: Record, motion: MotionId) -> Text {
+  subject = record.subject_of(motion)
+  "Subject: {subject.name}. {proxy_use(subject)}"
+}
+
+pub fn motion_quorum(record: Record, motion: MotionId) -> Text {
   subject = record.subject_of(motion)
   call = record.motions[motion].call
   quorum = subject.rules_for(call).quorum
   needed = quorum_needed(subject, call, member_count(record.people))
+  "Quorum: {quorum} of the members, which takes {needed}."
+}
+
+pub fn motion_rules(record: Record, motion: MotionId) -> List<Text> {
   [
-    "Subject: {subject.name}. {proxy_use(subject)}",
-    "Quorum: {quorum} of the members, which takes {needed}.",
-    "Majority: {majority(subject)}.",
+    motion_subject(record, motion),
+    motion_quorum(record, motion),
+    "Majority: {majority(record.subject_of(motion))}.",
   ]
 }
 

@@ -11,6 +11,7 @@ pub fn show(edit app: App) {
   ui.scroll("notice", () => facts(app.record()))
   if ui.is_pressed(:char('e'), help: "edit") { app.form = notice_form.open(app.record().notice) }
   if ui.is_pressed(:char('n'), help: "next meeting") { app.begin_next_meeting() }
+  if ui.is_pressed(:char('w'), help: "write to a file") { app.draft_notice() }
 }
 
 fn facts(record: Record) {

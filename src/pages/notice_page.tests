@@ -52,10 +52,11 @@ test "a notice posted after the meeting is refused, and Esc leaves the record al
   expect desk.app.form is none and desk.app.record() == village_record()
 }
 
-test "the next meeting can't be called until this one's notice has been entered" {
+test "n and w are refused until the notice has been entered" {
   var desk = Desk(none)
   desk.press(escape)
-  expect desk.screen("n").contains("Enter this meeting's notice first") and desk.app.form is none
+  expect desk.screen(each("n", "w")).contains("Enter this meeting's notice first")
+  expect desk.app.form is none and not desk.app.wants_notice_written
 }
 
 test "the next meeting's form offers this place, and refuses dates that are out of order" {
