@@ -34,8 +34,10 @@ pub fn form_dialog(edit app: App) {
   var is_submitted = false, is_canceled = false
   ui.dialog("form", copy form.title, width: dialog_width, () => {
     is_submitted = fields(edit form)
-    if remark is some(text) { ui.text(text, style: strong) }
+
+    // The error comes first, since a remark that names many motions can run off the screen.
     if not form.error.is_empty() { ui.text(form.error, style: bad) }
+    if remark is some(text) { ui.text(text, style: strong) }
 
     // The border cuts a long title short. It comes last, so that it can't push the fields away.
     if unicode.display_width(form.title) > text_width { ui.text("\n{form.title}") }

@@ -143,3 +143,12 @@ test "the form names just the motions that a separate count finds improperly not
 
   expect 30 < named < 200
 }
+
+test "a long list of motions doesn't hide why the form is still open, and can be scrolled" {
+  titles: List<Text> = List.filled_by(60, row => "Motion {row + 1}")
+  var desk = Desk(samples.meeting_on(titles.map(title => title[..]), []))
+  desk.press("n\r2027-03-14\r2027-03-15")
+  if edit desk.app.form is some(form) { form.error = "The disk is full." }
+  expect desk.screen().contains("The disk is full.")
+  expect desk.screen("\x1b[6~".repeat(3)).contains(`"Motion 60"`)
+}
