@@ -43,3 +43,14 @@ pub spec fn right_to_vote(
 pub spec fn eligible_count(people: Roll, log: [Entry], allows_proxies: Bool) -> Int {
   people.keys().count(person => right_to_vote(people, log, allows_proxies, person) is not none)
 }
+
+// That many could vote at some point in `log`, and never more. At its start, nobody could.
+pub spec fn is_highest_attendance(
+  people: Roll,
+  log: [Entry],
+  allows_proxies: Bool,
+  count: Int,
+) -> Bool {
+  every end in 0..=log.size { eligible_count(people, log[..end], allows_proxies) <= count }
+    and any end in 0..=log.size { eligible_count(people, log[..end], allows_proxies) == count }
+}

@@ -10,12 +10,39 @@ pub type Headcount {
   // The members who have ever given each holder a proxy, even one that has been revoked.
   givers: Map<PersonId, Set<PersonId>>,
 }
+  claim every person: PersonId {
+    @voters.get(person) == @hall.presence(person, @allows_proxies)
+  }
+  claim every member, holder in @hall.holders {
+    @givers.get(holder) is some(members) and members.has(member)
+  }
 
 pub fn Headcount.new(take people: Roll, rules: ProxyRules, allows_proxies: Bool) -> Headcount {
   Headcount { hall: Hall.new(people, rules), allows_proxies, voters: Map(), givers: Map() }
 }
 
+pub spec fn is_moved(before: Hall, after: Hall, movement: Movement) -> Bool {
+  identical(after.people, before.people)
+    and after.rules == before.rules
+    and every person: PersonId {
+      after.present.has(person) == match movement {
+        :arrival(who) if who == person => true
+        :departure(who) if who == person => false
+        else => before.present.has(person)
+      }
+    }
+    and every person: PersonId {
+      after.holders.get(person) == match movement {
+        :proxy(proxy) if proxy.member == person => some(proxy.holder)
+        :revocation(who) if who == person => none
+        else => before.holders.get(person)
+      }
+    }
+}
+
 pub fn Headcount.apply(edit self, movement: Movement) {
+  claim if succeeds { is_moved(old @hall, @hall, movement) }
+
   @hall.apply(movement)
   if movement is :proxy(proxy) { @givers.get_or_insert(proxy.holder, Set()).add(proxy.member) }
 
@@ -25,7 +52,11 @@ pub fn Headcount.apply(edit self, movement: Movement) {
     :revocation(member) => [member]
   }
 
-  for person in affected {
+  for done, person in affected {
+    invariant every other: PersonId {
+      affected[done..].has(other) or @voters.get(other) == @hall.presence(other, @allows_proxies)
+    }
+
     match @hall.presence(person, @allows_proxies) {
       some(presence) => @voters[person] = presence
       none => _ = @voters.swap_remove(person)

@@ -1,7 +1,7 @@
 // Plays a record's log from the start, and judges each vote by the hall as it was then.
 part proofs/proceedings
 
-import ./entitlement { eligible_count, holder_of, is_present, right_to_vote }
+import ./entitlement { eligible_count, holder_of, is_highest_attendance, is_present, right_to_vote }
 import ./hall {
   Electorate, Hall, Movement, Refusal, electorate_obeys_proxy_rules, obeys_proxy_rules,
 }
@@ -256,12 +256,30 @@ pub fn Proceedings.hall_at(self, minute: Minute) -> Hall {
 
 // The most members who could vote after any entry, or 0 if there's none.
 pub fn Proceedings.highest_attendance(self, allows_proxies: Bool) -> Size {
+  claim is_highest_attendance(@record.people, @record.log, allows_proxies, result)
+
   var headcount = Headcount(@record.people, @record.proxy_rules, allows_proxies), highest: Size = 0
-  for entry in @record.log {
+  for position, entry in @record.log {
+    invariant is_hall_after(@record, @record.log[..position], headcount.hall)
+    invariant headcount.allows_proxies == allows_proxies
+    invariant is_highest_attendance(
+      @record.people,
+      @record.log[..position],
+      allows_proxies,
+      highest,
+    )
+
     if entry.event is :movement(movement) {
       headcount.apply(movement) catch _ { panic("this log has been played before") }
-      highest = max(highest, headcount.voters.size)
     }
+
+    proof voters_are_the_eligible(
+      @record.people,
+      @record.log[..position + 1],
+      allows_proxies,
+      headcount.voters,
+    )
+    highest = max(highest, headcount.voters.size)
   }
 
   highest
