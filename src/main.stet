@@ -60,6 +60,8 @@ fn write_minutes(edit app: App) {
 }
 
 fn write_notice(edit state: State) {
+  claim never uses files except [files.read, io.save_new]
+
   stem = "notice-{state.app.record().notice.meets_on}-draft"
   draft = notice_draft.text(state.app.record())
   name = storage.save_numbered(stem, "txt", draft, reserved: state.file.path) catch problem {
@@ -74,6 +76,11 @@ fn write_notice(edit state: State) {
 }
 
 fn write_next_record(edit state: State, next: Record) {
+  // Calling a meeting never changes this one's record, or overwrites any file.
+  claim identical(state.app.proceedings, (old state).app.proceedings)
+  claim state.app.revision == (old state).app.revision
+  claim never uses files except [files.read, io.save_new]
+
   stem = "assembly-{next.notice.meets_on}"
   name = storage.save_numbered(
     stem,

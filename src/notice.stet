@@ -52,6 +52,10 @@ pub fn Period.allows(self, days: Int) -> Bool {
 
 // The days that all of these periods allow, if there are any.
 pub fn common_period(periods: [Period]) -> Period? {
+  claim every days: Size {
+    (result is some(common) and common.allows(days)) == periods.all(period => period.allows(days))
+  }
+
   min_days = periods.map(period => period.min_days).max() else 0
   max_days = periods.filter_map(period => period.max_days).min()
   if max_days is some(most) and most < min_days { return none }

@@ -325,6 +325,9 @@ pub fn Proceedings.waiting(self) -> List<MotionId> {
       })
   }
 
+  claim result.all_distinct(motion => motion)
+  claim result == @record.motions.keys().filter(motion => result.has(motion))
+
   @record.motions.keys().filter(motion => {
     not @votes.any(vote => vote.motion == motion and vote.verdict.is_certified)
   })

@@ -127,12 +127,12 @@ spec fn names_first_fault(
   verdict is :tally_too_large
 }
 
-spec fn has_due_notice(subject: Subject, call: Call, notice: Notice) -> Bool {
+pub spec fn has_due_notice(subject: Subject, call: Call, notice: Notice) -> Bool {
   rules = if call is :first { subject.first_call } else { subject.second_call }
   rules.notice.allows(notice.meets_on.day_number() - notice.posted_on.day_number())
 }
 
-spec fn has_quorum(subject: Subject, call: Call, members: Int, eligible: Int) -> Bool {
+pub spec fn has_quorum(subject: Subject, call: Call, members: Int, eligible: Int) -> Bool {
   rules = if call is :first { subject.first_call } else { subject.second_call }
   eligible >= 1 and rules.quorum.is_met(eligible, members)
 }
