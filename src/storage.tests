@@ -121,6 +121,12 @@ test "in a file from when the meeting had one call, every motion is on that call
   expect reopened.votes[0].verdict == verdict
 }
 
+test "an older file's unanimous vote opens as out of reach, if its majority was" {
+  io.save("a.json", older_file.replace("more than 1/2", "3/4 plus one"))
+  reopened = open("a.json").1 else panic("it was saved")
+  expect reopened.votes[0].verdict == :out_of_reach
+}
+
 test "a numbered file never replaces an earlier one" {
   expect save_numbered("draft", "txt", "first") == "draft-1.txt"
   expect save_numbered("draft", "txt", "second") == "draft-2.txt"

@@ -1,18 +1,24 @@
 #!/usr/bin/env python3
-"""Gives the built program a very large assembly, and checks its minutes against a plain count."""
+"""Gives the built program a very large assembly, and checks its minutes against a plain count.
+Then it calls the next meeting, and drafts that one's notice."""
 import json
 import os
+import pty
 import random
 import re
+import signal
 import subprocess
+import termios
 from fractions import Fraction
 
 MEMBERS = range(1, 10_001)
 MOTIONS = range(1, 31)
+NEVER_PUT = [31, 32]
 
 random.seed(1)
 log, expected, voters = [], [], []
 present, holders = set(), {}
+most_in_person = 0
 
 
 def move(at, kind, what):
@@ -20,9 +26,11 @@ def move(at, kind, what):
 
 
 def pass_door(at, people):
+    global most_in_person
     for person in people:
         move(at, "departure" if person in present else "arrival", person)
         present.symmetric_difference_update({person})
+        most_in_person = max(most_in_person, len(present))
 
 
 def name(person):
@@ -33,8 +41,8 @@ def voter(member):
     return name(member) + ("" if member in present else f", represented by {name(holders[member])}")
 
 
-def subject(name, allows_proxies):
-    call = {"notice": "8 to 15", "quorum": "more than 1/2"}
+def subject(name, allows_proxies, quorum="more than 1/2"):
+    call = {"notice": "8 to 15", "quorum": quorum}
     return {"name": name, "first_call": call, "second_call": call, "majority": "at least 2/3",
             "base": "attendance", "allows_proxies": allows_proxies}
 
@@ -70,9 +78,11 @@ with open("large.json", "w") as file:
         "notice": {"community": "San Miguel", "place": "", "call": "first",
                    "posted_on": "2027-03-04", "meets_on": "2027-03-14"},
         "proxy_rules": {"max_per_holder": 1, "holder_must_be_member": True},
-        "subjects": [[0, subject("In person", False)], [1, subject("With proxies", True)]],
+        "subjects": [[0, subject("In person", False)], [1, subject("With proxies", True)],
+                     [2, subject("Nearly everyone", False, "at least 9/10")]],
         "people": [[n, {"name": name(n), "is_member": True}] for n in MEMBERS],
-        "motions": [[n, {"title": f"Motion {n}", "subject": n % 2}] for n in MOTIONS],
+        "motions": [[n, {"title": f"Motion {n}", "subject": n % 2}] for n in MOTIONS]
+                   + [[n, {"title": f"Motion {n}", "subject": n - 30}] for n in NEVER_PUT],
         "log": log,
     }, file)
 
@@ -82,6 +92,35 @@ results = r"Entitled to vote: (\d+) .*?(Approved|Rejected|No quorum|Tally too la
 assert len({result for _, result in expected}) == 4, "the sample should have each of these results"
 assert re.findall(results, motions, re.S) == expected
 undecided = [n for n, (_, result) in zip(MOTIONS, expected) if result not in ("Approved", "Rejected")]
-assert [int(n) for n in re.findall(r"Motion (\d+)", waiting)] == undecided
+assert [int(n) for n in re.findall(r"Motion (\d+)", waiting)] == undecided + NEVER_PUT
 lists = re.split(r"\d+\. Motion \d+, at ", minutes.decode().split("WHO COULD VOTE")[1])[1:]
 assert [re.findall(r"^   (.+)", names, re.M) for names in lists] == voters
+assert "Motion 31\n   Not put to a vote.\n   Next: first call." in waiting
+assert f"Motion 32\n   Not put to a vote. No quorum: at most {most_in_person} could vote" in waiting
+
+
+def type_into(record, keys, answer):
+    child, terminal = pty.fork()
+    if child == 0:
+        termios.tcsetwinsize(0, (24, 80))
+        os.execv(os.environ["PROGRAM"], [os.environ["PROGRAM"], record])
+
+    for text, reply in [("San Miguel", keys), (answer, "q")]:
+        shown = b""
+        while text.encode() not in shown:
+            shown += os.read(terminal, 65536)
+        os.write(terminal, reply.encode())
+    assert os.waitstatus_to_exitcode(os.waitpid(child, 0)[1]) == 0
+
+
+signal.alarm(60)
+saved = open("large.json").read()
+type_into("large.json", "n\r2027-03-14\r2027-03-24\r", "assembly-2027-03-24-1.json")
+assert open("large.json").read() == saved
+following = json.load(open("assembly-2027-03-24-1.json"))
+assert following["people"] == json.loads(saved)["people"] and following["log"] == []
+
+type_into("assembly-2027-03-24-1.json", "w", "notice-2027-03-24-draft-1.txt")
+agenda = re.findall(r"Motion (\d+)\n   Call: (\w+)", open("notice-2027-03-24-draft-1.txt").read())
+short = [n for n, (_, result) in zip(MOTIONS, expected) if result == "No quorum"] + [32]
+assert agenda == [(str(n), "second" if n in short else "first") for n in undecided + NEVER_PUT]
