@@ -2,6 +2,7 @@
 
 A full-screen form for the secretary of a communal land assembly. It follows arrivals, departures
 and proxies, works out who could vote on each motion, checks the tally and drafts the minutes.
+It then calls the next meeting for the motions that had to wait.
 
     stet build                       # builds tmp/main
     tmp/main march.json              # opens that record, or begins it. The default is assembly.json
@@ -18,7 +19,7 @@ The keys 1 to 6 choose a page, the arrows choose a row, and the last line lists 
 
 | Page | What to do there |
 |-|-|
-| 1 Notice | `e` enters the dates. The page says which subjects had the notice that they need. |
+| 1 Notice | `e` enters the dates. The page says which subjects had the notice that they need. `n` calls the next meeting, and `w` drafts this one's notice in a new text file. |
 | 2 Rules | `e` changes the rules for proxies or for a subject, and `a` adds a subject. |
 | 3 People | `a` adds members, typed or pasted, and `g` adds guests. **Space** records an arrival or a departure, `p` a proxy and `r` its revocation. `/` finds a name. |
 | 4 Motions | `a` adds a motion, `v` enters its tally, and `w` lists who can vote. If it can't be decided, save an empty tally to put the reason in the minutes. |
@@ -39,12 +40,27 @@ A threshold is an exact fraction:
 | `1/2 plus one`, or `1/2+1` | 51 | 52 |
 | `any number`, or `any` | 1 | 1 |
 
+## The next meeting
+
+The minutes say why each undecided motion waits, and whether a first or a second call is next. A
+second call is for a motion that lacked its quorum on a properly noticed first call.
+
+`n` on the Notice page asks for the place and the dates, and says which meeting dates suit every waiting
+motion. It writes assembly-DATE-N.json in the working folder, with the members, the rules and the waiting
+motions, and leaves this record open. Open the new one, and press `w` for notice-DATE-draft-N.txt.
+
+Each motion has its own call, which sets its notice and quorum. In a record with "First called for",
+`e` on the Motions page changes it. A new motion begins on first call.
+
+Older files still open. Once one has been changed, an earlier version of the program can't read it.
+
 ## What's proved
 
 **Which records are accepted.** A changed record, or one from a file, is accepted exactly when it
 could have happened: its dates and times are in order, no name is listed twice, all that it refers to
 exists, nobody arrives or leaves twice running or leaves without arriving, each proxy was allowed when
-it was given, only a proxy in force is revoked, and no motion is put after it's decided.
+it was given, only a proxy in force is revoked, no motion is put after it's decided, and none is on
+second call without "First called for".
 src/possibility.stet has the exact terms. That check always ends, and never crashes.
 
 **For every record that's accepted:**
@@ -55,13 +71,26 @@ src/possibility.stet has the exact terms. That check always ends, and never cras
 - Each member counts once, and in person if they're there. A proxy counts exactly when its member is
   away, its holder is there and the subject allows proxies.
 - Every proxy that's counted obeys the record's rules on who may hold one, and how many.
-- A tally is certified exactly when the notice and the quorum are met, enough could vote to reach a
-  majority that's a share of the whole roll, and the tally is neither empty nor larger than the
+- A tally is certified exactly when the notice and the quorum of its motion's call are met, the support
+  of everyone entitled would reach its majority, and the tally is neither empty nor larger than the
   eligible attendance. Otherwise the verdict names the first fault, in that order.
 - A certified motion is approved exactly when it reaches its majority and has more votes for than
-  against. No fraction is rounded. A share of the whole roll never rejects a motion that had the vote
-  of everyone entitled.
-- The list of waiting motions has exactly those that were neither approved nor rejected.
+  against. No fraction is rounded. A motion that had the vote of everyone entitled is never rejected.
+- The list of waiting motions has exactly those that were neither approved nor rejected, once each
+  and in the order of the agenda.
+
+**The next meeting.**
+
+- A waiting motion's reason is its last vote's verdict. If it was never put, it's what would have stopped
+  a vote at the highest eligible attendance that its subject had.
+- A motion goes to a second call exactly when it was on a properly noticed first call and lacked its
+  quorum: at its last vote, or throughout the meeting if it was never put.
+- The next record is made exactly when its notice is posted between the two meetings' days. It has just
+  the waiting motions, in order and on those calls, the community, the members in order, the rules and
+  an empty log. It's "First called for" this meeting's date exactly when a motion is on second call.
+  It's a record that the program accepts.
+- Writing it leaves the open record as it was. It and a drafted notice are written only by the call
+  that refuses a name that's taken.
 
 **Time.**
 
@@ -78,7 +107,7 @@ the check at exit passes only if it has read exactly that record back from its f
 
 ## Where the proofs stop
 
-The proofs begin with a record and end with its verdicts. These are only tested:
+The proofs begin with a record and end with its verdicts and the next record. These are only tested:
 
 - **Which spellings are one name.** The proof takes that comparison as given. It's tested with all of
   Unicode's spaces and its control, formatting and ignorable characters, and with eight kinds of
@@ -92,6 +121,9 @@ The proofs begin with a record and end with its verdicts. These are only tested:
   with a separate count (src/recount.tests), on both calls and with each kind of majority and verdict,
   down to the names under "Who could vote". Forecasts on the screen are compared with it too. Another
   test checks the results and the voters of 10,000 members and 30 votes, through the built program.
+- **Calls and notices:** that a new motion is on first call, that an older file's motions take its
+  meeting's call, the dates and the warnings on the next meeting's form, and the drafted notice. So are
+  the new files' names, and that a failed write leaves no partial record.
 - **Saving:** that a marked change is saved at once, that it reads back with the same minutes, and
   that it survives power cuts, a full disk and a second copy of the program.
 - **Quitting:** that the file is checked after `q`, Ctrl-C or a signal, that an intact one passes, where
