@@ -261,7 +261,6 @@ pub fn Proceedings.highest_attendance(self, allows_proxies: Bool) -> Size {
   var headcount = Headcount(@record.people, @record.proxy_rules, allows_proxies), highest: Size = 0
   for position, entry in @record.log {
     invariant is_hall_after(@record, @record.log[..position], headcount.hall)
-    invariant headcount.allows_proxies == allows_proxies
     invariant is_highest_attendance(
       @record.people,
       @record.log[..position],
