@@ -1,11 +1,7 @@
 # Notes
 
 ## Open questions
-- **Should a motion from the floor earn a second call?** The record doesn't know which motions were in
-  the posted notice. So one that's added at the meeting, and lacks its quorum, goes to a second call
-  like any other.
-- **Should a second call outlast a change of subject?** A motion on second call stays on it if its
-  wording or its subject is edited. The call is on the same form, for the secretary to change.
+None.
 
 ## Rules that must always hold
 1. Each member counts once. I'm on the roll once, whichever apostrophe my name is typed with, and if I
@@ -31,6 +27,8 @@
   is every motion in a record without "First called for". Entering that date changes no motion's call.
   Clearing it puts them all on first call, where they stay if it's entered again. A file that has a
   motion on second call without that date is refused.
+- A motion keeps its call when its wording or its subject is edited. The call is on that form, so saving
+  it is the secretary's own choice.
 - In a second-call file from before motions had their own calls, every motion is on second call.
 - A meeting that has "First called for" is headed "on second call", whatever its motions' calls. Its
   Notice page judges each subject on both calls.

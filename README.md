@@ -43,7 +43,9 @@ A threshold is an exact fraction:
 ## The next meeting
 
 The minutes say why each undecided motion waits, and whether a first or a second call is next. A
-second call is for a motion that lacked its quorum on a properly noticed first call.
+second call is for a motion that lacked its quorum on a properly noticed first call. The record doesn't
+know which motions were in the posted notice, so one from the floor can earn a second call too. The next
+notice announces it.
 
 `n` on the Notice page asks for the place and the dates, and says which meeting dates suit every waiting
 motion. It writes assembly-DATE-N.json in the working folder, with the members, the rules and the waiting
