@@ -7,7 +7,8 @@ None.
 1. Each member counts once. I'm on the roll once, whichever apostrophe my name is typed with, and if I
    come in person, my proxy doesn't count as well.
 2. My proxy counts only while its holder is there, and only as the community's rules allow.
-3. A vote is judged by who was there when it was taken. Coming or going later doesn't change it.
+3. A vote is judged by who was there when it was taken. Coming or going later doesn't change it, and
+   nor does a later admission.
 4. Thresholds are exact. Two thirds of 100 takes 67, and nothing is decided without the notice,
    the attendance and the majority that its subject needs.
 5. A tally larger than the eligible attendance is never certified. Nor is any tally, if the support of
@@ -19,10 +20,13 @@ None.
 9. Unless I choose it myself or it's in an older second-call file, a motion gets a second call's rules
    only after a properly noticed first call lacked its quorum.
 10. Calling a meeting never changes this one's record, or overwrites any file.
+11. Someone who's admitted is on the roll once, in this record and in the next meeting's.
+12. A record with no admission has the minutes that it had before there were admissions.
 
 ## Other rules
 - A file is one meeting. The next one's record is a copy, so later changes to either don't reach the
   other. It has the community, the members, the rules and the waiting motions, and no guests or entries.
+  Whoever was admitted is an ordinary member there, in the same place in the list.
 - Each motion has its own call, which sets its notice and quorum. A new motion is on first call, and so
   is every motion in a record without "First called for". Entering that date changes no motion's call.
   Clearing it puts them all on first call, where they stay if it's entered again. A file that has a
@@ -35,6 +39,9 @@ None.
 - A waiting motion's reason is its last vote's, even if it had its quorum at another time. One that was
   never put is judged at the highest eligible attendance that its subject had after any entry, or else
   0. That reason is given in the list of waiting matters.
+- If the roll grew, each moment is judged by the roll of that moment. A motion that was never put is then
+  judged when it came closest to a vote: with nothing in its way, or else with its quorum. Among such
+  moments it's the one with the highest attendance, and the latest of those.
 - A second call is next for a motion on first call whose reason is "No quorum". For any other, a first
   call is next. The next record is "First called for" this meeting's date if it has a second call.
 - The next meeting's notice can't be posted before this meeting's day, or after its own. A notice
@@ -42,10 +49,18 @@ None.
 - The next record and a drafted notice take the first free number, and never the open record's name.
   Neither can be made until the notice has been entered, and undo doesn't remove them.
 - A drafted notice leaves a blank for the place, if none was entered.
-- The roll and the rules hold for the whole meeting, so changing them judges earlier votes again. Any
-  change that would alter a recorded vote is shown first, and needs `y`. That includes its motion's
-  wording and call, its subject's quorum and majority, and its voters' names. Undo doesn't ask.
-- A quorum is a share of all the members on the roll. Guests aren't counted.
+- An admission counts from its place in the log. Before that the person is a guest, with no vote, no
+  proxy to give and no share in a quorum, and the pages show them so for any earlier time.
+- Only a guest can be admitted, and only once. `m` does nothing on someone whose admission is in the log,
+  even for a later time. `e` can't make them a member from the start until that entry is deleted.
+- Apart from admissions, the roll and the rules hold for the whole meeting, so changing them judges
+  earlier votes again. Any change that would alter a recorded vote is shown first, and needs `y`. That
+  includes its motion's wording and call, its subject's quorum and majority, and its voters' names. Undo
+  doesn't ask.
+- A quorum is a share of all the members on the roll at that moment. Guests aren't counted.
+- The head of the minutes and "Not members" give the roll at the end of the log. A motion's quorum is
+  given as at its first vote, and again at any later vote for which it's different. For one that was never
+  put, it's as at the moment that it's judged by. A drafted notice goes by the roll before any admission.
 - Notice is the difference between the two dates in calendar days, and both ends of a period count.
   A second call can't be posted before the day of the first meeting.
 - Two people can't have names that differ only in case, accents, apostrophes, spacing or characters
