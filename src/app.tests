@@ -174,6 +174,7 @@ table kind(event: Event) -> Str {
   :movement(:departure(_))  => "departure"
   :movement(:proxy(_))      => "proxy"
   :movement(:revocation(_)) => "revocation"
+  :movement(:admission(_))  => "admission"
   :vote(_, _)               => "vote"
 }
 

@@ -2,7 +2,24 @@
 // src/proceedings.stet is proved against, so it mustn't call the Hall that it checks.
 import ./hall { Presence }
 import ./record { Entry }
-import ./roll { PersonId, Roll }
+import ./roll { Person, PersonId, Roll }
+
+// They were a member when the meeting began, or have been admitted since.
+pub spec fn is_member_after(people: Roll, log: [Entry], person: PersonId) -> Bool {
+  listed = people.get(person) else return false
+  listed.is_member or log.any(entry => entry.event == :movement(:admission(person)))
+}
+
+pub spec fn members_after(people: Roll, log: [Entry]) -> Int {
+  people.keys().count(person => is_member_after(people, log, person))
+}
+
+// Nobody has been added, dropped, moved or renamed, and those who were admitted are members.
+pub spec fn is_roll_after(people: Roll, log: [Entry], after: Roll) -> Bool {
+  after.keys() == people.keys() and every id, person in people {
+    after.get(id) == some(Person { ..person, is_member: is_member_after(people, log, id) })
+  }
+}
 
 // Someone is present if they've arrived and haven't left since.
 pub spec fn is_present(log: [Entry], person: PersonId) -> Bool {
@@ -31,7 +48,7 @@ pub spec fn right_to_vote(
   allows_proxies: Bool,
   person: PersonId,
 ) -> Presence? {
-  if not (people.get(person) is some(listed) and listed.is_member) { return none }
+  if not is_member_after(people, log, person) { return none }
   if is_present(log, person) { return some(:in_person) }
   if allows_proxies and holder_of(log, person) is some(holder) and is_present(log, holder) {
     return some(:by_proxy(holder))

@@ -1,4 +1,5 @@
-// Who is in the hall at one moment, which proxies are in force, and so who can vote.
+// Who is a member and who is in the hall at one moment, which proxies are in force, and so who can
+// vote.
 import ./roll { PersonId, Roll, is_member, member_count }
 
 // With no `max_per_holder`, one person can hold any number of proxies.
@@ -6,7 +7,13 @@ pub data ProxyRules { max_per_holder: Size?, holder_must_be_member: Bool }
 
 pub data Proxy { member: PersonId, holder: PersonId }
 
-pub type Movement = arrival(PersonId) | departure(PersonId) | proxy(Proxy) | revocation(PersonId)
+pub type Movement =
+  | arrival(PersonId)
+  | departure(PersonId)
+  | proxy(Proxy)
+  | revocation(PersonId)
+  // A guest becomes a member, whether or not they're present.
+  | admission(PersonId)
 
 // Each message follows the name of the person that it's about.
 pub table Reason  | message: Str {
@@ -18,11 +25,13 @@ pub table Reason  | message: Str {
   not_a_member    | "isn't a member, and only members may hold proxies"
   holds_too_many  | "would hold more proxies than the rules allow"
   no_proxy        | "has no proxy to revoke"
+  already_member  | "is already a member, so can't be admitted"
 }
 
 pub data Refusal { person: PersonId, reason: Reason }
 
 pub type Hall {
+  // Those who have been admitted by now are members here.
   pub readonly people: Roll,
   pub readonly rules: ProxyRules,
   pub readonly present: Set<PersonId>,
@@ -49,6 +58,7 @@ pub spec fn Hall.allows(self, movement: Movement) -> Bool {
     :departure(person) => @present.has(person)
     :proxy(proxy) => @proxy_refusal(proxy) is none
     :revocation(person) => @holders.has(person)
+    :admission(person) => not is_member(@people, person)
   }
 }
 
@@ -72,6 +82,10 @@ pub fn Hall.apply(edit self, movement: Movement) {
     :revocation(person) => {
       if not @holders.has(person) { fail Refusal { person, reason: :no_proxy } }
       _ = @holders.swap_remove(person)
+    }
+    :admission(person) => {
+      if is_member(@people, person) { fail Refusal { person, reason: :already_member } }
+      @people[person].is_member = true
     }
   }
 }
@@ -123,10 +137,14 @@ pub fn Hall.presence(self, person: PersonId, allows_proxies: Bool) -> Presence? 
 pub type Electorate = Map<PersonId, Presence>
 
 // Every proxy that's counted is held by someone who may hold it, and nobody casts too many.
-pub spec fn obeys_proxy_rules(people: Roll, rules: ProxyRules, voters: Electorate) -> Bool {
+pub spec fn obeys_proxy_rules(
+  rules: ProxyRules,
+  voters: Electorate,
+  is_on_roll: fn(PersonId) -> Bool,
+) -> Bool {
   every member, presence in voters {
     if presence is :by_proxy(holder) {
-      holder != member and (is_member(people, holder) or not rules.holder_must_be_member)
+      holder != member and (is_on_roll(holder) or not rules.holder_must_be_member)
     }
   }
     and if rules.max_per_holder is some(most) {
@@ -156,7 +174,7 @@ pub fn Hall.electorate(self, allows_proxies: Bool) -> Electorate {
 pub proof fn electorate_obeys_proxy_rules(hall: Hall, allows_proxies: Bool, voters: Electorate) {
   require every person: PersonId { voters.get(person) == hall.presence(person, allows_proxies) }
 
-  claim obeys_proxy_rules(hall.people, hall.rules, voters)
+  claim obeys_proxy_rules(hall.rules, voters, person => is_member(hall.people, person))
 
   prove every holder: PersonId {
     voters.values().count(presence => presence == :by_proxy(holder))

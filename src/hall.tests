@@ -58,3 +58,22 @@ test "what can't have happened is refused" {
   expect after([gives(ana, beto), gives(ana, celia)]) fails Refusal { reason: :second_proxy, .. }
   expect after([:revocation(ana)]) fails Refusal { reason: :no_proxy, .. }
 }
+
+test "an admission makes a guest a member, and isn't an arrival" {
+  expect after([:admission(guest)]).electorate(true).is_empty()
+  expect after([:arrival(guest), :admission(guest)]).electorate(true).keys() == [guest]
+  expect after([:admission(guest), gives(guest, ana), :arrival(ana)]).electorate(true).keys()
+    == [ana, guest]
+}
+
+test "a guest who holds a proxy still holds it as a member" {
+  expect after([gives(ana, guest), :arrival(guest), :admission(guest)]).electorate(true)
+    == Map.of_pairs([(ana, Presence.by_proxy(guest)), (guest, Presence.in_person)])
+}
+
+test "only a guest can be admitted, and only once" {
+  expect after([:admission(guest), :admission(each(ana, guest))]) fails Refusal {
+    reason: :already_member,
+    ..,
+  }
+}

@@ -1,7 +1,7 @@
 // Follows who can vote from one movement to the next. Going through the whole roll after each one
 // would be too slow for a large assembly.
 import ./hall { Electorate, Hall, Movement, ProxyRules }
-import ./roll { PersonId, Roll }
+import ./roll { Person, PersonId, Roll }
 
 pub type Headcount {
   pub readonly hall: Hall,
@@ -22,7 +22,11 @@ pub fn Headcount.new(take people: Roll, rules: ProxyRules, allows_proxies: Bool)
 }
 
 pub spec fn is_moved(before: Hall, after: Hall, movement: Movement) -> Bool {
-  identical(after.people, before.people)
+  after.people.keys() == before.people.keys()
+    and every id, person in before.people {
+      after.people.get(id)
+        == some(Person { ..person, is_member: person.is_member or movement == :admission(id) })
+    }
     and after.rules == before.rules
     and every person: PersonId {
       after.present.has(person) == match movement {
@@ -49,7 +53,7 @@ pub fn Headcount.apply(edit self, movement: Movement) {
   affected: List<PersonId> = match movement {
     :arrival(person) | :departure(person) => [person] + (@givers.get(person)?.keys() else [])
     :proxy(proxy) => [proxy.member]
-    :revocation(member) => [member]
+    :revocation(member) | :admission(member) => [member]
   }
 
   for done, person in affected {

@@ -271,6 +271,7 @@ fn expected_movements(record: Record) -> Text {
       :departure(id) => "{people[id].name} left"
       :proxy(given) => "{people[given.member].name} gave a proxy to {people[given.holder].name}"
       :revocation(id) => "{people[id].name} revoked their proxy"
+      :admission(id) => "{people[id].name} was admitted as a member"
     })
   }
 

@@ -1,10 +1,10 @@
 // Which records could be an account of a real meeting. This is the specification of those that
 // src/proceedings.stet accepts, so it mustn't call the checks that it's compared with.
-import ./entitlement { eligible_count, holder_of, is_present }
+import ./entitlement { eligible_count, holder_of, is_member_after, is_present, members_after }
 import ./hall { Proxy }
 import ./notice { Notice }
 import ./record { Entry, Event, MotionId, Record, is_in_time_order }
-import ./roll { PersonId, has_distinct_names, is_member }
+import ./roll { PersonId, has_distinct_names }
 import ./verdict { Tally, is_certifiable }
 
 pub spec fn is_possible(record: Record) -> Bool {
@@ -35,17 +35,19 @@ pub spec fn can_follow(record: Record, log: [Entry], event: Event) -> Bool {
     :movement(:proxy(proxy)) => can_be_given(record, log, proxy)
     :movement(:revocation(member)) =>
       record.people.has(member) and holder_of(log, member) is not none
+    :movement(:admission(person)) =>
+      record.people.has(person) and not is_member_after(record.people, log, person)
     :vote(motion, _) => record.motions.has(motion) and not is_decided(record, log, motion)
   }
 }
 
 spec fn can_be_given(record: Record, log: [Entry], proxy: Proxy) -> Bool {
   rules = record.proxy_rules
-  is_member(record.people, proxy.member)
+  is_member_after(record.people, log, proxy.member)
     and holder_of(log, proxy.member) is none
     and record.people.has(proxy.holder)
     and proxy.holder != proxy.member
-    and (is_member(record.people, proxy.holder) or not rules.holder_must_be_member)
+    and (is_member_after(record.people, log, proxy.holder) or not rules.holder_must_be_member)
     and if rules.max_per_holder is some(most) { proxies_held(record, log, proxy.holder) < most }
 }
 
@@ -65,7 +67,7 @@ pub spec fn is_decided(record: Record, log: [Entry], motion: MotionId) -> Bool {
 pub spec fn would_decide(record: Record, log: [Entry], motion: MotionId, tally: Tally) -> Bool {
   listed = record.motions.get(motion) else return false
   subject = record.subjects.get(listed.subject) else return false
-  members = record.people.values().count(person => person.is_member)
+  members = members_after(record.people, log)
   eligible = eligible_count(record.people, log, subject.allows_proxies)
   is_certifiable(subject, listed.call, record.notice, members, eligible, tally)
 }

@@ -1,7 +1,10 @@
 // Plays a record's log from the start, and judges each vote by the hall as it was then.
 part proofs/proceedings
 
-import ./entitlement { eligible_count, holder_of, is_highest_attendance, is_present, right_to_vote }
+import ./entitlement {
+  eligible_count, holder_of, is_highest_attendance, is_member_after, is_present, is_roll_after,
+  members_after, right_to_vote,
+}
 import ./hall {
   Electorate, Hall, Movement, Refusal, electorate_obeys_proxy_rules, obeys_proxy_rules,
 }
@@ -13,7 +16,7 @@ import ./record {
   Entry, Event, MotionId, Record, adds_entry, entries_until, is_in_time_order, splits_at,
   with_entry,
 }
-import ./roll { PersonId, Roll, member_count }
+import ./roll { PersonId, Roll, is_member, member_count }
 import ./verdict { Tally, Turnout, Verdict, judge }
 
 pub data Vote {
@@ -41,9 +44,7 @@ pub type Flaw =
 pub type Proceedings { pub readonly record: Record, pub readonly votes: List<Vote> }
   claim every vote in @votes { is_faithful(@record, vote) }
 
-  claim every vote in @votes {
-    obeys_proxy_rules(@record.people, @record.proxy_rules, vote.voters)
-  }
+  claim every vote in @votes { has_lawful_proxies(@record, vote) }
 
   // So a position in the log stands for a time.
   claim is_in_time_order(@record.log)
@@ -87,6 +88,14 @@ spec fn are_final(votes: [Vote]) -> Bool {
   }
 }
 
+// A holder who has to be a member was one by the time of the vote.
+spec fn has_lawful_proxies(record: Record, vote: Vote) -> Bool {
+  vote.position <= record.log.size
+    and obeys_proxy_rules(record.proxy_rules, vote.voters, person => {
+      is_member_after(record.people, record.log[..vote.position], person)
+    })
+}
+
 // The vote is one that's in the log, and is judged by the entries before it, whatever comes later.
 spec fn is_faithful(record: Record, vote: Vote) -> Bool {
   entry = record.log.get(vote.position) else return false
@@ -99,7 +108,7 @@ spec fn is_faithful(record: Record, vote: Vote) -> Bool {
 spec fn is_judged_after(record: Record, log: [Entry], vote: Vote) -> Bool {
   motion = record.motions.get(vote.motion) else return false
   subject = record.subjects.get(motion.subject) else return false
-  vote.turnout.members == record.people.values().count(person => person.is_member)
+  vote.turnout.members == members_after(record.people, log)
     and vote.turnout.eligible == vote.voters.size
     and every person: PersonId {
       vote.voters.get(person) == right_to_vote(record.people, log, subject.allows_proxies, person)
@@ -138,7 +147,7 @@ fn has_only_known_ids(record: Record) -> Bool {
 
 fn is_known(record: Record, event: Event) -> Bool {
   match event {
-    :movement(:arrival(person) | :departure(person) | :revocation(person)) =>
+    :movement(:arrival(person) | :departure(person) | :revocation(person) | :admission(person)) =>
       record.people.has(person)
     :movement(:proxy(proxy)) => record.people.has(proxy.member) and record.people.has(proxy.holder)
     :vote(motion, _) => record.motions.has(motion)
@@ -147,7 +156,7 @@ fn is_known(record: Record, event: Event) -> Bool {
 
 // The hall is the one that the entries in `log` lead to.
 spec fn is_hall_after(record: Record, log: [Entry], hall: Hall) -> Bool {
-  identical(hall.people, record.people)
+  is_roll_after(record.people, log, hall.people)
     and hall.rules == record.proxy_rules
     and every person: PersonId { hall.present.has(person) == is_present(log, person) }
     and every person: PersonId { hall.holders.get(person) == holder_of(log, person) }
@@ -164,8 +173,7 @@ fn judge_votes(record: Record) -> List<Vote> {
     are_in_order(result)
       and are_final(result)
       and every vote in result {
-        is_faithful(record, vote)
-          and obeys_proxy_rules(record.people, record.proxy_rules, vote.voters)
+        is_faithful(record, vote) and has_lawful_proxies(record, vote)
       }
       and every position, entry in record.log {
         if entry.event is :vote(_, _) { result.any(vote => vote.position == position) }
@@ -185,10 +193,7 @@ fn judge_votes(record: Record) -> List<Vote> {
     }
 
     invariant every vote in votes { is_faithful(record, vote) }
-    invariant every vote in votes {
-      obeys_proxy_rules(record.people, record.proxy_rules, vote.voters)
-    }
-
+    invariant every vote in votes { has_lawful_proxies(record, vote) }
     invariant every vote in votes { vote.position < position }
     invariant are_in_order(votes) and are_final(votes)
 
@@ -220,12 +225,12 @@ fn judge_vote(
   motion: MotionId,
   tally: Tally,
 ) -> Vote {
-  claim obeys_proxy_rules(hall.people, hall.rules, result.voters)
+  claim obeys_proxy_rules(hall.rules, result.voters, person => is_member(hall.people, person))
 
   subject = record.subject_of(motion)
   voters = hall.electorate(subject.allows_proxies)
   proof electorate_obeys_proxy_rules(hall, subject.allows_proxies, voters)
-  turnout = Turnout { members: member_count(record.people), eligible: voters.size }
+  turnout = Turnout { members: member_count(hall.people), eligible: voters.size }
   verdict = judge(subject, record.motions[motion].call, record.notice, turnout, tally)
   Vote { position, at, motion, tally, voters, turnout, verdict }
 }

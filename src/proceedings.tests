@@ -1,6 +1,6 @@
 import ./roll { PersonId }
 import ./samples {
-  ana, arrival, beto, celia, dario, departure, guest, minute, parcels, proxy, record_of,
+  admission, ana, arrival, beto, celia, dario, departure, guest, minute, parcels, proxy, record_of,
   village_record, vote_on, well,
 }
 
@@ -60,4 +60,31 @@ test "a log that can't have happened is refused" {
   expect Proceedings(Record { ..village_record(), subjects: Map() }) fails :unknown_id
   unsorted = Record { ..village_record(), log: [arrival("11:00", ana), arrival("10:00", beto)] }
   expect Proceedings(unsorted) fails :out_of_order
+}
+
+test "an admission counts in the votes after it, and not in those before, even in the same minute" {
+  proceedings = Proceedings(
+    record_of(
+      [ana, beto, celia, guest].map(person => arrival("09:00", person))
+        + [vote_on("10:00", well, 4, 0), admission("10:00", guest), vote_on("10:00", well, 4, 0)]
+    )
+  )
+  expect verdicts(proceedings) == [:no_quorum, :approved]
+  expect proceedings.votes.map(vote => (vote.turnout.members, vote.voters.has(guest)))
+    == [(5, false), (6, true)]
+}
+
+test "a proxy can't be given before its member's admission, or held if that takes a member" {
+  expect with_four_present([
+    proxy("09:00", guest, ana),
+    admission("09:10", guest),
+  ]) fails :impossible(_, Refusal { reason: :has_no_vote, .. })
+
+  var record = record_of([proxy("09:00", ana, guest), admission("09:10", guest)])
+  record.proxy_rules.holder_must_be_member = true
+  expect Proceedings(record) fails :impossible(_, Refusal { reason: :not_a_member, .. })
+}
+
+test "someone who isn't listed can't be admitted" {
+  expect with_four_present([admission("09:00", PersonId(99))]) fails :unknown_id
 }

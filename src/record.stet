@@ -28,6 +28,7 @@ pub data Record {
   notice: Notice,
   proxy_rules: ProxyRules,
   subjects: Map<SubjectId, Subject>,
+  // As the meeting began. Someone who's admitted is a guest here, and the log says the rest.
   people: Roll,
   // In the order of the agenda.
   motions: Map<MotionId, Motion>,

@@ -73,6 +73,10 @@ pub fn proxy(clock: Str, member: PersonId, holder: PersonId) -> Entry {
   Entry { at: minute(clock), event: :movement(:proxy(Proxy { member, holder })) }
 }
 
+pub fn admission(clock: Str, person: PersonId) -> Entry {
+  Entry { at: minute(clock), event: :movement(:admission(person)) }
+}
+
 pub fn vote_on(clock: Str, motion: MotionId, in_favor: Size, against: Size) -> Entry {
   Entry { at: minute(clock), event: :vote(motion, Tally { in_favor, against, abstaining: 0 }) }
 }

@@ -125,6 +125,7 @@ fn movement(record: Record, moved: Movement) -> Text {
     :departure(person) => "{people[person].name} left"
     :proxy(proxy) => "{people[proxy.member].name} gave a proxy to {people[proxy.holder].name}"
     :revocation(member) => "{people[member].name} revoked their proxy"
+    :admission(person) => "{people[person].name} was admitted as a member"
   }
 }
 
