@@ -2,16 +2,17 @@
 import ./draft { Draft }
 import ./proceedings { Proceedings, Vote }
 import ./record { MotionId, Record }
-import ./roll { member_count }
+import ./roll { Roll, member_count }
 import ./waiting
 import ./wording
 
 pub fn lines(proceedings: Proceedings) -> List<Text> {
   var draft = Draft {}
-  write_opening(edit draft, proceedings.record)
+  closing_roll = proceedings.closing_roll()
+  write_opening(edit draft, proceedings.record, closing_roll)
   write_motions(edit draft, proceedings)
   write_waiting_matters(edit draft, proceedings)
-  write_movements(edit draft, proceedings.record)
+  write_movements(edit draft, proceedings.record, closing_roll)
   write_voter_lists(edit draft, proceedings)
   draft.heading("SIGNATURES")
   draft.new_paragraph("Chair: ________________________ Secretary: ________________________")
@@ -20,7 +21,7 @@ pub fn lines(proceedings: Proceedings) -> List<Text> {
 
 pub fn text(proceedings: Proceedings) -> Text { lines(proceedings).join("\n") + "\n" }
 
-fn write_opening(edit draft: Draft, record: Record) {
+fn write_opening(edit draft: Draft, record: Record, closing_roll: Roll) {
   notice = record.notice
   draft.write("DRAFT MINUTES OF THE ASSEMBLY")
   if notice.is_placeholder() {
@@ -38,7 +39,10 @@ fn write_opening(edit draft: Draft, record: Record) {
   draft.write(
     "Notice posted: {notice.posted_on}, {notice.days_given().with_noun("day", "days")} ahead"
   )
-  draft.write("Members on the roll: {member_count(record.people)}")
+  members = member_count(closing_roll)
+  admitted = members - member_count(record.people)
+  remark = if admitted == 0 { "" } else { " ({admitted} admitted at this meeting)" }
+  draft.write("Members on the roll: {members}{remark}")
   draft.write(wording.proxy_rules(record.proxy_rules))
 }
 
@@ -92,14 +96,14 @@ fn write_waiting_matters(edit draft: Draft, proceedings: Proceedings) {
   }
 }
 
-fn write_movements(edit draft: Draft, record: Record) {
+fn write_movements(edit draft: Draft, record: Record, closing_roll: Roll) {
   draft.heading("ARRIVALS, DEPARTURES AND PROXIES")
   draft.lines.push("")
   movements = record.log.filter(entry => entry.event is :movement(_))
   if movements.is_empty() { draft.write("None.") }
   for entry in movements { draft.list_item(wording.entry(record, entry)) }
 
-  others = record.people.values().filter(person => not person.is_member)
+  others = closing_roll.values().filter(person => not person.is_member)
   if not others.is_empty() {
     draft.new_paragraph("Not members: {others.map(person => person.name).join("; ")}")
   }

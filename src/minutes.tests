@@ -7,8 +7,8 @@ import ./subject { Base }
 import ./threshold { Threshold }
 import ./verdict { Tally, Verdict }
 import ./samples {
-  ana, arrival, beto, celia, dario, departure, first_call, guest, parcels, proxy, quorate_record,
-  record_of, vote_on, well,
+  admission, ana, arrival, beto, celia, dario, departure, first_call, guest, parcels, proxy,
+  quorate_record, record_of, vote_on, well,
 }
 
 fn minutes_after(later: [Entry]) -> Text {
@@ -150,6 +150,19 @@ fn section(minutes: Str, heading: Str, next_heading: Str) -> Text {
     .words()
     .filter(word => not word.starts_with("--"))
     .join(" ")
+}
+
+test "the minutes say who was admitted, and don't list them as a guest" {
+  var record = record_of([admission("09:10", guest)])
+  record.people[beto].is_member = false
+  minutes = text(Proceedings(record))
+  expect minutes.contains("\nMembers on the roll: 5 (1 admitted at this meeting)\n")
+  expect section(minutes, "AND PROXIES", "WHO COULD")
+    == "09:10 Gil was admitted as a member Not members: Beto"
+
+  record.add_entry(admission("09:20", beto))
+  expect text(Proceedings(record)).contains("Members on the roll: 6 (2 admitted at this meeting)")
+  expect not text(Proceedings(record)).contains("Not members")
 }
 
 fn waiting_in(record: Record) -> Text {

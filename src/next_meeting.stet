@@ -1,5 +1,6 @@
 // The record of the meeting that takes up what this one left waiting.
 import time { Date }
+import ./entitlement { is_member_after }
 import ./notice { DateProblem, Notice }
 import ./possibility { is_possible }
 import ./proceedings { Proceedings }
@@ -48,7 +49,7 @@ pub fn call(proceedings: Proceedings, place: Str, posted_on: Date, meets_on: Dat
 
   motions = agenda(proceedings)
   has_second_call = motions.any((_, motion) => motion.call is :second)
-  var members = copy held.people
+  var members = proceedings.closing_roll()
   members.retain((_, person) => person.is_member)
   Record {
     notice: Notice {
@@ -77,10 +78,15 @@ spec fn is_carried_over(proceedings: Proceedings, motions: Map<MotionId, Motion>
   }
 }
 
-// It has the community, its members and its rules, and no guests or entries.
+// It has the community, its members and its rules, and no guests or entries. Someone who was
+// admitted is a member like the others, in their place in the list.
 spec fn starts_afresh(held: Record, next: Record) -> Bool {
   next.notice.community == held.notice.community
-    and next.people.entry_list() == held.people.entry_list().filter(entry => entry.value.is_member)
+    and next.people.keys()
+      == held.people.keys().filter(id => is_member_after(held.people, held.log, id))
+    and every id, person in next.people {
+      person.is_member and held.people.get(id) is some(was) and person.name == was.name
+    }
     and next.proxy_rules == held.proxy_rules
     and identical(next.subjects, held.subjects)
     and next.log.is_empty()

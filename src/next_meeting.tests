@@ -3,7 +3,7 @@ import random
 import ./minutes
 import ./random_meetings { random_meeting }
 import ./recount
-import ./samples { ana, arrival, beto, celia, date }
+import ./samples { admission, ana, arrival, beto, celia, date }
 
 fn next_after(record: Record, meets_on: Str) -> Record {
   call(Proceedings(record), "The school", date("2027-03-14"), date(meets_on))
@@ -26,6 +26,13 @@ test "the next meeting has the members and the waiting motions, and nothing that
     posted_on: date("2027-03-14"),
     meets_on: date("2027-03-22"),
   }
+}
+
+test "someone who was admitted is an ordinary member of the next meeting, in the same place" {
+  var held = samples.record_of([admission("09:10", beto)])
+  held.people[beto].is_member = false
+  next = next_after(held, "2027-03-24")
+  expect next.people.entry_list() == samples.villagers().entry_list()[..5] and next.log.is_empty()
 }
 
 test "a motion that lacks its quorum on second call goes back to a first" {

@@ -259,6 +259,20 @@ pub fn Proceedings.hall_at(self, minute: Minute) -> Hall {
   hall
 }
 
+// The roll at the end of the log, on which everyone who was admitted is a member.
+pub fn Proceedings.closing_roll(self) -> Roll {
+  claim is_roll_after(@record.people, @record.log, result)
+
+  var people = copy @record.people
+  for position, entry in @record.log {
+    invariant is_roll_after(@record.people, @record.log[..position], people)
+
+    if entry.event is :movement(:admission(person)) { people[person].is_member = true }
+  }
+
+  people
+}
+
 // The most members who could vote after any entry, or 0 if there's none.
 pub fn Proceedings.highest_attendance(self, allows_proxies: Bool) -> Size {
   claim is_highest_attendance(@record.people, @record.log, allows_proxies, result)
