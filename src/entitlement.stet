@@ -3,6 +3,7 @@
 import ./hall { Presence }
 import ./record { Entry }
 import ./roll { Person, PersonId, Roll }
+import ./verdict { Turnout }
 
 // They were a member when the meeting began, or have been admitted since.
 pub spec fn is_member_after(people: Roll, log: [Entry], person: PersonId) -> Bool {
@@ -61,13 +62,27 @@ pub spec fn eligible_count(people: Roll, log: [Entry], allows_proxies: Bool) -> 
   people.keys().count(person => right_to_vote(people, log, allows_proxies, person) is not none)
 }
 
-// That many could vote at some point in `log`, and never more. At its start, nobody could.
-pub spec fn is_highest_attendance(
+// At some point in `log`, that many were members and that many could vote. At its start, nobody
+// could.
+pub spec fn had_turnout(
   people: Roll,
   log: [Entry],
   allows_proxies: Bool,
-  count: Int,
+  turnout: Turnout,
 ) -> Bool {
-  every end in 0..=log.size { eligible_count(people, log[..end], allows_proxies) <= count }
-    and any end in 0..=log.size { eligible_count(people, log[..end], allows_proxies) == count }
+  any end in 0..=log.size {
+    members_after(people, log[..end]) == turnout.members
+      and eligible_count(people, log[..end], allows_proxies) == turnout.eligible
+  }
+}
+
+// They're the highest attendance for each size that the roll had.
+pub spec fn are_peaks(people: Roll, log: [Entry], allows_proxies: Bool, peaks: [Turnout]) -> Bool {
+  every peak in peaks { had_turnout(people, log, allows_proxies, peak) }
+    and every end in 0..=log.size {
+      any peak in peaks {
+        members_after(people, log[..end]) == peak.members
+          and eligible_count(people, log[..end], allows_proxies) <= peak.eligible
+      }
+    }
 }

@@ -3,6 +3,7 @@ import ./notice { Call, Notice }
 import ./random_meetings { list_items, random_meeting, wordy_meeting }
 import ./record { Entry }
 import ./recount
+import ./roll { Person, PersonId }
 import ./subject { Base }
 import ./threshold { Threshold }
 import ./verdict { Tally, Verdict }
@@ -215,6 +216,48 @@ test "a first call is next if the majority was out of reach" {
 
   record.add_entry(vote_on("10:00", well, 3, 0))
   expect waiting_in(record).starts_with("1. Fence Majority out of reach: {reason}")
+}
+
+// Ana, Beto, Celia and Darío are the quorum until four absent heirs are admitted. By the time that
+// Elena comes, it takes six.
+fn outgrown_meeting() -> Record {
+  var record =
+    samples.meeting_on(["Fence"], [ana, beto, celia, dario].map(id => arrival("09:00", id)))
+  for number in 7..=10 {
+    record.people[PersonId(number)] = Person { name: "Heir {number}", is_member: false }
+    record.add_entry(admission("09:10", PersonId(number)))
+  }
+
+  record.add_entry(arrival("09:20", samples.elena))
+  record
+}
+
+test "a later admission doesn't earn a second call for a motion that had its quorum" {
+  var record = outgrown_meeting()
+  expect waiting_in(record) == "1. Fence Not put to a vote. Next: first call."
+
+  edit subject = record.subjects[record.motions[well].subject]
+  (subject.majority, subject.base) =
+    (Threshold { comparison: :at_least, numerator: 1, denominator: 1 }, :roll)
+  expect waiting_in(record)
+    == "1. Fence Not put to a vote. Majority out of reach: at most 4 of the 6 then on the roll could"
+      + " vote, and approval takes 6. Next: first call."
+}
+
+test "a motion that never had its quorum is judged by the roll at its highest attendance" {
+  var record = outgrown_meeting()
+  record.log.remove(0)
+  expect waiting_in(record)
+    == "1. Fence Not put to a vote. No quorum: at most 4 could vote, and this subject needs 6."
+      + " Next: second call."
+}
+
+test "a guest who left before their admission never made the quorum" {
+  record = record_of(
+    [ana, beto, celia, guest].map(id => arrival("09:00", id))
+      + [departure("09:05", guest), admission("09:10", guest)]
+  )
+  expect waiting_in(record).contains("No quorum: at most 3 could vote, and this subject needs 4.")
 }
 
 fn expected_vote(record: Record, position: Size, motion: MotionId, tally: Tally) -> Text {

@@ -2,8 +2,8 @@
 part proofs/proceedings
 
 import ./entitlement {
-  eligible_count, holder_of, is_highest_attendance, is_member_after, is_present, is_roll_after,
-  members_after, right_to_vote,
+  are_peaks, eligible_count, holder_of, is_member_after, is_present, is_roll_after, members_after,
+  right_to_vote,
 }
 import ./hall {
   Electorate, Hall, Movement, Refusal, electorate_obeys_proxy_rules, obeys_proxy_rules,
@@ -273,22 +273,24 @@ pub fn Proceedings.closing_roll(self) -> Roll {
   people
 }
 
-// The most members who could vote after any entry, or 0 if there's none.
-pub fn Proceedings.highest_attendance(self, allows_proxies: Bool) -> Size {
-  claim is_highest_attendance(@record.people, @record.log, allows_proxies, result)
+// For each size that the roll had, the most members who could vote while it had that size.
+pub fn Proceedings.peaks(self, allows_proxies: Bool) -> List<Turnout> {
+  claim are_peaks(@record.people, @record.log, allows_proxies, result)
 
-  var headcount = Headcount(@record.people, @record.proxy_rules, allows_proxies), highest: Size = 0
+  var headcount = Headcount(@record.people, @record.proxy_rules, allows_proxies)
+  var earlier = List<Turnout>()
+  var peak = Turnout { members: member_count(@record.people), eligible: 0 }
   for position, entry in @record.log {
     invariant is_hall_after(@record, @record.log[..position], headcount.hall)
-    invariant is_highest_attendance(
-      @record.people,
-      @record.log[..position],
-      allows_proxies,
-      highest,
-    )
+    invariant peak.members == members_after(@record.people, @record.log[..position])
+    invariant are_peaks(@record.people, @record.log[..position], allows_proxies, earlier + [peak])
 
     if entry.event is :movement(movement) {
       headcount.apply(movement) catch _ { panic("this log has been played before") }
+      if movement is :admission(_) {
+        earlier.push(peak)
+        peak = Turnout { members: peak.members + 1, eligible: 0 }
+      }
     }
 
     proof voters_are_the_eligible(
@@ -297,10 +299,10 @@ pub fn Proceedings.highest_attendance(self, allows_proxies: Bool) -> Size {
       allows_proxies,
       headcount.voters,
     )
-    highest = max(highest, headcount.voters.size)
+    peak.eligible = max(peak.eligible, headcount.voters.size)
   }
 
-  highest
+  earlier + [peak]
 }
 
 // How a vote would be judged if it were entered for this minute, whose hall is given.

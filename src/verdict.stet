@@ -137,7 +137,7 @@ pub spec fn has_quorum(subject: Subject, call: Call, members: Int, eligible: Int
   eligible >= 1 and rules.quorum.is_met(eligible, members)
 }
 
-spec fn can_reach_majority(subject: Subject, members: Int, eligible: Int) -> Bool {
+pub spec fn can_reach_majority(subject: Subject, members: Int, eligible: Int) -> Bool {
   subject.majority.is_met(eligible, if subject.base is :roll { members } else { eligible })
 }
 

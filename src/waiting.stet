@@ -1,24 +1,27 @@
 // Why each motion that wasn't decided has to wait, and which call it goes to next.
-import ./entitlement { eligible_count, is_highest_attendance }
-import ./notice { Call }
+import ./entitlement { are_peaks, eligible_count, had_turnout, members_after }
+import ./notice { Call, Notice }
 import ./proceedings { Proceedings }
 import ./record { MotionId }
-import ./roll { member_count }
+import ./subject { Subject }
 import ./verdict {
-  Turnout, Verdict, empty_tally, follows_the_rules, has_due_notice, has_quorum, obstacle,
+  Turnout, Verdict, can_reach_majority, empty_tally, follows_the_rules, has_due_notice, has_quorum,
+  obstacle,
 }
 
 pub data Matter {
   motion: MotionId,
-  // At its last vote, or at its subject's highest attendance if it was never put.
+  // At its last vote, or when it came closest to a vote if it was never put.
   turnout: Turnout,
+  // It was never put, and more could vote at another time, when the roll was larger too.
+  is_below_highest: Bool = false,
   // It's none if the motion was never put, though it could have been decided.
   reason: Verdict?,
   next_call: Call,
 }
 
-// The highest eligible attendance, for each of the two kinds of subject.
-type Peaks { with_proxies: Size, in_person: Size }
+// The highest eligible attendance at each size of the roll, for each of the two kinds of subject.
+type Peaks { with_proxies: List<Turnout>, in_person: List<Turnout> }
 
 // In the order of the agenda.
 pub fn matters(proceedings: Proceedings) -> List<Matter> {
@@ -29,18 +32,18 @@ pub fn matters(proceedings: Proceedings) -> List<Matter> {
   }
 
   peaks = Peaks {
-    with_proxies: proceedings.highest_attendance(allows_proxies: true),
-    in_person: proceedings.highest_attendance(allows_proxies: false),
+    with_proxies: proceedings.peaks(allows_proxies: true),
+    in_person: proceedings.peaks(allows_proxies: false),
   }
 
   proceedings.waiting().map(motion => matter(proceedings, peaks, motion))
 }
 
 fn matter(proceedings: Proceedings, peaks: Peaks, motion: MotionId) -> Matter {
-  proved require is_highest_attendance(
+  proved require are_peaks(
     proceedings.record.people, proceedings.record.log, true, peaks.with_proxies,
   )
-  proved require is_highest_attendance(
+  proved require are_peaks(
     proceedings.record.people, proceedings.record.log, false, peaks.in_person,
   )
 
@@ -59,17 +62,29 @@ fn matter(proceedings: Proceedings, peaks: Peaks, motion: MotionId) -> Matter {
   }
 
   subject = record.subject_of(motion)
-  eligible = if subject.allows_proxies { peaks.with_proxies } else { peaks.in_person }
-  turnout = Turnout { members: member_count(record.people), eligible }
+  turnouts = if subject.allows_proxies { peaks.with_proxies } else { peaks.in_person }
+
+  // An admission can raise the quorum, so the highest attendance needn't be the one that had it.
+  turnout = turnouts.max_by(peak => {
+    (closeness(obstacle(subject, call, record.notice, peak)), peak.eligible, peak.members)
+  }) else panic("the roll has had at least one size")
+
+  is_below_highest = turnouts.any(peak => peak.eligible > turnout.eligible)
   reason = obstacle(subject, call, record.notice, turnout)
-  Matter { motion, turnout, reason, next_call: next_call(call, reason) }
+  Matter { motion, turnout, is_below_highest, reason, next_call: next_call(call, reason) }
+}
+
+table closeness(reason: Verdict?) -> Int {
+  none                => 2
+  some(:out_of_reach) => 1
+  else                => 0
 }
 
 fn next_call(call: Call, reason: Verdict?) -> Call {
   if call is :first and reason is some(:no_quorum) { :second } else { :first }
 }
 
-// It's the last vote's verdict, or else what would have stopped a vote at the highest attendance.
+// It's the last vote's verdict, or else what would have stopped a vote when it came closest.
 spec fn has_its_reason(proceedings: Proceedings, matter: Matter) -> Bool {
   record = proceedings.record
   listed = record.motions.get(matter.motion) else return false
@@ -78,8 +93,17 @@ spec fn has_its_reason(proceedings: Proceedings, matter: Matter) -> Bool {
     return matter.reason == vote.verdict and matter.turnout == vote.turnout
   }
 
-  is_highest_attendance(record.people, record.log, subject.allows_proxies, matter.turnout.eligible)
-    and matter.turnout.members == record.people.values().count(person => person.is_member)
+  had_turnout(record.people, record.log, subject.allows_proxies, matter.turnout)
+    and every end in 0..=record.log.size {
+      is_no_closer(
+        subject,
+        listed.call,
+        record.notice,
+        members_after(record.people, record.log[..end]),
+        eligible_count(record.people, record.log[..end], subject.allows_proxies),
+        matter.turnout,
+      )
+    }
     and matter.reason is not some(:no_votes)
     and follows_the_rules(
       matter.reason else :no_votes,
@@ -91,22 +115,49 @@ spec fn has_its_reason(proceedings: Proceedings, matter: Matter) -> Bool {
     )
 }
 
+// A moment with these numbers met fewer of a vote's conditions than `best`, or as many with no
+// higher attendance.
+spec fn is_no_closer(
+  subject: Subject,
+  call: Call,
+  notice: Notice,
+  members: Int,
+  eligible: Int,
+  best: Turnout,
+) -> Bool {
+  met = conditions_met(subject, call, notice, members, eligible)
+  most = conditions_met(subject, call, notice, best.members, best.eligible)
+  met < most or (met == most and eligible <= best.eligible)
+}
+
+// Each of the notice, the quorum and a majority in reach counts only if those before it do.
+spec fn conditions_met(
+  subject: Subject,
+  call: Call,
+  notice: Notice,
+  members: Int,
+  eligible: Int,
+) -> Int {
+  if not has_due_notice(subject, call, notice) { return 0 }
+  if not has_quorum(subject, call, members, eligible) { return 1 }
+  if can_reach_majority(subject, members, eligible) { 3 } else { 2 }
+}
+
 // The motion was on a properly noticed first call, and lacked its quorum: when it was last put, or
 // if it never was, from the start of the meeting to its end.
 pub spec fn fell_short(proceedings: Proceedings, motion: MotionId) -> Bool {
   record = proceedings.record
   listed = record.motions.get(motion) else return false
   subject = record.subjects.get(listed.subject) else return false
-  members = record.people.values().count(person => person.is_member)
   listed.call is :first
     and has_due_notice(subject, :first, record.notice)
     and match proceedings.last_vote(motion) {
-      some(vote) => not has_quorum(subject, :first, members, vote.voters.size)
+      some(vote) => not has_quorum(subject, :first, vote.turnout.members, vote.voters.size)
       none => every end in 0..=record.log.size {
         not has_quorum(
           subject,
           :first,
-          members,
+          members_after(record.people, record.log[..end]),
           eligible_count(record.people, record.log[..end], subject.allows_proxies),
         )
       }

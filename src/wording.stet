@@ -143,7 +143,13 @@ pub fn why_it_waits(proceedings: Proceedings, matter: Matter) -> Text {
   record = proceedings.record
   if proceedings.last_vote(matter.motion) is some(vote) { return outcome(record, vote) }
   verdict = matter.reason else return not_put
-  voters = "at most {matter.turnout.eligible}"
+  among = if matter.is_below_highest {
+    " of the {matter.turnout.members} then on the roll"
+  } else {
+    ""
+  }
+
+  voters = "at most {matter.turnout.eligible}{among}"
   "{not_put} {explain(record, matter.motion, verdict, matter.turnout, empty_tally, voters)}"
 }
 
