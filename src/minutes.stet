@@ -3,15 +3,16 @@ import ./draft { Draft }
 import ./proceedings { Proceedings, Vote }
 import ./record { MotionId, Record }
 import ./roll { Roll, member_count }
-import ./waiting
+import ./waiting { Matter }
 import ./wording
 
 pub fn lines(proceedings: Proceedings) -> List<Text> {
   var draft = Draft {}
   closing_roll = proceedings.closing_roll()
+  matters = waiting.matters(proceedings)
   write_opening(edit draft, proceedings.record, closing_roll)
-  write_motions(edit draft, proceedings)
-  write_waiting_matters(edit draft, proceedings)
+  write_motions(edit draft, proceedings, matters)
+  write_waiting_matters(edit draft, proceedings, matters)
   write_movements(edit draft, proceedings.record, closing_roll)
   write_voter_lists(edit draft, proceedings)
   draft.heading("SIGNATURES")
@@ -51,7 +52,14 @@ fn numbered_title(record: Record, motion: MotionId) -> Text {
   "{position + 1}. {record.motions[motion].title}"
 }
 
-fn write_motions(edit draft: Draft, proceedings: Proceedings) {
+// The size of the roll at a motion's first vote, or when it came closest to one.
+fn members_for(proceedings: Proceedings, matters: [Matter], motion: MotionId) -> Size {
+  proceedings.votes.first_where(vote => vote.motion == motion)?.turnout.members
+    else matters.first_where(matter => matter.motion == motion)?.turnout.members
+    else panic("a motion that was never put is waiting")
+}
+
+fn write_motions(edit draft: Draft, proceedings: Proceedings, matters: [Matter]) {
   record = proceedings.record
   draft.heading("MOTIONS")
   if record.motions.is_empty() { draft.new_paragraph("None.") }
@@ -61,16 +69,22 @@ fn write_motions(edit draft: Draft, proceedings: Proceedings) {
       draft.write(wording.motion_call(record, motion), 3)
     }
 
-    for rule in wording.motion_rules(record, motion) { draft.write(rule, 3) }
+    members = members_for(proceedings, matters, motion)
+    for rule in wording.motion_rules(record, motion, members) { draft.write(rule, 3) }
     if proceedings.last_vote(motion) is none { draft.new_paragraph(wording.not_put, 3) }
     for vote in proceedings.votes {
-      if vote.motion == motion { write_vote(edit draft, record, vote) }
+      if vote.motion == motion { write_vote(edit draft, record, vote, members) }
     }
   }
 }
 
-fn write_vote(edit draft: Draft, record: Record, vote: Vote) {
+fn write_vote(edit draft: Draft, record: Record, vote: Vote, members_at_first_vote: Size) {
   draft.new_paragraph("Vote at {vote.at.label()}: {wording.tally(vote.tally)}.", 3)
+  quorum = wording.motion_quorum(record, vote.motion, vote.turnout.members)
+  if quorum != wording.motion_quorum(record, vote.motion, members_at_first_vote) {
+    draft.write(quorum, 3)
+  }
+
   draft.write("Entitled to vote: {wording.attendance(vote.voters, vote.turnout.members)}.", 3)
   uncounted = vote.turnout.eligible - vote.tally.total()
   if uncounted > 0 {
@@ -85,9 +99,8 @@ fn write_vote(edit draft: Draft, record: Record, vote: Vote) {
   if vote.verdict.is_certified { draft.write("The tally is certified.", 3) }
 }
 
-fn write_waiting_matters(edit draft: Draft, proceedings: Proceedings) {
+fn write_waiting_matters(edit draft: Draft, proceedings: Proceedings, matters: [Matter]) {
   draft.heading("MATTERS THAT MUST WAIT FOR ANOTHER MEETING")
-  matters = waiting.matters(proceedings)
   if matters.is_empty() { draft.new_paragraph("None.") }
   for matter in matters {
     draft.new_paragraph(numbered_title(proceedings.record, matter.motion))

@@ -252,6 +252,24 @@ test "a motion that never had its quorum is judged by the roll at its highest at
       + " Next: second call."
 }
 
+test "a motion's quorum is the one that it was judged by, and is given again if that has changed" {
+  var record = outgrown_meeting()
+  opening =
+    "1. Fence Subject: Ordinary business. Proxies count. Quorum: 1/2 plus one of the members,"
+      + " which takes 4. Majority: more than 1/2 of the eligible attendance."
+  expect section(text(Proceedings(record)), "MOTIONS", "MATTERS") == "{opening} Not put to a vote."
+
+  for clock in ["09:05", "09:30"] { record.add_entry(vote_on(clock, well, 0, 0)) }
+  expect section(text(Proceedings(record)), "MOTIONS", "MATTERS")
+    == "{opening} Vote at 09:05: 0 for, 0 against, 0 abstaining."
+      + " Entitled to vote: 4 of 5 members (4 in person, 0 by proxy)."
+      + " Entitled, but not in the tally: 4. No votes: an empty tally can't be certified."
+      + " Vote at 09:30: 0 for, 0 against, 0 abstaining."
+      + " Quorum: 1/2 plus one of the members, which takes 6."
+      + " Entitled to vote: 5 of 9 members (5 in person, 0 by proxy)."
+      + " Entitled, but not in the tally: 5. No quorum: 5 could vote, and this subject needs 6."
+}
+
 test "a guest who left before their admission never made the quorum" {
   record = record_of(
     [ana, beto, celia, guest].map(id => arrival("09:00", id))

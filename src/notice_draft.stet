@@ -1,6 +1,7 @@
 // Drafts a meeting's notice as plain text, to be printed, signed and posted.
 import ./draft { Draft }
 import ./record { Record }
+import ./roll { member_count }
 import ./wording
 
 const blank = "________________________"
@@ -22,7 +23,7 @@ pub fn text(record: Record) -> Text {
     draft.new_paragraph("{row + 1}. {record.motions[motion].title}")
     draft.write(wording.motion_call(record, motion), 3)
     draft.write(wording.motion_subject(record, motion), 3)
-    draft.write(wording.motion_quorum(record, motion), 3)
+    draft.write(wording.motion_quorum(record, motion, member_count(record.people)), 3)
   }
 
   draft.heading("SIGNATURE")

@@ -1,6 +1,6 @@
 import ./next_meeting
 import ./proceedings { Proceedings }
-import ./samples { date, first_call, short_meeting }
+import ./samples { admission, date, first_call, guest, short_meeting }
 
 test "the notice of a meeting that has a motion on each call" {
   held = Proceedings(short_meeting())
@@ -45,4 +45,10 @@ test "a first call's notice gives each motion's call too, and a blank for a miss
 
 test "an empty agenda says so" {
   expect text(Record.new(first_call())).contains("------\n\nNone.")
+}
+
+test "an admission at the meeting doesn't change its notice" {
+  var record = short_meeting()
+  record.add_entry(admission("09:10", guest))
+  expect text(record) == text(short_meeting())
 }

@@ -13,7 +13,7 @@ type Account { motion: MotionId, verdict: Verdict, brief: Text, details: List<Te
 fn Account.new(record: Record, vote: Vote) -> Account {
   var details: List<Text> = [wording.tally(vote.tally), wording.outcome(record, vote)]
   details.push(wording.motion_call(record, vote.motion))
-  details.append(wording.motion_rules(record, vote.motion))
+  details.append(wording.motion_rules(record, vote.motion, vote.turnout.members))
   details.append(vote.voters.map((id, presence) => wording.voter(record.people, id, presence)))
   brief = wording.vote_in_brief(record, vote)
   Account { motion: vote.motion, verdict: vote.verdict, brief, details }

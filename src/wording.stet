@@ -6,7 +6,7 @@ import ./names
 import ./notice { Notice }
 import ./proceedings { Flaw, Proceedings, Vote }
 import ./record { Entry, Event, Item, MotionId, Record }
-import ./roll { PersonId, Roll, member_count }
+import ./roll { PersonId, Roll }
 import ./subject { Subject }
 import ./verdict {
   Tally, Turnout, Verdict, base_size, empty_tally, needed_if_unanimous, quorum_needed,
@@ -43,18 +43,18 @@ pub fn motion_subject(record: Record, motion: MotionId) -> Text {
   "Subject: {subject.name}. {proxy_use(subject)}"
 }
 
-pub fn motion_quorum(record: Record, motion: MotionId) -> Text {
+pub fn motion_quorum(record: Record, motion: MotionId, members: Size) -> Text {
   subject = record.subject_of(motion)
   call = record.motions[motion].call
   quorum = subject.rules_for(call).quorum
-  needed = quorum_needed(subject, call, member_count(record.people))
+  needed = quorum_needed(subject, call, members)
   "Quorum: {quorum} of the members, which takes {needed}."
 }
 
-pub fn motion_rules(record: Record, motion: MotionId) -> List<Text> {
+pub fn motion_rules(record: Record, motion: MotionId, members: Size) -> List<Text> {
   [
     motion_subject(record, motion),
-    motion_quorum(record, motion),
+    motion_quorum(record, motion, members),
     "Majority: {majority(record.subject_of(motion))}.",
   ]
 }
