@@ -314,6 +314,7 @@ fn App.apply(edit self, form: Form) {
     }
     :proxy(member) => @log(door_forms.read_proxy(form, @record().people, member))
     :revocation(member) => @log(door_forms.read_revocation(form, member))
+    :admission(guest) => @log(door_forms.read_admission(form, guest))
     :motion(id) => {
       @amend(form, (edit record) => motion_forms.apply(form, id, edit record))
 

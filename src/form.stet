@@ -63,6 +63,7 @@ pub type Purpose =
   | passage(PersonId)
   | proxy(PersonId)
   | revocation(PersonId)
+  | admission(PersonId)
   | motion(MotionId)
   | vote(MotionId)
   | entry(Size)

@@ -68,6 +68,10 @@ pub fn Record.improperly_noticed(self) -> List<MotionId> {
   @motions.keys().filter(motion => not @period_for(motion).allows(@notice.days_given()))
 }
 
+pub fn Record.admitted_at(self, person: PersonId) -> Minute? {
+  @log.first_where(entry => entry.event == :movement(:admission(person)))?.at
+}
+
 // An entry that's made late goes where its time puts it.
 pub fn Record.position_for(self, at: Minute) -> Size {
   claim result <= @log.size

@@ -1,4 +1,4 @@
-// The forms for the meeting's clock, and for giving and revoking a proxy.
+// The forms for the meeting's clock, for giving and revoking a proxy, and for admitting a guest.
 import /src/form { Field, Form, Invalid, line }
 import /src/hall { Proxy }
 import /src/meeting_time { Minute }
@@ -68,4 +68,16 @@ pub fn open_revocation(people: Roll, member: PersonId, at: Minute) -> Form {
 
 pub fn read_revocation(form: Form, member: PersonId) -> Entry {
   Entry { at: read_time(form), event: :movement(:revocation(member)) }
+}
+
+pub fn open_admission(people: Roll, guest: PersonId, at: Minute) -> Form {
+  Form {
+    purpose: :admission(guest),
+    title: "Admission of {people[guest].name} as a member",
+    fields: [time_field(at)],
+  }
+}
+
+pub fn read_admission(form: Form, guest: PersonId) -> Entry {
+  Entry { at: read_time(form), event: :movement(:admission(guest)) }
 }

@@ -1,11 +1,14 @@
 // The forms that put people on the roll and correct them.
 import /src/form { Field, Form, Invalid, Question, choice, line }
+import /src/meeting_time { Minute }
 import /src/names
 import /src/record { Record, next_id }
 import /src/roll { Person, PersonId }
 
-fn membership(is_member: Bool) -> Field {
-  choice(:membership, ["Member", "Guest"], if is_member { 0 } else { 1 })
+// It's their standing when the meeting began. An admission is corrected on the Log page.
+fn membership(is_member: Bool, admitted_at: Minute?) -> Field {
+  guest = if admitted_at is some(at) { "Guest until admitted at {at.label()}" } else { "Guest" }
+  choice(:membership, ["Member", guest], if is_member { 0 } else { 1 })
 }
 
 fn read_membership(form: Form) -> Bool { form.chosen(:membership) == 0 }
@@ -38,11 +41,12 @@ pub fn apply_new(form: Form, is_member: Bool, edit record: Record) -> List<Text>
   added
 }
 
-pub fn open(id: PersonId, person: Person) -> Form {
+pub fn open(record: Record, id: PersonId) -> Form {
+  person = record.people[id]
   Form {
     purpose: :person(id),
     title: "Correction to {person.name}",
-    fields: [line(:person_name, person.name), membership(person.is_member)],
+    fields: [line(:person_name, person.name), membership(person.is_member, record.admitted_at(id))],
   }
 }
 

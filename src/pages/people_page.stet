@@ -91,9 +91,13 @@ fn person_keys(edit app: App, hall: Hall, person: PersonId) {
     app.form = door_forms.open_proxy(hall.people, person, app.shown_time())
   }
 
-  if ui.is_pressed(:char('e'), help: "edit") {
-    app.form = people_forms.open(person, hall.people[person])
+  // The hall alone wouldn't know of an admission that's later than the time on the screen.
+  can_be_admitted = not hall.people[person].is_member and app.record().admitted_at(person) is none
+  if can_be_admitted and ui.is_pressed(:char('m'), help: "admit") {
+    app.form = door_forms.open_admission(hall.people, person, app.shown_time())
   }
+
+  if ui.is_pressed(:char('e'), help: "edit") { app.form = people_forms.open(app.record(), person) }
 
   if ui.is_pressed(:char('d'), help: "delete") { app.propose_removal(:person(person)) }
 }

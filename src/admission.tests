@@ -1,0 +1,158 @@
+// Admitting a guest, from the keys that the secretary types to the minutes and the next record.
+import json
+import ./desk { Desk, clear, dialog_text, down, escape, save }
+import ./minutes
+import ./proceedings { Proceedings }
+import ./record { Entry, Record }
+import ./roll { Person, PersonId }
+import ./samples {
+  admission, ana, arrival, beto, celia, dario, guest, meeting_on, proxy, vote_on, well,
+}
+import ./storage
+
+const carla = celia
+const felix = guest
+const find_felix = "3/felix\r"
+const admit_felix = "{find_felix}m{clear}9:10\r"
+
+fn fence_meeting(arrivals: [PersonId], later: [Entry] = []) -> Record {
+  var record = meeting_on(["Fence"], arrivals.map(person => arrival("09:00", person)) + later)
+  record.people[carla].name = "Carla"
+  record.people[felix].name = "Félix"
+  record
+}
+
+fn Desk.minutes(self) -> Text { minutes.text(@app.proceedings.value) }
+
+fn Desk.standing_of_felix(edit self) -> Text {
+  row = @screen("3").lines().first_where(line => line.contains("Félix")) else panic("he's listed")
+  row.replace("│", "").cut_text("Félix").1?.trim() else panic("that's his row")
+}
+
+test "a guest who's admitted makes the quorum, votes and is in the minutes" {
+  var desk = Desk(fence_meeting([ana, beto, carla, felix]))
+  expect desk.screen("4").contains("No quorum: 3 could vote, and this subject needs 4.")
+  expect desk.screen(admit_felix).contains("Attendance: 4 of 6 members")
+  expect desk.standing_of_felix() == "Present"
+  expect desk.screen("4").contains("Ready for a vote.")
+  expect desk.screen("v3\r1{save}").contains("Approved")
+  expect desk.screen("5").contains("09:10 Félix was admitted as a member")
+
+  draft = desk.minutes()
+  expect draft.contains("1. Fence, at 10:00\n   Ana\n   Beto\n   Carla\n   Félix\n")
+  expect draft.contains("\n09:10 Félix was admitted as a member\n")
+  expect draft.contains("\nMembers on the roll: 6 (1 admitted at this meeting)\n")
+
+  reopened = Proceedings(json.decode_saved<Record>(storage.encode(desk.app.record())))
+  expect minutes.text(reopened) == draft
+}
+
+test "an admission can be corrected, deleted and brought back" {
+  var desk = Desk(fence_meeting([ana, beto, carla, felix]))
+  desk.press("{admit_felix}5e{clear}9:20\r")
+  expect desk.minutes().contains("09:20 Félix was admitted")
+    and not desk.minutes().contains("09:10")
+
+  expect desk.screen("dy3").contains("Attendance: 3 of 5 members")
+  expect desk.standing_of_felix() == "Guest, present"
+  expect desk.minutes().contains("\nMembers on the roll: 5\n")
+
+  expect desk.screen("u").contains("Attendance: 4 of 6 members")
+  expect desk.standing_of_felix() == "Present"
+}
+
+test "someone who's admitted in their absence is absent, and can give a proxy" {
+  var desk = Desk(fence_meeting([ana, beto, carla]))
+  expect desk.screen(admit_felix).contains("Attendance: 3 of 6 members")
+  expect desk.standing_of_felix() == "Absent"
+  expect desk.screen("{find_felix}pAna\r{clear}9:20\r")
+    .contains("Attendance: 4 of 6 members (3 in person, 1 by proxy)")
+}
+
+test "someone who's admitted can hold a proxy that only a member may" {
+  var record = fence_meeting([felix])
+  record.proxy_rules.holder_must_be_member = true
+  var desk = Desk(record)
+  expect desk.screen("{admit_felix}/dario\rpFélix\r{clear}9:20\r")
+    .contains("Attendance: 2 of 6 members (1 in person, 1 by proxy)")
+}
+
+test "m is only for a guest, and a time that's refused admits nobody" {
+  var desk = Desk(fence_meeting([]))
+  expect not desk.screen("3m").contains("m admit") and desk.app.form is none
+  expect desk.screen(down.repeat(5)).contains("\nspace in/out  m admit  e edit")
+
+  expect dialog_text(desk.screen("m")).contains("Time 10:00")
+  expect desk.screen("{clear}25:99\r").contains(`"25:99" isn't valid here.`)
+  desk.press(escape)
+  expect desk.standing_of_felix() == "Guest, away" and desk.app.record() == fence_meeting([])
+
+  desk.press("{admit_felix}m")
+  expect desk.app.form is none and desk.app.record().log == [admission("09:10", felix)]
+}
+
+test "the next meeting has the new member, and no trace of the admission" {
+  var record = fence_meeting([])
+  record.people[PersonId(7)] = Person { name: "Gloria", is_member: false }
+  var desk = Desk(record)
+  desk.press("{admit_felix}1n\r2027-03-14\r2027-03-24\r")
+  next = desk.app.next_record else panic("it's ready to be written")
+  expect next.people.values()
+    == ["Ana", "Beto", "Carla", "Darío", "Elena", "Félix"].map(name => Person {
+      name,
+      is_member: true,
+    })
+
+  expect next.log.is_empty()
+  expect minutes.text(Proceedings(next)).contains("\nMembers on the roll: 6\n")
+}
+
+test "at an earlier time he's still a guest, and can't be admitted again" {
+  var desk = Desk(fence_meeting([felix], [admission("09:10", felix)]))
+  expect desk.screen("t9:05\r{find_felix}m").contains("Attendance: 0 of 5 members")
+  expect desk.app.form is none and desk.standing_of_felix() == "Guest, present"
+}
+
+test "a held time is offered, and moves up to the admission" {
+  var desk = Desk.on_another_day(fence_meeting([felix]))
+  expect dialog_text(desk.screen("t9:05\r{find_felix}m")).contains("Time 09:05")
+  expect desk.screen("{clear}9:10\r").contains("Clock held at 09:10")
+}
+
+test "an admission after a vote leaves it alone, and one before it waits for y" {
+  var desk = Desk(fence_meeting([ana, beto, carla, felix], [vote_on("09:30", well, 4, 0)]))
+  before = copy desk.app.proceedings.votes
+  desk.press("{find_felix}m{clear}{each("9:30", "9:40")}\r")
+  expect desk.app.record().admitted_at(felix) is not none and desk.app.proceedings.votes == before
+
+  question = desk.screen("5e{clear}9:10\r")
+  expect question.contains("Before: 09:30 Fence: No quorum (3 of 5 entitled)")
+  expect question.contains("After: 09:30 Fence: Approved (4 of 6 entitled)")
+  expect desk.app.proceedings.votes == before
+}
+
+test "an admission can't be deleted or moved while a proxy depends on it" {
+  record = fence_meeting([], [admission("09:10", felix), proxy("09:20", felix, dario)])
+  var desk = Desk(record)
+  expect desk.screen("5{down}{each("d", "e{clear}9:30\r")}")
+    .contains("At 09:20, Félix isn't a member")
+  expect desk.app.record() == record
+}
+
+test "e corrects a new member's name, and can't make him a member twice" {
+  var desk = Desk(fence_meeting([], [admission("09:10", felix)]))
+  expect desk.screen("{find_felix}e").contains("Guest until admitted at 09:10")
+  desk.press(" Paz{save}")
+  expect desk.minutes().contains("09:10 Félix Paz was admitted as a member")
+
+  before = copy desk.app.record()
+  expect desk.screen("e\r {save}").contains("At 09:10, Félix Paz is already a member")
+  desk.press(escape)
+  expect desk.screen("d").contains("can't be removed while") and desk.app.record() == before
+}
+
+test "correcting a guest to Member isn't an admission" {
+  var desk = Desk(fence_meeting([]))
+  desk.press("{find_felix}e\r {save}")
+  expect desk.minutes().contains("\nMembers on the roll: 6\n") and desk.app.record().log.is_empty()
+}
