@@ -1,14 +1,18 @@
 // Admitting a guest, from the keys that the secretary types to the minutes and the next record.
 import json
+import random
 import ./desk { Desk, clear, dialog_text, down, escape, save }
 import ./minutes
 import ./proceedings { Proceedings }
+import ./random_meetings { random_meeting }
 import ./record { Entry, Record }
+import ./recount
 import ./roll { Person, PersonId }
 import ./samples {
-  admission, ana, arrival, beto, celia, dario, guest, meeting_on, proxy, vote_on, well,
+  admission, ana, arrival, beto, celia, dario, departure, guest, meeting_on, proxy, vote_on, well,
 }
 import ./storage
+import ./waiting
 
 const carla = celia
 const felix = guest
@@ -155,4 +159,28 @@ test "correcting a guest to Member isn't an admission" {
   var desk = Desk(fence_meeting([]))
   desk.press("{find_felix}e\r {save}")
   expect desk.minutes().contains("\nMembers on the roll: 6\n") and desk.app.record().log.is_empty()
+}
+
+// Nobody loses a result, or gets an easier call, because of who was admitted once it was all over.
+test "admitting every guest at the close changes no vote, and no waiting motion's next call" {
+  var rng = random.new(12), admitted = 0
+  for _ in 0..400 {
+    before = Proceedings(random_meeting(edit rng))
+    var record = copy before.record
+    for id, person in before.record.people {
+      if person.is_member or record.admitted_at(id) is not none { continue }
+      record.add_entry(admission("23:00", id))
+
+      // Someone who's still there could make a quorum that had been lacking.
+      if recount.is_there(record.log, id) { record.add_entry(departure("22:00", id)) }
+      admitted += 1
+    }
+
+    after = Proceedings(record)
+    expect after.votes == before.votes
+    expect waiting.matters(after).map(matter => (matter.motion, matter.next_call))
+      == waiting.matters(before).map(matter => (matter.motion, matter.next_call))
+  }
+
+  expect admitted > 100
 }

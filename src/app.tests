@@ -165,6 +165,7 @@ const timed_changes: List<(Text, Text)> = [
   ("3", " "),
   ("3", "pAna"),
   ("3", "r"),
+  ("3", "m"),
   ("4", "v"),
   ("5", "e"),
 ]
@@ -209,7 +210,8 @@ test "only a change that's kept moves the held clock, and never leaves it before
   }
 
   expect moves > 30
-  expect moved_by.keys().sorted() == ["arrival", "departure", "proxy", "revocation", "vote"]
+  expect moved_by.keys().sorted()
+    == ["admission", "arrival", "departure", "proxy", "revocation", "vote"]
 }
 
 test "undo leaves a time that was set after the change" {

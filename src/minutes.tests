@@ -278,6 +278,23 @@ test "a guest who left before their admission never made the quorum" {
   expect waiting_in(record).contains("No quorum: at most 3 could vote, and this subject needs 4.")
 }
 
+// The entries before the motion's first vote, or before it came closest to one.
+fn before_first_vote(record: Record, motion: MotionId) -> List<Entry> {
+  first = record.log.find_where(entry => entry.event is :vote(put, _) and put == motion)
+  copy record.log[..first else recount.closest(record, motion)]
+}
+
+fn expected_quorum(record: Record, log: [Entry], motion: MotionId) -> Text {
+  "Quorum: {recount.call_rules(record, motion).quorum} of the members,"
+    + " which takes {recount.quorum(record, log, motion)}."
+}
+
+fn expected_roll(record: Record) -> Text {
+  admitted = record.people.count((id, _) => recount.was_admitted(record.log, id))
+  members = recount.members(record, record.log)
+  if admitted == 0 { "{members}" } else { "{members} ({admitted} admitted at this meeting)" }
+}
+
 fn expected_vote(record: Record, position: Size, motion: MotionId, tally: Tally) -> Text {
   earlier = record.log[..position]
   outcome = recount.outcome(record, earlier, motion, tally)
@@ -286,8 +303,13 @@ fn expected_vote(record: Record, position: Size, motion: MotionId, tally: Tally)
   var parts: List<Text> = [
     "Vote at {record.log[position].at.label()}:",
     "{tally.in_favor} for, {tally.against} against, {tally.abstaining} abstaining.",
-    "Entitled to vote: {recount.attendance(record, earlier, motion)}.",
   ]
+  quorum = expected_quorum(record, earlier, motion)
+  if quorum != expected_quorum(record, before_first_vote(record, motion), motion) {
+    parts.push(quorum)
+  }
+
+  parts.push("Entitled to vote: {recount.attendance(record, earlier, motion)}.")
   if spare > 0 { parts.push("Entitled, but not in the tally: {spare}.") }
   if spare < 0 { parts.push("Counted beyond those entitled: {-spare}.") }
   parts.push(outcome)
@@ -309,8 +331,8 @@ fn expected_motions(record: Record) -> Text {
     parts.append([
       "Subject: {subject.name}.",
       "Proxies {if subject.allows_proxies { "count" } else { "don't count" }}.",
-      "Quorum: {recount.call_rules(record, motion).quorum} of the members,",
-      "which takes {recount.quorum(record, motion)}. Majority: {subject.majority} of {base}.",
+      expected_quorum(record, before_first_vote(record, motion), motion),
+      "Majority: {subject.majority} of {base}.",
     ])
     if recount.outcomes(record, motion).is_empty() { parts.push("Not put to a vote.") }
     for position, entry in record.log {
@@ -350,7 +372,9 @@ fn expected_movements(record: Record) -> Text {
   }
 
   if parts.is_empty() { parts.push("None.") }
-  guests = people.values().filter(person => not person.is_member).map(person => person.name)
+  guests = people.keys()
+    .filter(id => not recount.is_on_roll(record, record.log, id))
+    .map(id => people[id].name)
   if not guests.is_empty() { parts.push("Not members: {guests.join("; ")}") }
   parts.join(" ")
 }
@@ -370,6 +394,7 @@ fn expected_voters(record: Record) -> Text {
 
 test "the minutes agree with a separate count, on either call and under every kind of rule" {
   var rng = random.new(1), tried = Set<(Call, Base, Verdict)>(), never_put = Set<(Call, Text)>()
+  var votes_before_admission = 0
   for _ in 0..400 {
     record = random_meeting(edit rng)
     proceedings = Proceedings(record)
@@ -378,13 +403,14 @@ test "the minutes agree with a separate count, on either call and under every ki
     call = if is_first { "first call" } else { "second call First called for: 2027-03-01" }
     expect section(minutes, "Date:", "MOTIONS").starts_with(
       "2027-03-14, on {call} Place: Casa ejidal Notice posted: 2027-03-04, 10 days ahead"
-        + " Members on the roll: {recount.members(record)} "
+        + " Members on the roll: {expected_roll(record)} {wording.proxy_rules(record.proxy_rules)}"
     )
     expect section(minutes, "MOTIONS", "MATTERS") == expected_motions(record)
     expect section(minutes, "ANOTHER MEETING", "ARRIVALS") == expected_waiting(record)
     expect section(minutes, "AND PROXIES", "WHO COULD") == expected_movements(record)
     expect section(minutes, "WHO COULD VOTE", "SIGNATURES") == expected_voters(record)
     for vote in proceedings.votes {
+      if vote.turnout.members < recount.members(record, record.log) { votes_before_admission += 1 }
       tried.add(
         (record.motions[vote.motion].call, record.subject_of(vote.motion).base, vote.verdict)
       )
@@ -398,6 +424,7 @@ test "the minutes agree with a separate count, on either call and under every ki
 
   // On each call: the notice, the quorum, a majority out of reach, and no reason at all.
   expect never_put.size == 8
+  expect votes_before_admission > 30
 
   for call in Call.all {
     for base in Base.all {

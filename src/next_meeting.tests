@@ -3,6 +3,7 @@ import random
 import ./minutes
 import ./random_meetings { random_meeting }
 import ./recount
+import ./roll { Person }
 import ./samples { admission, ana, arrival, beto, celia, date }
 
 fn next_after(record: Record, meets_on: Str) -> Record {
@@ -70,7 +71,10 @@ test "after any meeting, the next has what a separate count left waiting, on the
       call: recount.next_call(held, motion),
     })
 
-    expect next.people.values() == held.people.values().filter(person => person.is_member)
+    expect next.people.values()
+      == held.people
+        .filter((id, _) => recount.is_on_roll(held, held.log, id))
+        .map((_, person) => Person { name: person.name, is_member: true })
     expect next.subjects.entry_list() == held.subjects.entry_list()
     expect next.proxy_rules == held.proxy_rules and next.log.is_empty()
 

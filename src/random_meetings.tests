@@ -5,7 +5,7 @@ import ./hall { Proxy, ProxyRules }
 import ./meeting_time { Minute }
 import ./notice { Notice, Period }
 import ./record { Entry, Event, Motion, MotionId, Record, SubjectId }
-import ./recount { is_there, proxy_holder }
+import ./recount { is_on_roll, is_there, proxy_holder }
 import ./roll { Person, PersonId }
 import ./samples { date, first_call }
 import ./subject { Base, CallRules, Subject }
@@ -57,13 +57,13 @@ pub fn random_tally(edit rng: Rng, eligible: Size) -> Tally {
 
 fn may_hold(record: Record, holder: PersonId) -> Bool {
   held = record.people.count((member, _) => proxy_holder(record.log, member) == holder)
-  (record.people[holder].is_member or not record.proxy_rules.holder_must_be_member)
+  (is_on_roll(record, record.log, holder) or not record.proxy_rules.holder_must_be_member)
     and (record.proxy_rules.max_per_holder is not some(most) or held < most)
 }
 
 fn random_event(edit rng: Rng, record: Record) -> Event? {
   (person, holder) = (pick(edit rng, record.people.keys()), pick(edit rng, record.people.keys()))
-  match rng.below(6) {
+  match rng.below(7) {
     0 => {
       motion = pick(edit rng, record.motions.keys())
       if recount.is_settled(record, motion) { return none }
@@ -71,12 +71,15 @@ fn random_event(edit rng: Rng, record: Record) -> Event? {
     }
     1 | 2 => {
       if proxy_holder(record.log, person) is not none { return :movement(:revocation(person)) }
-      if person == holder or not record.people[person].is_member or not may_hold(record, holder) {
+      if person == holder
+          or not is_on_roll(record, record.log, person)
+          or not may_hold(record, holder) {
         return none
       }
 
       :movement(:proxy(Proxy { member: person, holder }))
     }
+    3 if not is_on_roll(record, record.log, person) => :movement(:admission(person))
     else =>
       :movement(if is_there(record.log, person) { :departure(person) } else { :arrival(person) })
   }

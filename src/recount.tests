@@ -22,7 +22,17 @@ pub fn proxy_holder(log: [Entry], member: PersonId) -> PersonId? {
   holder
 }
 
-pub fn members(record: Record) -> Size { record.people.count((_, person) => person.is_member) }
+pub fn was_admitted(log: [Entry], person: PersonId) -> Bool {
+  log.any(entry => entry.event == :movement(:admission(person)))
+}
+
+pub fn is_on_roll(record: Record, log: [Entry], person: PersonId) -> Bool {
+  record.people[person].is_member or was_admitted(log, person)
+}
+
+pub fn members(record: Record, log: [Entry]) -> Size {
+  record.people.count((id, _) => is_on_roll(record, log, id))
+}
 
 pub fn days_ahead(record: Record) -> Int {
   record.notice.meets_on.day_number() - record.notice.posted_on.day_number()
@@ -45,8 +55,8 @@ fn fewest(threshold: Threshold, total: Int) -> Int {
   }
 }
 
-pub fn quorum(record: Record, motion: MotionId) -> Int {
-  max(fewest(call_rules(record, motion).quorum, members(record)), 1)
+pub fn quorum(record: Record, log: [Entry], motion: MotionId) -> Int {
+  max(fewest(call_rules(record, motion).quorum, members(record, log)), 1)
 }
 
 // Those who could vote after `log`, as the minutes name them.
@@ -54,7 +64,7 @@ pub fn voters(record: Record, log: [Entry], motion: MotionId) -> List<Text> {
   allows_proxies = record.subjects[record.motions[motion].subject].allows_proxies
   var named = List<Text>()
   for id, person in record.people {
-    if not person.is_member { continue }
+    if not is_on_roll(record, log, id) { continue }
     if is_there(log, id) {
       named.push(person.name)
     } else if allows_proxies and proxy_holder(log, id) is some(holder) and is_there(log, holder) {
@@ -68,7 +78,7 @@ pub fn voters(record: Record, log: [Entry], motion: MotionId) -> List<Text> {
 pub fn attendance(record: Record, log: [Entry], motion: MotionId) -> Text {
   named = voters(record, log, motion)
   by_proxy = named.count(name => name.contains("represented by"))
-  "{named.size} of {members(record).with_noun("member", "members")}"
+  "{named.size} of {members(record, log).with_noun("member", "members")}"
     + " ({named.size - by_proxy} in person, {by_proxy} by proxy)"
 }
 
@@ -82,12 +92,13 @@ pub fn outcome(record: Record, log: [Entry], motion: MotionId, tally: Tally) -> 
   }
 
   eligible = voters(record, log, motion).size
-  if eligible < quorum(record, motion) {
-    return "No quorum: {eligible} could vote, and this subject needs {quorum(record, motion)}."
+  if eligible < quorum(record, log, motion) {
+    return "No quorum: {eligible} could vote, and this subject needs {quorum(record, log, motion)}."
   }
 
   // If everyone entitled voted for it, they'd be all of the attendance and all of the votes cast.
-  takes = fewest(subject.majority, if subject.base is :roll { members(record) } else { eligible })
+  takes =
+    fewest(subject.majority, if subject.base is :roll { members(record, log) } else { eligible })
   if eligible < takes {
     return "Majority out of reach: {eligible} could vote, and approval takes {takes}."
   }
@@ -101,7 +112,7 @@ pub fn outcome(record: Record, log: [Entry], motion: MotionId, tally: Tally) -> 
   base = match subject.base {
     :attendance => eligible
     :votes_cast => tally.in_favor + tally.against
-    :roll => members(record)
+    :roll => members(record, log)
   }
 
   needed = fewest(subject.majority, base)
@@ -132,23 +143,45 @@ pub fn is_settled(record: Record, motion: MotionId) -> Bool {
   outcomes(record, motion).any(sentence => is_decision(sentence))
 }
 
+const nobody = Tally { in_favor: 0, against: 0, abstaining: 0 }
+
+// How many entries there had been when this motion came closest to a vote.
+pub fn closest(record: Record, motion: MotionId) -> Size {
+  for wanted in ["No votes", "Majority out of reach", ""] {
+    var fullest: Size? = none
+    for end in 0..=record.log.size {
+      if not outcome(record, record.log[..end], motion, nobody).starts_with(wanted) { continue }
+      if voters(record, record.log[..end], motion).size
+            >= voters(record, record.log[..fullest else 0], motion).size
+          or fullest is none {
+        fullest = end
+      }
+    }
+
+    if fullest is some(end) { return end }
+  }
+
+  panic("the last search takes any outcome")
+}
+
 // Why a motion that wasn't decided has to wait.
 pub fn reason(record: Record, motion: MotionId) -> Text {
   if outcomes(record, motion).last() is some(last) { return last }
 
-  var fullest = 0
-  for end in 1..=record.log.size {
-    if voters(record, record.log[..end], motion).size
-        > voters(record, record.log[..fullest], motion).size {
-      fullest = end
+  log = record.log[..closest(record, motion)]
+  stopped = outcome(record, log, motion, nobody)
+  if stopped.starts_with("No votes") { return "Not put to a vote." }
+  if stopped.starts_with("Improper notice") { return "Not put to a vote. {stopped}" }
+
+  var sentence = stopped.replace(": ", ": at most ")
+  for end in 0..=record.log.size {
+    if voters(record, record.log[..end], motion).size > voters(record, log, motion).size {
+      sentence = sentence.replace(" could", " of the {members(record, log)} then on the roll could")
+      break
     }
   }
 
-  nobody = Tally { in_favor: 0, against: 0, abstaining: 0 }
-  stopped = outcome(record, record.log[..fullest], motion, nobody)
-  if stopped.starts_with("No votes") { return "Not put to a vote." }
-  if stopped.starts_with("Improper notice") { return "Not put to a vote. {stopped}" }
-  "Not put to a vote. {stopped.replace(": ", ": at most ")}"
+  "Not put to a vote. {sentence}"
 }
 
 pub fn next_call(record: Record, motion: MotionId) -> Call {
