@@ -1,6 +1,7 @@
 #!/usr/bin/env python3
 """Gives the built program a very large assembly, and checks its minutes against a plain count.
-Then it calls the next meeting, and drafts that one's notice."""
+Then it calls the next meeting, and drafts that one's notice. Last, it admits as many guests as
+there were members."""
 import json
 import os
 import pty
@@ -124,3 +125,24 @@ type_into("assembly-2027-03-24-1.json", "w", "notice-2027-03-24-draft-1.txt")
 agenda = re.findall(r"Motion (\d+)\n   Call: (\w+)", open("notice-2027-03-24-draft-1.txt").read())
 short = [n for n, (_, result) in zip(MOTIONS, expected) if result == "No quorum"] + [32]
 assert agenda == [(str(n), "second" if n in short else "first") for n in undecided + NEVER_PUT]
+
+# Each guest but the last was admitted after the votes, and the last one is admitted with m.
+GUESTS = range(10_001, 20_001)
+for guest in GUESTS[:-1]:
+    move(1000, "admission", guest)
+grown = json.loads(saved)
+grown["people"] += [[n, {"name": f"Heir {n}", "is_member": False}] for n in GUESTS]
+with open("grown.json", "w") as file:
+    json.dump({**grown, "log": log}, file)
+
+signal.alarm(60)
+type_into("grown.json", "3/20000\rm\r", "admitted")
+later = subprocess.check_output([os.environ["PROGRAM"], "grown.json", "--minutes"]).decode()
+assert "Members on the roll: 20000 (10000 admitted at this meeting)" in later
+assert later.split("WHO COULD VOTE")[1] == minutes.decode().split("WHO COULD VOTE")[1]
+assert re.findall(results, later.split("MATTERS THAT MUST WAIT")[0], re.S) == expected
+assert re.split("MATTERS THAT MUST WAIT|ARRIVALS, DEPARTURES", later)[1] == waiting
+
+type_into("grown.json", "n\r2027-03-14\r2027-03-24\r", "assembly-2027-03-24-2.json")
+assert json.load(open("assembly-2027-03-24-2.json"))["people"] == [
+    [n, {**person, "is_member": True}] for n, person in grown["people"]]
