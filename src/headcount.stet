@@ -1,7 +1,7 @@
 // Follows who can vote from one movement to the next. Going through the whole roll after each one
 // would be too slow for a large assembly.
 import ./hall { Electorate, Hall, Movement, ProxyRules }
-import ./roll { Person, PersonId, Roll }
+import ./roll { Person, PersonId, Roll, member_count }
 
 pub type Headcount {
   pub readonly hall: Hall,
@@ -46,6 +46,10 @@ pub spec fn is_moved(before: Hall, after: Hall, movement: Movement) -> Bool {
 
 pub fn Headcount.apply(edit self, movement: Movement) {
   claim if succeeds { is_moved(old @hall, @hall, movement) }
+  claim if succeeds {
+    member_count(@hall.people)
+      == member_count((old @hall).people) + if movement is :admission(_) { 1 } else { 0 }
+  }
 
   @hall.apply(movement)
   if movement is :proxy(proxy) { @givers.get_or_insert(proxy.holder, Set()).add(proxy.member) }

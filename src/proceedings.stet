@@ -2,8 +2,8 @@
 part proofs/proceedings
 
 import ./entitlement {
-  are_peaks, eligible_count, holder_of, is_member_after, is_present, is_roll_after, members_after,
-  right_to_vote,
+  are_peaks, eligible_count, had_turnout, holder_of, is_member_after, is_present, is_roll_after,
+  members_after, right_to_vote,
 }
 import ./hall {
   Electorate, Hall, Movement, Refusal, electorate_obeys_proxy_rules, obeys_proxy_rules,
@@ -226,6 +226,7 @@ fn judge_vote(
   tally: Tally,
 ) -> Vote {
   claim obeys_proxy_rules(hall.rules, result.voters, person => is_member(hall.people, person))
+  claim result.turnout.members == member_count(hall.people)
 
   subject = record.subject_of(motion)
   voters = hall.electorate(subject.allows_proxies)
@@ -282,9 +283,10 @@ pub fn Proceedings.peaks(self, allows_proxies: Bool) -> List<Turnout> {
   var peak = Turnout { members: member_count(@record.people), eligible: 0 }
   for position, entry in @record.log {
     invariant is_hall_after(@record, @record.log[..position], headcount.hall)
-    invariant peak.members == members_after(@record.people, @record.log[..position])
+    invariant peak.members == member_count(headcount.hall.people)
     invariant are_peaks(@record.people, @record.log[..position], allows_proxies, earlier + [peak])
 
+    spec before = earlier + [peak]
     if entry.event is :movement(movement) {
       headcount.apply(movement) catch _ { panic("this log has been played before") }
       if movement is :admission(_) {
@@ -293,6 +295,9 @@ pub fn Proceedings.peaks(self, allows_proxies: Bool) -> List<Turnout> {
       }
     }
 
+    prove is_hall_after(@record, @record.log[..position + 1], headcount.hall)
+    proof roll_has_the_members(@record.people, @record.log[..position + 1], headcount.hall.people)
+    prove peak.members == members_after(@record.people, @record.log[..position + 1])
     proof voters_are_the_eligible(
       @record.people,
       @record.log[..position + 1],
@@ -300,6 +305,15 @@ pub fn Proceedings.peaks(self, allows_proxies: Bool) -> List<Turnout> {
       headcount.voters,
     )
     peak.eligible = max(peak.eligible, headcount.voters.size)
+    proof peaks_go_on(
+      @record.people,
+      @record.log,
+      position,
+      allows_proxies,
+      before,
+      earlier + [peak],
+      Turnout { members: peak.members, eligible: headcount.voters.size },
+    )
   }
 
   earlier + [peak]
@@ -314,6 +328,7 @@ pub fn Proceedings.foresee(self, hall: Hall, at: Minute, motion: MotionId, tally
   claim is_judged_after(@record, entries_until(@record.log, at), result)
 
   proof splits_at(@record.log, at, @record.position_for(at))
+  proof roll_has_the_members(@record.people, entries_until(@record.log, at), hall.people)
   judge_vote(@record, hall, @record.position_for(at), at, motion, tally)
 }
 

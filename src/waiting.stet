@@ -2,7 +2,8 @@
 import ./entitlement { are_peaks, eligible_count, had_turnout, members_after }
 import ./notice { Call, Notice }
 import ./proceedings { Proceedings }
-import ./record { MotionId }
+import ./record { Entry, MotionId }
+import ./roll { Roll }
 import ./subject { Subject }
 import ./verdict {
   Turnout, Verdict, can_reach_majority, empty_tally, follows_the_rules, has_due_notice, has_quorum,
@@ -63,15 +64,25 @@ fn matter(proceedings: Proceedings, peaks: Peaks, motion: MotionId) -> Matter {
 
   subject = record.subject_of(motion)
   turnouts = if subject.allows_proxies { peaks.with_proxies } else { peaks.in_person }
-
-  // An admission can raise the quorum, so the highest attendance needn't be the one that had it.
-  turnout = turnouts.max_by(peak => {
-    (closeness(obstacle(subject, call, record.notice, peak)), peak.eligible, peak.members)
-  }) else panic("the roll has had at least one size")
-
+  turnout = closest(subject, call, record.notice, turnouts)
+  proof no_moment_is_closer(
+    record.people, record.log, subject, call, record.notice, turnouts, turnout,
+  )
   is_below_highest = turnouts.any(peak => peak.eligible > turnout.eligible)
   reason = obstacle(subject, call, record.notice, turnout)
   Matter { motion, turnout, is_below_highest, reason, next_call: next_call(call, reason) }
+}
+
+// An admission can raise the quorum, so the highest attendance needn't be the one that had it.
+fn closest(subject: Subject, call: Call, notice: Notice, peaks: [Turnout]) -> Turnout {
+  claim peaks.has(result)
+  claim every peak in peaks {
+    is_no_closer(subject, call, notice, peak.members, peak.eligible, result)
+  }
+
+  peaks.max_by(
+    peak => (closeness(obstacle(subject, call, notice, peak)), peak.eligible, peak.members)
+  ) else panic("the roll has had at least one size")
 }
 
 table closeness(reason: Verdict?) -> Int {
@@ -141,6 +152,58 @@ spec fn conditions_met(
   if not has_due_notice(subject, call, notice) { return 0 }
   if not has_quorum(subject, call, members, eligible) { return 1 }
   if can_reach_majority(subject, members, eligible) { 3 } else { 2 }
+}
+
+// Only the peaks need comparing, since with the same roll, more voters never meet fewer conditions.
+proof fn no_moment_is_closer(
+  people: Roll,
+  log: [Entry],
+  subject: Subject,
+  call: Call,
+  notice: Notice,
+  peaks: [Turnout],
+  best: Turnout,
+) {
+  require are_peaks(people, log, subject.allows_proxies, peaks)
+  require every peak in peaks {
+    is_no_closer(subject, call, notice, peak.members, peak.eligible, best)
+  }
+
+  claim every end in 0..=log.size {
+    is_no_closer(
+      subject,
+      call,
+      notice,
+      members_after(people, log[..end]),
+      eligible_count(people, log[..end], subject.allows_proxies),
+      best,
+    )
+  } by {
+    fewer_are_no_closer(
+      subject,
+      call,
+      notice,
+      members_after(people, log[..end]),
+      eligible_count(people, log[..end], subject.allows_proxies),
+      peaks,
+    )
+  }
+}
+
+proof fn fewer_are_no_closer(
+  subject: Subject,
+  call: Call,
+  notice: Notice,
+  members: Int,
+  eligible: Int,
+  peaks: [Turnout],
+) {
+  claim every peak in peaks {
+    if eligible <= peak.eligible {
+      conditions_met(subject, call, notice, members, eligible)
+        <= conditions_met(subject, call, notice, members, peak.eligible)
+    }
+  }
 }
 
 // The motion was on a properly noticed first call, and lacked its quorum: when it was last put, or

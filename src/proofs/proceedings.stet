@@ -2,11 +2,7 @@
 part of proceedings
 
 // A map's values can be counted by going through any list that has each of its keys once.
-proof fn count_by_keys<V: Plain>(
-  map: Map<PersonId, V>,
-  ids: [PersonId],
-  is_counted: fn(V) -> Bool,
-) {
+proof fn count_by_keys<V: Copy>(map: Map<PersonId, V>, ids: [PersonId], is_counted: fn(V) -> Bool) {
   require ids.all_distinct(id => id), every id, _ in map { ids.has(id) }
 
   claim map.values().count(is_counted)
@@ -24,6 +20,46 @@ proof fn hall_counts_proxies_held(record: Record, log: [Entry], hall: Hall, hold
   claim hall.holders.values().count(other => other == holder) == proxies_held(record, log, holder)
 
   count_by_keys(hall.holders, record.people.keys(), other => other == holder)
+}
+
+proof fn roll_has_the_members(people: Roll, log: [Entry], after: Roll) {
+  require is_roll_after(people, log, after)
+
+  claim member_count(after) == members_after(people, log)
+
+  count_by_keys(after, people.keys(), person => person.is_member)
+}
+
+// The peaks of a log with one more entry, given the turnout after that entry.
+proof fn peaks_go_on(
+  people: Roll,
+  log: [Entry],
+  position: Int,
+  allows_proxies: Bool,
+  before: [Turnout],
+  after: [Turnout],
+  now: Turnout,
+) {
+  require 0 <= position < log.size, are_peaks(people, log[..position], allows_proxies, before)
+  require now.members == members_after(people, log[..position + 1])
+  require now.eligible == eligible_count(people, log[..position + 1], allows_proxies)
+  require every peak in after { peak == now or before.has(peak) }
+  require every peak in before { is_matched(peak, after) }, is_matched(now, after)
+
+  claim are_peaks(people, log[..position + 1], allows_proxies, after)
+
+  shorter = log[..position]
+  longer = log[..position + 1]
+  prove every end in 0..=position { longer[..end] == shorter[..end] }
+  prove longer[..position + 1] == longer
+  prove had_turnout(people, longer, allows_proxies, now)
+  prove every peak in before { had_turnout(people, longer, allows_proxies, peak) }
+}
+
+spec fn is_matched(turnout: Turnout, peaks: [Turnout]) -> Bool {
+  any peak in peaks {
+    turnout.members == peak.members and turnout.eligible <= peak.eligible
+  }
 }
 
 proof fn voters_are_the_eligible(
