@@ -2,8 +2,8 @@
 part proofs/proceedings
 
 import ./entitlement {
-  are_peaks, eligible_count, had_turnout, holder_of, is_member_after, is_present, is_roll_after,
-  members_after, right_to_vote,
+  are_peaks, eligible_count, holder_of, is_member_after, is_present, is_roll_after, members_after,
+  right_to_vote,
 }
 import ./hall {
   Electorate, Hall, Movement, Refusal, electorate_obeys_proxy_rules, obeys_proxy_rules,
@@ -297,7 +297,6 @@ pub fn Proceedings.peaks(self, allows_proxies: Bool) -> List<Turnout> {
 
     prove is_hall_after(@record, @record.log[..position + 1], headcount.hall)
     proof roll_has_the_members(@record.people, @record.log[..position + 1], headcount.hall.people)
-    prove peak.members == members_after(@record.people, @record.log[..position + 1])
     proof voters_are_the_eligible(
       @record.people,
       @record.log[..position + 1],

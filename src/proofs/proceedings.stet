@@ -47,13 +47,6 @@ proof fn peaks_go_on(
   require every peak in before { is_matched(peak, after) }, is_matched(now, after)
 
   claim are_peaks(people, log[..position + 1], allows_proxies, after)
-
-  shorter = log[..position]
-  longer = log[..position + 1]
-  prove every end in 0..=position { longer[..end] == shorter[..end] }
-  prove longer[..position + 1] == longer
-  prove had_turnout(people, longer, allows_proxies, now)
-  prove every peak in before { had_turnout(people, longer, allows_proxies, peak) }
 }
 
 spec fn is_matched(turnout: Turnout, peaks: [Turnout]) -> Bool {
