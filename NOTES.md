@@ -41,7 +41,8 @@ None.
   0. That reason is given in the list of waiting matters.
 - If the roll grew, each moment is judged by the roll of that moment. A motion that was never put is then
   judged when it came closest to a vote: with nothing in its way, or else with its quorum. Among such
-  moments it's the one with the highest attendance, and the latest of those.
+  moments it's the one with the highest attendance, and the latest of those. If more could vote later,
+  its reason says "of the N then on the roll".
 - A second call is next for a motion on first call whose reason is "No quorum". For any other, a first
   call is next. The next record is "First called for" this meeting's date if it has a second call.
 - The next meeting's notice can't be posted before this meeting's day, or after its own. A notice

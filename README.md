@@ -21,7 +21,7 @@ The keys 1 to 6 choose a page, the arrows choose a row, and the last line lists 
 |-|-|
 | 1 Notice | `e` enters the dates. The page says which subjects had the notice that they need. `n` calls the next meeting, and `w` drafts this one's notice in a new text file. |
 | 2 Rules | `e` changes the rules for proxies or for a subject, and `a` adds a subject. |
-| 3 People | `a` adds members, typed or pasted, and `g` adds guests. **Space** records an arrival or a departure, `p` a proxy and `r` its revocation. `/` finds a name. |
+| 3 People | `a` adds members, typed or pasted, and `g` adds guests. **Space** records an arrival or a departure, `p` a proxy and `r` its revocation. `m` admits a guest as a member. `/` finds a name. |
 | 4 Motions | `a` adds a motion, `v` enters its tally, and `w` lists who can vote. If it can't be decided, save an empty tally to put the reason in the minutes. |
 | 5 Log | `e` corrects a time or a tally. |
 | 6 Minutes | `w` writes the draft to a new text file in the working folder. |
@@ -40,6 +40,16 @@ A threshold is an exact fraction:
 | `1/2 plus one`, or `1/2+1` | 51 | 52 |
 | `any number`, or `any` | 1 | 1 |
 
+## Admitting a member
+
+`m` on a guest asks when the assembly admitted them. It's an entry in the log like any other, and isn't
+an arrival. From then on they count on the roll, vote, and give or hold proxies as a member. Earlier votes
+keep the roll that they had. The minutes say who was admitted, and the next meeting's record has them as
+an ordinary member.
+
+`e` is for a mistake in the roll, and so applies to the whole meeting. If someone that you admitted was a
+member all along, delete the admission on the Log page first.
+
 ## The next meeting
 
 The minutes say why each undecided motion waits, and whether a first or a second call is next. A
@@ -54,22 +64,24 @@ motions, and leaves this record open. Open the new one, and press `w` for notice
 Each motion has its own call, which sets its notice and quorum. In a record with "First called for",
 `e` on the Motions page changes it. A new motion begins on first call.
 
-Older files still open. Once one has been changed, an earlier version of the program can't read it.
+Older files still open. Once one has been changed, an earlier version of the program may not read it, and
+none reads a record that has an admission.
 
 ## What's proved
 
 **Which records are accepted.** A changed record, or one from a file, is accepted exactly when it
 could have happened: its dates and times are in order, no name is listed twice, all that it refers to
 exists, nobody arrives or leaves twice running or leaves without arriving, each proxy was allowed when
-it was given, only a proxy in force is revoked, no motion is put after it's decided, and none is on
-second call without "First called for".
+it was given, only a proxy in force is revoked, only a guest is admitted and only once, no motion is put
+after it's decided, and none is on second call without "First called for".
 src/possibility.stet has the exact terms. That check always ends, and never crashes.
 
 **For every record that's accepted:**
 
 - Every vote in the log is judged just once, and no motion is both approved and rejected. The result
   that's looked up for a motion is its last vote, which is the deciding one if there is one.
-- A vote's voters are exactly the members whom the entries before it entitle.
+- A vote's voters are exactly the members whom the entries before it entitle. Its roll is the members
+  that the meeting began with and those admitted before it, each counted once.
 - Each member counts once, and in person if they're there. A proxy counts exactly when its member is
   away, its holder is there and the subject allows proxies.
 - Every proxy that's counted obeys the record's rules on who may hold one, and how many.
@@ -84,13 +96,13 @@ src/possibility.stet has the exact terms. That check always ends, and never cras
 **The next meeting.**
 
 - A waiting motion's reason is its last vote's verdict. If it was never put, it's what would have stopped
-  a vote at the highest eligible attendance that its subject had.
+  a vote when it came closest to one, by the roll and the attendance of that moment.
 - A motion goes to a second call exactly when it was on a properly noticed first call and lacked its
-  quorum: at its last vote, or throughout the meeting if it was never put.
+  quorum: at its last vote, or throughout the meeting if it was never put. Each moment goes by its own roll.
 - The next record is made exactly when its notice is posted between the two meetings' days. It has just
   the waiting motions, in order and on those calls, the community, the members in order, the rules and
-  an empty log. It's "First called for" this meeting's date exactly when a motion is on second call.
-  It's a record that the program accepts.
+  an empty log. Someone who was admitted is in it once, as a member, in the same place. It's "First
+  called for" this meeting's date exactly when a motion is on second call. It's a record that the program accepts.
 - Writing it leaves the open record as it was. It and a drafted notice are written only by the call
   that refuses a name that's taken.
 
@@ -98,7 +110,7 @@ src/possibility.stet has the exact terms. That check always ends, and never cras
 
 - A new entry goes after all those of its minute or earlier, and before the rest. So does one whose
   time is corrected, and any other correction stays in place. Nothing else in the record changes.
-- A new entry changes no vote of its own minute or earlier.
+- A new entry, even an admission, changes no vote of its own minute or earlier.
 - If a vote is entered as it was forecast, and is accepted, it has the voters and the verdict of
   that forecast. Each screen forecasts from the attendance at the minute that it asks about.
 
@@ -120,9 +132,10 @@ The proofs begin with a record and end with its verdicts and the next record. Th
   key makes, and what a deletion or an undo leaves. The same goes for asking before a recorded vote is
   changed, which is tested by comparing the minutes before and after random corrections.
 - **The words in the minutes and on the screen.** The minutes of 400 random meetings are compared
-  with a separate count (src/recount.tests), on both calls and with each kind of majority and verdict,
-  down to the names under "Who could vote". Forecasts on the screen are compared with it too. Another
-  test checks the results and the voters of 10,000 members and 30 votes, through the built program.
+  with a separate count (src/recount.tests), on both calls, with and without admissions and with each
+  kind of majority and verdict, down to the number admitted, each motion's quorum and the names under
+  "Who could vote". Forecasts on the screen are compared with it too. Another test checks the results and
+  the voters of 10,000 members and 30 votes, and 10,000 admissions, through the built program.
 - **Calls and notices:** that a new motion is on first call, that an older file's motions take its
   meeting's call, the dates and the warnings on the next meeting's form, and the drafted notice. So are
   the new files' names, and that a failed write leaves no partial record.
