@@ -69,25 +69,29 @@ none reads a record that has an admission.
 
 ## What's proved
 
-**Which records are accepted.** A changed record, or one from a file, is accepted exactly when it
-could have happened: its dates and times are in order, no name is listed twice, all that it refers to
-exists, nobody arrives or leaves twice running or leaves without arriving, each proxy was allowed when
-it was given, only a proxy in force is revoked, only a guest is admitted and only once, no motion is put
-after it's decided, and none is on second call without "First called for".
-src/possibility.stet has the exact terms. That check always ends, and never crashes.
+**Which records are accepted.** The record is checked after each change, and when its file is opened.
+That check always ends, never crashes, and passes exactly when all of these hold:
+
+- The dates and times are in order, no name is listed twice, and all that the record refers to exists.
+- Nobody arrives while they're present, or leaves while they're away.
+- Each proxy was allowed when it was given, and only a proxy in force is revoked.
+- Only a guest is admitted, and only once.
+- No motion is put after it's decided, and none is on second call without "First called for".
+
+src/possibility.stet has the exact terms.
 
 **For every record that's accepted:**
 
-- Every vote in the log is judged just once, and no motion is both approved and rejected. The result
-  that's looked up for a motion is its last vote, which is the deciding one if there is one.
+- Every vote in the log is judged just once, and no motion is both approved and rejected. A motion's
+  result is its last vote, which is the deciding one if there is one.
 - A vote's voters are exactly the members whom the entries before it entitle. Its roll is the members
   that the meeting began with and those admitted before it, each counted once.
 - Each member counts once, and in person if they're there. A proxy counts exactly when its member is
   away, its holder is there and the subject allows proxies.
 - Every proxy that's counted obeys the record's rules on who may hold one, and how many.
-- A tally is certified exactly when the notice and the quorum of its motion's call are met, the support
-  of everyone entitled would reach its majority, and the tally is neither empty nor larger than the
-  eligible attendance. Otherwise the verdict names the first fault, in that order.
+- A tally is certified exactly when the days of notice and the quorum are right for its motion's call,
+  the votes of everyone entitled would be enough for its majority, and the tally is neither empty nor
+  larger than the eligible attendance. Otherwise the verdict names the first fault, in that order.
 - A certified motion is approved exactly when it reaches its majority and has more votes for than
   against. No fraction is rounded. A motion that had the vote of everyone entitled is never rejected.
 - The list of waiting motions has exactly those that were neither approved nor rejected, once each
@@ -96,28 +100,32 @@ src/possibility.stet has the exact terms. That check always ends, and never cras
 **The next meeting.**
 
 - A waiting motion's reason is its last vote's verdict. If it was never put, it's what would have stopped
-  a vote when it came closest to one, by the roll and the attendance of that moment.
+  a vote at the best moment of the meeting. If nothing would have, it has no reason.
 - A motion goes to a second call exactly when it was on a properly noticed first call and lacked its
   quorum: at its last vote, or throughout the meeting if it was never put. Each moment goes by its own roll.
-- The next record is made exactly when its notice is posted between the two meetings' days. It has just
-  the waiting motions, in order and on those calls, the community, the members in order, the rules and
-  an empty log. Someone who was admitted is in it once, as a member, in the same place. It's "First
-  called for" this meeting's date exactly when a motion is on second call. It's a record that the program accepts.
-- Writing it leaves the open record as it was. It and a drafted notice are written only by the call
-  that refuses a name that's taken.
+- The next meeting's dates are refused exactly when its notice would be posted before this meeting's
+  day, or after its own.
+- The next record has just the waiting motions, in order and on those calls. It's "First called for"
+  this meeting's date exactly when one of them is on second call.
+- It has the same community and rules, the members in order, no guests and an empty log. Someone who was
+  admitted is in it once, as a member, in the same place in the list. It passes the check above.
+- Writing it leaves the open record as it was. Neither it nor a drafted notice replaces an existing file.
 
 **Time.**
 
 - A new entry goes after all those of its minute or earlier, and before the rest. So does one whose
   time is corrected, and any other correction stays in place. Nothing else in the record changes.
 - A new entry, even an admission, changes no vote of its own minute or earlier.
-- If a vote is entered as it was forecast, and is accepted, it has the voters and the verdict of
-  that forecast. Each screen forecasts from the attendance at the minute that it asks about.
+- A forecast goes by the attendance at the minute that it's for. If that vote is then entered, with the
+  same time and tally, it has the voters and the verdict that were forecast.
 
-**The running form.** Every change to the record, even by an undo, is marked as needing a save. An
-attempt to save is given the current record, and clears NOT SAVED only if it reports success. The
-draft on the Minutes page is always made from the current record. Once the record has been changed,
-the check at exit passes only if it has read exactly that record back from its file.
+**Saving, and the draft.**
+
+- Every change to the record, even by an undo, is marked as needing a save.
+- A save is always of the current record, and clears NOT SAVED only if the write reported success.
+- Once the record has been changed, the check at exit passes only if it has read exactly that record
+  back from its file.
+- The draft on the Minutes page is always made from the current record.
 
 ## Where the proofs stop
 
@@ -128,21 +136,23 @@ The proofs begin with a record and end with its verdicts and the next record. Th
   apostrophe. Letters that only look alike stay different, so "Ana" with a Cyrillic "а" is a second
   member. Nor can the program tell that "M. López" is María López. Motions aren't compared at all, so
   one that's put on the agenda twice is two motions.
-- **Getting things into the record:** reading what's typed, the time from the clock, which entry each
-  key makes, and what a deletion or an undo leaves. The same goes for asking before a recorded vote is
-  changed, which is tested by comparing the minutes before and after random corrections.
+- **Getting things into the record:** reading what's typed or what's in a file, the time from the clock,
+  which entry each key makes, and what a deletion or an undo leaves. The same goes for asking before a
+  recorded vote is changed, which is tested by comparing the minutes before and after random corrections.
 - **The words in the minutes and on the screen.** The minutes of 400 random meetings are compared
   with a separate count (src/recount.tests), on both calls, with and without admissions and with each
   kind of majority and verdict, down to the number admitted, each motion's quorum and the names under
   "Who could vote". Forecasts on the screen are compared with it too. Another test checks the results and
   the voters of 10,000 members and 30 votes, and 10,000 admissions, through the built program.
 - **Calls and notices:** that a new motion is on first call, that an older file's motions take its
-  meeting's call, the dates and the warnings on the next meeting's form, and the drafted notice. So are
-  the new files' names, and that a failed write leaves no partial record.
+  meeting's call, the dates and the warnings on the next meeting's form, and the drafted notice.
+- **New files:** that the next record has the place and the dates that you typed, and that its file holds
+  it. So are the files' names, that drafted minutes replace no file, and that a failed write leaves no
+  partial record.
 - **Saving:** that a marked change is saved at once, that it reads back with the same minutes, and
   that it survives power cuts, a full disk and a second copy of the program.
 - **Quitting:** that the file is checked after `q`, Ctrl-C or a signal, that an intact one passes, where
   an unsaved record goes, and that a run that changed nothing writes nothing.
 
-Outside the check of a record, indexes and sums are checked as the program runs, where the compiler
-hasn't shown them to be safe.
+Only the check of a record is proved never to crash. Elsewhere, a sum that's too large or a row that
+doesn't exist would stop the program, and not give a wrong number.
