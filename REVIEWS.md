@@ -63,3 +63,66 @@ I saw each of these. They look deliberate, or could fairly be wanted, but could 
 6. **Gaps that README.md and NOTES.md already name.** "Ana" with a Cyrillic "а" is a second member. Two
    motions with one wording can be approved and rejected. Where the majority is of the votes for and
    against, a tally of 1 for is certified as approved with 5 entitled.
+
+## 2027-01-08, a second look at the same code
+
+I found no wrong count or verdict, no lost entry and no crash. There are two more small bugs. The three
+above are still open, since the code hasn't changed.
+
+### What I tried
+I used the built program, and looked where the first review didn't.
+
+- The computer's clock, before and after midnight, at 05:58 and 06:00, and put back during a meeting.
+- Rules that meet in the drafted notice and the minutes, the next meeting of an older second-call file,
+  and who is selected after a search, a correction or an undo.
+- Pastes of several lines into one field, numbers of up to 20 digits, and wording with no spaces.
+- 40 runs of 1,200 random clicks, wheel turns, pastes and keys, with resizing. None crashed.
+- A record in another folder, a renamed file or folder, a limit on file size, `--minutes` to a full
+  device, and files mended by hand (a byte-order mark, Latin-1, repeated ids, missing fields). Each was
+  read or saved correctly, or the program said that it wasn't.
+- `kill -9` during a run of saves, 40 times. The record always opened afterward.
+- 10,000 members with 5,000 proxies in one hand, 1,000 motions with 500 votes, and a motion of 96,000
+  characters. No key took a second.
+
+The cases use the same people, dates and rules as those above.
+
+### Bugs, worst first
+1. **The notice and the minutes say "Proxies count." where the community accepts none.**
+   - Input: on the Rules page, `e` on Proxies, and 0 for "Most per holder", as its hint says to accept no
+     proxies. Then `w` on the Notice page, and look at the minutes.
+   - Right answer: neither says that proxies count, since the program refuses every one. A member who
+     trusts the posted notice would send a proxy, and lose their vote.
+   - It did: put "Subject: Ordinary business. Proxies count." under Fence in the notice, which says nothing
+     else about proxies. The minutes and the Rules page say both "Proxies aren't accepted." and "Proxies
+     count." The counts themselves are right.
+2. **Undoing a deletion selects a different person.**
+   - Input: `t` 09:00. On the People page, `d` and `y` on Ana, Down twice to Darío, `u`, and Space.
+   - Right answer: Darío is still selected, and arrives. No other row was chosen, and he'd stay selected
+     if someone were added or corrected.
+   - It did: moved the selection to Carla, and recorded "09:00 Carla arrived."
+
+### For the owner to decide
+I saw each of these. They follow NOTES.md, or could fairly be wanted, but could hurt someone.
+
+1. **A slip at the door can cost a motion its second call.** Ana, Beto and Carla arrive at 09:00, so Fence
+   has "No quorum" and "Next: second call". At 09:05, press Space on Darío by mistake, and again to take it
+   back. It now has no reason, and "Next: first call", since it had four for part of a minute.
+2. **A meeting that hasn't been held earns a second call.** On 2027-01-08, with an empty log, `n` writes a
+   record with Fence on second call. The form gives no warning.
+3. **A holder who isn't listed can be taken for someone who is.** With Juana Pérez on the roll, type "Juan
+   Pérez" as the holder of Darío's proxy. It goes to her, and counts while she's there. The form does say
+   "To be held by Juana Pérez."
+4. **A letter of the next name can answer "Are you sure?".** After a vote, each new member brings up that
+   question. Press `a`, and type "Gil", Enter, "Reyna López" and Enter without looking up. Her "y" agrees to
+   the change to the vote, and the next question is about adding "na López", though it doesn't name her.
+5. **Someone who's added after a search is selected only if no vote has been taken.** Search for Zoe, who
+   isn't listed, add her with `a`, and press Esc and Space. Before any vote that's "Zoe arrived". After
+   one, with `y` to the question, it's "Ana left".
+6. **The minutes don't show where a vote came in its minute.** With the clock held at 09:00, four arrive,
+   Fence is approved, Elena arrives and Ana leaves. All of it reads 09:00, and the list of arrivals leaves
+   out votes. So a reader can't check why Ana could vote and Elena couldn't.
+7. **Entries that are ahead of the computer's clock don't count yet, and nothing says so.** At 10:00, revoke
+   Darío's proxy for 10:05, as by a watch that's fast. He's still "By proxy", and counts in the vote that's
+   entered next. When the clock went back an hour, the two who had just arrived were shown as Absent.
+8. **Wording with no spaces isn't wrapped in the minutes' file.** A motion in Chinese is one line of over
+   200 columns, where the others stop at 74. The screen wraps it.
