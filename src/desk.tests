@@ -30,6 +30,13 @@ pub fn Desk.on_another_day(record: Record) -> Desk {
   desk
 }
 
+// The clock is held at 09:00.
+pub fn Desk.at_nine(record: Record) -> Desk {
+  var desk = Desk(record)
+  desk.press("t9:00\r")
+  desk
+}
+
 // Returns what's on the screen after these keys.
 pub fn Desk.screen(edit self, keys: Str = "") -> Text {
   @session.send_keys(keys)

@@ -112,6 +112,14 @@ pub fn meeting_on(titles: [Str], entries: [Entry]) -> Record {
   record
 }
 
+// Nobody has come yet, and the agenda is Fence unless another is given.
+pub fn fence_meeting(titles: [Str] = ["Fence"]) -> Record {
+  var record = meeting_on(titles, [])
+  record.people[celia].name = "Carla"
+  record.people[guest].name = "Félix"
+  record
+}
+
 fn three_arrivals() -> List<Entry> { [ana, beto, celia].map(person => arrival("09:00", person)) }
 
 // Four members came, but never more than three at once, and nothing was put.

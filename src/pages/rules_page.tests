@@ -1,5 +1,7 @@
 import /src/desk { Desk, clear, down, save }
-import /src/samples { ana, guest, proxy, record_of, village_record }
+import /src/minutes
+import /src/notice_draft
+import /src/samples { ana, fence_meeting, guest, proxy, record_of, village_record }
 
 test "the community adds a subject with rules of its own" {
   var desk = Desk(village_record())
@@ -38,4 +40,26 @@ test "two numbers with a space between them aren't read as one" {
   var desk = Desk(village_record())
   keys = each("\r\r{clear}1/2 1", "\r{clear}8 15")
   expect desk.screen("2{down}e{keys}{save}").contains("isn't valid here.")
+}
+
+fn Desk.drafts(self) -> List<Text> {
+  [notice_draft.text(@app.record()), minutes.text(@app.proceedings.value)]
+}
+
+test "while no proxy is accepted none is said to count, and each subject keeps its own setting" {
+  var desk = Desk.at_nine(fence_meeting())
+  expect desk.screen("2e{clear}0{save}").count("Proxies don't count.") == 2
+  expect not desk.screen().contains("Proxies count.")
+  for draft in desk.drafts() {
+    expect draft.contains("Subject: Ordinary business. Proxies don't count.")
+    expect not draft.contains("Proxies count.")
+  }
+
+  expect minutes.text(desk.app.proceedings.value).contains("Proxies aren't accepted.")
+
+  (ordinary, land) = desk.screen("e{clear}{each("1", "")}{save}").cut_text("Land rights")
+  expect ordinary.contains("Proxies count.") and land?.contains("Proxies don't count.") == true
+  for draft in desk.drafts() {
+    expect draft.contains("Subject: Ordinary business. Proxies count.")
+  }
 }
