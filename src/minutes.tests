@@ -328,9 +328,10 @@ fn expected_motions(record: Record) -> Text {
       parts.push("Call: {record.motions[motion].call.name} call.")
     }
 
+    are_accepted = record.proxy_rules.max_per_holder is not some(0)
     parts.append([
       "Subject: {subject.name}.",
-      "Proxies {if subject.allows_proxies { "count" } else { "don't count" }}.",
+      "Proxies {if are_accepted and subject.allows_proxies { "count" } else { "don't count" }}.",
       expected_quorum(record, before_first_vote(record, motion), motion),
       "Majority: {subject.majority} of {base}.",
     ])

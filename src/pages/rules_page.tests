@@ -1,7 +1,13 @@
+import random
 import /src/desk { Desk, clear, down, save }
 import /src/minutes
 import /src/notice_draft
-import /src/samples { ana, fence_meeting, guest, proxy, record_of, village_record }
+import /src/proceedings { Proceedings }
+import /src/random_meetings { random_meeting }
+import /src/record { MotionId, Record }
+import /src/samples {
+  ana, arrival, beto, fence_meeting, guest, proxy, record_of, village_record, villagers, vote_on,
+}
 
 test "the community adds a subject with rules of its own" {
   var desk = Desk(village_record())
@@ -62,4 +68,45 @@ test "while no proxy is accepted none is said to count, and each subject keeps i
   for draft in desk.drafts() {
     expect draft.contains("Subject: Ordinary business. Proxies count.")
   }
+}
+
+// Tries it: under these rules Ana sends her proxy with Beto, who is a member and holds no other.
+fn could_a_proxy_count(record: Record, motion: MotionId) -> Bool {
+  log = [proxy("09:00", ana, beto), arrival("09:00", beto), vote_on("09:00", motion, 0, 0)]
+  trial = Proceedings(Record { ..record, people: villagers(), log }) catch _ { return false }
+  trial.votes[0].voters.has(ana)
+}
+
+// Whether each sentence on the matter says that proxies count, in order.
+fn promises(text: Str) -> List<Bool> {
+  words = text.replace("│", " ").words().list()
+  var found = List<Bool>()
+  for at in 1..words.size {
+    if words[at] == "count." { found.push(words[at - 1] == "Proxies") }
+  }
+
+  found
+}
+
+test "under any rules, proxies are said to count on a subject exactly if one could" {
+  var rng = random.new(11), seen = Set<Bool>()
+  for _ in 0..100 {
+    record = random_meeting(edit rng)
+    motions = record.motions.keys()
+    var desk = Desk(record)
+    for draft in desk.drafts() {
+      expect promises(draft) == motions.map(motion => could_a_proxy_count(record, motion))
+    }
+
+    on_the_page = promises(desk.screen("2"))
+    for row, subject in record.subjects.keys() {
+      var moved = copy record
+      moved.motions[motions[0]].subject = subject
+      expect on_the_page[row] == could_a_proxy_count(moved, motions[0])
+    }
+
+    seen.extend(on_the_page)
+  }
+
+  expect seen.size == 2
 }
