@@ -21,7 +21,10 @@ None.
    only after a properly noticed first call lacked its quorum.
 10. Calling a meeting never changes this one's record, or overwrites any file.
 11. Someone who's admitted is on the roll once, in this record and in the next meeting's.
-12. A record with no admission has the minutes that it had before there were admissions.
+12. A record with no admission has the minutes that it had before there were admissions, except
+    where those broke rule 13.
+13. The notice, the minutes and the Rules page say that proxies count on a subject only if one could
+    count there.
 
 ## Other rules
 - A file is one meeting. The next one's record is a copy, so later changes to either don't reach the
@@ -56,8 +59,8 @@ None.
   even for a later time. `e` can't make them a member from the start until that entry is deleted.
 - Apart from admissions, the roll and the rules hold for the whole meeting, so changing them judges
   earlier votes again. Any change that would alter a recorded vote is shown first, and needs `y`. That
-  includes its motion's wording and call, its subject's quorum and majority, and its voters' names. Undo
-  doesn't ask.
+  includes its motion's wording and call, its subject's quorum and majority, whether proxies are said to
+  count, and its voters' names. Undo doesn't ask.
 - A quorum is a share of all the members on the roll at that moment. Guests aren't counted.
 - The head of the minutes and "Not members" give the roll at the end of the log. A motion's quorum is
   given as at its first vote, and again at any later vote for which it's different. For one that was never
@@ -71,6 +74,8 @@ None.
   them out too, and names are shown as they were typed.
 - A file that lists a name twice is refused, even if an earlier version saved it. The message gives the
   name, which someone has to mend in the file.
+- While "Most per holder" is 0, every subject reads "Proxies don't count." Its own setting stays on its
+  form, and applies again once proxies are accepted.
 - A proxy resumes when its member leaves, unless it has been revoked.
 - A member has one proxy at a time, and its holder can't pass it on. A suspended proxy still counts
   toward its holder's limit.

@@ -30,8 +30,9 @@ pub fn proxy_rules(rules: ProxyRules) -> Text {
 
 pub fn majority(subject: Subject) -> Text { "{subject.majority} of {subject.base.title}" }
 
-pub fn proxy_use(subject: Subject) -> Str {
-  if subject.allows_proxies { "Proxies count." } else { "Proxies don't count." }
+pub fn proxy_use(rules: ProxyRules, subject: Subject) -> Str {
+  can_count = subject.allows_proxies and rules.max_per_holder != 0
+  if can_count { "Proxies count." } else { "Proxies don't count." }
 }
 
 pub fn motion_call(record: Record, motion: MotionId) -> Text {
@@ -40,7 +41,7 @@ pub fn motion_call(record: Record, motion: MotionId) -> Text {
 
 pub fn motion_subject(record: Record, motion: MotionId) -> Text {
   subject = record.subject_of(motion)
-  "Subject: {subject.name}. {proxy_use(subject)}"
+  "Subject: {subject.name}. {proxy_use(record.proxy_rules, subject)}"
 }
 
 pub fn motion_quorum(record: Record, motion: MotionId, members: Size) -> Text {

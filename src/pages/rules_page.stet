@@ -2,6 +2,7 @@
 import extra/term_ui as ui
 import /src/app { App }
 import /src/forms/rules_forms
+import /src/hall { ProxyRules }
 import /src/subject { CallRules, Subject }
 import /src/widgets { detail, muted, strong }
 import /src/wording
@@ -14,7 +15,7 @@ pub fn show(edit app: App) {
   subjects = app.record().subjects.keys()
   app.selected = ui.list("rules", subjects.size + 1, app.selected, row => {
     if row > 0 {
-      return subject_rules(app.record().subjects[subjects[row - 1]])
+      return subject_rules(app.record().subjects[subjects[row - 1]], app.record().proxy_rules)
     }
 
     ui.label("Proxies", style: strong)
@@ -38,11 +39,11 @@ pub fn show(edit app: App) {
   }
 }
 
-fn subject_rules(subject: Subject) {
+fn subject_rules(subject: Subject, proxy_rules: ProxyRules) {
   ui.text(subject.name, style: strong)
   detail("First call: {call_rules(subject.first_call)}")
   detail("Second call: {call_rules(subject.second_call)}")
-  detail("Majority: {wording.majority(subject)}. {wording.proxy_use(subject)}")
+  detail("Majority: {wording.majority(subject)}. {wording.proxy_use(proxy_rules, subject)}")
 }
 
 fn call_rules(rules: CallRules) -> Text {

@@ -7,6 +7,7 @@ import /src/random_meetings { random_meeting }
 import /src/record { MotionId, Record }
 import /src/samples {
   ana, arrival, beto, fence_meeting, guest, proxy, record_of, village_record, villagers, vote_on,
+  well,
 }
 
 test "the community adds a subject with rules of its own" {
@@ -109,4 +110,9 @@ test "under any rules, proxies are said to count on a subject exactly if one cou
   }
 
   expect seen.size == 2
+}
+
+test "accepting no proxies waits for y if it changes what the minutes say of a vote" {
+  var desk = Desk(record_of([vote_on("09:30", well, 0, 0)]))
+  expect desk.screen("2e{clear}0{save}").contains("This changes 1 recorded vote.")
 }
