@@ -3,7 +3,7 @@ import /src/minutes
 import /src/record { Record }
 import /src/roll { Person, PersonId }
 import /src/samples {
-  ana, arrival, beto, celia, dario, departure, elena, first_call, guest, local_time,
+  ana, arrival, beto, celia, dario, departure, elena, fence_meeting, first_call, guest, local_time,
   low_quorum_record, proxy, quorate_record, record_of, village_record, vote_on, well,
 }
 
@@ -219,4 +219,28 @@ test "a pasted list is split exactly where Unicode says that a line has to end" 
     desk.press("3a{paste(pasted)}\r")
     expect desk.app.record().people.size == if has_break { 2 } else { 1 }
   }
+}
+
+// All five have come, and approved the fence.
+fn after_a_vote() -> Record {
+  var record = fence_meeting()
+  for member in [ana, beto, celia, dario, elena] { record.add_entry(arrival("09:00", member)) }
+  record.add_entry(vote_on("09:00", record.motions.keys()[0], 3, 1))
+  record
+}
+
+test "a newcomer who was searched for is the one who arrives, even after a question" {
+  var desk = Desk.at_nine(after_a_vote())
+  expect desk.screen("3/Zoe\raZoe\r").contains("Are you sure?")
+  for keys in ["y", escape] { desk.press(keys) }
+  screen = desk.screen(" ")
+  expect screen.contains("09:00 Zoe arrived.") and screen.contains("Attendance: 6 of 6 members")
+  expect desk.app.hall().present.has(ana)
+}
+
+test "a new guest is selected if the search found nobody, even if it was misspelled" {
+  (search, arrived) = each(("Soe", "Zoe"), ("Car", "Carla"))
+  var desk = Desk.at_nine(fence_meeting())
+  for keys in ["3/{search}\rgZoe\r", escape] { desk.press(keys) }
+  expect desk.screen(" ").contains("09:00 {arrived} arrived.")
 }
