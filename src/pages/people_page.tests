@@ -244,3 +244,21 @@ test "a new guest is selected if the search found nobody, even if it was misspel
   for keys in ["3/{search}\rgZoe\r", escape] { desk.press(keys) }
   expect desk.screen(" ").contains("09:00 {arrived} arrived.")
 }
+
+test "adding people keeps whoever was found, or else selects the first who matches, or the first" {
+  (search, expected) = each(
+    ("\r{down}", "Beto"),
+    ("el\r{down}", "Félix"),
+    ("Zoe\r", "Zoe Paz"),
+    ("ruiz\r", "Hugo Ruiz"),
+    ("zoe ruiz\r", "Zoe Ruiz"),
+    ("Soe\r", "Abel"),
+  )
+  var desk = Desk.at_nine(each(fence_meeting(), after_a_vote()))
+  desk.press("3/{search}{each("a", "g")}{paste("Abel\nHugo Ruiz\nZoe Paz\nZoe Ruiz")}\r")
+  if desk.app.pending is not none { desk.press(each("y", "n\ry")) }
+  desk.press(escape)
+  selected = desk.selected_person()
+  expect desk.app.record().people[selected].name == expected
+  expect desk.screen().contains("Darío")
+}
