@@ -97,7 +97,9 @@ None.
 - A forgotten absence has no step of its own. If that person has a later departure, delete it, enter
   the leaving and the return, and enter it again.
 - A person, a motion or a subject can't be deleted while the log or the agenda refers to it.
-- Adding or correcting a person ends a search, as Esc does. The same person stays selected.
+- Adding or correcting a person ends a search, as Esc does. The same person stays selected. If the search
+  matched nobody, adding people selects the first of them who matches it, or else the first of them.
+  Each Enter on that form is an addition of its own, and one that's declined leaves the search alone.
 - Undo goes back 20 changes, and only within one run.
 - A file that another program has changed isn't overwritten. One that has gone is written again by the
   next change, or by the retry of a save that failed, but not by the check at exit.

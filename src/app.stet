@@ -197,15 +197,23 @@ fn App.adopt(edit self, take pending: Pending) {
     set_time_after: set_time,
   })
 
+  people_before = @record().people.size
   @set_proceedings(next)
   @status = :done(summary)
 
   // A roll is entered one name after another.
-  @form = if @form?.purpose is some(:new_people(is_member)) {
-    people_forms.open_new(is_member)
-  } else {
-    none
+  if @form.take()?.purpose is some(:new_people(is_member)) {
+    @form = people_forms.open_new(is_member)
+    @end_search_after_adding(first_new_row: people_before)
   }
+}
+
+// Newcomers are listed last, so the search's selected row is one of them only if it had found
+// nobody. It's then the first who matches.
+fn App.end_search_after_adding(edit self, first_new_row: Size) {
+  has_match = not roll.search(@record().people, @search).is_empty()
+  @end_search()
+  if not has_match { @selected = first_new_row }
 }
 
 pub fn App.undo(edit self) {
@@ -345,5 +353,4 @@ fn App.add_people(edit self, form: Form, is_member: Bool) {
   added = people_forms.apply_new(form, is_member, edit changed)
   summary = if added is [name] { "Added {name}." } else { "Added {added.size} people." }
   @propose(changed, summary, @set_time)
-  @end_search()
 }
