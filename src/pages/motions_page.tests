@@ -6,8 +6,8 @@ import /src/random_meetings { list_items, random_meeting, random_tally, wordy_me
 import /src/record { Entry, Record }
 import /src/recount
 import /src/samples {
-  ana, arrival, beto, celia, dario, date, departure, guest, low_quorum_record, minute, proxy,
-  quorate_record, record_of, vote_on, well,
+  ana, arrival, beto, celia, dario, date, departure, fence_meeting, guest, low_quorum_record,
+  minute, proxy, quorate_record, record_of, vote_on, well,
 }
 import /src/threshold { Threshold }
 import /src/verdict { Tally }
@@ -249,4 +249,10 @@ test "however long the names are, the screen lists one item for each voter" {
     items = list_items(rows.map(row => row.trim_prefix(" ")))
     expect items[1..items.size - 1] == recount.voters(record, record.log, motion)
   }
+}
+
+test "undoing a deletion keeps the motion that was chosen since" {
+  var desk = Desk.at_nine(fence_meeting(["Fence", "Well", "Road", "School"]))
+  desk.press("4dy{down}uv")
+  expect desk.app.form?.title == "Vote on Road"
 }

@@ -262,3 +262,12 @@ test "adding people keeps whoever was found, or else selects the first who match
   expect desk.app.record().people[selected].name == expected
   expect desk.screen().contains("Darío")
 }
+
+test "undoing a deletion keeps the row that was chosen since, or else selects who is restored" {
+  (keys, arrived) =
+    each(("dy{down}{down}", "Darío"), ("dy", "Ana"), ("{down.repeat(5)}dy", "Félix"))
+  var desk = Desk.at_nine(fence_meeting())
+  screen = desk.screen("3{keys}u ")
+  expect screen.contains("09:00 {arrived} arrived.")
+  expect desk.app.record().people.values() == fence_meeting().people.values()
+}
