@@ -25,6 +25,9 @@ None.
     where those broke rule 13.
 13. The notice, the minutes and the Rules page say that proxies count on a subject only if one could
     count there.
+14. A person or a motion that I chose stays selected through an undo or a question, so long as it's still
+    listed. The one exception is a deletion that I undo before choosing another row, which selects what's
+    restored.
 
 ## Other rules
 - A file is one meeting. The next one's record is a copy, so later changes to either don't reach the
@@ -100,6 +103,9 @@ None.
 - Adding or correcting a person ends a search, as Esc does. The same person stays selected. If the search
   matched nobody, adding people selects the first of them who matches it, or else the first of them.
   Each Enter on that form is an addition of its own, and one that's declined leaves the search alone.
+- Undo treats the selected subject or log entry as it does a person or a motion. It ends a search that
+  would hide the selected person. Moving the selection on any page or beginning a search is choosing
+  another row, and turning to another page isn't.
 - Undo goes back 20 changes, and only within one run.
 - A file that another program has changed isn't overwritten. One that has gone is written again by the
   next change, or by the retry of a save that failed, but not by the check at exit.

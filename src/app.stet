@@ -44,6 +44,7 @@ pub data Pending {
   summary: Text,
   warnings: List<Text>,
   set_time: Minute?,
+  removed: Item? = none,
 }
 
 type Change {
@@ -51,6 +52,8 @@ type Change {
   summary: Text,
   set_time_before: Minute?,
   set_time_after: Minute?,
+  // What undoing this removal selects. It's forgotten once the secretary chooses another row.
+  removed: Item?,
 }
 
 type Drafted { revision: Int, lines: Frozen<List<Text>> }
@@ -72,7 +75,7 @@ pub type App {
   pub readonly set_time: Minute? = none,
   pub page: Page = :notice,
   // A row of the current page's list.
-  pub selected: Size = 0,
+  pub readonly selected: Size = 0,
   pub search: Text = "",
   pub is_searching: Bool = false,
   pub is_listing_voters: Bool = false,
@@ -133,12 +136,47 @@ pub fn App.show_page(edit self, page: Page) {
   @status = :blank
 }
 
+// What each row of the current page's list is about. The rules for proxies aren't an item.
+fn App.rows(self) -> List<Item?> {
+  record = @record()
+  match @page {
+    :rules => [none] + record.subjects.map((id, _) => some(Item.subject(id)))
+    :people => roll.search(record.people, @search).map(id => :person(id))
+    :motions => record.motions.map((id, _) => :motion(id))
+    :log => List.filled_by(record.log.size, row => :entry(record.log.size - 1 - row))
+    :notice | :minutes => []
+  }
+}
+
+fn App.selected_item(self) -> Item? { try @rows().get(@selected) }
+
+// Selects this item, if it's on the current page. A search that would hide it is ended.
+fn App.select(edit self, item: Item) {
+  if item is :person(id) and @record().people.has(id) and not @rows().has(item) { @search = "" }
+  if @rows().find(item) is some(row) { @selected = row }
+}
+
+// Takes the row that the page's list reports.
+pub fn App.choose(edit self, row: Size) {
+  // When its last row has gone, a list moves up by itself.
+  if row != @selected and @selected < @rows().size { @forget_removals() }
+  @selected = row
+}
+
+fn App.forget_removals(edit self) {
+  for edit change in @history { change.removed = none }
+}
+
+pub fn App.begin_search(edit self) {
+  (@search, @is_searching, @selected) = ("", true, 0)
+  @forget_removals()
+}
+
 // Lists everyone again, with the same person selected.
 pub fn App.end_search(edit self) {
-  people = @record().people
-  found = roll.search(people, @search).get(@selected)
-  if people.keys().find_where(person => person == found) is some(row) { @selected = row }
+  found = @selected_item()
   (@search, @is_searching) = ("", false)
+  if found is some(person) { @select(person) }
 }
 
 // Replaces the record, unless the new one has a flaw. If that would change a vote that's already
@@ -171,6 +209,7 @@ pub fn App.propose_removal(edit self, item: Item) {
     summary: "Removed {name}.",
     warnings,
     set_time: @set_time,
+    removed: item,
   }
 }
 
@@ -188,13 +227,14 @@ fn App.set_proceedings(edit self, take next: Frozen<Proceedings>) {
 }
 
 fn App.adopt(edit self, take pending: Pending) {
-  Pending { next, summary, set_time, .. } = take pending
+  Pending { next, summary, set_time, removed, .. } = take pending
   if @history.size == undo_steps { @history.remove(0) }
   @history.push(Change {
     before: @proceedings,
     summary,
     set_time_before: replace(edit @set_time, set_time),
     set_time_after: set_time,
+    removed,
   })
 
   people_before = @record().people.size
@@ -211,7 +251,7 @@ fn App.adopt(edit self, take pending: Pending) {
 // Newcomers are listed last, so the search's selected row is one of them only if it had found
 // nobody. It's then the first who matches.
 fn App.end_search_after_adding(edit self, first_new_row: Size) {
-  has_match = not roll.search(@record().people, @search).is_empty()
+  has_match = @selected_item() is not none
   @end_search()
   if not has_match { @selected = first_new_row }
 }
@@ -224,7 +264,15 @@ pub fn App.undo(edit self) {
 
   // A time that the secretary has set since then stays.
   if @set_time == change.set_time_after { @set_time = change.set_time_before }
+  kept = if @selected_item() is some(item) {
+    item.after_change(@record(), change.before.record)
+  } else {
+    none
+  }
+
   @set_proceedings(change.before)
+  if kept is some(item) { @select(item) }
+  if change.removed is some(item) { @select(item) }
   @status = :done("Undone: {change.summary}")
 }
 
@@ -327,7 +375,7 @@ fn App.apply(edit self, form: Form) {
       @amend(form, (edit record) => motion_forms.apply(form, id, edit record))
 
       // A motion from the floor is usually the next one to be voted on.
-      if @record().motions.keys().find(id) is some(row) { @selected = row }
+      @select(:motion(id))
     }
     :entry(position) => @correct_entry(form, position)
     :vote(motion) => @log(motion_forms.read_vote(form, motion))

@@ -11,13 +11,13 @@ pub fn show(edit app: App) {
     return ui.text("Arrivals, departures, proxies and votes will be listed here.", style: muted)
   }
 
-  app.selected = ui.list("log", count, app.selected, row => {
+  app.choose(ui.list("log", count, app.selected, row => {
     entry = app.record().log[count - 1 - row]
     ui.text(
       wording.entry(app.record(), entry),
       style: if entry.event is :vote(_, _) { strong } else { plain },
     )
-  })
+  }))
 
   position = count - 1 - app.selected
   if ui.is_pressed(:char('e'), help: "correct") {

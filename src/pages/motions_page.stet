@@ -17,11 +17,11 @@ pub fn show(edit app: App) {
     ui.text("Press a to put a motion on the agenda.", style: muted)
   }
 
-  app.selected = ui.list("motions", motions.size, app.selected, row => {
+  app.choose(ui.list("motions", motions.size, app.selected, row => {
     motion = motions[row]
     ui.text("{row + 1}. {heading(app.record(), motion)}", style: strong)
     progress(app, hall, motion)
-  })
+  }))
 
   if motions.get(app.selected) is some(motion) {
     motion_keys(edit app, motion)

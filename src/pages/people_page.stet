@@ -22,7 +22,7 @@ pub fn show(edit app: App) {
     ui.text(advice, style: muted)
   }
 
-  app.selected = ui.table_list(
+  chosen = ui.table_list(
     "people",
     columns,
     listed.size,
@@ -34,13 +34,14 @@ pub fn show(edit app: App) {
       ui.text(text, style: style)
     },
   )
+  app.choose(chosen)
   if app.is_searching { return }
 
   if listed.get(app.selected) is some(person) { person_keys(edit app, hall, person) }
   if ui.is_pressed(:char('a'), help: "add") { app.form = people_forms.open_new(is_member: true) }
   if ui.is_pressed(:char('g'), help: "guest") { app.form = people_forms.open_new(is_member: false) }
   if ui.is_pressed(:char('/'), help: "find") {
-    (app.search, app.is_searching, app.selected) = ("", true, 0)
+    app.begin_search()
     ui.focus("search")
   }
 }
@@ -55,7 +56,7 @@ fn search_line(edit app: App) {
       app.is_searching = false
     }
 
-    if ui.has_changed("query", app.search) { app.selected = 0 }
+    if ui.has_changed("query", app.search) { app.choose(0) }
   })
 
   if ui.is_pressed(:escape, help: "all") { app.end_search() }

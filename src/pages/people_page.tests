@@ -271,3 +271,8 @@ test "undoing a deletion keeps the row that was chosen since, or else selects wh
   expect screen.contains("09:00 {arrived} arrived.")
   expect desk.app.record().people.values() == fence_meeting().people.values()
 }
+
+test "undoing a correction ends a search that only the new name matched" {
+  var desk = Desk.at_nine(fence_meeting())
+  expect desk.screen("3{down}e{clear}Mateo Darío{save}/dario\ru ").contains("09:00 Beto arrived.")
+}

@@ -13,14 +13,14 @@ pub fn show(edit app: App) {
     style: muted,
   )
   subjects = app.record().subjects.keys()
-  app.selected = ui.list("rules", subjects.size + 1, app.selected, row => {
+  app.choose(ui.list("rules", subjects.size + 1, app.selected, row => {
     if row > 0 {
       return subject_rules(app.record().subjects[subjects[row - 1]], app.record().proxy_rules)
     }
 
     ui.label("Proxies", style: strong)
     detail(wording.proxy_rules(app.record().proxy_rules))
-  })
+  }))
 
   chosen = subjects.get(app.selected - 1)
   if ui.is_pressed(:char('e'), help: "edit") {
