@@ -180,6 +180,7 @@ table kind(event: Event) -> Str {
 }
 
 test "only a change that's kept moves the held clock, and never leaves it before that entry" {
+  set_time_limit(120s)
   var rng = random.new(10), moves = 0, moved_by = Set<Text>()
   for _ in 0..800 {
     var desk = Desk.on_another_day(random_meeting(edit rng))

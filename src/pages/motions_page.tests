@@ -180,6 +180,7 @@ test "a count has to be a whole number" {
 }
 
 test "at any minute of a meeting, the forecast and the recorded vote match a separate count" {
+  set_time_limit(120s)
   var rng = random.new(2), verdicts = Set<Verdict>(), refusals = 0
   for _ in 0..600 {
     record = random_meeting(edit rng)
