@@ -1,7 +1,7 @@
-import /src/desk { Desk, clear, down, escape, paste, save }
+import /src/desk { Desk, clear, dialog_text, down, escape, paste, save }
 import /src/minutes
 import /src/record { Record }
-import /src/roll { Person, PersonId }
+import /src/roll { Person, PersonId, member_count }
 import /src/samples {
   ana, arrival, beto, celia, dario, departure, elena, fence_meeting, first_call, guest, local_time,
   low_quorum_record, proxy, quorate_record, record_of, village_record, vote_on, well,
@@ -275,4 +275,27 @@ test "undoing a deletion keeps the row that was chosen since, or else selects wh
 test "undoing a correction ends a search that only the new name matched" {
   var desk = Desk.at_nine(fence_meeting())
   expect desk.screen("3{down}e{clear}Mateo Darío{save}/dario\ru ").contains("09:00 Beto arrived.")
+}
+
+test "the form says that Enter adds the names" {
+  var desk = Desk.at_nine(fence_meeting())
+  expect dialog_text(desk.screen("3{each("a", "g")}")).contains("Enter adds the names.")
+}
+
+test "Esc asks before it drops a pasted list, which can still be added" {
+  var desk = Desk.at_nine(fence_meeting())
+  question = desk.screen("3a{paste("Gil\nHugo\nInés")}{escape}")
+  expect question.contains("Are you sure?") and question.contains("3 names haven't been added.")
+  form = desk.screen(each("n", escape))
+  expect form.contains("Gil") and form.contains("Hugo") and form.contains("Inés")
+  expect not desk.screen("\r{escape}").contains("Are you sure?") and desk.app.form is none
+  expect member_count(desk.app.record().people) == 8
+}
+
+test "y drops the name that wasn't added, and closes the form" {
+  var desk = Desk.at_nine(fence_meeting())
+  expect desk.screen("3aGil\rHugo{escape}").contains("1 name hasn't been added.")
+  screen = desk.screen("y")
+  expect desk.app.form is none and screen.contains("of 6 members")
+  expect screen.contains("Gil") and not screen.contains("Hugo")
 }
