@@ -299,3 +299,71 @@ test "y drops the name that wasn't added, and closes the form" {
   expect desk.app.form is none and screen.contains("of 6 members")
   expect screen.contains("Gil") and not screen.contains("Hugo")
 }
+
+type Keying = typed | pasted | pasted_blanks | repeated | enter(is_agreed: Bool) | leave(Reply)
+type Reply = yes | no | escaped
+
+test "each name is added, is still in the field, or was dropped by y to a question that counted it" (
+  steps: List<Keying>,
+  is_member: Bool,
+  has_voted: Bool,
+) {
+  record = if has_voted { after_a_vote() } else { fence_meeting() }
+  opening = if is_member { "a" } else { "g" }
+  var desk = Desk.at_nine(record)
+  var listed = record.people.values().map(person => person.name), in_field = List<Text>()
+  desk.press("3{opening}")
+  for number, step in steps.first_items(12) {
+    match step {
+      :typed => {
+        desk.press("Gil {number}{paste("\n")}")
+        in_field.push("Gil {number}")
+      }
+      :pasted => {
+        desk.press(paste("Hugo {number}\r\n\r\nInés {number}\u{2028}"))
+        in_field.append(["Hugo {number}", "Inés {number}"])
+      }
+      :pasted_blanks => desk.press(paste(" \u{200b}\n\t\n"))
+      :repeated => {
+        desk.press(paste("Ana\n"))
+        in_field.push("Ana")
+      }
+      :enter(is_agreed) => {
+        is_asked = desk.screen("\r").contains("Are you sure?")
+        if is_asked {
+          desk.press(if is_agreed { "y" } else { "n" })
+        }
+
+        if not in_field.has("Ana") and (is_agreed or not is_asked) {
+          listed.append(replace(edit in_field, []))
+        }
+      }
+      :leave(reply) => {
+        form = copy desk.app.form
+        screen = desk.screen(escape)
+        expect screen.contains("Are you sure?") == not in_field.is_empty()
+        if not in_field.is_empty() {
+          expect screen.contains("│ {in_field.size.with_noun("name hasn't", "names haven't")} been")
+          desk.press(["y", "n", escape][Int(reply)])
+        }
+
+        if in_field.is_empty() or reply is :yes {
+          expect desk.app.form is none
+          in_field = []
+          desk.press(opening)
+        } else {
+          expect desk.app.form == form
+        }
+      }
+    }
+
+    expect desk.app.record().people.values().map(person => person.name) == listed
+  }
+}
+
+test "Esc closes any other form at once, whatever has been typed in it" {
+  var desk = Desk.at_nine(fence_meeting())
+  keys = each("1e", "1n", "2e", "2a", "3e", "3p", "4a", "4v", "t")
+  expect not desk.screen("{keys}Zoe{escape}").contains("Are you sure?")
+  expect desk.app.form is none and desk.app.record() == fence_meeting()
+}
