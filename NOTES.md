@@ -100,6 +100,8 @@ None.
 - A forgotten absence has no step of its own. If that person has a later departure, delete it, enter
   the leaving and the return, and enter it again.
 - A person, a motion or a subject can't be deleted while the log or the agenda refers to it.
+- Esc on the form for new members or guests asks first if any name is still in its field, and says how
+  many. Each line that isn't blank counts, even a name that was refused. Other forms close at once.
 - Adding or correcting a person ends a search, as Esc does. The same person stays selected. If the search
   matched nobody, adding people selects the first of them who matches it, or else the first of them.
   Each Enter on that form is an addition of its own, and one that's declined leaves the search alone.

@@ -21,7 +21,7 @@ The keys 1 to 6 choose a page, the arrows choose a row, and the last line lists 
 |-|-|
 | 1 Notice | `e` enters the dates. The page says which subjects had the notice that they need. `n` calls the next meeting, and `w` drafts this one's notice in a new text file. |
 | 2 Rules | `e` changes the rules for proxies or for a subject, and `a` adds a subject. |
-| 3 People | `a` adds members, typed or pasted, and `g` adds guests. **Space** records an arrival or a departure, `p` a proxy and `r` its revocation. `m` admits a guest as a member. `/` finds a name. |
+| 3 People | `a` adds members and `g` adds guests: type or paste the names, and press Enter. **Space** records an arrival or a departure, `p` a proxy and `r` its revocation. `m` admits a guest as a member. `/` finds a name. |
 | 4 Motions | `a` adds a motion, `v` enters its tally, and `w` lists who can vote. If it can't be decided, save an empty tally to put the reason in the minutes. |
 | 5 Log | `e` corrects a time or a tally. |
 | 6 Minutes | `w` writes the draft to a new text file in the working folder. |

@@ -81,6 +81,8 @@ pub type App {
   pub is_listing_voters: Bool = false,
   pub form: Form? = none,
   pub readonly pending: Pending? = none,
+  // What would be lost with the form, while the secretary is being asked whether to close it.
+  pub readonly closing_warning: Text? = none,
   pub status: Status = :blank,
 }
   // A change that wasn't counted wouldn't be saved.
@@ -213,11 +215,24 @@ pub fn App.propose_removal(edit self, item: Item) {
   }
 }
 
+// Closes the form, but asks first if it has names that haven't been added.
+pub fn App.cancel(edit self) {
+  form = @form else return
+  if form.purpose is :new_people(_) { @closing_warning = people_forms.closing_warning(form) }
+  if @closing_warning is none { @form = none }
+}
+
+// What the secretary is being asked to agree to, if anything.
+pub fn App.warnings(self) -> List<Text>? {
+  if @closing_warning is some(warning) { [warning] } else { @pending?.warnings }
+}
+
 pub fn App.confirm(edit self) {
+  if @closing_warning.take() is not none { @form = none }
   if @pending.take() is some(pending) { @adopt(pending) }
 }
 
-pub fn App.decline(edit self) { @pending = none }
+pub fn App.decline(edit self) { (@pending, @closing_warning) = (none, none) }
 
 // A form that's saved as it opened isn't a change to the record.
 fn App.set_proceedings(edit self, take next: Frozen<Proceedings>) {

@@ -192,7 +192,7 @@ test "only a change that's kept moves the held clock, and never leaves it before
     if desk.app.form is not none {
       desk.press("{down.repeat(3)}{clear}9:{rng.below(15).zero_pad(2)}{save}")
       desk.press(if rng.below(2) == 0 { "y" } else { "n" })
-      desk.press(escape)
+      desk.press("{clear}{escape}")
     }
 
     log = desk.app.record().log

@@ -16,9 +16,9 @@ const dialog_width: ui.Length = :fixed(text_width + 4)
 
 // Enter doesn't confirm, since it's the key that has just submitted the form.
 pub fn confirmation(edit app: App) {
-  pending = app.pending else return
+  warnings = app.warnings() else return
   ui.dialog("confirmation", "Are you sure?", width: dialog_width, () => {
-    for warning in pending.warnings { ui.text(warning) }
+    for warning in warnings { ui.text(warning) }
     if ui.is_pressed(:char('y'), help: "go ahead") { app.confirm() }
     if ui.is_pressed(:char('n'), help: "go back") or ui.is_pressed(:escape) { app.decline() }
     ui.separator()
@@ -47,7 +47,7 @@ pub fn form_dialog(edit app: App) {
     ui.text("Enter next, then save   Ctrl-S save   Ctrl-U clear   Esc cancel", style: muted)
   })
 
-  if is_canceled { app.form = none }
+  if is_canceled { app.cancel() }
   if is_submitted and app.submit() is some(at_fault) { ui.focus(at_fault.name) }
 }
 

@@ -16,7 +16,7 @@ pub table Question | label: Str            | hint: Str {
   posted_on        | "Notice posted"       | "Year, month and day, as in 2027-03-04."
   meets_on         | "Meeting date"        | "Year, month and day, as in 2027-03-14."
   first_meeting    | "First called for"    | "On a second call, the date of the meeting that fell short. On a first call, leave it blank."
-  names            | "Name"                | "Type one name, or paste a list with a name on each line. Press Esc when everyone is entered."
+  names            | "Name"                | "Type one name, or paste a list with a name on each line. Enter adds the names. Press Esc when everyone has been added."
   person_name      | "Name"                | "As it should appear in the minutes."
   membership       | "Standing"            | "Only members vote. A guest is anyone else who attends or holds a proxy."
   time             | "Time"                | "On a 24-hour clock, as in 14:30. After midnight, write 00:15+1."
@@ -89,11 +89,15 @@ pub fn Form.text(self, question: Question) -> Text {
 // Text from a word processor can have any of Unicode's line breaks.
 fn ends_line(char: Char) -> Bool { char is '\n'..='\r' | '\u{85}' | '\u{2028}' | '\u{2029}' }
 
-// Returns the lines that aren't blank, of which there has to be one.
+// Returns the lines that aren't blank.
 pub fn Form.lines(self, question: Question) -> List<Text> {
   :lines(typed) = @answer(question) else panic("this question is answered in lines")
   rows = unicode.split_where(typed, ends_line)
-  entered = rows.map(row => names.tidy(row)).filter(row => not row.is_empty())
+  rows.map(row => names.tidy(row)).filter(row => not row.is_empty())
+}
+
+pub fn Form.required_lines(self, question: Question) -> List<Text> {
+  entered = @lines(question)
   if entered.is_empty() { fail left_blank(question) }
   entered
 }

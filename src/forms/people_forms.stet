@@ -32,13 +32,20 @@ pub fn open_new(is_member: Bool) -> Form {
 pub fn apply_new(form: Form, is_member: Bool, edit record: Record) -> List<Text> {
   var taken = Set.of(record.people.map((_, person) => names.key(person.name)))
   first_id = next_id(record.people.map((id, _) => Int(id)))
-  added = form.lines(:names)
+  added = form.required_lines(:names)
   for position, name in added {
     if not taken.add(names.key(name)) { fail name_taken(:names, name) }
     record.people[PersonId(first_id + position)] = Person { name, is_member }
   }
 
   added
+}
+
+// What to ask before the form is closed, if that would drop any names.
+pub fn closing_warning(form: Form) -> Text? {
+  count = form.lines(:names).size
+  if count == 0 { return none }
+  "{count.with_noun("name hasn't", "names haven't")} been added. Close the form anyway?"
 }
 
 pub fn open(record: Record, id: PersonId) -> Form {

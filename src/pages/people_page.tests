@@ -176,8 +176,8 @@ fn Desk.selected_person(edit self) -> PersonId {
 const errands: List<List<Text>> = [
   [escape],
   [" "],
-  ["aZoe\r", escape],
-  ["gAbel\r", escape],
+  ["aZoe\r", escape, "y"],  // The second time it's refused, so Esc asks.
+  ["gAbel\r", escape, "y"],
   ["e{clear}Yuri{save}", escape],
   ["pAn{save}", escape],
   ["t{clear}11:00\r"],
