@@ -1,5 +1,6 @@
 // Runs the view with no terminal, for tests that type as the secretary would.
 import extra/term_ui as ui
+import extra/tui { Frame }
 import ./app { App }
 import ./proceedings { Proceedings }
 import ./record { Record }
@@ -37,11 +38,20 @@ pub fn Desk.at_nine(record: Record) -> Desk {
   desk
 }
 
+fn Desk.frame(edit self) -> Frame {
+  edit app = @app
+  @session.render((edit provider) => with ui.View = edit provider { view.show(edit app) })
+}
+
 // Returns what's on the screen after these keys.
 pub fn Desk.screen(edit self, keys: Str = "") -> Text {
   @session.send_keys(keys)
-  edit app = @app
-  @session.render((edit provider) => with ui.View = edit provider { view.show(edit app) }).text()
+  @frame().text()
+}
+
+// The words that can be seen of the current tab and the selected row, on one line.
+pub fn Desk.selected_text(edit self) -> Text {
+  ui.highlighted_text(@frame()).words().list().join(" ")
 }
 
 pub fn Desk.press(edit self, keys: Str) { _ = @screen(keys) }

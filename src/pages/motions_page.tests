@@ -2,6 +2,7 @@ import random
 import /src/desk { Desk, clear, dialog_rows, dialog_text, down, escape, save }
 import /src/meeting_time { Minute }
 import /src/minutes
+import /src/notice_draft
 import /src/random_meetings { list_items, random_meeting, random_tally, wordy_meeting }
 import /src/record { Entry, Record }
 import /src/recount
@@ -256,4 +257,20 @@ test "undoing a deletion keeps the motion that was chosen since" {
   var desk = Desk.at_nine(fence_meeting(["Fence", "Well", "Road", "School"]))
   desk.press("4dy{down}uv")
   expect desk.app.form?.title == "Vote on Road"
+}
+
+test "a long motion's forecast and result are in view, and the drafts keep all of its wording" {
+  long = List.filled(200, "fence").join(" ")
+  (titles, row): (List<Str>, Int) = each(([long], 0), (["Well", long, "Road"], 1))
+  var desk = Desk.at_nine(fence_meeting(titles))
+  desk.press("3{" {down}".repeat(4)}4{down.repeat(row)}")
+  expect desk.selected_text().contains("Ready for a vote")
+  desk.press("v3\r1{save}")
+  expect desk.selected_text()
+    .contains("Approved: 3 voted for it, and it needed 3 (more than 1/2 of 4).")
+  expect desk.selected_text().contains("…")
+
+  motions = minutes.text(desk.app.proceedings.value).cut_text("MATTERS THAT MUST WAIT").0
+  expect motions.count("fence") == 200
+    and notice_draft.text(desk.app.record()).count("fence") == 200
 }
