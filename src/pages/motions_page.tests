@@ -1,17 +1,18 @@
-import random
-import /src/desk { Desk, clear, dialog_rows, dialog_text, down, escape, save }
+import random { Rng }
+import unicode
+import /src/desk { Desk, clear, dialog_rows, dialog_text, down, escape, save, up }
 import /src/meeting_time { Minute }
 import /src/minutes
 import /src/notice_draft
 import /src/random_meetings { list_items, random_meeting, random_tally, wordy_meeting }
-import /src/record { Entry, Record }
+import /src/record { Entry, MotionId, Record }
 import /src/recount
 import /src/samples {
   ana, arrival, beto, celia, dario, date, departure, fence_meeting, guest, low_quorum_record,
   minute, proxy, quorate_record, record_of, vote_on, well,
 }
 import /src/threshold { Threshold }
-import /src/verdict { Tally }
+import /src/verdict { Tally, empty_tally }
 
 test "a motion is added under the subject that's chosen, and becomes the selected one" {
   var desk = Desk(record_of([]))
@@ -273,4 +274,69 @@ test "a long motion's forecast and result are in view, and the drafts keep all o
   motions = minutes.text(desk.app.proceedings.value).cut_text("MATTERS THAT MUST WAIT").0
   expect motions.count("fence") == 200
     and notice_draft.text(desk.app.record()).count("fence") == 200
+}
+
+// It's short, about as long as the page, or far longer, and may have wide letters or no spaces.
+fn random_wording(edit rng: Rng) -> Text {
+  piece = ["fence ", "x", "围栏", "responsabilidades-comunitarias "][rng.below(4)]
+  columns = [10, rng.between(600, 1400), 5000][rng.below(3)]
+  "{piece.repeat(columns / unicode.display_width(piece))}end"
+}
+
+// Its last result if it has one, and what a vote would come to now if it's worth another try.
+fn expected_progress(record: Record, motion: MotionId) -> List<Text> {
+  last = recount.outcomes(record, motion).last_items(1).map(outcome => copy outcome)
+  if last.any(outcome => recount.is_decision(outcome) or outcome.starts_with("Improper")) {
+    return last
+  }
+
+  next = recount.outcome(record, record.log, motion, empty_tally)
+  last + [if next.starts_with("No votes") { "Ready for a vote." } else { "Must wait. {next}" }]
+}
+
+test "the selected motion's result and forecast are in view, whatever its wording or its past" {
+  set_time_limit(120s)
+  var rng = random.new(13), refusals = 0, repeats = 0
+  for _ in 0..40 {
+    var record = random_meeting(edit rng)
+    for id in record.motions.keys() { record.motions[id].title = random_wording(edit rng) }
+    record.subjects[record.subjects.keys()[0]].name = random_wording(edit rng)
+    var desk = Desk(record), row = 0
+    desk.session.resize([(80, 24), (80, 24), (56, 22), (130, 18)][rng.below(4)])
+    desk.press("4")
+    for _ in 0..10 {
+      match rng.below(6) {
+        0 => {
+          desk.press(up)
+          row = max(row - 1, 0)
+        }
+        1 | 2 => {
+          desk.press(down)
+          row = min(row + 1, 2)
+        }
+        3 => {
+          // A refusal quotes the motion, and stays on the screen.
+          desk.press("dn")
+          if desk.app.status is :refused(_) { refusals += 1 }
+        }
+        else => {
+          desk.press("v")
+          if desk.app.form is not none { desk.press("{rng.below(9)}{save}") }
+        }
+      }
+
+      motion = record.motions.keys()[row]
+      shown = desk.selected_text()
+      expect shown.starts_with("4 Motions {row + 1}.")
+      for sentence in expected_progress(desk.app.record(), motion) {
+        expect shown.contains(sentence)
+      }
+
+      expect shown.contains("…")
+        or shown.replace(" ", "").contains(record.motions[motion].title.replace(" ", ""))
+      if recount.outcomes(desk.app.record(), motion).size > 2 { repeats += 1 }
+    }
+  }
+
+  expect refusals > 10 and repeats > 10
 }
