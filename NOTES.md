@@ -95,6 +95,9 @@ None.
   many voters it leaves out.
 - If a vote has several faults, the one that's named is the first of notice, quorum, a majority out of
   reach and tally. The Motions page forecasts the first three.
+- The Motions page shortens a wording only as far as it must for the motion's result and forecast to fit.
+  "…" stands for its middle, as it does in a refusal that would take over 5 rows. The minutes, the notice
+  and the vote's form have all of it.
 - A file holds no verdicts, so an older one is judged by today's rules when it's opened.
 - A change is refused if it would make a later entry impossible.
 - A forgotten absence has no step of its own. If that person has a later departure, delete it, enter

@@ -10,7 +10,7 @@ import ./pages/rules_page
 import ./pages/motions_page
 import ./pages/log_page
 import ./pages/minutes_page
-import ./widgets { bad, caution, good, plain, strong }
+import ./widgets { abridged, bad, caution, good, plain, strong }
 
 // This runs again after every key or timer, so the state changes only inside a handler.
 pub fn show(edit app: App) {
@@ -75,6 +75,6 @@ fn status_line(status: Status) {
     // That's room for two long names, but the whole text of a motion could crowd out the page.
     :done(summary) => ui.column(height: :at_most(3), () => ui.text(summary, style: good))
     :warned(warning) => ui.column(height: :at_most(5), () => ui.text(warning, style: caution))
-    :refused(reason) => ui.text(reason, style: bad)
+    :refused(reason) => abridged(reason, bad, max_rows: 5)
   }
 }

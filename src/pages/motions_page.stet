@@ -1,13 +1,13 @@
 // The agenda, with each motion's result, or whether it could be decided now.
 import extra/term_ui as ui
-import extra/tui { Style }
+import extra/tui { Run, Style }
 import /src/app { App }
 import /src/forms/motion_forms
 import /src/hall { Hall }
 import /src/proceedings { Vote }
 import /src/record { MotionId, Record }
 import /src/verdict { Verdict, empty_tally }
-import /src/widgets { bad, caution, detail, good, list_item, muted, plain, strong }
+import /src/widgets { bad, caution, good, list_item, muted, plain, strong, titled_details }
 import /src/wording
 
 pub fn show(edit app: App) {
@@ -17,11 +17,16 @@ pub fn show(edit app: App) {
     ui.text("Press a to put a motion on the agenda.", style: muted)
   }
 
-  app.choose(ui.list("motions", motions.size, app.selected, row => {
-    motion = motions[row]
-    ui.text("{row + 1}. {heading(app.record(), motion)}", style: strong)
-    progress(app, hall, motion)
-  }))
+  var chosen = app.selected
+  ui.with_size((_, rows) => {
+    chosen = ui.list("motions", motions.size, chosen, row => {
+      motion = motions[row]
+      title = "{row + 1}. {heading(app.record(), motion)}"
+      titled_details(title, progress(app, hall, motion), rows)
+    })
+  })
+
+  app.choose(chosen)
 
   if motions.get(app.selected) is some(motion) {
     motion_keys(edit app, motion)
@@ -52,24 +57,31 @@ fn uncounted_vote(app: App, hall: Hall, motion: MotionId) -> Vote {
   app.proceedings.foresee(hall, app.shown_time(), motion, empty_tally)
 }
 
-fn progress(app: App, hall: Hall, motion: MotionId) {
+fn progress(app: App, hall: Hall, motion: MotionId) -> List<Run> {
   proved require app.proceedings.is_hall_at(app.shown_time(), hall)
 
+  var lines = List<Run>()
   if app.proceedings.last_vote(motion) is some(vote) {
-    detail(
-      "At {vote.at.label()}: {wording.tally(vote.tally)}, of {vote.turnout.eligible} entitled."
-    )
-    detail(wording.outcome(app.record(), vote), verdict_style(vote.verdict))
-    if vote.verdict.is_certified or vote.verdict is :improper_notice { return }
+    counted = "{wording.tally(vote.tally)}, of {vote.turnout.eligible} entitled"
+    lines.push(Run { text: "At {vote.at.label()}: {counted}.", style: plain })
+    lines.push(Run {
+      text: wording.outcome(app.record(), vote),
+      style: verdict_style(vote.verdict),
+    })
+
+    if vote.verdict.is_certified or vote.verdict is :improper_notice { return lines }
   }
 
   next = uncounted_vote(app, hall, motion)
-  detail("Entitled now: {wording.attendance(next.voters, next.turnout.members)}.")
+  entitled = wording.attendance(next.voters, next.turnout.members)
+  lines.push(Run { text: "Entitled now: {entitled}.", style: plain })
   if next.verdict is :no_votes {
-    detail("Ready for a vote.", good)
+    lines.push(Run { text: "Ready for a vote.", style: good })
   } else {
-    detail("Must wait. {wording.outcome(app.record(), next)}", caution)
+    lines.push(Run { text: "Must wait. {wording.outcome(app.record(), next)}", style: caution })
   }
+
+  lines
 }
 
 fn motion_keys(edit app: App, motion: MotionId) {

@@ -340,3 +340,10 @@ test "the selected motion's result and forecast are in view, whatever its wordin
 
   expect refusals > 10 and repeats > 10
 }
+
+test "a long motion still shows its subject, and why it can't be deleted" {
+  var desk = Desk.at_nine(fence_meeting(["fence ".repeat(400).trim()]))
+  screen = desk.screen("4v{save}d")
+  expect screen.contains("fence (Ordinary business)")
+  expect screen.contains("can't be removed while the log or the agenda refers to it.")
+}
