@@ -75,6 +75,7 @@ fn status_line(status: Status) {
     // That's room for two long names, but the whole text of a motion could crowd out the page.
     :done(summary) => ui.column(height: :at_most(3), () => ui.text(summary, style: good))
     :warned(warning) => ui.column(height: :at_most(5), () => ui.text(warning, style: caution))
-    :refused(reason) => abridged(reason, bad, max_rows: 5)
+    :refused(reason) =>
+      ui.with_size(height: :fit, (columns, _) => abridged(reason, bad, columns, max_rows: 5))
   }
 }

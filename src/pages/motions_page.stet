@@ -18,11 +18,11 @@ pub fn show(edit app: App) {
   }
 
   var chosen = app.selected
-  ui.with_size((_, rows) => {
+  ui.with_size((columns, rows) => {
     chosen = ui.list("motions", motions.size, chosen, row => {
       motion = motions[row]
       title = "{row + 1}. {heading(app.record(), motion)}"
-      titled_details(title, progress(app, hall, motion), rows)
+      titled_details(title, progress(app, hall, motion), columns, rows)
     })
   })
 
