@@ -1,7 +1,7 @@
 #!/usr/bin/env python3
 """Gives the built program a very large assembly, and checks its minutes against a plain count.
-Then it calls the next meeting, and drafts that one's notice. Last, it admits as many guests as
-there were members."""
+Then it calls the next meeting, and drafts that one's notice. It admits as many guests as
+there were members. Last, it tries a very long paste and a very long motion."""
 import json
 import os
 import pty
@@ -100,13 +100,13 @@ assert "Motion 31\n   Not put to a vote.\n   Next: first call." in waiting
 assert f"Motion 32\n   Not put to a vote. No quorum: at most {most_in_person} could vote" in waiting
 
 
-def type_into(record, keys, answer):
+def type_into(record, keys, answer, leave="q"):
     child, terminal = pty.fork()
     if child == 0:
         termios.tcsetwinsize(0, (24, 80))
         os.execv(os.environ["PROGRAM"], [os.environ["PROGRAM"], record])
 
-    for text, reply in [("San Miguel", keys), (answer, "q")]:
+    for text, reply in [("San Miguel", keys), (answer, leave)]:
         shown = b""
         while text.encode() not in shown:
             shown += os.read(terminal, 65536)
@@ -146,3 +146,15 @@ assert re.split("MATTERS THAT MUST WAIT|ARRIVALS, DEPARTURES", later)[1] == wait
 type_into("grown.json", "n\r2027-03-14\r2027-03-24\r", "assembly-2027-03-24-2.json")
 assert json.load(open("assembly-2027-03-24-2.json"))["people"] == [
     [n, {**person, "is_member": True}] for n, person in grown["people"]]
+
+# Esc counts a pasted list of 10,000 names, and a motion of 96,000 characters shows its forecast.
+signal.alarm(60)
+heirs = "\n".join(f"Heir {n}" for n in GUESTS)
+type_into("large.json", f"3a\x1b[200~{heirs}\x1b[201~\x1b", "10,000 names", leave="yq")
+assert open("large.json").read() == saved
+
+wordy = json.loads(saved)
+wordy["motions"][-2][1]["title"] = " ".join(["fence"] * 16_000)
+with open("wordy.json", "w") as file:
+    json.dump({**wordy, "motions": wordy["motions"][-2:], "log": log[:8000]}, file)
+type_into("wordy.json", "4", "Ready")
