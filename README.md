@@ -26,9 +26,13 @@ The keys 1 to 6 choose a page, the arrows choose a row, and the last line lists 
 | 5 Log | `e` corrects a time or a tally. |
 | 6 Minutes | `w` writes the draft to a new text file in the working folder. |
 
-`d` deletes a row, `u` undoes a change and `q` quits. Entries take their time from the computer's
-clock. To enter something late, or to copy a meeting from paper, set the time with `t`. It's then
-held there, and moves up to any entry that you make for a later time.
+`d` deletes a row, `u` undoes a change and `q` quits. Undo leaves the same row selected, except that
+undoing a deletion before you choose another row selects what's restored. The Motions page shortens a
+wording that would hide its result, and marks the gap with "…".
+
+Entries take their time from the computer's clock. To enter something late, or to copy a meeting from
+paper, set the time with `t`. It's then held there, and moves up to any entry that you make for a later
+time.
 
 **The rules in a new record are examples, and not legal advice.** Replace them with the community's.
 A threshold is an exact fraction:
@@ -144,6 +148,10 @@ The proofs begin with a record and end with its verdicts and the next record. Th
   kind of majority and verdict, down to the number admitted, each motion's quorum and the names under
   "Who could vote". Forecasts on the screen are compared with it too. Another test checks the results and
   the voters of 10,000 members and 30 votes, and 10,000 admissions, through the built program.
+- **Whether proxies are said to count.** The notice, the minutes and the Rules page are compared, under
+  random rules, with what comes of giving a proxy and holding a vote.
+- **Working the screen:** who or what stays selected through a search, a question or an undo, that Esc
+  drops no name without asking, and that the selected motion's result and forecast are in view.
 - **Calls and notices:** that a new motion is on first call, that an older file's motions take its
   meeting's call, the dates and the warnings on the next meeting's form, and the drafted notice.
 - **New files:** that the next record has the place and the dates that you typed, and that its file holds
