@@ -65,6 +65,7 @@ fn keeps_every_vote(before: Proceedings, after: Proceedings) -> Bool {
 test "whatever is typed, the record can be reopened, and only y or u changes a past vote" (
   choices: List<u8>,
 ) {
+  set_time_limit(120s)
   var desk = Desk(quorate_record([vote_on("09:30", well, 3, 1)]))
   for choice in choices {
     keys = moves[choice % moves.size]

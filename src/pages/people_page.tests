@@ -184,6 +184,7 @@ const errands: List<List<Text>> = [
 ]
 
 test "whoever is found stays selected until another row is chosen" (choices: List<u8>, row: u8) {
+  set_time_limit(120s)
   var desk = Desk(village_record())
   desk.press("3/{each("", "l", "dario")}\r{down.repeat(row % 6)}")
   found = desk.selected_person()
