@@ -87,7 +87,7 @@ None.
   days the first arrival or departure asks for the time, which is then held. A held time moves up to
   any entry that's made for a later time, or moved to one. An earlier time never moves it back, and a
   refused or declined change leaves it alone. Undoing a change puts the held time back too, unless it
-  has been set since.
+  has since been set to another minute.
 - A motion can be put again until a tally is certified. The minutes keep every attempt.
 - Two motions with one wording are separate, and can have opposite results.
 - A motion needs more votes for than against, whatever its fraction, so a tie rejects it.
@@ -111,14 +111,14 @@ None.
 - Undo treats the selected subject or log entry as it does a person or a motion. It ends a search that
   would hide the selected person. Moving the selection on any page or beginning a search is choosing
   another row, and turning to another page isn't.
-- Undo goes back 20 changes, and only within one run.
+- Undo goes back 20 steps, and only within one run. A form that's saved as it opened uses one.
 - A file that another program has changed isn't overwritten. One that has gone is written again by the
   next change, or by the retry of a save that failed, but not by the check at exit.
 - A record that this run has changed is unsaved at exit if it can't be saved, or if its file is
   missing, unreadable or not what was last saved. It then goes to unsaved-assembly-N.json in the working
   folder, never under the record's own name, or else is printed. The reason is given, and the exit code
   is 1, except that a run that a signal stopped still ends by that signal.
-- A run that changed nothing writes no record. A form that's saved as it opened isn't a change, and a
-  change that's undone still is one.
+- A run that changed nothing writes no record. For this, a form that's saved as it opened isn't a
+  change, and a change that's undone still is one.
 - A link in the working folder can't be opened if it leads out of that folder. Name the file itself.
 - The screen and the minutes are in English. Names and motions can be in any language.
