@@ -9,21 +9,16 @@ import ./record { Entry, Record }
 import ./recount
 import ./roll { Person, PersonId }
 import ./samples {
-  admission, ana, arrival, beto, celia, dario, departure, guest, meeting_on, proxy, vote_on, well,
+  admission, ana, arrival, beto, carla, dario, departure, guest, meeting_on, proxy, vote_on, well,
 }
 import ./storage
 import ./waiting
 
-const carla = celia
-const felix = guest
 const find_felix = "3/felix\r"
 const admit_felix = "{find_felix}m{clear}9:10\r"
 
 fn fence_meeting(arrivals: [PersonId], later: [Entry] = []) -> Record {
-  var record = meeting_on(["Fence"], arrivals.map(person => arrival("09:00", person)) + later)
-  record.people[carla].name = "Carla"
-  record.people[felix].name = "Félix"
-  record
+  meeting_on(["Fence"], arrivals.map(person => arrival("09:00", person)) + later)
 }
 
 fn Desk.minutes(self) -> Text { minutes.text(@app.proceedings.value) }
@@ -34,7 +29,7 @@ fn Desk.standing_of_felix(edit self) -> Text {
 }
 
 test "a guest who's admitted makes the quorum, votes and is in the minutes" {
-  var desk = Desk(fence_meeting([ana, beto, carla, felix]))
+  var desk = Desk(fence_meeting([ana, beto, carla, guest]))
   expect desk.screen("4").contains("No quorum: 3 could vote, and this subject needs 4.")
   expect desk.screen(admit_felix).contains("Attendance: 4 of 6 members")
   expect desk.standing_of_felix() == "Present"
@@ -52,7 +47,7 @@ test "a guest who's admitted makes the quorum, votes and is in the minutes" {
 }
 
 test "an admission can be corrected, deleted and brought back" {
-  var desk = Desk(fence_meeting([ana, beto, carla, felix]))
+  var desk = Desk(fence_meeting([ana, beto, carla, guest]))
   desk.press("{admit_felix}5e{clear}9:20\r")
   expect desk.minutes().contains("09:20 Félix was admitted")
     and not desk.minutes().contains("09:10")
@@ -74,7 +69,7 @@ test "someone who's admitted in their absence is absent, and can give a proxy" {
 }
 
 test "someone who's admitted can hold a proxy that only a member may" {
-  var record = fence_meeting([felix])
+  var record = fence_meeting([guest])
   record.proxy_rules.holder_must_be_member = true
   var desk = Desk(record)
   expect desk.screen("{admit_felix}/dario\rpFélix\r{clear}9:20\r")
@@ -92,7 +87,7 @@ test "m is only for a guest, and a time that's refused admits nobody" {
   expect desk.standing_of_felix() == "Guest, away" and desk.app.record() == fence_meeting([])
 
   desk.press("{admit_felix}m")
-  expect desk.app.form is none and desk.app.record().log == [admission("09:10", felix)]
+  expect desk.app.form is none and desk.app.record().log == [admission("09:10", guest)]
 }
 
 test "the next meeting has the new member, and no trace of the admission" {
@@ -112,22 +107,22 @@ test "the next meeting has the new member, and no trace of the admission" {
 }
 
 test "at an earlier time he's still a guest, and can't be admitted again" {
-  var desk = Desk(fence_meeting([felix], [admission("09:10", felix)]))
+  var desk = Desk(fence_meeting([guest], [admission("09:10", guest)]))
   expect desk.screen("t9:05\r{find_felix}m").contains("Attendance: 0 of 5 members")
   expect desk.app.form is none and desk.standing_of_felix() == "Guest, present"
 }
 
 test "a held time is offered, and moves up to the admission" {
-  var desk = Desk.on_another_day(fence_meeting([felix]))
+  var desk = Desk.on_another_day(fence_meeting([guest]))
   expect dialog_text(desk.screen("t9:05\r{find_felix}m")).contains("Time 09:05")
   expect desk.screen("{clear}9:10\r").contains("Clock held at 09:10")
 }
 
 test "an admission after a vote leaves it alone, and one before it waits for y" {
-  var desk = Desk(fence_meeting([ana, beto, carla, felix], [vote_on("09:30", well, 4, 0)]))
+  var desk = Desk(fence_meeting([ana, beto, carla, guest], [vote_on("09:30", well, 4, 0)]))
   before = copy desk.app.proceedings.votes
   desk.press("{find_felix}m{clear}{each("9:30", "9:40")}\r")
-  expect desk.app.record().admitted_at(felix) is not none and desk.app.proceedings.votes == before
+  expect desk.app.record().admitted_at(guest) is not none and desk.app.proceedings.votes == before
 
   question = desk.screen("5e{clear}9:10\r")
   expect question.contains("Before: 09:30 Fence: No quorum (3 of 5 entitled)")
@@ -136,7 +131,7 @@ test "an admission after a vote leaves it alone, and one before it waits for y" 
 }
 
 test "an admission can't be deleted or moved while a proxy depends on it" {
-  record = fence_meeting([], [admission("09:10", felix), proxy("09:20", felix, dario)])
+  record = fence_meeting([], [admission("09:10", guest), proxy("09:20", guest, dario)])
   var desk = Desk(record)
   expect desk.screen("5{down}{each("d", "e{clear}9:30\r")}")
     .contains("At 09:20, Félix isn't a member")
@@ -144,7 +139,7 @@ test "an admission can't be deleted or moved while a proxy depends on it" {
 }
 
 test "e corrects a new member's name, and can't make him a member twice" {
-  var desk = Desk(fence_meeting([], [admission("09:10", felix)]))
+  var desk = Desk(fence_meeting([], [admission("09:10", guest)]))
   expect desk.screen("{find_felix}e").contains("Guest until admitted at 09:10")
   desk.press(" Paz{save}")
   expect desk.minutes().contains("09:10 Félix Paz was admitted as a member")

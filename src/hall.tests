@@ -1,4 +1,4 @@
-import ./samples { ana, beto, celia, guest, villagers }
+import ./samples { ana, beto, carla, guest, villagers }
 
 const one_each = ProxyRules { max_per_holder: 1, holder_must_be_member: false }
 
@@ -29,13 +29,13 @@ test "a proxy doesn't count on a subject that allows none" {
 }
 
 test "a proxy can't be passed on, and two absent members can't represent each other" {
-  chain = after([gives(ana, beto), gives(beto, celia), :arrival(celia)])
-  expect chain.electorate(true).keys() == [beto, celia]
+  chain = after([gives(ana, beto), gives(beto, carla), :arrival(carla)])
+  expect chain.electorate(true).keys() == [beto, carla]
   expect after([gives(ana, beto), gives(beto, ana)]).electorate(true).is_empty()
 }
 
 test "the community's limit on proxies includes those that are suspended" {
-  movements = [gives(ana, beto), :arrival(ana), gives(celia, beto)]
+  movements = [gives(ana, beto), :arrival(ana), gives(carla, beto)]
   expect after(movements) fails Refusal { reason: :holds_too_many, .. }
   expect after(movements, ProxyRules { ..one_each, max_per_holder: none }).holders.size == 2
   expect after([gives(ana, beto)], ProxyRules { ..one_each, max_per_holder: 0 }) fails Refusal {
@@ -55,7 +55,7 @@ test "what can't have happened is refused" {
   expect after([:departure(ana)]) fails Refusal { reason: :not_present, .. }
   expect after([gives(guest, ana)]) fails Refusal { reason: :has_no_vote, .. }
   expect after([gives(ana, ana)]) fails Refusal { reason: :own_proxy, .. }
-  expect after([gives(ana, beto), gives(ana, celia)]) fails Refusal { reason: :second_proxy, .. }
+  expect after([gives(ana, beto), gives(ana, carla)]) fails Refusal { reason: :second_proxy, .. }
   expect after([:revocation(ana)]) fails Refusal { reason: :no_proxy, .. }
 }
 

@@ -8,12 +8,12 @@ import ./subject { Base }
 import ./threshold { Threshold }
 import ./verdict { Tally, Verdict }
 import ./samples {
-  admission, ana, arrival, beto, celia, dario, departure, first_call, guest, parcels, proxy,
+  admission, ana, arrival, beto, carla, dario, departure, first_call, guest, parcels, proxy,
   quorate_record, record_of, vote_on, well,
 }
 
 fn minutes_after(later: [Entry]) -> Text {
-  opening = [ana, beto, celia, guest].map(person => arrival("10:00", person))
+  opening = [ana, beto, carla, guest].map(person => arrival("10:00", person))
   text(Proceedings(record_of(opening + [proxy("09:30", dario, guest)] + later)))
 }
 
@@ -67,14 +67,14 @@ test "the minutes of a meeting with a recount and a matter left over" {
     ARRIVALS, DEPARTURES AND PROXIES
     --------------------------------
 
-    09:30 Darío gave a proxy to Gil
+    09:30 Darío gave a proxy to Félix
     10:00 Ana arrived
     10:00 Beto arrived
-    10:00 Celia arrived
-    10:00 Gil arrived
-    10:40 Gil left
+    10:00 Carla arrived
+    10:00 Félix arrived
+    10:40 Félix left
 
-    Not members: Gil
+    Not members: Félix
 
     WHO COULD VOTE
     --------------
@@ -82,14 +82,14 @@ test "the minutes of a meeting with a recount and a matter left over" {
     1. Repair the well, at 10:30
        Ana
        Beto
-       Celia
-       Darío, represented by Gil
+       Carla
+       Darío, represented by Félix
 
     1. Repair the well, at 10:35
        Ana
        Beto
-       Celia
-       Darío, represented by Gil
+       Carla
+       Darío, represented by Félix
 
     SIGNATURES
     ----------
@@ -159,7 +159,7 @@ test "the minutes say who was admitted, and don't list them as a guest" {
   minutes = text(Proceedings(record))
   expect minutes.contains("\nMembers on the roll: 5 (1 admitted at this meeting)\n")
   expect section(minutes, "AND PROXIES", "WHO COULD")
-    == "09:10 Gil was admitted as a member Not members: Beto"
+    == "09:10 Félix was admitted as a member Not members: Beto"
 
   record.add_entry(admission("09:20", beto))
   expect text(Proceedings(record)).contains("Members on the roll: 6 (2 admitted at this meeting)")
@@ -218,11 +218,11 @@ test "a first call is next if the majority was out of reach" {
   expect waiting_in(record).starts_with("1. Fence Majority out of reach: {reason}")
 }
 
-// Ana, Beto, Celia and Darío are the quorum until four absent heirs are admitted. By the time that
+// Ana, Beto, Carla and Darío are the quorum until four absent heirs are admitted. By the time that
 // Elena comes, it takes six.
 fn outgrown_meeting() -> Record {
   var record =
-    samples.meeting_on(["Fence"], [ana, beto, celia, dario].map(id => arrival("09:00", id)))
+    samples.meeting_on(["Fence"], [ana, beto, carla, dario].map(id => arrival("09:00", id)))
   for number in 7..=10 {
     record.people[PersonId(number)] = Person { name: "Heir {number}", is_member: false }
     record.add_entry(admission("09:10", PersonId(number)))
@@ -272,7 +272,7 @@ test "a motion's quorum is the one that it was judged by, and is given again if 
 
 test "a guest who left before their admission never made the quorum" {
   record = record_of(
-    [ana, beto, celia, guest].map(id => arrival("09:00", id))
+    [ana, beto, carla, guest].map(id => arrival("09:00", id))
       + [departure("09:05", guest), admission("09:10", guest)]
   )
   expect waiting_in(record).contains("No quorum: at most 3 could vote, and this subject needs 4.")

@@ -4,7 +4,7 @@ import ./minutes
 import ./random_meetings { random_meeting }
 import ./recount
 import ./roll { Person }
-import ./samples { admission, ana, arrival, beto, celia, date }
+import ./samples { admission, ana, arrival, beto, carla, date }
 
 fn next_after(record: Record, meets_on: Str) -> Record {
   call(Proceedings(record), "The school", date("2027-03-14"), date(meets_on))
@@ -18,7 +18,7 @@ test "the next meeting has the members and the waiting motions, and nothing that
   held = samples.busy_meeting()
   next = next_after(held, "2027-03-22")
   expect calls(next) == ["C: first", "D: second", "E: first"]
-  expect next.people.map((_, person) => person.name) == ["Ana", "Beto", "Celia", "Darío", "Elena"]
+  expect next.people.map((_, person) => person.name) == ["Ana", "Beto", "Carla", "Darío", "Elena"]
   expect next.log.is_empty()
   expect next.notice == Notice {
     community: "Ejido El Sabino",
@@ -39,7 +39,7 @@ test "someone who was admitted is an ordinary member of the next meeting, in the
 test "a motion that lacks its quorum on second call goes back to a first" {
   var second = next_after(samples.parcel_meeting(), "2027-03-28")
   expect calls(second) == ["Parcel: second"]
-  for person in [ana, beto, celia] { second.add_entry(arrival("09:00", person)) }
+  for person in [ana, beto, carla] { second.add_entry(arrival("09:00", person)) }
   expect minutes.text(Proceedings(second)).contains("No quorum: at most 3 could vote")
 
   third = call(Proceedings(second), "", date("2027-03-28"), date("2027-04-28"))

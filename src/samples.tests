@@ -23,7 +23,7 @@ pub fn first_call() -> Notice {
 
 pub const ana = PersonId(1)
 pub const beto = PersonId(2)
-pub const celia = PersonId(3)
+pub const carla = PersonId(3)
 pub const dario = PersonId(4)
 pub const elena = PersonId(5)
 pub const guest = PersonId(6)
@@ -33,10 +33,10 @@ pub fn villagers() -> Roll {
   Map.of_pairs([
     (ana, Person { name: "Ana", is_member: true }),
     (beto, Person { name: "Beto", is_member: true }),
-    (celia, Person { name: "Celia", is_member: true }),
+    (carla, Person { name: "Carla", is_member: true }),
     (dario, Person { name: "Darío", is_member: true }),
     (elena, Person { name: "Elena", is_member: true }),
-    (guest, Person { name: "Gil", is_member: false }),
+    (guest, Person { name: "Félix", is_member: false }),
   ])
 }
 
@@ -89,7 +89,7 @@ pub fn record_of(entries: [Entry]) -> Record {
 
 // Since nine o'clock, three members and Darío's proxy have made the quorum for the well.
 pub fn quorate_record(later: [Entry]) -> Record {
-  opening = [ana, beto, celia, guest].map(person => arrival("09:00", person))
+  opening = [ana, beto, carla, guest].map(person => arrival("09:00", person))
   record_of(opening + [proxy("09:00", dario, guest)] + later)
 }
 
@@ -113,20 +113,15 @@ pub fn meeting_on(titles: [Str], entries: [Entry]) -> Record {
 }
 
 // Nobody has come yet, and the agenda is Fence unless another is given.
-pub fn fence_meeting(titles: [Str] = ["Fence"]) -> Record {
-  var record = meeting_on(titles, [])
-  record.people[celia].name = "Carla"
-  record.people[guest].name = "Félix"
-  record
-}
+pub fn fence_meeting(titles: [Str] = ["Fence"]) -> Record { meeting_on(titles, []) }
 
-fn three_arrivals() -> List<Entry> { [ana, beto, celia].map(person => arrival("09:00", person)) }
+fn three_arrivals() -> List<Entry> { [ana, beto, carla].map(person => arrival("09:00", person)) }
 
 // Four members came, but never more than three at once, and nothing was put.
 pub fn short_meeting() -> Record {
   meeting_on(
     ["Fence", "Parcel"],
-    three_arrivals() + [departure("09:30", celia), arrival("09:40", dario)],
+    three_arrivals() + [departure("09:30", carla), arrival("09:40", dario)],
   )
 }
 
@@ -155,7 +150,7 @@ pub fn parcel_meeting() -> Record {
 
 // Everyone came and went, and nothing was put.
 pub fn idle_meeting() -> Record {
-  members = [ana, beto, celia, dario, elena]
+  members = [ana, beto, carla, dario, elena]
   meeting_on(
     ["Fence", "Parcel"],
     members.map(id => arrival("09:00", id)) + members.map(id => departure("12:00", id)),

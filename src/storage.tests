@@ -81,7 +81,7 @@ test "a file that was edited into something impossible is refused" {
 }
 
 test "a file that lists someone twice is refused, and the message says who" {
-  (other, spelling) = (each("Elena", "Gil"), each("Darío", "DARIO", "Darío\u{200b}"))
+  (other, spelling) = (each("Elena", "Félix"), each("Darío", "DARIO", "Darío\u{200b}"))
   io.save("a.json", encode(busy_record()).replace(other, spelling))
   expect open("a.json") fails Problem {
     message: "that record can't be right. {spelling} is listed twice.",

@@ -42,7 +42,7 @@ const moves: List<Text> = [
   "3aZoe\r",
   "3pAna{save}",
   "3r\r",
-  "3/gil\rm\r",
+  "3/felix\rm\r",
   "3{down} ",
   "4aFence{save}",
   "4v2\r1{save}",
@@ -81,7 +81,7 @@ test "whatever is typed, the record can be reopened, and only y or u changes a p
 test "every page and dialog can be drawn at any size" (columns: u8, rows: u8) {
   var desk = Desk(quorate_record([vote_on("09:30", well, 3, 2)]))
   desk.session.resize((Int(columns), Int(rows)))
-  for keys in ["1e", "1n", "2a", "3p", "3/gil\rm", "3/", "4v", "4w", "5d", "6"] {
+  for keys in ["1e", "1n", "2a", "3p", "3/felix\rm", "3/", "4v", "4w", "5d", "6"] {
     desk.press(keys)
     desk.press(escape)
   }

@@ -55,7 +55,7 @@ test "rewording a decided motion, renaming its voter or changing its majority wa
 test "the question shows a tally or a voter that changes, when the result doesn't" {
   (keys, before, after) = each(
     ("5{down}e{clear}4\r{clear}", "3 for, 1 against", "4 for, 0 against"),
-    ("3/gil\re{clear}Zoe", "Darío, represented by Gil", "Darío, represented by Zoe"),
+    ("3/felix\re{clear}Zoe", "Darío, represented by Félix", "Darío, represented by Zoe"),
   )
   var desk = Desk(decided_record())
   question = desk.screen("{keys}{save}").cut_text("Before:").1 else panic("it asks")

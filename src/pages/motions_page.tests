@@ -8,7 +8,7 @@ import /src/random_meetings { list_items, random_meeting, random_tally, wordy_me
 import /src/record { Entry, MotionId, Record }
 import /src/recount
 import /src/samples {
-  ana, arrival, beto, celia, dario, date, departure, fence_meeting, guest, low_quorum_record,
+  ana, arrival, beto, carla, dario, date, departure, fence_meeting, guest, low_quorum_record,
   minute, proxy, quorate_record, record_of, vote_on, well,
 }
 import /src/threshold { Threshold }
@@ -83,7 +83,7 @@ test "a tally that's too large is flagged as it's typed, and a recount decides t
 test "a vote that's entered late is judged by who was there at its time" {
   var desk = Desk(quorate_record([departure("09:45", guest)]))
   expect desk.screen("4v3\r1\r\r{clear}9:44\r").contains("Approved")
-  expect desk.screen("w").contains("Darío, represented by Gil")
+  expect desk.screen("w").contains("Darío, represented by Félix")
   expect not desk.screen(escape).contains("Darío")
 }
 
@@ -107,7 +107,7 @@ test "a held clock moves up to a vote whose time is corrected" {
 
 // The well needs two thirds of the whole roll of five, and three members came at nine.
 fn thin_meeting(later: [Entry]) -> Record {
-  var record = low_quorum_record([ana, beto, celia].map(person => arrival("09:00", person)) + later)
+  var record = low_quorum_record([ana, beto, carla].map(person => arrival("09:00", person)) + later)
   edit subject = record.subjects[record.motions[well].subject]
   subject.majority = Threshold { comparison: :at_least, numerator: 2, denominator: 3 }
   subject.base = :roll
@@ -138,7 +138,7 @@ test "a motion whose majority was out of reach is decided once enough have come"
 }
 
 test "the notice and the quorum are named before a majority that's out of reach" {
-  var two_present = Desk.on_another_day(thin_meeting([departure("09:30", celia)]))
+  var two_present = Desk.on_another_day(thin_meeting([departure("09:30", carla)]))
   two_present.press("4v2{save}")
   expect two_present.app.proceedings.votes[0].verdict == :no_quorum
 

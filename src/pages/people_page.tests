@@ -3,7 +3,7 @@ import /src/minutes
 import /src/record { Record }
 import /src/roll { Person, PersonId, member_count }
 import /src/samples {
-  ana, arrival, beto, celia, dario, departure, elena, fence_meeting, first_call, guest, local_time,
+  ana, arrival, beto, carla, dario, departure, elena, fence_meeting, first_call, guest, local_time,
   low_quorum_record, proxy, quorate_record, record_of, village_record, vote_on, well,
 }
 
@@ -69,7 +69,7 @@ test "a search ignores accents and case, and the keys act on what it found" {
   expect desk.app.form?.purpose == :person(dario)
   desk.press(escape)
   expect desk.screen(escape).contains("Beto")
-  desk.press("/el{down}\re")
+  desk.press("/l{down}\re")
   expect desk.app.form?.purpose == :person(elena)
 }
 
@@ -89,21 +89,21 @@ test "Space records an arrival and then a departure, at the time on the clock" {
 
 test "a member who arrives takes the place of their proxy" {
   var desk = Desk(record_of([arrival("09:00", guest)]))
-  expect desk.screen("3pgi").contains("To be held by Gil.")
+  expect desk.screen("3pfe").contains("To be held by Félix.")
   expect desk.screen("\r\r").contains("1 of 5 members (0 in person, 1 by proxy)")
   screen = desk.screen(" ")
   expect screen.contains("1 of 5 members (1 in person, 0 by proxy)")
   expect screen.contains("Present, proxy suspended")
-  expect desk.screen(" ").contains("By proxy: Gil")
+  expect desk.screen(" ").contains("By proxy: Félix")
   expect desk.screen("r\r").contains("0 of 5 members")
 }
 
 test "a proxy is refused if its holder is unclear or the rules forbid it" {
   (holder, reason) = each(
-    ("el", "2 names match, such as Celia; Elena."),
+    ("el", "2 names match, such as Elena; Félix."),
     ("Zoe", "Nobody has that name."),
     ("ana", "Ana can't hold their own proxy."),
-    ("Gil", "Gil would hold more proxies than the rules allow."),
+    ("Félix", "Félix would hold more proxies than the rules allow."),
   )
   var desk = Desk(record_of([proxy("09:00", beto, guest)]))
   expect desk.screen("3p{holder}{save}").contains(reason)
@@ -127,9 +127,9 @@ test "the time of an entry that's declined isn't held" {
 }
 
 test "a held time moves up to a revocation, so that proxy doesn't count in the next vote" {
-  opening = [arrival("09:00", ana), arrival("09:00", beto), proxy("09:00", celia, ana)]
+  opening = [arrival("09:00", ana), arrival("09:00", beto), proxy("09:00", carla, ana)]
   var desk = Desk.on_another_day(low_quorum_record(opening))
-  screen = desk.screen("t9:00\r3/celia\rr{clear}10:00\r")
+  screen = desk.screen("t9:00\r3/carla\rr{clear}10:00\r")
   expect screen.contains("Clock held at 10:00") and screen.contains("Attendance: 2 of 5")
   expect desk.screen("4v").contains("Entitled at 10:00: 2 of 5")
   desk.press("3{save}")
@@ -141,7 +141,7 @@ test "a held time moves up to a revocation, so that proxy doesn't count in the n
 test "a held time moves up to a later proxy or a corrected departure, and never back" {
   var desk = Desk.on_another_day(record_of([arrival("08:00", elena), departure("09:00", elena)]))
   expect desk.screen("t9:00\r3pBeto\r{clear}8:30\r").contains("Clock held at 09:00")
-  expect desk.screen("{down}pGil\r{clear}9:20\r").contains("Clock held at 09:20")
+  expect desk.screen("{down}pFélix\r{clear}9:20\r").contains("Clock held at 09:20")
   expect desk.screen("5{down}e{clear}9:45\r").contains("Clock held at 09:45")
   expect desk.app.record().log[1..]
     == [proxy("08:30", ana, beto), proxy("09:20", beto, guest), departure("09:45", elena)]
@@ -225,7 +225,7 @@ test "a pasted list is split exactly where Unicode says that a line has to end" 
 // All five have come, and approved the fence.
 fn after_a_vote() -> Record {
   var record = fence_meeting()
-  for member in [ana, beto, celia, dario, elena] { record.add_entry(arrival("09:00", member)) }
+  for member in [ana, beto, carla, dario, elena] { record.add_entry(arrival("09:00", member)) }
   record.add_entry(vote_on("09:00", record.motions.keys()[0], 3, 1))
   record
 }

@@ -39,7 +39,7 @@ test "proxies can be unlimited or forbidden" {
 
 test "a rule is refused if a proxy in the log would break it" {
   var desk = Desk(record_of([proxy("09:00", ana, guest)]))
-  expect desk.screen("2e\r \r").contains("At 09:00, Gil isn't a member")
+  expect desk.screen("2e\r \r").contains("At 09:00, Félix isn't a member")
   expect not desk.app.record().proxy_rules.holder_must_be_member
 }
 
