@@ -1,7 +1,7 @@
 // Admitting a guest, from the keys that the secretary types to the minutes and the next record.
 import json
 import random
-import ./desk { Desk, clear, dialog_text, down, escape, save }
+import ./desk { Desk, clear, dialog_text, down, escape, save, up }
 import ./minutes
 import ./proceedings { Proceedings }
 import ./random_meetings { random_meeting }
@@ -9,7 +9,8 @@ import ./record { Entry, Record }
 import ./recount
 import ./roll { Person, PersonId }
 import ./samples {
-  admission, ana, arrival, beto, carla, dario, departure, guest, meeting_on, proxy, vote_on, well,
+  admission, ana, arrivals, beto, carla, dario, departure, fence, fence_meeting, guest, proxy,
+  vote_on,
 }
 import ./storage
 import ./waiting
@@ -17,19 +18,13 @@ import ./waiting
 const find_felix = "3/felix\r"
 const admit_felix = "{find_felix}m{clear}9:10\r"
 
-fn fence_meeting(arrivals: [PersonId], later: [Entry] = []) -> Record {
-  meeting_on(["Fence"], arrivals.map(person => arrival("09:00", person)) + later)
-}
-
-fn Desk.minutes(self) -> Text { minutes.text(@app.proceedings.value) }
-
 fn Desk.standing_of_felix(edit self) -> Text {
   row = @screen("3").lines().first_where(line => line.contains("Félix")) else panic("he's listed")
   row.replace("│", "").cut_text("Félix").1?.trim() else panic("that's his row")
 }
 
 test "a guest who's admitted makes the quorum, votes and is in the minutes" {
-  var desk = Desk(fence_meeting([ana, beto, carla, guest]))
+  var desk = Desk(fence_meeting(arrivals([ana, beto, carla, guest])))
   expect desk.screen("4").contains("No quorum: 3 could vote, and this subject needs 4.")
   expect desk.screen(admit_felix).contains("Attendance: 4 of 6 members")
   expect desk.standing_of_felix() == "Present"
@@ -47,7 +42,7 @@ test "a guest who's admitted makes the quorum, votes and is in the minutes" {
 }
 
 test "an admission can be corrected, deleted and brought back" {
-  var desk = Desk(fence_meeting([ana, beto, carla, guest]))
+  var desk = Desk(fence_meeting(arrivals([ana, beto, carla, guest])))
   desk.press("{admit_felix}5e{clear}9:20\r")
   expect desk.minutes().contains("09:20 Félix was admitted")
     and not desk.minutes().contains("09:10")
@@ -61,7 +56,7 @@ test "an admission can be corrected, deleted and brought back" {
 }
 
 test "someone who's admitted in their absence is absent, and can give a proxy" {
-  var desk = Desk(fence_meeting([ana, beto, carla]))
+  var desk = Desk(fence_meeting(arrivals([ana, beto, carla])))
   expect desk.screen(admit_felix).contains("Attendance: 3 of 6 members")
   expect desk.standing_of_felix() == "Absent"
   expect desk.screen("{find_felix}pAna\r{clear}9:20\r")
@@ -69,7 +64,7 @@ test "someone who's admitted in their absence is absent, and can give a proxy" {
 }
 
 test "someone who's admitted can hold a proxy that only a member may" {
-  var record = fence_meeting([guest])
+  var record = fence_meeting(arrivals([guest]))
   record.proxy_rules.holder_must_be_member = true
   var desk = Desk(record)
   expect desk.screen("{admit_felix}/dario\rpFélix\r{clear}9:20\r")
@@ -77,21 +72,21 @@ test "someone who's admitted can hold a proxy that only a member may" {
 }
 
 test "m is only for a guest, and a time that's refused admits nobody" {
-  var desk = Desk(fence_meeting([]))
+  var desk = Desk(fence_meeting())
   expect not desk.screen("3m").contains("m admit") and desk.app.form is none
   expect desk.screen(down.repeat(5)).contains("\nspace in/out  m admit  e edit")
 
   expect dialog_text(desk.screen("m")).contains("Time 10:00")
   expect desk.screen("{clear}25:99\r").contains(`"25:99" isn't valid here.`)
   desk.press(escape)
-  expect desk.standing_of_felix() == "Guest, away" and desk.app.record() == fence_meeting([])
+  expect desk.standing_of_felix() == "Guest, away" and desk.app.record() == fence_meeting()
 
   desk.press("{admit_felix}m")
   expect desk.app.form is none and desk.app.record().log == [admission("09:10", guest)]
 }
 
 test "the next meeting has the new member, and no trace of the admission" {
-  var record = fence_meeting([])
+  var record = fence_meeting()
   record.people[PersonId(7)] = Person { name: "Gloria", is_member: false }
   var desk = Desk(record)
   desk.press("{admit_felix}1n\r2027-03-14\r2027-03-24\r")
@@ -107,19 +102,20 @@ test "the next meeting has the new member, and no trace of the admission" {
 }
 
 test "at an earlier time he's still a guest, and can't be admitted again" {
-  var desk = Desk(fence_meeting([guest], [admission("09:10", guest)]))
+  var desk = Desk(fence_meeting(arrivals([guest]) + [admission("09:10", guest)]))
   expect desk.screen("t9:05\r{find_felix}m").contains("Attendance: 0 of 5 members")
   expect desk.app.form is none and desk.standing_of_felix() == "Guest, present"
 }
 
 test "a held time is offered, and moves up to the admission" {
-  var desk = Desk.on_another_day(fence_meeting([guest]))
+  var desk = Desk.on_another_day(fence_meeting(arrivals([guest])))
   expect dialog_text(desk.screen("t9:05\r{find_felix}m")).contains("Time 09:05")
   expect desk.screen("{clear}9:10\r").contains("Clock held at 09:10")
 }
 
 test "an admission after a vote leaves it alone, and one before it waits for y" {
-  var desk = Desk(fence_meeting([ana, beto, carla, guest], [vote_on("09:30", well, 4, 0)]))
+  var desk =
+    Desk(fence_meeting(arrivals([ana, beto, carla, guest]) + [vote_on("09:30", fence, 4, 0)]))
   before = copy desk.app.proceedings.votes
   desk.press("{find_felix}m{clear}{each("9:30", "9:40")}\r")
   expect desk.app.record().admitted_at(guest) is not none and desk.app.proceedings.votes == before
@@ -131,7 +127,7 @@ test "an admission after a vote leaves it alone, and one before it waits for y" 
 }
 
 test "an admission can't be deleted or moved while a proxy depends on it" {
-  record = fence_meeting([], [admission("09:10", guest), proxy("09:20", guest, dario)])
+  record = fence_meeting([admission("09:10", guest), proxy("09:20", guest, dario)])
   var desk = Desk(record)
   expect desk.screen("5{down}{each("d", "e{clear}9:30\r")}")
     .contains("At 09:20, Félix isn't a member")
@@ -139,7 +135,7 @@ test "an admission can't be deleted or moved while a proxy depends on it" {
 }
 
 test "e corrects a new member's name, and can't make him a member twice" {
-  var desk = Desk(fence_meeting([], [admission("09:10", guest)]))
+  var desk = Desk(fence_meeting([admission("09:10", guest)]))
   expect desk.screen("{find_felix}e").contains("Guest until admitted at 09:10")
   desk.press(" Paz{save}")
   expect desk.minutes().contains("09:10 Félix Paz was admitted as a member")
@@ -151,7 +147,7 @@ test "e corrects a new member's name, and can't make him a member twice" {
 }
 
 test "correcting a guest to Member isn't an admission" {
-  var desk = Desk(fence_meeting([]))
+  var desk = Desk(fence_meeting())
   desk.press("{find_felix}e\r {save}")
   expect desk.minutes().contains("\nMembers on the roll: 6\n") and desk.app.record().log.is_empty()
 }

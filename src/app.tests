@@ -3,12 +3,10 @@ import ./desk { Desk, clear, down, escape, save }
 import ./random_meetings { random_meeting }
 import ./record { Event }
 import ./samples {
-  arrival, departure, elena, local_time, parcels, quorate_record, record_of, village_record,
-  vote_on, well,
+  arrival, decided_record, departure, elena, local_time, parcels, quorate_record, record_of,
+  village_record, vote_on, well,
 }
 import ./verdict { Verdict }
-
-fn decided_record() -> Record { quorate_record([vote_on("09:30", well, 3, 1)]) }
 
 test "a person, a motion and then its subject are removed, each after y" {
   var desk = Desk(decided_record())
@@ -64,11 +62,11 @@ test "saving any form as it opened leaves the minutes as they were" {
   var rng = random.new(4)
   for _ in 0..20 {
     var desk = Desk(random_meeting(edit rng))
-    before = minutes.text(desk.app.proceedings.value)
+    before = desk.minutes()
     for page in ["1", "2", "3", "4", "5"] {
       desk.press("{page}{down.repeat(rng.below(8))}e{save}")
       expect desk.app.form is none and desk.app.pending is none
-      expect minutes.text(desk.app.proceedings.value) == before
+      expect desk.minutes() == before
     }
   }
 }

@@ -2,6 +2,7 @@
 import extra/term_ui as ui
 import extra/tui { Frame }
 import ./app { App }
+import ./minutes
 import ./proceedings { Proceedings }
 import ./record { Record }
 import ./samples { local_time }
@@ -55,6 +56,8 @@ pub fn Desk.selected_text(edit self) -> Text {
 }
 
 pub fn Desk.press(edit self, keys: Str) { _ = @screen(keys) }
+
+pub fn Desk.minutes(self) -> Text { minutes.text(@app.proceedings.value) }
 
 // The rows of the open dialog, whose borders are inside the page's.
 pub fn dialog_rows(screen: Str) -> List<Text> {

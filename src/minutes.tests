@@ -8,18 +8,13 @@ import ./subject { Base }
 import ./threshold { Threshold }
 import ./verdict { Tally, Verdict }
 import ./samples {
-  admission, ana, arrival, beto, carla, dario, departure, first_call, guest, parcels, proxy,
-  quorate_record, record_of, vote_on, well,
-}
-
-fn minutes_after(later: [Entry]) -> Text {
-  opening = [ana, beto, carla, guest].map(person => arrival("10:00", person))
-  text(Proceedings(record_of(opening + [proxy("09:30", dario, guest)] + later)))
+  admission, ana, arrival, arrivals, beto, carla, dario, decided_record, departure, fence, guest,
+  parcels, proxy, quorate_record, record_of, village_notice, vote_on, well,
 }
 
 test "the minutes of a meeting with a recount and a matter left over" {
   later = [vote_on("10:30", well, 4, 1), vote_on("10:35", well, 3, 0), departure("10:40", guest)]
-  expect minutes_after(later) == """
+  expect text(Proceedings(quorate_record(later))) == """
     DRAFT MINUTES OF THE ASSEMBLY
     Ejido El Sabino
 
@@ -67,11 +62,11 @@ test "the minutes of a meeting with a recount and a matter left over" {
     ARRIVALS, DEPARTURES AND PROXIES
     --------------------------------
 
-    09:30 Darío gave a proxy to Félix
-    10:00 Ana arrived
-    10:00 Beto arrived
-    10:00 Carla arrived
-    10:00 Félix arrived
+    09:00 Ana arrived
+    09:00 Beto arrived
+    09:00 Carla arrived
+    09:00 Félix arrived
+    09:00 Darío gave a proxy to Félix
     10:40 Félix left
 
     Not members: Félix
@@ -113,7 +108,7 @@ test "a matter that must wait is listed with its reason" {
        least 30.
        Next: first call.
     """
-  expect minutes_after(later).contains(waiting)
+  expect text(Proceedings(quorate_record(later))).contains(waiting)
 }
 
 test "a majority of any number needs one vote" {
@@ -123,16 +118,16 @@ test "a majority of any number needs one vote" {
 }
 
 test "an empty record has minutes too" {
-  expect text(Proceedings(Record.new(first_call()))).count("None.") == 3
+  expect text(Proceedings(Record.new(village_notice()))).count("None.") == 3
 }
 
 test "the minutes don't pass off a missing notice as a real one" {
-  record = Record.new(Notice.placeholder(first_call().meets_on))
+  record = Record.new(Notice.placeholder(village_notice().meets_on))
   expect text(Proceedings(record)).contains("THE NOTICE HASN'T BEEN ENTERED")
 }
 
 test "the end of a long line isn't mistaken for another voter" {
-  var record = quorate_record([vote_on("09:30", well, 3, 1)])
+  var record = decided_record()
   record.people[dario].name = "María de los Ángeles Hernández Rodríguez"
   record.people[guest].name = "Francisco José Luis Martínez González"
   expect text(Proceedings(record)).contains("Francisco José\n      Luis Martínez González\n")
@@ -207,22 +202,21 @@ test "a proxy that doesn't count can't make the quorum, and a second call isn't 
 
 test "a first call is next if the majority was out of reach" {
   var record = samples.short_meeting()
-  edit subject = record.subjects[record.motions[well].subject]
+  edit subject = record.subjects[record.motions[fence].subject]
   subject.first_call.quorum = threshold.any_number
   subject.majority = Threshold { comparison: :plus_one, numerator: 3, denominator: 4 }
   subject.base = each(:attendance, :votes_cast)
   reason = "3 could vote, and approval takes 4. Next: first call."
   expect waiting_in(record).contains("Not put to a vote. Majority out of reach: at most {reason}")
 
-  record.add_entry(vote_on("10:00", well, 3, 0))
+  record.add_entry(vote_on("10:00", fence, 3, 0))
   expect waiting_in(record).starts_with("1. Fence Majority out of reach: {reason}")
 }
 
 // Ana, Beto, Carla and Darío are the quorum until four absent heirs are admitted. By the time that
 // Elena comes, it takes six.
 fn outgrown_meeting() -> Record {
-  var record =
-    samples.meeting_on(["Fence"], [ana, beto, carla, dario].map(id => arrival("09:00", id)))
+  var record = samples.fence_meeting(arrivals([ana, beto, carla, dario]))
   for number in 7..=10 {
     record.people[PersonId(number)] = Person { name: "Heir {number}", is_member: false }
     record.add_entry(admission("09:10", PersonId(number)))
@@ -236,7 +230,7 @@ test "a later admission doesn't earn a second call for a motion that had its quo
   var record = outgrown_meeting()
   expect waiting_in(record) == "1. Fence Not put to a vote. Next: first call."
 
-  edit subject = record.subjects[record.motions[well].subject]
+  edit subject = record.subjects[record.motions[fence].subject]
   (subject.majority, subject.base) =
     (Threshold { comparison: :at_least, numerator: 1, denominator: 1 }, :roll)
   expect waiting_in(record)
@@ -259,7 +253,7 @@ test "a motion's quorum is the one that it was judged by, and is given again if 
       + " which takes 4. Majority: more than 1/2 of the eligible attendance."
   expect section(text(Proceedings(record)), "MOTIONS", "MATTERS") == "{opening} Not put to a vote."
 
-  for clock in ["09:05", "09:30"] { record.add_entry(vote_on(clock, well, 0, 0)) }
+  for clock in ["09:05", "09:30"] { record.add_entry(vote_on(clock, fence, 0, 0)) }
   expect section(text(Proceedings(record)), "MOTIONS", "MATTERS")
     == "{opening} Vote at 09:05: 0 for, 0 against, 0 abstaining."
       + " Entitled to vote: 4 of 5 members (4 in person, 0 by proxy)."
@@ -272,8 +266,7 @@ test "a motion's quorum is the one that it was judged by, and is given again if 
 
 test "a guest who left before their admission never made the quorum" {
   record = record_of(
-    [ana, beto, carla, guest].map(id => arrival("09:00", id))
-      + [departure("09:05", guest), admission("09:10", guest)]
+    arrivals([ana, beto, carla, guest]) + [departure("09:05", guest), admission("09:10", guest)]
   )
   expect waiting_in(record).contains("No quorum: at most 3 could vote, and this subject needs 4.")
 }

@@ -1,18 +1,18 @@
-import ./samples { date, first_call }
+import ./samples { date, village_notice }
 
 test "notice is counted in calendar days" {
-  expect first_call().days_given() == 10
-  leap = Notice { ..first_call(), posted_on: date("2028-02-28"), meets_on: date("2028-03-01") }
+  expect village_notice().days_given() == 10
+  leap = Notice { ..village_notice(), posted_on: date("2028-02-28"), meets_on: date("2028-03-01") }
   expect leap.days_given() == 2
 }
 
 test "dates have to be in order" {
-  expect first_call().date_problem() is none
-  expect Notice { ..first_call(), posted_on: date("2027-03-14") }.date_problem() is none
-  expect Notice { ..first_call(), posted_on: date("2027-03-15") }.date_problem()
+  expect village_notice().date_problem() is none
+  expect Notice { ..village_notice(), posted_on: date("2027-03-14") }.date_problem() is none
+  expect Notice { ..village_notice(), posted_on: date("2027-03-15") }.date_problem()
     == :posted_after_meeting
-  expect Notice { ..first_call(), first_called_for: date("2027-03-04") }.date_problem() is none
-  expect Notice { ..first_call(), first_called_for: date("2027-03-05") }.date_problem()
+  expect Notice { ..village_notice(), first_called_for: date("2027-03-04") }.date_problem() is none
+  expect Notice { ..village_notice(), first_called_for: date("2027-03-05") }.date_problem()
     == :posted_before_first_call
 }
 

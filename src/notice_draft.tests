@@ -1,6 +1,6 @@
 import ./next_meeting
 import ./proceedings { Proceedings }
-import ./samples { admission, date, first_call, guest, short_meeting }
+import ./samples { admission, date, guest, short_meeting, village_notice }
 
 test "the notice of a meeting that has a motion on each call" {
   held = Proceedings(short_meeting())
@@ -44,7 +44,7 @@ test "a first call's notice gives each motion's call too, and a blank for a miss
 }
 
 test "an empty agenda says so" {
-  expect text(Record.new(first_call())).contains("------\n\nNone.")
+  expect text(Record.new(village_notice())).contains("------\n\nNone.")
 }
 
 test "an admission at the meeting doesn't change its notice" {

@@ -1,7 +1,7 @@
 import ./roll { PersonId }
 import ./samples {
-  admission, ana, arrival, beto, carla, dario, departure, guest, minute, parcels, proxy, record_of,
-  village_record, vote_on, well,
+  admission, ana, arrival, arrivals, beto, carla, dario, departure, guest, minute, parcels, proxy,
+  record_of, village_record, vote_on, well,
 }
 
 // Four of the five members are the quorum for the well.
@@ -65,7 +65,7 @@ test "a log that can't have happened is refused" {
 test "an admission counts in the votes after it, and not in those before, even in the same minute" {
   proceedings = Proceedings(
     record_of(
-      [ana, beto, carla, guest].map(person => arrival("09:00", person))
+      arrivals([ana, beto, carla, guest])
         + [vote_on("10:00", well, 4, 0), admission("10:00", guest), vote_on("10:00", well, 4, 0)]
     )
   )

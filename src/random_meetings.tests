@@ -7,7 +7,7 @@ import ./notice { Notice, Period }
 import ./record { Entry, Event, Motion, MotionId, Record, SubjectId }
 import ./recount { is_on_roll, is_there, proxy_holder }
 import ./roll { Person, PersonId }
-import ./samples { date, first_call }
+import ./samples { date, village_notice }
 import ./subject { Base, CallRules, Subject }
 import ./threshold { Comparison, Threshold }
 import ./verdict { Tally }
@@ -90,7 +90,7 @@ fn random_event(edit rng: Rng, record: Record) -> Event? {
 pub fn random_meeting(edit rng: Rng) -> Record {
   var record = Record {
     notice: Notice {
-      ..first_call(),
+      ..village_notice(),
       first_called_for: if rng.below(3) == 0 { none } else { date("2027-03-01") },
     },
     proxy_rules: ProxyRules {

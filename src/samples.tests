@@ -11,7 +11,7 @@ import ./threshold { Threshold }
 
 pub fn date(text: Str) -> Date { Date.parse(text) else panic("a test's date is valid") }
 
-pub fn first_call() -> Notice {
+pub fn village_notice() -> Notice {
   Notice {
     community: "Ejido El Sabino",
     place: "Casa ejidal",
@@ -52,7 +52,7 @@ pub const parcels = MotionId(2)
 // A meeting that hasn't begun. Its notice is long enough for the well, but not for the parcels.
 pub fn village_record() -> Record {
   Record {
-    ..Record.new(first_call()),
+    ..Record.new(village_notice()),
     people: villagers(),
     motions: Map.of_pairs([
       (well, Motion { title: "Repair the well", subject: SubjectId(1), call: :first }),
@@ -63,6 +63,11 @@ pub fn village_record() -> Record {
 
 pub fn arrival(clock: Str, person: PersonId) -> Entry {
   Entry { at: minute(clock), event: :movement(:arrival(person)) }
+}
+
+// These people arrive at nine.
+pub fn arrivals(people: [PersonId]) -> List<Entry> {
+  people.map(person => arrival("09:00", person))
 }
 
 pub fn departure(clock: Str, person: PersonId) -> Entry {
@@ -89,8 +94,12 @@ pub fn record_of(entries: [Entry]) -> Record {
 
 // Since nine o'clock, three members and Darío's proxy have made the quorum for the well.
 pub fn quorate_record(later: [Entry]) -> Record {
-  opening = [ana, beto, carla, guest].map(person => arrival("09:00", person))
-  record_of(opening + [proxy("09:00", dario, guest)] + later)
+  record_of(arrivals([ana, beto, carla, guest]) + [proxy("09:00", dario, guest)] + later)
+}
+
+// They approved the well at half past nine.
+pub fn decided_record(later: [Entry] = []) -> Record {
+  quorate_record([vote_on("09:30", well, 3, 1)] + later)
 }
 
 // Here the quorum for the well is more than half, which is three of the five.
@@ -112,16 +121,21 @@ pub fn meeting_on(titles: [Str], entries: [Entry]) -> Record {
   record
 }
 
-// Nobody has come yet, and the agenda is Fence unless another is given.
-pub fn fence_meeting(titles: [Str] = ["Fence"]) -> Record { meeting_on(titles, []) }
+pub const fence = MotionId(1)
 
-fn three_arrivals() -> List<Entry> { [ana, beto, carla].map(person => arrival("09:00", person)) }
+// The agenda is Fence alone.
+pub fn fence_meeting(entries: [Entry] = []) -> Record { meeting_on(["Fence"], entries) }
+
+// All five members came at nine, and approved the fence.
+pub fn approved_fence() -> Record {
+  fence_meeting(arrivals([ana, beto, carla, dario, elena]) + [vote_on("09:00", fence, 3, 1)])
+}
 
 // Four members came, but never more than three at once, and nothing was put.
 pub fn short_meeting() -> Record {
   meeting_on(
     ["Fence", "Parcel"],
-    three_arrivals() + [departure("09:30", carla), arrival("09:40", dario)],
+    arrivals([ana, beto, carla]) + [departure("09:30", carla), arrival("09:40", dario)],
   )
 }
 
@@ -129,7 +143,7 @@ pub fn short_meeting() -> Record {
 pub fn busy_meeting() -> Record {
   meeting_on(
     ["A", "B", "C", "D", "E"],
-    three_arrivals() + [
+    arrivals([ana, beto, carla]) + [
       arrival("09:00", guest),
       proxy("09:00", dario, ana),
       vote_on("10:00", MotionId(1), 4, 0),
@@ -143,7 +157,7 @@ pub fn busy_meeting() -> Record {
 
 // The notice was long enough, but a proxy doesn't count on this subject.
 pub fn parcel_meeting() -> Record {
-  var record = meeting_on(["Parcel"], three_arrivals() + [proxy("09:00", dario, ana)])
+  var record = meeting_on(["Parcel"], arrivals([ana, beto, carla]) + [proxy("09:00", dario, ana)])
   record.notice.posted_on = date("2027-02-12")
   record
 }
@@ -151,10 +165,7 @@ pub fn parcel_meeting() -> Record {
 // Everyone came and went, and nothing was put.
 pub fn idle_meeting() -> Record {
   members = [ana, beto, carla, dario, elena]
-  meeting_on(
-    ["Fence", "Parcel"],
-    members.map(id => arrival("09:00", id)) + members.map(id => departure("12:00", id)),
-  )
+  meeting_on(["Fence", "Parcel"], arrivals(members) + members.map(id => departure("12:00", id)))
 }
 
 // As it was saved before each motion had its own call. Ana came alone, and voted for the fence.

@@ -1,18 +1,18 @@
-import ./samples { date }
+import ./samples { date, village_notice }
 import ./subject { land_rights, ordinary_business }
 import ./threshold
 
 // A motion's call, and the notice of its meeting.
 type Calling = (Call, Notice)
 
-fn first_call() -> Calling { (:first, samples.first_call()) }
+fn first_call() -> Calling { (:first, village_notice()) }
 
 fn long_notice() -> Calling {
-  (:first, Notice { ..samples.first_call(), posted_on: date("2027-02-12") })
+  (:first, Notice { ..village_notice(), posted_on: date("2027-02-12") })
 }
 
 fn second_call() -> Calling {
-  (:second, Notice { ..samples.first_call(), first_called_for: date("2027-03-04") })
+  (:second, Notice { ..village_notice(), first_called_for: date("2027-03-04") })
 }
 
 // Judges a vote in a community of 100 members.

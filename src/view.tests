@@ -5,7 +5,7 @@ import ./minutes
 import ./proceedings { Proceedings, Vote }
 import ./random_meetings { wordy_meeting }
 import ./record { Record }
-import ./samples { quorate_record, vote_on, well }
+import ./samples { decided_record, quorate_record, vote_on, well }
 import ./storage
 
 // Single keys, and whole errands, since single keys alone would seldom get through a form.
@@ -66,7 +66,7 @@ test "whatever is typed, the record can be reopened, and only y or u changes a p
   choices: List<u8>,
 ) {
   set_time_limit(120s)
-  var desk = Desk(quorate_record([vote_on("09:30", well, 3, 1)]))
+  var desk = Desk(decided_record())
   for choice in choices {
     keys = moves[choice % moves.size]
     before = copy desk.app.proceedings.value
@@ -75,7 +75,7 @@ test "whatever is typed, the record can be reopened, and only y or u changes a p
   }
 
   reopened = Proceedings(json.decode_saved<Record>(storage.encode(desk.app.record())))
-  expect minutes.text(reopened) == minutes.text(desk.app.proceedings.value)
+  expect minutes.text(reopened) == desk.minutes()
 }
 
 test "every page and dialog can be drawn at any size" (columns: u8, rows: u8) {

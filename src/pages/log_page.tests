@@ -1,22 +1,20 @@
 import /src/desk { Desk, clear, down, escape, save }
 import /src/record { Motion, MotionId, Record }
-import /src/samples { ana, departure, guest, quorate_record, vote_on, well }
+import /src/samples { ana, decided_record, departure, guest, quorate_record, vote_on, well }
 
-fn decided_record() -> Record {
-  quorate_record([vote_on("09:30", well, 3, 1), departure("09:45", ana)])
-}
+fn left_after_voting() -> Record { decided_record([departure("09:45", ana)]) }
 
 test "a correction that touches no vote is made at once" {
-  var desk = Desk(decided_record())
+  var desk = Desk(left_after_voting())
   expect desk.screen("5e{clear}9:31\r").contains("09:31 Ana left")
 }
 
 test "a correction that changes a vote shows how, and waits for y" {
-  var desk = Desk(decided_record())
+  var desk = Desk(left_after_voting())
   screen = desk.screen("5e{clear}9:29\r\r")
   expect screen.contains("Before: 09:30 Repair the well: Approved (4 of 5 entitled)")
   expect screen.contains("After: 09:30 Repair the well: No quorum (3 of 5 entitled)")
-  expect desk.app.record() == decided_record()
+  expect desk.app.record() == left_after_voting()
   desk.press("y")
   expect desk.app.proceedings.waiting().has(well) and desk.app.form is none
 }
@@ -39,17 +37,17 @@ test "no page changes a recorded vote without asking" {
     "4e\r \r",
     "5{down}e{clear}2{save}",
   )
-  var desk = Desk(decided_record())
+  var desk = Desk(left_after_voting())
   expect desk.screen(keys).contains("Before: 09:30")
   desk.press(each("n", escape))
-  expect desk.app.pending is none and desk.app.record() == decided_record()
+  expect desk.app.pending is none and desk.app.record() == left_after_voting()
 }
 
 test "rewording a decided motion, renaming its voter or changing its majority waits for y" {
   keys = each("4e{clear}Sell the well", "3e{clear}Zoe", "2{down}e\r\r\r\r\r{clear}2/3")
-  var desk = Desk(decided_record())
+  var desk = Desk(left_after_voting())
   expect desk.screen("{keys}{save}").contains("Before: 09:30 Repair the well")
-  expect desk.app.record() == decided_record()
+  expect desk.app.record() == left_after_voting()
 }
 
 test "the question shows a tally or a voter that changes, when the result doesn't" {
@@ -57,7 +55,7 @@ test "the question shows a tally or a voter that changes, when the result doesn'
     ("5{down}e{clear}4\r{clear}", "3 for, 1 against", "4 for, 0 against"),
     ("3/felix\re{clear}Zoe", "Darío, represented by Félix", "Darío, represented by Zoe"),
   )
-  var desk = Desk(decided_record())
+  var desk = Desk(left_after_voting())
   question = desk.screen("{keys}{save}").cut_text("Before:").1 else panic("it asks")
   (was, will_be) = question.cut_text("After:")
   expect was.contains(before) and will_be?.contains(after) == true

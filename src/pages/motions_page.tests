@@ -2,13 +2,12 @@ import random { Rng }
 import unicode
 import /src/desk { Desk, clear, dialog_rows, dialog_text, down, escape, save, up }
 import /src/meeting_time { Minute }
-import /src/minutes
 import /src/notice_draft
 import /src/random_meetings { list_items, random_meeting, random_tally, wordy_meeting }
 import /src/record { Entry, MotionId, Record }
 import /src/recount
 import /src/samples {
-  ana, arrival, beto, carla, dario, date, departure, fence_meeting, guest, low_quorum_record,
+  ana, arrival, arrivals, beto, carla, dario, date, departure, guest, low_quorum_record, meeting_on,
   minute, proxy, quorate_record, record_of, vote_on, well,
 }
 import /src/threshold { Threshold }
@@ -107,7 +106,7 @@ test "a held clock moves up to a vote whose time is corrected" {
 
 // The well needs two thirds of the whole roll of five, and three members came at nine.
 fn thin_meeting(later: [Entry]) -> Record {
-  var record = low_quorum_record([ana, beto, carla].map(person => arrival("09:00", person)) + later)
+  var record = low_quorum_record(arrivals([ana, beto, carla]) + later)
   edit subject = record.subjects[record.motions[well].subject]
   subject.majority = Threshold { comparison: :at_least, numerator: 2, denominator: 3 }
   subject.base = :roll
@@ -121,7 +120,7 @@ test "a motion waits if too few could vote to reach its share of the roll, whate
   expect desk.screen("4").contains("Must wait. {out_of_reach}")
   expect dialog_text(desk.screen("t10:00\rv{each("3", "\r3", "4", "")}")).contains(out_of_reach)
   desk.press(save)
-  draft = minutes.text(desk.app.proceedings.value)
+  draft = desk.minutes()
   waiting = draft.cut_text("MUST WAIT").1 else panic("the minutes have this heading")
   expect waiting.contains("1. Repair the well\n   {out_of_reach}")
   expect not draft.contains("The tally is certified.")
@@ -133,7 +132,7 @@ test "a motion whose majority was out of reach is decided once enough have come"
   var desk = Desk.on_another_day(record)
   expect desk.screen("4t11:00\rv{tally}{save}").contains(outcome)
   expect not desk.app.proceedings.waiting().has(well)
-  draft = minutes.text(desk.app.proceedings.value)
+  draft = desk.minutes()
   expect draft.count(out_of_reach) == 1 and draft.contains(outcome)
 }
 
@@ -155,7 +154,7 @@ test "a proxy brings a majority within reach only if the subject allows proxies"
   record.subjects[record.motions[well].subject].allows_proxies = allows_proxies
   var desk = Desk.on_another_day(record)
   desk.press("4v4{save}")
-  expect minutes.text(desk.app.proceedings.value).contains(outcome)
+  expect desk.minutes().contains(outcome)
 }
 
 test "three can't reach 3/4 plus one of themselves, and four can" {
@@ -255,7 +254,7 @@ test "however long the names are, the screen lists one item for each voter" {
 }
 
 test "undoing a deletion keeps the motion that was chosen since" {
-  var desk = Desk.at_nine(fence_meeting(["Fence", "Well", "Road", "School"]))
+  var desk = Desk.at_nine(meeting_on(["Fence", "Well", "Road", "School"], []))
   desk.press("4dy{down}uv")
   expect desk.app.form?.title == "Vote on Road"
 }
@@ -263,7 +262,7 @@ test "undoing a deletion keeps the motion that was chosen since" {
 test "a long motion's forecast and result are in view, and the drafts keep all of its wording" {
   long = List.filled(200, "fence").join(" ")
   (titles, row): (List<Str>, Int) = each(([long], 0), (["Well", long, "Road"], 1))
-  var desk = Desk.at_nine(fence_meeting(titles))
+  var desk = Desk.at_nine(meeting_on(titles, []))
   desk.press("3{" {down}".repeat(4)}4{down.repeat(row)}")
   expect desk.selected_text().contains("Ready for a vote")
   desk.press("v3\r1{save}")
@@ -271,7 +270,7 @@ test "a long motion's forecast and result are in view, and the drafts keep all o
     .contains("Approved: 3 voted for it, and it needed 3 (more than 1/2 of 4).")
   expect desk.selected_text().contains("…")
 
-  motions = minutes.text(desk.app.proceedings.value).cut_text("MATTERS THAT MUST WAIT").0
+  motions = desk.minutes().cut_text("MATTERS THAT MUST WAIT").0
   expect motions.count("fence") == 200
     and notice_draft.text(desk.app.record()).count("fence") == 200
 }
@@ -342,7 +341,7 @@ test "the selected motion's result and forecast are in view, whatever its wordin
 }
 
 test "a long motion still shows its subject, and why it can't be deleted" {
-  var desk = Desk.at_nine(fence_meeting(["fence ".repeat(400).trim()]))
+  var desk = Desk.at_nine(meeting_on(["fence ".repeat(400).trim()], []))
   screen = desk.screen("4v{save}d")
   expect screen.contains("fence (Ordinary business)")
   expect screen.contains("can't be removed while the log or the agenda refers to it.")

@@ -4,12 +4,12 @@ import /src/notice { Period }
 import /src/random_meetings { random_meeting }
 import /src/record { Motion }
 import /src/recount
-import /src/samples { ana, arrival, date, first_call, record_of, village_record, vote_on, well }
+import /src/samples { ana, arrival, date, record_of, village_notice, village_record, vote_on, well }
 
 test "a new record asks for its notice, and says which subjects that's enough for" {
   var desk = Desk(none)
   screen = desk.screen("Ejido El Sabino\rCasa ejidal\r2027-03-04\r\r\r")
-  expect desk.app.record().notice == first_call()
+  expect desk.app.record().notice == village_notice()
   expect screen.contains("Ordinary business    Can be decided: it needs 8 to 15 days")
   expect screen.contains("Land rights          Must wait: it needs at least 30 days")
 }
@@ -110,8 +110,8 @@ test "a period that runs past the end of the calendar has no last date, or none 
     (Period { min_days: 11, max_days: 1 << 56 }, "from 2027-03-25 onward suit"),
     (Period { min_days: 1 << 56 }, "No meeting date suits"),
   )
-  var record = samples.meeting_on(["Fence"], [])
-  record.subjects[record.motions[well].subject].first_call.notice = period
+  var record = samples.fence_meeting()
+  record.subjects[record.motions[samples.fence].subject].first_call.notice = period
   expect advice_after(record).contains(advice)
 }
 

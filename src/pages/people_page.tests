@@ -1,14 +1,14 @@
-import /src/desk { Desk, clear, dialog_text, down, escape, paste, save }
-import /src/minutes
+import /src/desk { Desk, clear, dialog_text, down, escape, paste, save, up }
 import /src/record { Record }
 import /src/roll { Person, PersonId, member_count }
 import /src/samples {
-  ana, arrival, beto, carla, dario, departure, elena, fence_meeting, first_call, guest, local_time,
-  low_quorum_record, proxy, quorate_record, record_of, village_record, vote_on, well,
+  ana, approved_fence, arrival, beto, carla, dario, departure, elena, fence_meeting, guest,
+  local_time, low_quorum_record, proxy, quorate_record, record_of, village_notice, village_record,
+  vote_on, well,
 }
 
 test "names are entered one after another, or pasted as a list" {
-  var desk = Desk(Record.new(first_call()))
+  var desk = Desk(Record.new(village_notice()))
   desk.press("3aAna\r{paste("Beto\r\r\n Celia  Ruiz\r\n")}\r{escape}")
   desk.press("gGil\r")
   expect desk.screen(escape).contains("3 members")
@@ -40,7 +40,7 @@ fn desk_with_jose() -> Desk {
 test "a name is found with any apostrophe or none, and is shown as it was typed" {
   var desk = desk_with_jose()
   desk.press("/{each("K'an", "Kʼan", "K´an", "kan")}\r 9:00\r")
-  expect minutes.text(desk.app.proceedings.value).contains("09:00 José K’an arrived")
+  expect desk.minutes().contains("09:00 José K’an arrived")
 }
 
 test "a name isn't a new one because of its apostrophe" {
@@ -204,7 +204,7 @@ test "namesakes can be told apart at the door by their certificate numbers" {
 }
 
 test "a list pasted with a word processor's line breaks has a member for each line" {
-  var desk = Desk(Record.new(first_call()))
+  var desk = Desk(Record.new(village_notice()))
   desk.press("3a{paste("Ana Ruiz\x0bBeto Paz")}\r")
   expect desk.app.record().people.values().map(person => person.name) == ["Ana Ruiz", "Beto Paz"]
 }
@@ -216,22 +216,14 @@ test "a pasted list is split exactly where Unicode says that a line has to end" 
 
     pasted = "Ana{char}Ruiz"
     has_break = code is 0xa | 0xb | 0xc | 0xd | 0x85 | 0x2028 | 0x2029  // from UAX #14
-    var desk = Desk(Record.new(first_call()))
+    var desk = Desk(Record.new(village_notice()))
     desk.press("3a{paste(pasted)}\r")
     expect desk.app.record().people.size == if has_break { 2 } else { 1 }
   }
 }
 
-// All five have come, and approved the fence.
-fn after_a_vote() -> Record {
-  var record = fence_meeting()
-  for member in [ana, beto, carla, dario, elena] { record.add_entry(arrival("09:00", member)) }
-  record.add_entry(vote_on("09:00", record.motions.keys()[0], 3, 1))
-  record
-}
-
 test "a newcomer who was searched for is the one who arrives, even after a question" {
-  var desk = Desk.at_nine(after_a_vote())
+  var desk = Desk.at_nine(approved_fence())
   expect desk.screen("3/Zoe\raZoe\r").contains("Are you sure?")
   for keys in ["y", escape] { desk.press(keys) }
   screen = desk.screen(" ")
@@ -255,7 +247,7 @@ test "adding people keeps whoever was found, or else selects the first who match
     ("zoe ruiz\r", "Zoe Ruiz"),
     ("Soe\r", "Abel"),
   )
-  var desk = Desk.at_nine(each(fence_meeting(), after_a_vote()))
+  var desk = Desk.at_nine(each(fence_meeting(), approved_fence()))
   desk.press("3/{search}{each("a", "g")}{paste("Abel\nHugo Ruiz\nZoe Paz\nZoe Ruiz")}\r")
   if desk.app.pending is not none { desk.press(each("y", "n\ry")) }
   desk.press(escape)
@@ -309,7 +301,7 @@ test "each name is added, is still in the field, or was dropped by y to a questi
   is_member: Bool,
   has_voted: Bool,
 ) {
-  record = if has_voted { after_a_vote() } else { fence_meeting() }
+  record = if has_voted { approved_fence() } else { fence_meeting() }
   opening = if is_member { "a" } else { "g" }
   var desk = Desk.at_nine(record)
   var listed = record.people.values().map(person => person.name), in_field = List<Text>()

@@ -1,6 +1,5 @@
 import random
 import /src/desk { Desk, clear, down, save }
-import /src/minutes
 import /src/notice_draft
 import /src/proceedings { Proceedings }
 import /src/random_meetings { random_meeting }
@@ -49,9 +48,7 @@ test "two numbers with a space between them aren't read as one" {
   expect desk.screen("2{down}e{keys}{save}").contains("isn't valid here.")
 }
 
-fn Desk.drafts(self) -> List<Text> {
-  [notice_draft.text(@app.record()), minutes.text(@app.proceedings.value)]
-}
+fn Desk.drafts(self) -> List<Text> { [notice_draft.text(@app.record()), @minutes()] }
 
 test "while no proxy is accepted none is said to count, and each subject keeps its own setting" {
   var desk = Desk.at_nine(fence_meeting())
@@ -62,7 +59,7 @@ test "while no proxy is accepted none is said to count, and each subject keeps i
     expect not draft.contains("Proxies count.")
   }
 
-  expect minutes.text(desk.app.proceedings.value).contains("Proxies aren't accepted.")
+  expect desk.minutes().contains("Proxies aren't accepted.")
 
   (ordinary, land) = desk.screen("e{clear}{each("1", "")}{save}").cut_text("Land rights")
   expect ordinary.contains("Proxies count.") and land?.contains("Proxies don't count.") == true
