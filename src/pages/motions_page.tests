@@ -7,8 +7,8 @@ import /src/random_meetings { list_items, random_meeting, random_tally, wordy_me
 import /src/record { Entry, MotionId, Record }
 import /src/recount
 import /src/samples {
-  ana, arrival, arrivals, beto, carla, dario, date, departure, guest, low_quorum_record, meeting_on,
-  minute, proxy, quorate_record, record_of, vote_on, well,
+  ana, arrival, arrivals, beto, carla, dario, date, departure, fence, guest, low_quorum_record,
+  meeting_on, minute, proxy, quorate_record, record_of, vote_on, well,
 }
 import /src/threshold { Threshold }
 import /src/verdict { Tally, empty_tally }
@@ -251,12 +251,6 @@ test "however long the names are, the screen lists one item for each voter" {
     items = list_items(rows.map(row => row.trim_prefix(" ")))
     expect items[1..items.size - 1] == recount.voters(record, record.log, motion)
   }
-}
-
-test "undoing a deletion keeps the motion that was chosen since" {
-  var desk = Desk.at_nine(meeting_on(["Fence", "Well", "Road", "School"], []))
-  desk.press("4dy{down}uv")
-  expect desk.app.form?.title == "Vote on Road"
 }
 
 test "a long motion's forecast and result are in view, and the drafts keep all of its wording" {

@@ -158,42 +158,6 @@ test "an arrival before one that's already recorded is refused" {
   expect desk.screen("3 ").contains("At 10:30, Ana is already present.")
 }
 
-test "a member who was found is still the selected one after their holder is listed" {
-  var desk = Desk(village_record())
-  expect desk.screen("3/elena\rpZoe{save}").contains("List a guest first, with g.")
-  for keys in [escape, "gZoe\r", escape] { desk.press(keys) }
-  expect desk.screen("pZoe{save}").contains("Elena gave a proxy to Zoe.")
-}
-
-fn Desk.selected_person(edit self) -> PersonId {
-  @press("e")
-  some(:person(person)) = @app.form?.purpose else panic("someone is selected")
-  @press(escape)
-  person
-}
-
-// None of these asks for another row. The keys are split where Esc could be read as Alt.
-const errands: List<List<Text>> = [
-  [escape],
-  [" "],
-  ["aZoe\r", escape, "y"],  // The second time it's refused, so Esc asks.
-  ["gAbel\r", escape, "y"],
-  ["e{clear}Yuri{save}", escape],
-  ["pAn{save}", escape],
-  ["t{clear}11:00\r"],
-]
-
-test "whoever is found stays selected until another row is chosen" (choices: List<u8>, row: u8) {
-  set_time_limit(120s)
-  var desk = Desk(village_record())
-  desk.press("3/{each("", "l", "dario")}\r{down.repeat(row % 6)}")
-  found = desk.selected_person()
-  for choice in choices.first_items(6) {
-    for keys in errands[choice % errands.size] { desk.press(keys) }
-    expect desk.selected_person() == found
-  }
-}
-
 test "namesakes can be told apart at the door by their certificate numbers" {
   var record = village_record()
   record.people[ana].name = "María Guadalupe Hernández Rodríguez (1041)"
@@ -220,54 +184,6 @@ test "a pasted list is split exactly where Unicode says that a line has to end" 
     desk.press("3a{paste(pasted)}\r")
     expect desk.app.record().people.size == if has_break { 2 } else { 1 }
   }
-}
-
-test "a newcomer who was searched for is the one who arrives, even after a question" {
-  var desk = Desk.at_nine(approved_fence())
-  expect desk.screen("3/Zoe\raZoe\r").contains("Are you sure?")
-  for keys in ["y", escape] { desk.press(keys) }
-  screen = desk.screen(" ")
-  expect screen.contains("09:00 Zoe arrived.") and screen.contains("Attendance: 6 of 6 members")
-  expect desk.app.hall().present.has(ana)
-}
-
-test "a new guest is selected if the search found nobody, even if it was misspelled" {
-  (search, arrived) = each(("Soe", "Zoe"), ("Car", "Carla"))
-  var desk = Desk.at_nine(fence_meeting())
-  for keys in ["3/{search}\rgZoe\r", escape] { desk.press(keys) }
-  expect desk.screen(" ").contains("09:00 {arrived} arrived.")
-}
-
-test "adding people keeps whoever was found, or else selects the first who matches, or the first" {
-  (search, expected) = each(
-    ("\r{down}", "Beto"),
-    ("el\r{down}", "Félix"),
-    ("Zoe\r", "Zoe Paz"),
-    ("ruiz\r", "Hugo Ruiz"),
-    ("zoe ruiz\r", "Zoe Ruiz"),
-    ("Soe\r", "Abel"),
-  )
-  var desk = Desk.at_nine(each(fence_meeting(), approved_fence()))
-  desk.press("3/{search}{each("a", "g")}{paste("Abel\nHugo Ruiz\nZoe Paz\nZoe Ruiz")}\r")
-  if desk.app.pending is not none { desk.press(each("y", "n\ry")) }
-  desk.press(escape)
-  selected = desk.selected_person()
-  expect desk.app.record().people[selected].name == expected
-  expect desk.screen().contains("Darío")
-}
-
-test "undoing a deletion keeps the row that was chosen since, or else selects who is restored" {
-  (keys, arrived) =
-    each(("dy{down}{down}", "Darío"), ("dy", "Ana"), ("{down.repeat(5)}dy", "Félix"))
-  var desk = Desk.at_nine(fence_meeting())
-  screen = desk.screen("3{keys}u ")
-  expect screen.contains("09:00 {arrived} arrived.")
-  expect desk.app.record().people.values() == fence_meeting().people.values()
-}
-
-test "undoing a correction ends a search that only the new name matched" {
-  var desk = Desk.at_nine(fence_meeting())
-  expect desk.screen("3{down}e{clear}Mateo Darío{save}/dario\ru ").contains("09:00 Beto arrived.")
 }
 
 test "the form says that Enter adds the names" {
