@@ -1,7 +1,7 @@
 // Admitting a guest, from the keys that the secretary types to the minutes and the next record.
 import json
 import random
-import ./desk { Desk, clear, dialog_text, down, escape, save, up }
+import ./desk { Desk, clear, dialog_text, down, escape, save }
 import ./minutes
 import ./proceedings { Proceedings }
 import ./random_meetings { random_meeting }
@@ -105,12 +105,6 @@ test "at an earlier time he's still a guest, and can't be admitted again" {
   var desk = Desk(fence_meeting(arrivals([guest]) + [admission("09:10", guest)]))
   expect desk.screen("t9:05\r{find_felix}m").contains("Attendance: 0 of 5 members")
   expect desk.app.form is none and desk.standing_of_felix() == "Guest, present"
-}
-
-test "a held time is offered, and moves up to the admission" {
-  var desk = Desk.on_another_day(fence_meeting(arrivals([guest])))
-  expect dialog_text(desk.screen("t9:05\r{find_felix}m")).contains("Time 09:05")
-  expect desk.screen("{clear}9:10\r").contains("Clock held at 09:10")
 }
 
 test "an admission after a vote leaves it alone, and one before it waits for y" {

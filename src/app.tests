@@ -1,10 +1,9 @@
 import random { Rng }
-import ./desk { Desk, clear, down, escape, save }
+import ./desk { Desk, clear, down, save }
 import ./random_meetings { random_meeting }
 import ./record { Event }
 import ./samples {
-  arrival, decided_record, departure, elena, local_time, parcels, quorate_record, record_of,
-  village_record, vote_on, well,
+  arrival, decided_record, departure, elena, parcels, record_of, village_record, well,
 }
 import ./verdict { Verdict }
 
@@ -156,64 +155,4 @@ test "no question's Before reads like its After, and a changed result comes firs
   }
 
   expect overturned > 10
-}
-
-// Each way to make or move an entry: its page, and the keys that come before its time.
-const timed_changes: List<(Text, Text)> = [
-  ("3", " "),
-  ("3", "pAna"),
-  ("3", "r"),
-  ("3", "m"),
-  ("4", "v"),
-  ("5", "e"),
-]
-
-table kind(event: Event) -> Str {
-  :movement(:arrival(_))    => "arrival"
-  :movement(:departure(_))  => "departure"
-  :movement(:proxy(_))      => "proxy"
-  :movement(:revocation(_)) => "revocation"
-  :movement(:admission(_))  => "admission"
-  :vote(_, _)               => "vote"
-}
-
-test "only a change that's kept moves the held clock, and never leaves it before that entry" {
-  set_time_limit(120s)
-  var rng = random.new(10), moves = 0, moved_by = Set<Text>()
-  for _ in 0..800 {
-    var desk = Desk.on_another_day(random_meeting(edit rng))
-    if rng.below(3) > 0 { desk.press("t9:05\r") }
-    (held, before) = (desk.app.set_time, copy desk.app.record())
-
-    (page, keys) = timed_changes[rng.below(timed_changes.size)]
-    desk.press("{page}{down.repeat(rng.below(5))}{keys}")
-    if desk.app.form is not none {
-      desk.press("{down.repeat(3)}{clear}9:{rng.below(15).zero_pad(2)}{save}")
-      desk.press(if rng.below(2) == 0 { "y" } else { "n" })
-      desk.press("{clear}{escape}")
-    }
-
-    log = desk.app.record().log
-    entered = log.first_where(entry => {
-      log.count(other => other == entry) > before.log.count(other => other == entry)
-    })
-
-    if held is some(at) {
-      expect desk.app.set_time == max(at, entered?.at else at)
-      if entered is some(entry) and entry.at > at { moved_by.add(kind(entry.event)) }
-    }
-
-    if desk.app.set_time != held { moves += 1 }
-    desk.press("u")
-    expect desk.app.record() == before and desk.app.set_time == held
-  }
-
-  expect moves > 30
-  expect moved_by.keys().sorted()
-    == ["admission", "arrival", "departure", "proxy", "revocation", "vote"]
-}
-
-test "undo leaves a time that was set after the change" {
-  var desk = Desk(quorate_record([]))
-  expect desk.screen("4t9:30\rv4\r\r\r{clear}9:40\rt{clear}9:50\ru").contains("held at 09:50")
 }

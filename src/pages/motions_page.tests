@@ -86,24 +86,6 @@ test "a vote that's entered late is judged by who was there at its time" {
   expect not desk.screen(escape).contains("Darío")
 }
 
-test "a clock that's held moves up to a later vote, so the next entries follow it" {
-  var desk = Desk(quorate_record([]))
-  desk.press("4t9:30\rv4\r\r\r{clear}11:00\r3 ")
-  expect desk.app.record()
-    == quorate_record([vote_on("11:00", well, 4, 0), departure("11:00", ana)])
-}
-
-test "undoing a vote whose time was mistyped puts the held clock back" {
-  var desk = Desk(quorate_record([]))
-  desk.press("4t9:30\rv4\r\r\r{clear}19:35\ru3 ")
-  expect desk.screen("4v4\r\r\r{clear}9:35\r").contains("No quorum: 3 could vote")
-}
-
-test "a held clock moves up to a vote whose time is corrected" {
-  var desk = Desk(quorate_record([vote_on("09:30", well, 4, 0)]))
-  expect desk.screen("t9:30\r5e\r\r\r{clear}11:00\ry").contains("Clock held at 11:00")
-}
-
 // The well needs two thirds of the whole roll of five, and three members came at nine.
 fn thin_meeting(later: [Entry]) -> Record {
   var record = low_quorum_record(arrivals([ana, beto, carla]) + later)

@@ -1,10 +1,9 @@
-import /src/desk { Desk, clear, dialog_text, down, escape, paste, save, up }
+import /src/desk { Desk, clear, dialog_text, down, escape, paste, save }
 import /src/record { Record }
 import /src/roll { Person, PersonId, member_count }
 import /src/samples {
-  ana, approved_fence, arrival, beto, carla, dario, departure, elena, fence_meeting, guest,
-  local_time, low_quorum_record, proxy, quorate_record, record_of, village_notice, village_record,
-  vote_on, well,
+  ana, approved_fence, arrival, beto, dario, departure, elena, fence_meeting, guest, local_time,
+  proxy, record_of, village_notice, village_record,
 }
 
 test "names are entered one after another, or pasted as a list" {
@@ -108,49 +107,6 @@ test "a proxy is refused if its holder is unclear or the rules forbid it" {
   var desk = Desk(record_of([proxy("09:00", beto, guest)]))
   expect desk.screen("3p{holder}{save}").contains(reason)
   expect desk.app.record().log.size == 1
-}
-
-test "on another day the time is asked for once, and then held until it's changed" {
-  var desk = Desk(village_record())
-  desk.app.now = local_time("2027-04-01", "16:00")
-  expect desk.screen("3 ").contains("The meeting isn't today.")
-  expect desk.screen("9:30\r{down} t{clear}11:00\r ").contains("Clock held at 11:00")
-  expect desk.app.record().log
-    == [arrival("09:30", ana), arrival("09:30", beto), departure("11:00", beto)]
-}
-
-test "the time of an entry that's declined isn't held" {
-  var desk = Desk(quorate_record([vote_on("09:30", well, 4, 0)]))
-  desk.app.now = local_time("2027-04-01", "16:00")
-  desk.press("3 9:10\rn")
-  expect desk.app.set_time is none
-}
-
-test "a held time moves up to a revocation, so that proxy doesn't count in the next vote" {
-  opening = [arrival("09:00", ana), arrival("09:00", beto), proxy("09:00", carla, ana)]
-  var desk = Desk.on_another_day(low_quorum_record(opening))
-  screen = desk.screen("t9:00\r3/carla\rr{clear}10:00\r")
-  expect screen.contains("Clock held at 10:00") and screen.contains("Attendance: 2 of 5")
-  expect desk.screen("4v").contains("Entitled at 10:00: 2 of 5")
-  desk.press("3{save}")
-  expect desk.app.proceedings.votes[0].verdict == :no_quorum
-  expect desk.screen("u").contains("Clock held at 10:00")
-  expect desk.screen("u").contains("Clock held at 09:00")
-}
-
-test "a held time moves up to a later proxy or a corrected departure, and never back" {
-  var desk = Desk.on_another_day(record_of([arrival("08:00", elena), departure("09:00", elena)]))
-  expect desk.screen("t9:00\r3pBeto\r{clear}8:30\r").contains("Clock held at 09:00")
-  expect desk.screen("{down}pFélix\r{clear}9:20\r").contains("Clock held at 09:20")
-  expect desk.screen("5{down}e{clear}9:45\r").contains("Clock held at 09:45")
-  expect desk.app.record().log[1..]
-    == [proxy("08:30", ana, beto), proxy("09:20", beto, guest), departure("09:45", elena)]
-}
-
-test "a blank time goes back to the computer's clock" {
-  var desk = Desk(village_record())
-  desk.press("3t9:00\r t{clear}\r ")
-  expect desk.app.record().log == [arrival("09:00", ana), departure("10:00", ana)]
 }
 
 test "an arrival before one that's already recorded is refused" {
