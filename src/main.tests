@@ -154,7 +154,7 @@ test "if the file is deleted after the last change, the record goes to another a
   expect has_arrival("./unsaved-assembly-1.json") and not io.exists("assembly.json")
 }
 
-test "so it does if the file is replaced with an older copy, which is left alone" {
+test "an older copy that replaces the file is left alone, and the record goes to another at exit" {
   run_as_written()
   io.save("assembly.json", village_file())
   expect quit_after(arrival_keys, () => io.save("assembly.json", village_file())) == 1

@@ -29,7 +29,7 @@ test "no apostrophe, anywhere in a name, makes another member" (start: Text, end
 }
 
 // Among these are the fullwidth apostrophe, and "ŉ" as one character.
-test "nor does a character that Unicode spells with an apostrophe" {
+test "no character that Unicode spells with an apostrophe makes another member" {
   for code in 0..=0x1ffff {
     char = Char.of(u32(code)) else continue
     spelled = unicode.nfkd("{char}")
