@@ -18,16 +18,11 @@ import ./waiting
 const find_felix = "3/felix\r"
 const admit_felix = "{find_felix}m{clear}9:10\r"
 
-fn Desk.standing_of_felix(edit self) -> Text {
-  row = @screen("3").lines().first_where(line => line.contains("Félix")) else panic("he's listed")
-  row.replace("│", "").cut_text("Félix").1?.trim() else panic("that's his row")
-}
-
 test "a guest who's admitted makes the quorum, votes and is in the minutes" {
   var desk = Desk(fence_meeting(arrivals([ana, beto, carla, guest])))
   expect desk.screen("4").contains("No quorum: 3 could vote, and this subject needs 4.")
   expect desk.screen(admit_felix).contains("Attendance: 4 of 6 members")
-  expect desk.standing_of_felix() == "Present"
+  expect desk.standing_of("Félix") == "Present"
   expect desk.screen("4").contains("Ready for a vote.")
   expect desk.screen("v3\r1{save}").contains("Approved")
   expect desk.screen("5").contains("09:10 Félix was admitted as a member")
@@ -48,17 +43,17 @@ test "an admission can be corrected, deleted and brought back" {
     and not desk.minutes().contains("09:10")
 
   expect desk.screen("dy3").contains("Attendance: 3 of 5 members")
-  expect desk.standing_of_felix() == "Guest, present"
+  expect desk.standing_of("Félix") == "Guest, present"
   expect desk.minutes().contains("\nMembers on the roll: 5\n")
 
   expect desk.screen("u").contains("Attendance: 4 of 6 members")
-  expect desk.standing_of_felix() == "Present"
+  expect desk.standing_of("Félix") == "Present"
 }
 
 test "someone who's admitted in their absence is absent, and can give a proxy" {
   var desk = Desk(fence_meeting(arrivals([ana, beto, carla])))
   expect desk.screen(admit_felix).contains("Attendance: 3 of 6 members")
-  expect desk.standing_of_felix() == "Absent"
+  expect desk.standing_of("Félix") == "Absent"
   expect desk.screen("{find_felix}pAna\r{clear}9:20\r")
     .contains("Attendance: 4 of 6 members (3 in person, 1 by proxy)")
 }
@@ -79,7 +74,7 @@ test "m is only for a guest, and a time that's refused admits nobody" {
   expect dialog_text(desk.screen("m")).contains("Time 10:00")
   expect desk.screen("{clear}25:99\r").contains(`"25:99" isn't valid here.`)
   desk.press(escape)
-  expect desk.standing_of_felix() == "Guest, away" and desk.app.record() == fence_meeting()
+  expect desk.standing_of("Félix") == "Guest, away" and desk.app.record() == fence_meeting()
 
   desk.press("{admit_felix}m")
   expect desk.app.form is none and desk.app.record().log == [admission("09:10", guest)]
@@ -104,7 +99,7 @@ test "the next meeting has the new member, and no trace of the admission" {
 test "at an earlier time he's still a guest, and can't be admitted again" {
   var desk = Desk(fence_meeting(arrivals([guest]) + [admission("09:10", guest)]))
   expect desk.screen("t9:05\r{find_felix}m").contains("Attendance: 0 of 5 members")
-  expect desk.app.form is none and desk.standing_of_felix() == "Guest, present"
+  expect desk.app.form is none and desk.standing_of("Félix") == "Guest, present"
 }
 
 test "an admission after a vote leaves it alone, and one before it waits for y" {

@@ -3,7 +3,8 @@ import ./desk { Desk, clear, down, save }
 import ./random_meetings { random_meeting }
 import ./record { Event }
 import ./samples {
-  arrival, decided_record, departure, elena, parcels, record_of, village_record, well,
+  arrival, decided_record, departure, elena, fence_meeting, parcels, record_of, village_record,
+  well,
 }
 import ./verdict { Verdict }
 
@@ -47,6 +48,12 @@ test "undo goes back 20 changes, and no further" {
   desk.press("3{" ".repeat(21)}{"u".repeat(20)}")
   expect desk.app.record().log.size == 1
   expect desk.screen("u").contains("nothing to undo")
+}
+
+test "a form that's saved as it opened uses a step of undo" {
+  var desk = Desk.at_nine(fence_meeting())
+  expect desk.screen("3 e{save}u").contains("Undone: Correction to Ana: recorded.")
+  expect desk.standing_of("Ana") == "Present"
 }
 
 test "an arrival can't be removed while a departure follows it" {

@@ -59,6 +59,13 @@ pub fn Desk.press(edit self, keys: Str) { _ = @screen(keys) }
 
 pub fn Desk.minutes(self) -> Text { minutes.text(@app.proceedings.value) }
 
+// Turns to the People page, and reads this person's row.
+pub fn Desk.standing_of(edit self, name: Str) -> Text {
+  rows = @screen("3").lines().map(line => line.replace("│", ""))
+  row = rows.first_where(row => row.trim().starts_with(name)) else panic("they're listed")
+  row.trim().trim_prefix(name).trim()
+}
+
 // The rows of the open dialog, whose borders are inside the page's.
 pub fn dialog_rows(screen: Str) -> List<Text> {
   var rows = List<Text>()

@@ -3,6 +3,7 @@ import sockets { FakeSignals }
 import system { FakeDisk, FakeEnv, FakeLog, FakeStdin, FakeStdout }
 import tasks
 import unix { FakeTerminal }
+import extra/tui
 import ./next_meeting
 import ./proceedings { Proceedings }
 import ./samples
@@ -103,6 +104,49 @@ test "w writes the minutes of a record that was opened again" {
   Stdin.after(2s, "q")
   expect main() == 0
   expect io.read_text("./minutes-2027-03-14-draft-1.txt").contains("09:00 Ana arrived")
+}
+
+// Only the cells that change are sent to the terminal, so this plays them on an emulator.
+fn screen_showed(text: Str) -> Bool {
+  var terminal = tui.Pane.new(80, 24, 0)
+  Stdout.out.any(byte => {
+    _ = terminal.push([byte])
+    terminal.frame(0).text().contains(text)
+  })
+}
+
+test "each w writes a new draft, which holds what --minutes prints" {
+  run_as_written()
+  io.save("assembly.json", storage.encode(samples.approved_fence()))
+  Env.arguments = ["--minutes"]
+  expect main() == 0
+  printed = copy Stdout.out
+
+  Env.arguments = []
+  Stdin.after(1s, "6w")
+  Stdin.after(2s, "w")
+  Stdin.after(3s, "q")
+  expect main() == 0
+  expect screen_showed("The minutes are in minutes-2027-03-14-draft-2.txt.")
+  for number in [1, 2] {
+    expect io.read_text("./minutes-2027-03-14-draft-{number}.txt") == printed
+  }
+}
+
+test "if the minutes can't be written, the screen says why, and the program goes on" {
+  run_as_written()
+  io.save("assembly.json", storage.encode(samples.approved_fence()))
+  Fs.free_bytes = 0
+  Stdin.after(2500ms, "w")
+  code = quit_after("6w", () => {
+    expect screen_showed(
+      `Can't write the minutes: "./minutes-2027-03-14-draft-1.txt": the disk is full`
+    )
+    expect io.list_names(".") == ["assembly.json"]
+    Fs.free_bytes = 1 << 20
+  })
+
+  expect code == 0 and io.list_names(".") == ["assembly.json", "minutes-2027-03-14-draft-1.txt"]
 }
 
 test "a save that failed is tried again without another key" {

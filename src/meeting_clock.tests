@@ -5,7 +5,8 @@ import ./random_meetings { random_meeting }
 import ./record { Event }
 import ./samples {
   admission, ana, arrival, arrivals, beto, carla, departure, elena, fence_meeting, guest,
-  local_time, low_quorum_record, proxy, quorate_record, record_of, village_record, vote_on, well,
+  local_time, low_quorum_record, minute, proxy, quorate_record, record_of, village_record, vote_on,
+  well,
 }
 
 test "on another day the time is asked for once, and then held until it's changed" {
@@ -78,6 +79,11 @@ test "undoing a vote whose time was mistyped puts the held clock back" {
 test "undo leaves a time that was set after the change" {
   var desk = Desk(quorate_record([]))
   expect desk.screen("4t9:30\rv4\r\r\r{clear}9:40\rt{clear}9:50\ru").contains("held at 09:50")
+}
+
+test "undo puts back a time that was set again to the minute where the change left it" {
+  var desk = Desk.at_nine(fence_meeting())
+  expect desk.screen("3/felix\rm{clear}9:10\rt{clear}9:10\ru").contains("Clock held at 09:00")
 }
 
 // Each way to make or move an entry: its page, and the keys that come before its time.

@@ -4,9 +4,9 @@ import ./desk { Desk, clear, down, escape, paste, save, up }
 import ./meeting_time { Minute }
 import ./random_meetings { random_meeting }
 import ./record { Entry, MotionId, Record, SubjectId }
-import ./roll { PersonId }
+import ./roll { PersonId, member_count }
 import ./samples {
-  ana, approved_fence, dario, elena, fence_meeting, guest, meeting_on, proxy, village_record,
+  ana, approved_fence, carla, dario, elena, fence_meeting, guest, meeting_on, proxy, village_record,
 }
 
 // What a row is about, wherever it is in its list.
@@ -107,6 +107,27 @@ test "adding people keeps whoever was found, or else selects the first who match
   expect desk.screen().contains("Darío")
 }
 
+test "each Enter is an addition of its own, so the first newcomer stays selected" {
+  var desk = Desk.at_nine(fence_meeting())
+  for keys in ["3/Zoe\raGil\rZoe\r", escape] { desk.press(keys) }
+  expect desk.screen(" ").contains("09:00 Gil arrived.")
+}
+
+test "an addition that's declined leaves the search as it was" {
+  var desk = Desk.at_nine(approved_fence())
+  for keys in ["3/Zoe\raZoe\rn", escape] { desk.press(keys) }
+  screen = desk.screen("y")
+  expect screen.contains("Find: Zoe") and screen.contains("Nobody matches.")
+  expect desk.app.form is none and member_count(desk.app.record().people) == 5
+}
+
+test "saving a correction ends the search, even if it's refused or declined" {
+  var desk = Desk.at_nine(approved_fence())
+  for keys in ["3/carla\re{clear}{each("Ana{save}", "Zoe{save}n")}", escape] { desk.press(keys) }
+  expect not desk.screen().contains("Find:") and desk.app.record() == approved_fence()
+  expect desk.selected_row() == :person(carla)
+}
+
 test "undoing a deletion keeps the row that was chosen since, or else selects who is restored" {
   (keys, arrived) =
     each(("dy{down}{down}", "Darío"), ("dy", "Ana"), ("{down.repeat(5)}dy", "Félix"))
@@ -114,6 +135,11 @@ test "undoing a deletion keeps the row that was chosen since, or else selects wh
   screen = desk.screen("3{keys}u ")
   expect screen.contains("09:00 {arrived} arrived.")
   expect desk.app.record().people.values() == fence_meeting().people.values()
+}
+
+test "turning to another page and back isn't choosing another row" {
+  var desk = Desk.at_nine(fence_meeting())
+  expect desk.screen("3{down}{down}dy43u ").contains("09:00 Carla arrived.")
 }
 
 test "undoing a deletion keeps the motion that was chosen since" {

@@ -1,6 +1,8 @@
-import /src/desk { Desk, clear, down, escape, save }
+import /src/desk { Desk, clear, dialog_rows, down, escape, save }
 import /src/record { Motion, MotionId, Record }
-import /src/samples { ana, decided_record, departure, guest, quorate_record, vote_on, well }
+import /src/samples {
+  ana, approved_fence, decided_record, departure, guest, quorate_record, vote_on, well,
+}
 
 fn left_after_voting() -> Record { decided_record([departure("09:45", ana)]) }
 
@@ -72,4 +74,18 @@ test "a result that changes is in sight, however many other votes are touched" {
   record.log.append([departure("09:20", ana), vote_on("09:30", well, 4, 0)])
   var desk = Desk(record)
   expect desk.screen("3aZoe\r").contains("After: 09:30 Repair the well: No quorum")
+}
+
+test "the question gives three details on each side, and counts the rest" {
+  var desk = Desk.at_nine(approved_fence())
+  screen = desk.screen("2{down}e{clear}Other\r\r{clear}2/3\r\r\r{clear}2/3{save}")
+  lines = dialog_rows(screen).map(row => row.trim())
+  for brief in [
+    "Before: 09:00 Fence: Approved (5 of 5 entitled)",
+    "After: 09:00 Fence: Rejected (5 of 5 entitled)",
+  ] {
+    at = lines.find(brief) else panic("the question has this line")
+    expect lines[at + 1..at + 4].all(line => line.starts_with("- "))
+    expect lines[at + 4] == "- and 1 more"
+  }
 }

@@ -7,8 +7,8 @@ import /src/random_meetings { list_items, random_meeting, random_tally, wordy_me
 import /src/record { Entry, MotionId, Record }
 import /src/recount
 import /src/samples {
-  ana, arrival, arrivals, beto, carla, dario, date, departure, fence, guest, low_quorum_record,
-  meeting_on, minute, proxy, quorate_record, record_of, vote_on, well,
+  ana, arrival, arrivals, beto, carla, dario, date, departure, fence, fence_meeting, guest,
+  low_quorum_record, meeting_on, minute, proxy, quorate_record, record_of, vote_on, well,
 }
 import /src/threshold { Threshold }
 import /src/verdict { Tally, empty_tally }
@@ -66,6 +66,12 @@ test "the agenda says which motions could be decided now" {
   expect empty.screen("4").contains("Must wait. No quorum: 0 could vote, and this subject needs 4.")
   expect full.screen("4").contains("Ready for a vote.")
   expect full.screen().contains("Must wait. Improper notice")
+}
+
+test "Enter opens the vote's form, as v does" {
+  var desk = Desk.at_nine(fence_meeting())
+  expect desk.screen("4{each("\r", "v")}").contains("Vote on Fence")
+  expect desk.app.form?.purpose == :vote(fence)
 }
 
 test "a tally that's too large is flagged as it's typed, and a recount decides the motion" {

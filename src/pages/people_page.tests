@@ -1,7 +1,8 @@
 // Finding people at the door, and recording their arrivals, departures and proxies.
-import /src/desk { Desk, down, escape, save }
+import /src/desk { Desk, clear, down, escape, save }
 import /src/samples {
-  ana, arrival, beto, dario, departure, elena, guest, local_time, proxy, record_of, village_record,
+  ana, arrival, beto, dario, departure, elena, fence_meeting, guest, local_time, proxy, record_of,
+  village_record,
 }
 
 test "a search ignores accents and case, and the keys act on what it found" {
@@ -64,4 +65,22 @@ test "a proxy is refused if its holder is unclear or the rules forbid it" {
   var desk = Desk(record_of([proxy("09:00", beto, guest)]))
   expect desk.screen("3p{holder}{save}").contains(reason)
   expect desk.app.record().log.size == 1
+}
+
+test "a proxy counts once its holder has come, and both rows say so" {
+  var desk = Desk.at_nine(fence_meeting())
+  desk.press("3pBeto{save}")
+  expect desk.standing_of("Ana") == "Holder away: Beto"
+  expect desk.standing_of("Beto") == "Absent, holds 1 proxy"
+  expect desk.screen("{down} ").contains("Attendance: 2 of 5 members (1 in person, 1 by proxy)")
+  expect desk.standing_of("Ana") == "By proxy: Beto"
+  expect desk.standing_of("Beto") == "Present, holds 1 proxy"
+}
+
+test "a holder's whole name wins over a longer one that contains it, but a part of it doesn't" {
+  var desk = Desk.at_nine(fence_meeting())
+  for keys in ["3aMariana\r", escape] { desk.press(keys) }
+  expect desk.screen("{down}pana").contains("To be held by Ana.")
+  expect desk.screen("{clear}an{save}").contains("2 names match, such as Ana; Mariana.")
+  expect desk.app.record().log.is_empty()
 }
