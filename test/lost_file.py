@@ -1,35 +1,21 @@
 #!/usr/bin/env python3
 """Takes the record's file from the built program, in ways that depend on a real disk."""
 import os
-import pty
-import signal
 import tempfile
-import termios
 
-PROGRAM = os.path.abspath(os.environ["PROGRAM"])
-signal.alarm(60)
-
-
-def wait_for(terminal, text):
-    shown = b""
-    while text.encode() not in shown:
-        shown += os.read(terminal, 65536)
+from program import Terminal
 
 
 def expect_rescue(name, other_program, rescue):
     os.chdir(tempfile.mkdtemp(dir="."))
-    child, terminal = pty.fork()
-    if child == 0:
-        termios.tcsetwinsize(0, (24, 80))
-        os.execv(PROGRAM, [PROGRAM, os.path.abspath(name)])
-
-    wait_for(terminal, "Community")
-    os.write(terminal, b"El Sabino\r\r2020-03-04\r\x152020-03-14\r\r")
-    wait_for(terminal, "recorded.")
+    terminal = Terminal(os.path.abspath(name))
+    terminal.wait_for("Community")
+    terminal.type("El Sabino\r\r2020-03-04\r\x152020-03-14\r\r")
+    terminal.wait_for("recorded.")
     other_program(name)
-    os.write(terminal, b"q")
-    wait_for(terminal, f"it's in {rescue}")
-    assert os.waitstatus_to_exitcode(os.waitpid(child, 0)[1]) == 1
+    terminal.type("q")
+    terminal.wait_for(f"it's in {rescue}")
+    assert terminal.exit_code() == 1
     assert "El Sabino" in open(rescue).read() and not os.path.isfile(name)
 
 
