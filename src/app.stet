@@ -18,6 +18,7 @@ import ./record { Entry, Item, MotionId, Record }
 import ./roll { PersonId }
 import ./vote_changes
 import ./wording
+import ./forms/time_forms
 
 // Each step holds a copy of the record. An older mistake can be corrected where it's listed.
 const undo_steps = 20
@@ -378,9 +379,9 @@ fn App.apply(edit self, form: Form) {
       @end_search()  // The new name may not match it.
       @amend(form, (edit record) => people_forms.apply(form, id, edit record))
     }
-    :clock => (@set_time, @form) = (door_forms.read_clock(form), none)
+    :clock => (@set_time, @form) = (time_forms.read_clock(form), none)
     :passage(person) => {
-      at = door_forms.read_time(form)
+      at = time_forms.read_time(form)
       @log_and_hold(@passage(person, at), at)
     }
     :proxy(member) => @log(door_forms.read_proxy(form, @record().people, member))

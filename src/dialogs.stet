@@ -10,6 +10,7 @@ import ./forms/next_meeting_form
 import ./proceedings { Proceedings }
 import ./wording
 import ./widgets { bad, label_width, muted, plain, strong }
+import ./forms/time_forms
 
 const text_width = 70
 const dialog_width: ui.Length = :fixed(text_width + 4)
@@ -58,7 +59,7 @@ fn preview(proceedings: Proceedings, form: Form) -> Text? {
     :next_meeting => next_meeting_form.advice(form, proceedings)
     :proxy(_) => "To be held by {people[door_forms.read_holder(form, people)].name}."
     :vote(motion) => {
-      at = door_forms.read_time(form)
+      at = time_forms.read_time(form)
       vote = proceedings.foresee(proceedings.hall_at(at), at, motion, motion_forms.read_tally(form))
       outcome = if vote.verdict is :no_votes {
         ""

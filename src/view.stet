@@ -11,6 +11,7 @@ import ./pages/motions_page
 import ./pages/log_page
 import ./pages/minutes_page
 import ./widgets { abridged, bad, caution, good, plain, strong }
+import ./forms/time_forms
 
 // This runs again after every key or timer, so the state changes only inside a handler.
 pub fn show(edit app: App) {
@@ -19,7 +20,7 @@ pub fn show(edit app: App) {
   tabs(edit app)
   ui.panel("", height: :fill, padding: (1, 0), () => page(edit app))
   status_line(app.status)
-  if ui.is_pressed(:char('t'), help: "time") { app.form = door_forms.open_clock(app.set_time) }
+  if ui.is_pressed(:char('t'), help: "time") { app.form = time_forms.open_clock(app.set_time) }
   if ui.is_pressed(:char('u'), help: "undo") { app.undo() }
   if ui.is_pressed(:char('q'), help: "quit") { ui.quit() }
   ui.key_help()

@@ -3,6 +3,7 @@ import unicode
 import extra/term_ui as ui
 import extra/tui { Run, Style }
 import ./wording
+import ./wrap
 
 pub const plain = Style {}
 pub const strong = Style { bold: true }
@@ -54,6 +55,6 @@ pub fn titled_details(title: Str, details: [Run], list_columns: Size, list_rows:
 // An item in a list that has no numbers to show where each one begins.
 pub fn list_item(text: Str) {
   ui.with_size(height: :fit, (columns, _) => {
-    for row in wording.hanging_rows(text, columns) { ui.label(row) }
+    for row in wrap.hanging_rows(text, columns) { ui.label(row) }
   })
 }

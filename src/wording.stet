@@ -1,6 +1,4 @@
 // The sentences that the screen and the minutes share.
-import unicode
-import unicode/wrapping
 import ./hall { Electorate, Movement, Presence, ProxyRules }
 import ./names
 import ./notice { Notice }
@@ -80,19 +78,6 @@ pub fn voter(people: Roll, member: PersonId, presence: Presence) -> Text {
     :in_person => people[member].name
     :by_proxy(holder) => "{people[member].name}, represented by {people[holder].name}"
   }
-}
-
-pub fn rows(text: Str, columns: Int) -> List<Text> {
-  wrapping.at_spaces(text, F64(columns), word => F64(unicode.display_width(word)))
-}
-
-// Wraps an item in a list. Without the indent, the end of a long name would look like another.
-pub fn hanging_rows(text: Str, columns: Int) -> List<Text> {
-  wrapped = rows(text, columns)
-  if wrapped.size <= 1 { return wrapped }
-
-  indent = "   "
-  wrapped[..1] + rows(wrapped[1..].join(" "), columns - indent.size).map(row => indent + row)
 }
 
 pub fn tally(counted: Tally) -> Text {

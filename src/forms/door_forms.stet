@@ -1,26 +1,11 @@
-// The forms for the meeting's clock, for giving and revoking a proxy, and for admitting a guest.
+// The forms for an arrival or a departure, for giving and revoking a proxy, and for admitting a
+// guest.
 import /src/form { Field, Form, Invalid, line }
 import /src/hall { Proxy }
 import /src/meeting_time { Minute }
 import /src/record { Entry }
 import /src/roll { PersonId, Roll }
-
-pub fn time_field(at: Minute?) -> Field { line(:time, at?.label() else "") }
-
-pub fn read_time(form: Form) -> Minute { form.parsed(:time, meeting_time.parse) }
-
-pub fn open_clock(set_time: Minute?) -> Form {
-  Form {
-    purpose: :clock,
-    title: "Time of the next entries",
-    fields: [line(:clock, set_time?.label() else "")],
-  }
-}
-
-// Returns none to follow the computer's clock.
-pub fn read_clock(form: Form) -> Minute? {
-  if form.text(:clock).is_empty() { none } else { form.parsed(:clock, meeting_time.parse) }
-}
+import ./time_forms { read_time, time_field }
 
 // Asks for the time of an arrival or a departure, when the computer's clock can't give it.
 pub fn open_passage(person: PersonId) -> Form {

@@ -1,8 +1,8 @@
 // The form that corrects an entry's time, and a vote's tally.
 import /src/form { Field, Form }
 import /src/record { Entry, Event }
-import ./door_forms { read_time, time_field }
 import ./motion_forms { read_tally, tally_fields }
+import ./time_forms { read_time, time_field }
 
 pub fn open(position: Size, entry: Entry) -> Form {
   counts: List<Field> = if entry.event is :vote(_, tally) { tally_fields(tally) } else { [] }

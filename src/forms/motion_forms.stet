@@ -4,7 +4,7 @@ import /src/meeting_time { Minute }
 import /src/notice { Call }
 import /src/record { Entry, Motion, MotionId, Record, next_id }
 import /src/verdict { Tally, empty_tally }
-import ./door_forms { read_time, time_field }
+import ./time_forms { read_time, time_field }
 
 pub fn open_new(record: Record) -> Form {
   require not record.subjects.is_empty()
