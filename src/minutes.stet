@@ -52,8 +52,9 @@ fn numbered_title(record: Record, motion: MotionId) -> Text {
   "{position + 1}. {record.motions[motion].title}"
 }
 
-// The size of the roll at a motion's first vote, or when it came closest to one.
-fn members_for(proceedings: Proceedings, matters: [Matter], motion: MotionId) -> Size {
+// The size of the roll by which a motion's heading gives its quorum. That's the roll at its first
+// vote, or when it came closest to one if it was never put.
+fn members_for_heading(proceedings: Proceedings, matters: [Matter], motion: MotionId) -> Size {
   proceedings.votes.first_where(vote => vote.motion == motion)?.turnout.members
     else matters.first_where(matter => matter.motion == motion)?.turnout.members
     else panic("a motion that was never put is waiting")
@@ -69,19 +70,20 @@ fn write_motions(edit draft: Draft, proceedings: Proceedings, matters: [Matter])
       draft.write(wording.motion_call(record, motion), 3)
     }
 
-    members = members_for(proceedings, matters, motion)
-    for rule in wording.motion_rules(record, motion, members) { draft.write(rule, 3) }
+    heading_members = members_for_heading(proceedings, matters, motion)
+    for rule in wording.motion_rules(record, motion, heading_members) { draft.write(rule, 3) }
     if proceedings.last_vote(motion) is none { draft.new_paragraph(wording.not_put, 3) }
     for vote in proceedings.votes {
-      if vote.motion == motion { write_vote(edit draft, record, vote, members) }
+      if vote.motion == motion { write_vote(edit draft, record, vote, heading_members) }
     }
   }
 }
 
-fn write_vote(edit draft: Draft, record: Record, vote: Vote, members_at_first_vote: Size) {
+// The quorum is given again only if an admission has changed it from the one in the heading.
+fn write_vote(edit draft: Draft, record: Record, vote: Vote, heading_members: Size) {
   draft.new_paragraph("Vote at {vote.at.label()}: {wording.tally(vote.tally)}.", 3)
   quorum = wording.motion_quorum(record, vote.motion, vote.turnout.members)
-  if quorum != wording.motion_quorum(record, vote.motion, members_at_first_vote) {
+  if quorum != wording.motion_quorum(record, vote.motion, heading_members) {
     draft.write(quorum, 3)
   }
 

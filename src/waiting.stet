@@ -14,8 +14,8 @@ pub data Matter {
   motion: MotionId,
   // At its last vote, or when it came closest to a vote if it was never put.
   turnout: Turnout,
-  // It was never put, and more could vote at another time, when the roll was larger too.
-  is_below_highest: Bool = false,
+  // It was never put, and more could vote later than at `turnout`, when the roll was larger too.
+  is_below_highest_attendance: Bool = false,
   // It's none if the motion was never put, though it could have been decided.
   reason: Verdict?,
   next_call: Call,
@@ -68,27 +68,44 @@ fn matter(proceedings: Proceedings, peaks: Peaks, motion: MotionId) -> Matter {
   proof no_moment_is_closer(
     record.people, record.log, subject, call, record.notice, turnouts, turnout,
   )
-  is_below_highest = turnouts.any(peak => peak.eligible > turnout.eligible)
+  is_below_highest_attendance = turnouts.any(peak => peak.eligible > turnout.eligible)
   reason = obstacle(subject, call, record.notice, turnout)
-  Matter { motion, turnout, is_below_highest, reason, next_call: next_call(call, reason) }
+  Matter {
+    motion,
+    turnout,
+    is_below_highest_attendance,
+    reason,
+    next_call: next_call(call, reason),
+  }
 }
 
-// An admission can raise the quorum, so the highest attendance needn't be the one that had it.
+// The moment by which a motion that was never put is judged. An admission can raise the quorum, so
+// that needn't be the one with the highest attendance.
+//
+// Of moments that came equally close, it takes the highest attendance, since the minutes say that
+// "at most" so many could vote. Of those it takes the largest roll, which is the latest because a
+// roll only grows, so that the minutes give the quorum that was last in force.
 fn closest(subject: Subject, call: Call, notice: Notice, peaks: [Turnout]) -> Turnout {
   claim peaks.has(result)
   claim every peak in peaks {
     is_no_closer(subject, call, notice, peak.members, peak.eligible, result)
   }
 
-  peaks.max_by(
-    peak => (closeness(obstacle(subject, call, notice, peak)), peak.eligible, peak.members)
-  ) else panic("the roll has had at least one size")
+  peaks.max_by(peak => (closeness(subject, call, notice, peak), peak.eligible, peak.members))
+    else panic("the roll has had at least one size")
 }
 
-table closeness(reason: Verdict?) -> Int {
-  none                => 2
-  some(:out_of_reach) => 1
-  else                => 0
+// How far a vote at this turnout would have got, going by the first thing that would have stopped
+// it. `conditions_met` works out the same number from the rules themselves, to check this one.
+fn closeness(subject: Subject, call: Call, notice: Notice, turnout: Turnout) -> Int {
+  claim result == conditions_met(subject, call, notice, turnout.members, turnout.eligible)
+
+  match obstacle(subject, call, notice, turnout) {
+    none => 3
+    some(:out_of_reach) => 2
+    some(:no_quorum) => 1
+    else => 0  // The notice was improper.
+  }
 }
 
 fn next_call(call: Call, reason: Verdict?) -> Call {

@@ -129,7 +129,7 @@ pub fn why_it_waits(proceedings: Proceedings, matter: Matter) -> Text {
   record = proceedings.record
   if proceedings.last_vote(matter.motion) is some(vote) { return outcome(record, vote) }
   verdict = matter.reason else return not_put
-  among = if matter.is_below_highest {
+  among = if matter.is_below_highest_attendance {
     " of the {matter.turnout.members} then on the roll"
   } else {
     ""
