@@ -85,7 +85,7 @@ test "the next meeting has the new member, and no trace of the admission" {
   record.people[PersonId(7)] = Person { name: "Gloria", is_member: false }
   var desk = Desk(record)
   desk.press("{admit_felix}1n\r2027-03-14\r2027-03-24\r")
-  next = desk.app.next_record else panic("it's ready to be written")
+  next = desk.next_record()
   expect next.people.values()
     == ["Ana", "Beto", "Carla", "Darío", "Elena", "Félix"].map(name => Person {
       name,

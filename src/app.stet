@@ -37,6 +37,9 @@ pub table Page | key: Char | title: Str {
 // What came of the last thing that the secretary did.
 pub type Status = blank | done(Text) | warned(Text) | refused(Text)
 
+// A new file for the caller to write. The next meeting's form stays open until that's done.
+pub type WriteRequest = minutes | notice | next_record(Record)
+
 pub data Refused { message: Text }
 
 // A change that hasn't been made yet, and where the clock will be held once it is.
@@ -67,10 +70,7 @@ pub type App {
   pub readonly revision: Int = 0,
   pub save_problem: Text? = none,
   drafted: Drafted? = none,
-  pub wants_minutes_written: Bool = false,
-  pub wants_notice_written: Bool = false,
-  // The next meeting's record, for the caller to write. Its form stays open until that's done.
-  pub next_record: Record? = none,
+  pub write_request: WriteRequest? = none,
   pub now: LocalTime,
   // A time that the secretary has set, in place of the computer's.
   pub readonly set_time: Minute? = none,
@@ -332,7 +332,7 @@ pub fn App.draft_notice(edit self) {
   if @record().notice.is_placeholder() {
     @status = :refused(no_notice)
   } else {
-    @wants_notice_written = true
+    @write_request = :notice
   }
 }
 
@@ -371,7 +371,8 @@ pub fn App.submit(edit self) -> Question? {
 fn App.apply(edit self, form: Form) {
   match form.purpose {
     :notice => @amend(form, (edit record) => notice_form.apply(form, edit record))
-    :next_meeting => @next_record = next_meeting_form.read_record(form, @proceedings.value)
+    :next_meeting =>
+      @write_request = :next_record(next_meeting_form.read_record(form, @proceedings.value))
     :proxy_rules => @amend(form, (edit record) => rules_forms.apply_proxy_rules(form, edit record))
     :subject(id) => @amend(form, (edit record) => rules_forms.apply_subject(form, id, edit record))
     :new_people(is_member) => @add_people(form, is_member)

@@ -59,6 +59,11 @@ pub fn Desk.press(edit self, keys: Str) { _ = @screen(keys) }
 
 pub fn Desk.minutes(self) -> Text { minutes.text(@app.proceedings.value) }
 
+pub fn Desk.next_record(self) -> Record {
+  some(:next_record(next)) = @app.write_request else panic("it's ready to be written")
+  next
+}
+
 // Turns to the People page, and reads this person's row.
 pub fn Desk.standing_of(edit self, name: Str) -> Text {
   rows = @screen("3").lines().map(line => line.replace("│", ""))

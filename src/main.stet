@@ -48,6 +48,15 @@ fn autosave(edit state: State) {
   if state.has_new_change() or is_retry_due { state.save() }
 }
 
+fn write_requested_file(edit state: State) {
+  request = state.app.write_request.take() else return
+  match request {
+    :minutes => write_minutes(edit state.app)
+    :notice => write_notice(edit state)
+    :next_record(next) => write_next_record(edit state, next)
+  }
+}
+
 // Each draft gets a new file, since the secretary may have edited an earlier one.
 fn write_minutes(edit app: App) {
   stem = "minutes-{app.record().notice.meets_on}-draft"
@@ -137,9 +146,7 @@ fn run_form(path: Path) -> ui.Ending {
       draft.app.now = local.to_local(Clock.now())
       view.show(edit draft.app)
       autosave(edit draft)
-      if replace(edit draft.app.wants_minutes_written, false) { write_minutes(edit draft.app) }
-      if replace(edit draft.app.wants_notice_written, false) { write_notice(edit draft) }
-      if draft.app.next_record.take() is some(next) { write_next_record(edit draft, next) }
+      write_requested_file(edit draft)
     })
   }) catch e {
     fail Problem { message: "can't use the terminal: {e}" }

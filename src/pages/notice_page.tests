@@ -56,7 +56,7 @@ test "n and w are refused until the notice has been entered" {
   var desk = Desk(none)
   desk.press(escape)
   expect desk.screen(each("n", "w")).contains("Enter this meeting's notice first")
-  expect desk.app.form is none and not desk.app.wants_notice_written
+  expect desk.app.form is none and desk.app.write_request is none
 }
 
 test "the next meeting's form offers this place, and refuses dates that are out of order" {
@@ -67,10 +67,10 @@ test "the next meeting's form offers this place, and refuses dates that are out 
   )
   var desk = Desk(samples.short_meeting())
   expect dialog_text(desk.screen("n\r{posted_on}\r2027-04-13\r")).contains(refusal)
-  expect desk.app.next_record is none
+  expect desk.app.write_request is none
 
   desk.press("{clear}2027-03-14{save}")
-  expect desk.app.next_record?.notice.place == "Casa ejidal"
+  expect desk.next_record().notice.place == "Casa ejidal"
   expect desk.app.record() == samples.short_meeting() and desk.app.revision == 0
 }
 
@@ -119,7 +119,7 @@ test "if no date suits every motion, the form says so and still saves" {
   var desk = Desk(samples.idle_meeting())
   expect desk.screen("n\r2027-03-14\r").contains("No meeting date suits every waiting motion.")
   desk.press("2027-03-24\r")
-  next = desk.app.next_record else panic("it's to be written")
+  next = desk.next_record()
   expect next.notice.first_called_for is none and next.motions == samples.idle_meeting().motions
 }
 
