@@ -10,6 +10,7 @@ import ./forms/notice_form
 import ./forms/people_forms
 import ./forms/rules_forms
 import ./hall { Hall, Movement }
+import ./meeting_clock { ClockEffect, ClockMove, MeetingClock }
 import ./meeting_time { Minute }
 import ./minutes
 import ./notice { Notice }
@@ -42,20 +43,19 @@ pub type WriteRequest = minutes | notice | next_record(Record)
 
 pub data Refused { message: Text }
 
-// A change that hasn't been made yet, and where the clock will be held once it is.
+// A change that hasn't been made yet.
 pub data Pending {
   next: Frozen<Proceedings>,
   summary: Text,
   warnings: List<Text>,
-  set_time: Minute?,
+  clock_effect: ClockEffect,
   removed: Item? = none,
 }
 
 type Change {
   before: Frozen<Proceedings>,
   summary: Text,
-  set_time_before: Minute?,
-  set_time_after: Minute?,
+  clock_move: ClockMove,
   // What undoing this removal selects. It's forgotten once the secretary chooses another row.
   removed: Item?,
 }
@@ -71,9 +71,7 @@ pub type App {
   pub save_problem: Text? = none,
   drafted: Drafted? = none,
   pub write_request: WriteRequest? = none,
-  pub now: LocalTime,
-  // A time that the secretary has set, in place of the computer's.
-  pub readonly set_time: Minute? = none,
+  pub clock: MeetingClock,
   pub page: Page = :notice,
   // A row of the current page's list.
   pub readonly selected: Size = 0,
@@ -101,22 +99,20 @@ pub type App {
   }
 
 pub fn App.new(take saved: Proceedings, now: LocalTime) -> App {
-  App { proceedings: Frozen.of(saved), now }
+  App { proceedings: Frozen.of(saved), clock: MeetingClock(now) }
 }
 
 // A new record begins by asking for its notice.
 pub fn App.blank(now: LocalTime) -> App {
   notice = Notice.placeholder(now.date)
   empty = Proceedings(Record.new(notice)) catch _ { panic("an empty record has no flaw") }
-  App { proceedings: Frozen.of(empty), now, form: notice_form.open(notice) }
+  App { proceedings: Frozen.of(empty), clock: MeetingClock(now), form: notice_form.open(notice) }
 }
 
 pub fn App.record(self) -> read Record { @proceedings.record }
 
 // The time that a new entry gets, if there's any way to know it.
-pub fn App.time(self) -> Minute? {
-  @set_time else meeting_time.from_clock(@now, @record().notice.meets_on)
-}
+pub fn App.time(self) -> Minute? { @clock.time(@record().notice.meets_on) }
 
 // The time that the pages describe.
 pub fn App.shown_time(self) -> Minute { @time() else @record().log.last()?.at else Minute(0) }
@@ -184,10 +180,10 @@ pub fn App.end_search(edit self) {
 
 // Replaces the record, unless the new one has a flaw. If that would change a vote that's already
 // recorded, the secretary is asked first.
-fn App.propose(edit self, changed: Record, summary: Str, set_time: Minute?) {
+fn App.propose(edit self, changed: Record, summary: Str, clock_effect: ClockEffect) {
   next = Proceedings(changed) catch flaw { fail Refused { message: wording.flaw(changed, flaw) } }
   warnings = vote_changes.warnings(@proceedings.value, next)
-  pending = Pending { next: Frozen.of(next), summary, warnings, set_time }
+  pending = Pending { next: Frozen.of(next), summary, warnings, clock_effect }
   if pending.warnings.is_empty() { @adopt(pending) } else { @pending = pending }
 }
 
@@ -211,7 +207,7 @@ pub fn App.propose_removal(edit self, item: Item) {
     next: Frozen.of(next),
     summary: "Removed {name}.",
     warnings,
-    set_time: @set_time,
+    clock_effect: :leave_alone,
     removed: item,
   }
 }
@@ -243,13 +239,12 @@ fn App.set_proceedings(edit self, take next: Frozen<Proceedings>) {
 }
 
 fn App.adopt(edit self, take pending: Pending) {
-  Pending { next, summary, set_time, removed, .. } = take pending
+  Pending { next, summary, clock_effect, removed, .. } = take pending
   if @history.size == undo_steps { @history.remove(0) }
   @history.push(Change {
     before: @proceedings,
     summary,
-    set_time_before: replace(edit @set_time, set_time),
-    set_time_after: set_time,
+    clock_move: @clock.apply(clock_effect),
     removed,
   })
 
@@ -278,8 +273,7 @@ pub fn App.undo(edit self) {
     return
   }
 
-  // A time that the secretary has set since then stays.
-  if @set_time == change.set_time_after { @set_time = change.set_time_before }
+  @clock.undo(change.clock_move)
   kept = if @selected_item() is some(item) {
     item.after_change(@record(), change.before.record)
   } else {
@@ -292,16 +286,12 @@ pub fn App.undo(edit self) {
   @status = :done("Undone: {change.summary}")
 }
 
-// A held clock moves up to a later entry. Otherwise the screen would leave that entry out, and the
-// next one would go before it.
-fn App.set_time_after(self, entry: Entry) -> Minute? { max(try @set_time, entry.at) }
+fn App.log(edit self, entry: Entry) { @log_with(entry, :catch_up(entry.at)) }
 
-fn App.log(edit self, entry: Entry) { @log_and_hold(entry, @set_time_after(entry)) }
-
-fn App.log_and_hold(edit self, entry: Entry, set_time: Minute?) {
+fn App.log_with(edit self, entry: Entry, clock_effect: ClockEffect) {
   var changed = copy @record()
   changed.add_entry(entry)
-  @propose(changed, "{wording.entry(changed, entry)}.", set_time)
+  @propose(changed, "{wording.entry(changed, entry)}.", clock_effect)
 }
 
 // Records that this person has arrived, or has left if they were present.
@@ -380,10 +370,13 @@ fn App.apply(edit self, form: Form) {
       @end_search()  // The new name may not match it.
       @amend(form, (edit record) => people_forms.apply(form, id, edit record))
     }
-    :clock => (@set_time, @form) = (time_forms.read_clock(form), none)
+    :clock => {
+      @clock.hold(time_forms.read_clock(form))
+      @form = none
+    }
     :passage(person) => {
       at = time_forms.read_time(form)
-      @log_and_hold(@passage(person, at), at)
+      @log_with(@passage(person, at), :hold(at))
     }
     :proxy(member) => @log(door_forms.read_proxy(form, @record().people, member))
     :revocation(member) => @log(door_forms.read_revocation(form, member))
@@ -402,20 +395,24 @@ fn App.apply(edit self, form: Form) {
 fn App.amend(edit self, form: Form, change: fn(edit Record) fails Invalid) {
   var changed = copy @record()
   change(edit changed)
-  @propose(changed, "{form.title}: recorded.", @set_time)
+  @propose(changed, "{form.title}: recorded.", :leave_alone)
 }
 
 fn App.correct_entry(edit self, form: Form, position: Size) {
   var changed = copy @record()
   entry = entry_form.read_entry(form, changed.log[position])
-  set_time = if entry.at == changed.log[position].at { @set_time } else { @set_time_after(entry) }
+  is_moved = entry.at != changed.log[position].at
   changed.correct_entry(position, entry)
-  @propose(changed, "{form.title}: recorded.", set_time)
+  @propose(
+    changed,
+    "{form.title}: recorded.",
+    if is_moved { :catch_up(entry.at) } else { :leave_alone },
+  )
 }
 
 fn App.add_people(edit self, form: Form, is_member: Bool) {
   var changed = copy @record()
   added = people_forms.apply_new(form, is_member, edit changed)
   summary = if added is [name] { "Added {name}." } else { "Added {added.size} people." }
-  @propose(changed, summary, @set_time)
+  @propose(changed, summary, :leave_alone)
 }

@@ -28,7 +28,7 @@ pub fn Desk.new(record: Record?) -> Desk {
 // The meeting is being copied from paper, so the computer's clock isn't used.
 pub fn Desk.on_another_day(record: Record) -> Desk {
   var desk = Desk(record)
-  desk.app.now = local_time("2027-04-01", "16:00")
+  desk.app.clock.now = local_time("2027-04-01", "16:00")
   desk
 }
 

@@ -143,7 +143,7 @@ fn run_form(path: Path) -> ui.Ending {
   var state = State { app, file }
   (ending, received) = terminal.full_screen(time_to_stop, screen => with ScreenIo = screen.io() {
     ui.run(edit state, (edit draft, edit provider) => with ui.View = edit provider {
-      draft.app.now = local.to_local(Clock.now())
+      draft.app.clock.now = local.to_local(Clock.now())
       view.show(edit draft.app)
       autosave(edit draft)
       write_requested_file(edit draft)

@@ -11,7 +11,7 @@ import ./samples {
 
 test "on another day the time is asked for once, and then held until it's changed" {
   var desk = Desk(village_record())
-  desk.app.now = local_time("2027-04-01", "16:00")
+  desk.app.clock.now = local_time("2027-04-01", "16:00")
   expect desk.screen("3 ").contains("The meeting isn't today.")
   expect desk.screen("9:30\r{down} t{clear}11:00\r ").contains("Clock held at 11:00")
   expect desk.app.record().log
@@ -65,9 +65,9 @@ test "a held clock moves up to a vote whose time is corrected" {
 
 test "the time of an entry that's declined isn't held" {
   var desk = Desk(quorate_record([vote_on("09:30", well, 4, 0)]))
-  desk.app.now = local_time("2027-04-01", "16:00")
+  desk.app.clock.now = local_time("2027-04-01", "16:00")
   desk.press("3 9:10\rn")
-  expect desk.app.set_time is none
+  expect desk.app.clock.held_at is none
 }
 
 test "undoing a vote whose time was mistyped puts the held clock back" {
@@ -111,7 +111,7 @@ test "only a change that's kept moves the held clock, and never leaves it before
   for _ in 0..800 {
     var desk = Desk.on_another_day(random_meeting(edit rng))
     if rng.below(3) > 0 { desk.press("t9:05\r") }
-    (held, before) = (desk.app.set_time, copy desk.app.record())
+    (held, before) = (desk.app.clock.held_at, copy desk.app.record())
 
     (page, keys) = timed_changes[rng.below(timed_changes.size)]
     desk.press("{page}{down.repeat(rng.below(5))}{keys}")
@@ -127,13 +127,13 @@ test "only a change that's kept moves the held clock, and never leaves it before
     })
 
     if held is some(at) {
-      expect desk.app.set_time == max(at, entered?.at else at)
+      expect desk.app.clock.held_at == max(at, entered?.at else at)
       if entered is some(entry) and entry.at > at { moved_by.add(kind(entry.event)) }
     }
 
-    if desk.app.set_time != held { moves += 1 }
+    if desk.app.clock.held_at != held { moves += 1 }
     desk.press("u")
-    expect desk.app.record() == before and desk.app.set_time == held
+    expect desk.app.record() == before and desk.app.clock.held_at == held
   }
 
   expect moves > 30

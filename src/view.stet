@@ -20,7 +20,7 @@ pub fn show(edit app: App) {
   tabs(edit app)
   ui.panel("", height: :fill, padding: (1, 0), () => page(edit app))
   status_line(app.status)
-  if ui.is_pressed(:char('t'), help: "time") { app.form = time_forms.open_clock(app.set_time) }
+  if ui.is_pressed(:char('t'), help: "time") { app.form = time_forms.open_clock(app.clock.held_at) }
   if ui.is_pressed(:char('u'), help: "undo") { app.undo() }
   if ui.is_pressed(:char('q'), help: "quit") { ui.quit() }
   ui.key_help()
@@ -40,7 +40,7 @@ fn heading(app: App) {
 fn clock(app: App) {
   // The timer's only job is to make the view run again.
   _ = ui.every("clock", 5s)
-  if app.set_time is some(at) {
+  if app.clock.held_at is some(at) {
     return ui.label("Clock held at {at.label()}", style: caution)
   }
 

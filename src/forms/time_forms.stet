@@ -6,11 +6,11 @@ pub fn time_field(at: Minute?) -> Field { line(:time, at?.label() else "") }
 
 pub fn read_time(form: Form) -> Minute { form.parsed(:time, meeting_time.parse) }
 
-pub fn open_clock(set_time: Minute?) -> Form {
+pub fn open_clock(held_at: Minute?) -> Form {
   Form {
     purpose: :clock,
     title: "Time of the next entries",
-    fields: [line(:clock, set_time?.label() else "")],
+    fields: [line(:clock, held_at?.label() else "")],
   }
 }
 

@@ -34,7 +34,7 @@ test "namesakes can be told apart at the door by their certificate numbers" {
 test "Space records an arrival and then a departure, at the time on the clock" {
   var desk = Desk(village_record())
   expect desk.screen("3 ").contains("Attendance: 1 of 5 members (1 in person, 0 by proxy)")
-  desk.app.now = local_time("2027-03-15", "00:20")
+  desk.app.clock.now = local_time("2027-03-15", "00:20")
   expect desk.screen(" ").contains("00:20+1 Ana left.")
   expect desk.app.record().log == [arrival("10:00", ana), departure("00:20+1", ana)]
 }
