@@ -10,6 +10,7 @@ import ./forms/notice_form
 import ./forms/people_forms
 import ./forms/rules_forms
 import ./hall { Hall, Movement }
+import ./listing { Page }
 import ./meeting_clock { ClockEffect, ClockMove, MeetingClock }
 import ./meeting_time { Minute }
 import ./minutes
@@ -25,15 +26,6 @@ import ./forms/time_forms
 const undo_steps = 20
 
 const no_notice = "Enter this meeting's notice first, with e."
-
-pub table Page | key: Char | title: Str {
-  notice       | '1'       | "Notice"
-  rules        | '2'       | "Rules"
-  people       | '3'       | "People"
-  motions      | '4'       | "Motions"
-  log          | '5'       | "Log"
-  minutes      | '6'       | "Minutes"
-}
 
 // What came of the last thing that the secretary did.
 pub type Status = blank | done(Text) | warned(Text) | refused(Text)
@@ -135,17 +127,7 @@ pub fn App.show_page(edit self, page: Page) {
   @status = :blank
 }
 
-// What each row of the current page's list is about. The rules for proxies aren't an item.
-fn App.rows(self) -> List<Item?> {
-  record = @record()
-  match @page {
-    :rules => [none] + record.subjects.map((id, _) => some(Item.subject(id)))
-    :people => roll.search(record.people, @search).map(id => :person(id))
-    :motions => record.motions.map((id, _) => :motion(id))
-    :log => List.filled_by(record.log.size, row => :entry(record.log.size - 1 - row))
-    :notice | :minutes => []
-  }
-}
+fn App.rows(self) -> List<Item?> { @page.items(@record(), @search) }
 
 fn App.selected_item(self) -> Item? { try @rows().get(@selected) }
 

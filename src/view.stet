@@ -1,9 +1,10 @@
 // The frame around the pages: a heading, the tabs, a line of status and the keys.
 import extra/term_ui as ui
 import extra/tui { Style }
-import ./app { App, Page, Status }
+import ./app { App, Status }
 import ./dialogs
 import ./forms/door_forms
+import ./listing { Page }
 import ./pages/notice_page
 import ./pages/people_page
 import ./pages/rules_page

@@ -2,6 +2,7 @@
 import extra/term_ui as ui
 import /src/app { App }
 import /src/forms/entry_form
+import /src/listing { log_position }
 import /src/widgets { muted, plain, strong }
 import /src/wording
 
@@ -12,14 +13,14 @@ pub fn show(edit app: App) {
   }
 
   app.choose(ui.list("log", count, app.selected, row => {
-    entry = app.record().log[count - 1 - row]
+    entry = app.record().log[log_position(app.record(), row)]
     ui.text(
       wording.entry(app.record(), entry),
       style: if entry.event is :vote(_, _) { strong } else { plain },
     )
   }))
 
-  position = count - 1 - app.selected
+  position = log_position(app.record(), app.selected)
   if ui.is_pressed(:char('e'), help: "correct") {
     app.form = entry_form.open(position, app.record().log[position])
   }

@@ -4,6 +4,7 @@ import extra/tui { Run, Style }
 import /src/app { App }
 import /src/forms/motion_forms
 import /src/hall { Hall }
+import /src/listing
 import /src/proceedings { Vote }
 import /src/record { MotionId, Record }
 import /src/verdict { Verdict, empty_tally }
@@ -11,7 +12,7 @@ import /src/widgets { bad, caution, good, list_item, muted, plain, strong, title
 import /src/wording
 
 pub fn show(edit app: App) {
-  motions = app.record().motions.keys()
+  motions = listing.motions(app.record())
   hall = app.hall()
   if motions.is_empty() {
     ui.text("Press a to put a motion on the agenda.", style: muted)

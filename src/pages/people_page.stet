@@ -5,6 +5,7 @@ import /src/app { App }
 import /src/forms/door_forms
 import /src/forms/people_forms
 import /src/hall { Hall }
+import /src/listing
 import /src/roll { PersonId, member_count }
 import /src/widgets { caution, good, muted, plain, strong }
 import /src/wording
@@ -16,7 +17,7 @@ pub fn show(edit app: App) {
   attendance = wording.attendance(hall.electorate(allows_proxies: true), member_count(hall.people))
   ui.text("Attendance: {attendance}", style: strong)
   search_line(edit app)
-  listed = roll.search(hall.people, app.search)
+  listed = listing.people(app.record(), app.search)
   if listed.is_empty() {
     advice = if hall.people.is_empty() { "Press a to enter the roll." } else { "Nobody matches." }
     ui.text(advice, style: muted)

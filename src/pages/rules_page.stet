@@ -3,6 +3,7 @@ import extra/term_ui as ui
 import /src/app { App }
 import /src/forms/rules_forms
 import /src/hall { ProxyRules }
+import /src/listing
 import /src/subject { CallRules, Subject }
 import /src/widgets { detail, muted, strong }
 import /src/wording
@@ -12,17 +13,17 @@ pub fn show(edit app: App) {
     "A new record's rules are only examples. Check them against the community's.",
     style: muted,
   )
-  subjects = app.record().subjects.keys()
-  app.choose(ui.list("rules", subjects.size + 1, app.selected, row => {
-    if row > 0 {
-      return subject_rules(app.record().subjects[subjects[row - 1]], app.record().proxy_rules)
+  listed = listing.rules(app.record())
+  app.choose(ui.list("rules", listed.size, app.selected, row => {
+    if listed[row] is some(id) {
+      return subject_rules(app.record().subjects[id], app.record().proxy_rules)
     }
 
     ui.label("Proxies", style: strong)
     detail(wording.proxy_rules(app.record().proxy_rules))
   }))
 
-  chosen = subjects.get(app.selected - 1)
+  chosen = listed[app.selected]
   if ui.is_pressed(:char('e'), help: "edit") {
     app.form = match chosen {
       some(id) => rules_forms.open_subject(id, app.record().subjects[id])
