@@ -105,14 +105,14 @@ test "at an earlier time he's still a guest, and can't be admitted again" {
 test "an admission after a vote leaves it alone, and one before it waits for y" {
   var desk =
     Desk(fence_meeting(arrivals([ana, beto, carla, guest]) + [vote_on("09:30", fence, 4, 0)]))
-  before = copy desk.app.proceedings.votes
+  before = copy desk.app.proceedings().votes
   desk.press("{find_felix}m{clear}{each("9:30", "9:40")}\r")
-  expect desk.app.record().admitted_at(guest) is not none and desk.app.proceedings.votes == before
+  expect desk.app.record().admitted_at(guest) is not none and desk.app.proceedings().votes == before
 
   question = desk.screen("5e{clear}9:10\r")
   expect question.contains("Before: 09:30 Fence: No quorum (3 of 5 entitled)")
   expect question.contains("After: 09:30 Fence: Approved (4 of 6 entitled)")
-  expect desk.app.proceedings.votes == before
+  expect desk.app.proceedings().votes == before
 }
 
 test "an admission can't be deleted or moved while a proxy depends on it" {

@@ -1,6 +1,7 @@
 // The state of the interface, and the one path by which the record changes. There are no ports
 // here, so the caller says what time it is.
 import zone { LocalTime }
+import ./document { Document, counts_any_change }
 import ./form { Form, Invalid, Question }
 import ./forms/door_forms
 import ./forms/entry_form
@@ -52,16 +53,10 @@ type Change {
   removed: Item?,
 }
 
-type Drafted { revision: Int, lines: Frozen<List<Text>> }
-
 pub type App {
-  // It's frozen because the whole App is copied for each key.
-  pub readonly proceedings: Frozen<Proceedings>,
+  pub readonly document: Document,
   history: List<Change> = [],
-  // Counts the changes to the record, so that the caller knows when to save it.
-  pub readonly revision: Int = 0,
   pub save_problem: Text? = none,
-  drafted: Drafted? = none,
   pub write_request: WriteRequest? = none,
   pub clock: MeetingClock,
   pub page: Page = :notice,
@@ -76,32 +71,22 @@ pub type App {
   pub readonly closing_warning: Text? = none,
   pub status: Status = :blank,
 }
-  // A change that wasn't counted wouldn't be saved.
-  claim every method {
-    @revision > old @revision
-      or (@revision == old @revision and identical(@proceedings, old @proceedings))
-  }
-
-  // The minutes on the screen are never those of an earlier record.
-  claim if @drafted is some(drafted) {
-    drafted.revision <= @revision
-      and if drafted.revision == @revision {
-        drafted.lines.value == minutes.lines(@proceedings.value)
-      }
-  }
+  claim every method { counts_any_change(old @document, @document) }
 
 pub fn App.new(take saved: Proceedings, now: LocalTime) -> App {
-  App { proceedings: Frozen.of(saved), clock: MeetingClock(now) }
+  App { document: Document(saved), clock: MeetingClock(now) }
 }
 
 // A new record begins by asking for its notice.
 pub fn App.blank(now: LocalTime) -> App {
   notice = Notice.placeholder(now.date)
   empty = Proceedings(Record.new(notice)) catch _ { panic("an empty record has no flaw") }
-  App { proceedings: Frozen.of(empty), clock: MeetingClock(now), form: notice_form.open(notice) }
+  App { document: Document(empty), clock: MeetingClock(now), form: notice_form.open(notice) }
 }
 
-pub fn App.record(self) -> read Record { @proceedings.record }
+pub fn App.proceedings(self) -> read Proceedings { @document.proceedings.value }
+
+pub fn App.record(self) -> read Record { @document.record() }
 
 // The time that a new entry gets, if there's any way to know it.
 pub fn App.time(self) -> Minute? { @clock.time(@record().notice.meets_on) }
@@ -109,16 +94,12 @@ pub fn App.time(self) -> Minute? { @clock.time(@record().notice.meets_on) }
 // The time that the pages describe.
 pub fn App.shown_time(self) -> Minute { @time() else @record().log.last()?.at else Minute(0) }
 
-pub fn App.hall(self) -> Hall { @proceedings.hall_at(@shown_time()) }
+pub fn App.hall(self) -> Hall { @proceedings().hall_at(@shown_time()) }
 
-// The minutes name every voter at every vote, which is too much to draft again for each key.
 pub fn App.minutes(edit self) -> Frozen<List<Text>> {
-  claim result.value == minutes.lines(@proceedings.value)
+  claim result.value == minutes.lines(@proceedings())
 
-  if @drafted is some(drafted) and drafted.revision == @revision { return drafted.lines }
-  lines = Frozen.of(minutes.lines(@proceedings.value))
-  @drafted = Drafted { revision: @revision, lines }
-  lines
+  @document.minutes()
 }
 
 pub fn App.show_page(edit self, page: Page) {
@@ -164,7 +145,7 @@ pub fn App.end_search(edit self) {
 // recorded, the secretary is asked first.
 fn App.propose(edit self, changed: Record, summary: Str, clock_effect: ClockEffect) {
   next = Proceedings(changed) catch flaw { fail Refused { message: wording.flaw(changed, flaw) } }
-  warnings = vote_changes.warnings(@proceedings.value, next)
+  warnings = vote_changes.warnings(@proceedings(), next)
   pending = Pending { next: Frozen.of(next), summary, warnings, clock_effect }
   if pending.warnings.is_empty() { @adopt(pending) } else { @pending = pending }
 }
@@ -183,7 +164,7 @@ pub fn App.propose_removal(edit self, item: Item) {
     return
   }
 
-  var warnings = vote_changes.warnings(@proceedings.value, next)
+  var warnings = vote_changes.warnings(@proceedings(), next)
   warnings.insert(0, "Remove {name}?")
   @pending = Pending {
     next: Frozen.of(next),
@@ -213,25 +194,18 @@ pub fn App.confirm(edit self) {
 
 pub fn App.decline(edit self) { (@pending, @closing_warning) = (none, none) }
 
-// A form that's saved as it opened isn't a change to the record.
-fn App.set_proceedings(edit self, take next: Frozen<Proceedings>) {
-  if next.record == @record() { return }
-  @proceedings = next
-  @revision += 1
-}
-
 fn App.adopt(edit self, take pending: Pending) {
   Pending { next, summary, clock_effect, removed, .. } = take pending
   if @history.size == undo_steps { @history.remove(0) }
   @history.push(Change {
-    before: @proceedings,
+    before: @document.proceedings,
     summary,
     clock_move: @clock.apply(clock_effect),
     removed,
   })
 
   people_before = @record().people.size
-  @set_proceedings(next)
+  @document.replace(next)
   @status = :done(summary)
 
   // A roll is entered one name after another.
@@ -262,7 +236,7 @@ pub fn App.undo(edit self) {
     none
   }
 
-  @set_proceedings(change.before)
+  @document.replace(change.before)
   if kept is some(item) { @select(item) }
   if change.removed is some(item) { @select(item) }
   @status = :done("Undone: {change.summary}")
@@ -287,7 +261,7 @@ pub fn App.pass_door(edit self, person: PersonId) {
 }
 
 fn App.passage(self, person: PersonId, at: Minute) -> Entry {
-  is_present = @proceedings.hall_at(at).present.has(person)
+  is_present = @proceedings().hall_at(at).present.has(person)
   movement: Movement = if is_present { :departure(person) } else { :arrival(person) }
   Entry { at, event: :movement(movement) }
 }
@@ -317,7 +291,7 @@ pub fn App.begin_motion(edit self) {
 }
 
 pub fn App.begin_vote(edit self, motion: MotionId) {
-  if @proceedings.waiting().has(motion) {
+  if @proceedings().waiting().has(motion) {
     @form = motion_forms.open_vote(@record(), motion, @shown_time())
   } else {
     @status = :refused("That motion has been decided. Its vote can be corrected on the Log page.")
@@ -344,7 +318,7 @@ fn App.apply(edit self, form: Form) {
   match form.purpose {
     :notice => @amend(form, (edit record) => notice_form.apply(form, edit record))
     :next_meeting =>
-      @write_request = :next_record(next_meeting_form.read_record(form, @proceedings.value))
+      @write_request = :next_record(next_meeting_form.read_record(form, @proceedings()))
     :proxy_rules => @amend(form, (edit record) => rules_forms.apply_proxy_rules(form, edit record))
     :subject(id) => @amend(form, (edit record) => rules_forms.apply_subject(form, id, edit record))
     :new_people(is_member) => @add_people(form, is_member)

@@ -40,7 +40,7 @@ test "u takes back changes one at a time, and each has to be saved" {
   var desk = Desk(village_record())
   expect desk.screen("3 {down} u").contains("Undone: 10:00 Beto arrived.")
   expect desk.screen("uu").contains("nothing to undo")
-  expect desk.app.record() == village_record() and desk.app.revision == 4
+  expect desk.app.record() == village_record() and desk.app.document.revision == 4
 }
 
 test "undo goes back 20 changes, and no further" {
@@ -116,15 +116,15 @@ test "a correction waits for y exactly when it changes what the minutes say of a
   var rng = random.new(5), asked = 0, unasked = 0
   for _ in 0..600 {
     var desk = Desk(random_meeting(edit rng))
-    before = votes_in_minutes(desk.app.proceedings.value)
+    before = votes_in_minutes(desk.app.proceedings())
     desk.press(random_correction(edit rng))
     if desk.app.pending is some(pending) {
       expect votes_in_minutes(pending.next.value) != before
       asked += 1
     }
 
-    expect votes_in_minutes(desk.app.proceedings.value) == before
-    unasked += desk.app.revision
+    expect votes_in_minutes(desk.app.proceedings()) == before
+    unasked += desk.app.document.revision
   }
 
   expect asked > 30 and unasked > 30
@@ -151,7 +151,7 @@ test "no question's Before reads like its After, and a changed result comes firs
       if passage.strip_prefix("Before: ") is some(was) { expect not passages.has("After: {was}") }
     }
 
-    before = desk.app.proceedings.value
+    before = desk.app.proceedings()
     changed = before.record.motions.keys().filter(motion => {
       verdicts_on(before, motion) != verdicts_on(pending.next.value, motion)
     })

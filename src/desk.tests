@@ -57,7 +57,7 @@ pub fn Desk.selected_text(edit self) -> Text {
 
 pub fn Desk.press(edit self, keys: Str) { _ = @screen(keys) }
 
-pub fn Desk.minutes(self) -> Text { minutes.text(@app.proceedings.value) }
+pub fn Desk.minutes(self) -> Text { minutes.text(@app.proceedings()) }
 
 pub fn Desk.next_record(self) -> Record {
   some(:next_record(next)) = @app.write_request else panic("it's ready to be written")

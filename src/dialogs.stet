@@ -31,7 +31,7 @@ pub fn form_dialog(edit app: App) {
   edit form = app.form else return
 
   // A field that's half typed isn't an error until the form is submitted.
-  remark = preview(app.proceedings.value, form) catch _ { none }
+  remark = preview(app.document.proceedings.value, form) catch _ { none }
   var is_submitted = false, is_canceled = false
   ui.dialog("form", copy form.title, width: dialog_width, () => {
     is_submitted = fields(edit form)

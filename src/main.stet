@@ -30,7 +30,7 @@ const retry_interval = 2s
 
 type State { app: App, file: RecordFile, tried_revision: Int = 0 }
 
-fn State.has_new_change(self) -> Bool { @app.revision != @tried_revision }
+fn State.has_new_change(self) -> Bool { @app.document.revision != @tried_revision }
 
 // The meeting won't wait for a full disk, so a failure is shown and the work goes on.
 fn State.save(edit self) {
@@ -38,7 +38,7 @@ fn State.save(edit self) {
   claim if @app.save_problem is none { RecordFile.save returned _ }
   claim before RecordFile.save(_, saved) { identical(saved, (old @app).record()) }
 
-  @tried_revision = @app.revision
+  @tried_revision = @app.document.revision
   @app.save_problem = none
   @file.save(@app.record()) catch problem { @app.save_problem = problem.message }
 }
@@ -60,7 +60,7 @@ fn write_requested_file(edit state: State) {
 // Each draft gets a new file, since the secretary may have edited an earlier one.
 fn write_minutes(edit app: App) {
   stem = "minutes-{app.record().notice.meets_on}-draft"
-  name = storage.save_numbered(stem, "txt", minutes.text(app.proceedings.value)) catch problem {
+  name = storage.save_numbered(stem, "txt", minutes.text(app.proceedings())) catch problem {
     app.status = :refused("Can't write the minutes: {problem.message}")
     return
   }
@@ -86,8 +86,8 @@ fn write_notice(edit state: State) {
 
 fn write_next_record(edit state: State, next: Record) {
   // Calling a meeting never changes this one's record, or overwrites any file.
-  claim identical(state.app.proceedings, (old state).app.proceedings)
-  claim state.app.revision == (old state).app.revision
+  claim identical(state.app.document.proceedings, (old state).app.document.proceedings)
+  claim state.app.document.revision == (old state).app.document.revision
   claim never uses files except [files.read, io.save_new]
 
   stem = "assembly-{next.notice.meets_on}"
@@ -112,13 +112,13 @@ fn write_next_record(edit state: State, next: Record) {
 // file, or else prints it.
 fn save_at_exit(edit state: State) {
   // A run that changed the record ends quietly only if it has read that very record back.
-  claim if succeeds and (old state).app.revision > 0 {
+  claim if succeeds and (old state).app.document.revision > 0 {
     last io.read(path, _) returned found
       and identical(path, state.file.path)
       and found == storage.encode((old state).app.record()).bytes
   }
 
-  if state.app.revision == 0 { return }
+  if state.app.document.revision == 0 { return }
   if state.has_new_change() or state.app.save_problem is not none { state.save() }
   problem = state.app.save_problem else state.file.mismatch(state.app.record()) else return
   unsaved = storage.encode(state.app.record())

@@ -37,7 +37,7 @@ test "a held time moves up to a revocation, so that proxy doesn't count in the n
   expect screen.contains("Clock held at 10:00") and screen.contains("Attendance: 2 of 5")
   expect desk.screen("4v").contains("Entitled at 10:00: 2 of 5")
   desk.press("3{save}")
-  expect desk.app.proceedings.votes[0].verdict == :no_quorum
+  expect desk.app.proceedings().votes[0].verdict == :no_quorum
   expect desk.screen("u").contains("Clock held at 10:00")
   expect desk.screen("u").contains("Clock held at 09:00")
 }

@@ -177,7 +177,7 @@ test "undo and questions keep the chosen row, and only a fresh deletion selects 
     // For each change that can be undone, the row that undoing it would select.
     var restorable = List<Row?>()
     for step in 0..16 {
-      (before, revision) = (desk.selected_row(), desk.app.revision)
+      (before, revision) = (desk.selected_row(), desk.app.document.revision)
       var deleted: Row? = none
       match rng.below(12) {
         0..=2 => {
@@ -204,7 +204,7 @@ test "undo and questions keep the chosen row, and only a fresh deletion selects 
           desk.press("d")
           desk.finish(if rng.below(4) > 0 { "y" } else { "n" })
           deleted = before
-          if desk.app.revision == revision { expect desk.selected_row() == before }
+          if desk.app.document.revision == revision { expect desk.selected_row() == before }
         }
         else => {
           desk.press("u")
@@ -221,7 +221,7 @@ test "undo and questions keep the chosen row, and only a fresh deletion selects 
         }
       }
 
-      if desk.app.revision > revision { restorable.push(deleted) }
+      if desk.app.document.revision > revision { restorable.push(deleted) }
     }
   }
 

@@ -69,9 +69,9 @@ test "whatever is typed, the record can be reopened, and only y or u changes a p
   var desk = Desk(decided_record())
   for choice in choices {
     keys = moves[choice % moves.size]
-    before = copy desk.app.proceedings.value
+    before = copy desk.app.proceedings()
     desk.press(keys)
-    expect keys is "y" | "u" or keeps_every_vote(before, desk.app.proceedings.value)
+    expect keys is "y" | "u" or keeps_every_vote(before, desk.app.proceedings())
   }
 
   reopened = Proceedings(json.decode_saved<Record>(storage.encode(desk.app.record())))

@@ -18,7 +18,7 @@ test "a correction that changes a vote shows how, and waits for y" {
   expect screen.contains("After: 09:30 Repair the well: No quorum (3 of 5 entitled)")
   expect desk.app.record() == left_after_voting()
   desk.press("y")
-  expect desk.app.proceedings.waiting().has(well) and desk.app.form is none
+  expect desk.app.proceedings().waiting().has(well) and desk.app.form is none
 }
 
 test "correcting one of two votes that are alike waits for y too" {

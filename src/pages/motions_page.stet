@@ -53,16 +53,16 @@ table verdict_style(verdict: Verdict) -> Style {
 // A vote taken now, before anyone is counted. Its verdict is `no_votes` unless something else is
 // in the way.
 fn uncounted_vote(app: App, hall: Hall, motion: MotionId) -> Vote {
-  proved require app.proceedings.is_hall_at(app.shown_time(), hall)
+  proved require app.proceedings().is_hall_at(app.shown_time(), hall)
 
-  app.proceedings.foresee(hall, app.shown_time(), motion, empty_tally)
+  app.proceedings().foresee(hall, app.shown_time(), motion, empty_tally)
 }
 
 fn progress(app: App, hall: Hall, motion: MotionId) -> List<Run> {
-  proved require app.proceedings.is_hall_at(app.shown_time(), hall)
+  proved require app.proceedings().is_hall_at(app.shown_time(), hall)
 
   var lines = List<Run>()
-  if app.proceedings.last_vote(motion) is some(vote) {
+  if app.proceedings().last_vote(motion) is some(vote) {
     counted = "{wording.tally(vote.tally)}, of {vote.turnout.eligible} entitled"
     lines.push(Run { text: "At {vote.at.label()}: {counted}.", style: plain })
     lines.push(Run {
@@ -97,9 +97,9 @@ fn motion_keys(edit app: App, motion: MotionId) {
 
 // Lists those who could vote when the motion was decided, or else those who could now.
 fn voters_dialog(edit app: App, hall: Hall, motion: MotionId) {
-  proved require app.proceedings.is_hall_at(app.shown_time(), hall)
+  proved require app.proceedings().is_hall_at(app.shown_time(), hall)
 
-  vote = match app.proceedings.last_vote(motion) {
+  vote = match app.proceedings().last_vote(motion) {
     some(last) if last.verdict.is_certified => copy last
     else => uncounted_vote(app, hall, motion)
   }

@@ -79,9 +79,9 @@ test "a tally that's too large is flagged as it's typed, and a recount decides t
   expect desk.screen("4v").contains("Entitled at 10:00: 4 of 5 members")
   expect desk.screen("3\r2").contains("Tally too large: 5 were counted but only 4 could vote")
   desk.press(save)
-  expect desk.app.proceedings.waiting().has(well)
+  expect desk.app.proceedings().waiting().has(well)
   expect desk.screen("v3\r\r1\r\r").contains("Approved: 3 voted for it, and it needed 3")
-  expect desk.app.proceedings.votes[1].tally == Tally { in_favor: 3, against: 0, abstaining: 1 }
+  expect desk.app.proceedings().votes[1].tally == Tally { in_favor: 3, against: 0, abstaining: 1 }
   expect desk.screen("v").contains("has been decided") and desk.app.form is none
 }
 
@@ -119,7 +119,7 @@ test "a motion whose majority was out of reach is decided once enough have come"
   record = thin_meeting([vote_on("10:00", well, 3, 0), arrival("10:30", dario)])
   var desk = Desk.on_another_day(record)
   expect desk.screen("4t11:00\rv{tally}{save}").contains(outcome)
-  expect not desk.app.proceedings.waiting().has(well)
+  expect not desk.app.proceedings().waiting().has(well)
   draft = desk.minutes()
   expect draft.count(out_of_reach) == 1 and draft.contains(outcome)
 }
@@ -127,13 +127,13 @@ test "a motion whose majority was out of reach is decided once enough have come"
 test "the notice and the quorum are named before a majority that's out of reach" {
   var two_present = Desk.on_another_day(thin_meeting([departure("09:30", carla)]))
   two_present.press("4v2{save}")
-  expect two_present.app.proceedings.votes[0].verdict == :no_quorum
+  expect two_present.app.proceedings().votes[0].verdict == :no_quorum
 
   var record = thin_meeting([])
   record.notice.posted_on = date("2027-03-13")
   var short_notice = Desk.on_another_day(record)
   short_notice.press("4v3{save}")
-  expect short_notice.app.proceedings.votes[0].verdict == :improper_notice
+  expect short_notice.app.proceedings().votes[0].verdict == :improper_notice
 }
 
 test "a proxy brings a majority within reach only if the subject allows proxies" {
@@ -159,7 +159,7 @@ test "three can't reach 3/4 plus one of themselves, and four can" {
   subject.base = each(:attendance, :votes_cast)
   var desk = Desk(record)
   expect desk.screen("4v{tally}{save}").contains(outcome)
-  expect desk.app.proceedings.waiting().has(well) != has_dario
+  expect desk.app.proceedings().waiting().has(well) != has_dario
 }
 
 test "a count has to be a whole number" {
@@ -200,7 +200,7 @@ test "at any minute of a meeting, the forecast and the recorded vote match a sep
     }
 
     expect desk.app.record().log == earlier + [Entry { at, event: :vote(motion, tally) }] + later
-    vote = desk.app.proceedings.votes.first_where(vote => vote.position == earlier.size)
+    vote = desk.app.proceedings().votes.first_where(vote => vote.position == earlier.size)
       else panic("it's judged")
     expect wording.outcome(desk.app.record(), vote) == outcome
     verdicts.add(vote.verdict)

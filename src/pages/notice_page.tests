@@ -71,7 +71,7 @@ test "the next meeting's form offers this place, and refuses dates that are out 
 
   desk.press("{clear}2027-03-14{save}")
   expect desk.next_record().notice.place == "Casa ejidal"
-  expect desk.app.record() == samples.short_meeting() and desk.app.revision == 0
+  expect desk.app.record() == samples.short_meeting() and desk.app.document.revision == 0
 }
 
 test "n answers a question about a change, and doesn't call a meeting as well" {
