@@ -11,6 +11,7 @@ import ./forms/notice_form
 import ./forms/people_forms
 import ./forms/rules_forms
 import ./hall { Hall, Movement }
+import ./history { History }
 import ./listing { Page }
 import ./meeting_clock { ClockEffect, ClockMove, MeetingClock }
 import ./meeting_time { Minute }
@@ -19,12 +20,10 @@ import ./notice { Notice }
 import ./proceedings { Proceedings }
 import ./record { Entry, Item, MotionId, Record }
 import ./roll { PersonId }
+import ./selection { Selection }
 import ./vote_changes
 import ./wording
 import ./forms/time_forms
-
-// Each step holds a copy of the record. An older mistake can be corrected where it's listed.
-const undo_steps = 20
 
 const no_notice = "Enter this meeting's notice first, with e."
 
@@ -42,28 +41,17 @@ pub data Pending {
   summary: Text,
   warnings: List<Text>,
   clock_effect: ClockEffect,
-  removed: Item? = none,
 }
 
-type Change {
-  before: Frozen<Proceedings>,
-  summary: Text,
-  clock_move: ClockMove,
-  // What undoing this removal selects. It's forgotten once the secretary chooses another row.
-  removed: Item?,
-}
+type Change { before: Frozen<Proceedings>, summary: Text, clock_move: ClockMove }
 
 pub type App {
   pub readonly document: Document,
-  history: List<Change> = [],
+  history: History<Change> = History.new(),
   pub save_problem: Text? = none,
   pub write_request: WriteRequest? = none,
   pub clock: MeetingClock,
-  pub page: Page = :notice,
-  // A row of the current page's list.
-  pub readonly selected: Size = 0,
-  pub search: Text = "",
-  pub is_searching: Bool = false,
+  pub selection: Selection = Selection.new(),
   pub is_listing_voters: Bool = false,
   pub form: Form? = none,
   pub readonly pending: Pending? = none,
@@ -103,43 +91,14 @@ pub fn App.minutes(edit self) -> Frozen<List<Text>> {
 }
 
 pub fn App.show_page(edit self, page: Page) {
-  @page = page
-  (@selected, @search, @is_searching) = (0, "", false)
+  @selection.turn_to(page)
   @status = :blank
 }
 
-fn App.rows(self) -> List<Item?> { @page.items(@record(), @search) }
-
-fn App.selected_item(self) -> Item? { try @rows().get(@selected) }
-
-// Selects this item, if it's on the current page. A search that would hide it is ended.
-fn App.select(edit self, item: Item) {
-  if item is :person(id) and @record().people.has(id) and not @rows().has(item) { @search = "" }
-  if @rows().find(item) is some(row) { @selected = row }
-}
-
 // Takes the row that the page's list reports.
-pub fn App.choose(edit self, row: Size) {
-  // When its last row has gone, a list moves up by itself.
-  if row != @selected and @selected < @rows().size { @forget_removals() }
-  @selected = row
-}
+pub fn App.choose(edit self, row: Size) { @selection.choose(@document.record(), row) }
 
-fn App.forget_removals(edit self) {
-  for edit change in @history { change.removed = none }
-}
-
-pub fn App.begin_search(edit self) {
-  (@search, @is_searching, @selected) = ("", true, 0)
-  @forget_removals()
-}
-
-// Lists everyone again, with the same person selected.
-pub fn App.end_search(edit self) {
-  found = @selected_item()
-  (@search, @is_searching) = ("", false)
-  if found is some(person) { @select(person) }
-}
+pub fn App.end_search(edit self) { @selection.end_search(@document.record()) }
 
 // Replaces the record, unless the new one has a flaw. If that would change a vote that's already
 // recorded, the secretary is asked first.
@@ -171,7 +130,6 @@ pub fn App.propose_removal(edit self, item: Item) {
     summary: "Removed {name}.",
     warnings,
     clock_effect: :leave_alone,
-    removed: item,
   }
 }
 
@@ -195,32 +153,21 @@ pub fn App.confirm(edit self) {
 pub fn App.decline(edit self) { (@pending, @closing_warning) = (none, none) }
 
 fn App.adopt(edit self, take pending: Pending) {
-  Pending { next, summary, clock_effect, removed, .. } = take pending
-  if @history.size == undo_steps { @history.remove(0) }
+  Pending { next, summary, clock_effect, .. } = take pending
   @history.push(Change {
     before: @document.proceedings,
     summary,
     clock_move: @clock.apply(clock_effect),
-    removed,
   })
 
-  people_before = @record().people.size
+  @selection.follow_change(@document.record(), next.record)
   @document.replace(next)
   @status = :done(summary)
 
   // A roll is entered one name after another.
   if @form.take()?.purpose is some(:new_people(is_member)) {
     @form = people_forms.open_new(is_member)
-    @end_search_after_adding(first_new_row: people_before)
   }
-}
-
-// Newcomers are listed last, so the search's selected row is one of them only if it had found
-// nobody. It's then the first who matches.
-fn App.end_search_after_adding(edit self, first_new_row: Size) {
-  has_match = @selected_item() is not none
-  @end_search()
-  if not has_match { @selected = first_new_row }
 }
 
 pub fn App.undo(edit self) {
@@ -230,15 +177,8 @@ pub fn App.undo(edit self) {
   }
 
   @clock.undo(change.clock_move)
-  kept = if @selected_item() is some(item) {
-    item.after_change(@record(), change.before.record)
-  } else {
-    none
-  }
-
+  @selection.follow_undo(@document.record(), change.before.record)
   @document.replace(change.before)
-  if kept is some(item) { @select(item) }
-  if change.removed is some(item) { @select(item) }
   @status = :done("Undone: {change.summary}")
 }
 
@@ -301,6 +241,9 @@ pub fn App.begin_vote(edit self, motion: MotionId) {
 // If the form is refused, it stays open with the reason. Returns the question that's at fault.
 pub fn App.submit(edit self) -> Question? {
   form = try @form
+
+  // A corrected name may not match the search, which ends even if the correction isn't made.
+  if form.purpose is :person(_) { @end_search() }
   @apply(form) catch e {
     match e {
       Invalid(invalid) => {
@@ -322,10 +265,7 @@ fn App.apply(edit self, form: Form) {
     :proxy_rules => @amend(form, (edit record) => rules_forms.apply_proxy_rules(form, edit record))
     :subject(id) => @amend(form, (edit record) => rules_forms.apply_subject(form, id, edit record))
     :new_people(is_member) => @add_people(form, is_member)
-    :person(id) => {
-      @end_search()  // The new name may not match it.
-      @amend(form, (edit record) => people_forms.apply(form, id, edit record))
-    }
+    :person(id) => @amend(form, (edit record) => people_forms.apply(form, id, edit record))
     :clock => {
       @clock.hold(time_forms.read_clock(form))
       @form = none
@@ -337,12 +277,7 @@ fn App.apply(edit self, form: Form) {
     :proxy(member) => @log(door_forms.read_proxy(form, @record().people, member))
     :revocation(member) => @log(door_forms.read_revocation(form, member))
     :admission(guest) => @log(door_forms.read_admission(form, guest))
-    :motion(id) => {
-      @amend(form, (edit record) => motion_forms.apply(form, id, edit record))
-
-      // A motion from the floor is usually the next one to be voted on.
-      @select(:motion(id))
-    }
+    :motion(id) => @amend(form, (edit record) => motion_forms.apply(form, id, edit record))
     :entry(position) => @correct_entry(form, position)
     :vote(motion) => @log(motion_forms.read_vote(form, motion))
   }

@@ -148,11 +148,3 @@ pub fn Record.remove(edit self, item: Item) {
     :entry(position) => @log.remove(position)
   }
 }
-
-// The same item after one change to the record. An entry is known only by its position, which a
-// change to another entry moves by one at most. Returns none if that entry itself was changed.
-pub fn Item.after_change(self, before: Record, after: Record) -> Item? {
-  :entry(position) = self else return self
-  nearby = [position, position - 1, position + 1]
-  :entry(try nearby.first_where(near => after.log.get(near) == before.log[position]))
-}

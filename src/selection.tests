@@ -184,7 +184,7 @@ test "undo and questions keep the chosen row, and only a fresh deletion selects 
           desk.press(if rng.below(3) == 0 { up } else { down.repeat(rng.between(1, 2)) })
           if desk.selected_row() != before { restorable = restorable.map(_ => none) }
         }
-        3 if desk.app.page is :people => {
+        3 if desk.app.selection.page is :people => {
           desk.press("/{["a", "e", "yuri"][rng.below(3)]}\r")
           restorable = restorable.map(_ => none)
         }
@@ -209,7 +209,7 @@ test "undo and questions keep the chosen row, and only a fresh deletion selects 
         else => {
           desk.press("u")
           restored = restorable.pop() else continue
-          if restored is some(row) and page_of(row) == desk.app.page.key {
+          if restored is some(row) and page_of(row) == desk.app.selection.page.key {
             expect desk.selected_row() == row
             restored_on.add(page_of(row))
           } else if before is some(row) and is_in(desk.app.record(), row) {

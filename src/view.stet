@@ -52,7 +52,7 @@ fn tabs(edit app: App) {
   ui.row(
     () => for tab in Page.all {
       ui.row(() => {
-        style = if tab == app.page { Style { reverse: true, bold: true } } else { plain }
+        style = if tab == app.selection.page { Style { reverse: true, bold: true } } else { plain }
         ui.label(" {tab.key} {tab.title} ", style: style)
         if ui.is_pressed(:char(tab.key)) or ui.is_clicked() { app.show_page(tab) }
       })
@@ -61,7 +61,7 @@ fn tabs(edit app: App) {
 }
 
 fn page(edit app: App) {
-  match app.page {
+  match app.selection.page {
     :notice => notice_page.show(edit app)
     :people => people_page.show(edit app)
     :rules => rules_page.show(edit app)

@@ -12,7 +12,7 @@ pub fn show(edit app: App) {
     return ui.text("Arrivals, departures, proxies and votes will be listed here.", style: muted)
   }
 
-  app.choose(ui.list("log", count, app.selected, row => {
+  app.choose(ui.list("log", count, app.selection.row, row => {
     entry = app.record().log[log_position(app.record(), row)]
     ui.text(
       wording.entry(app.record(), entry),
@@ -20,7 +20,7 @@ pub fn show(edit app: App) {
     )
   }))
 
-  position = log_position(app.record(), app.selected)
+  position = log_position(app.record(), app.selection.row)
   if ui.is_pressed(:char('e'), help: "correct") {
     app.form = entry_form.open(position, app.record().log[position])
   }

@@ -18,7 +18,7 @@ pub fn show(edit app: App) {
     ui.text("Press a to put a motion on the agenda.", style: muted)
   }
 
-  var chosen = app.selected
+  var chosen = app.selection.row
   ui.with_size((columns, rows) => {
     chosen = ui.list("motions", motions.size, chosen, row => {
       motion = motions[row]
@@ -29,7 +29,7 @@ pub fn show(edit app: App) {
 
   app.choose(chosen)
 
-  if motions.get(app.selected) is some(motion) {
+  if motions.get(app.selection.row) is some(motion) {
     motion_keys(edit app, motion)
     if app.is_listing_voters { voters_dialog(edit app, hall, motion) }
   }

@@ -17,7 +17,7 @@ pub fn show(edit app: App) {
   attendance = wording.attendance(hall.electorate(allows_proxies: true), member_count(hall.people))
   ui.text("Attendance: {attendance}", style: strong)
   search_line(edit app)
-  listed = listing.people(app.record(), app.search)
+  listed = listing.people(app.record(), app.selection.search)
   if listed.is_empty() {
     advice = if hall.people.is_empty() { "Press a to enter the roll." } else { "Nobody matches." }
     ui.text(advice, style: muted)
@@ -27,8 +27,8 @@ pub fn show(edit app: App) {
     "people",
     columns,
     listed.size,
-    app.selected,
-    takes_focus: not app.is_searching,
+    app.selection.row,
+    takes_focus: not app.selection.is_searching,
     (row, column) => {
       if column == 0 { return ui.text(hall.people[listed[row]].name) }
       (text, style) = standing(hall, listed[row])
@@ -36,28 +36,32 @@ pub fn show(edit app: App) {
     },
   )
   app.choose(chosen)
-  if app.is_searching { return }
+  if app.selection.is_searching { return }
 
-  if listed.get(app.selected) is some(person) { person_keys(edit app, hall, person) }
+  if listed.get(app.selection.row) is some(person) { person_keys(edit app, hall, person) }
   if ui.is_pressed(:char('a'), help: "add") { app.form = people_forms.open_new(is_member: true) }
   if ui.is_pressed(:char('g'), help: "guest") { app.form = people_forms.open_new(is_member: false) }
   if ui.is_pressed(:char('/'), help: "find") {
-    app.begin_search()
+    app.selection.begin_search()
     ui.focus("search")
   }
 }
 
 fn search_line(edit app: App) {
-  if not app.is_searching and app.search.is_empty() { return }
+  if not app.selection.is_searching and app.selection.search.is_empty() { return }
 
   ui.row(gap: 1, () => {
     ui.label("Find:", style: muted)
-    if not app.is_searching { return ui.label(app.search) }
-    if ui.text_input("search", edit app.search, placeholder: "part of a name, then Enter") {
-      app.is_searching = false
+    if not app.selection.is_searching { return ui.label(app.selection.search) }
+    if ui.text_input(
+      "search",
+      edit app.selection.search,
+      placeholder: "part of a name, then Enter",
+    ) {
+      app.selection.is_searching = false
     }
 
-    if ui.has_changed("query", app.search) { app.choose(0) }
+    if ui.has_changed("query", app.selection.search) { app.choose(0) }
   })
 
   if ui.is_pressed(:escape, help: "all") { app.end_search() }

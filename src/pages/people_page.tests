@@ -19,7 +19,9 @@ test "a search ignores accents and case, and the keys act on what it found" {
 test "the letters of a search aren't shortcuts" {
   var desk = Desk(village_record())
   expect desk.screen("3/qa1\re").contains("Nobody matches.")
-  expect not desk.session.has_quit() and desk.app.form is none and desk.app.page is :people
+  expect not desk.session.has_quit()
+    and desk.app.form is none
+    and desk.app.selection.page is :people
 }
 
 test "namesakes can be told apart at the door by their certificate numbers" {

@@ -14,7 +14,7 @@ pub fn show(edit app: App) {
     style: muted,
   )
   listed = listing.rules(app.record())
-  app.choose(ui.list("rules", listed.size, app.selected, row => {
+  app.choose(ui.list("rules", listed.size, app.selection.row, row => {
     if listed[row] is some(id) {
       return subject_rules(app.record().subjects[id], app.record().proxy_rules)
     }
@@ -23,7 +23,7 @@ pub fn show(edit app: App) {
     detail(wording.proxy_rules(app.record().proxy_rules))
   }))
 
-  chosen = listed[app.selected]
+  chosen = listed[app.selection.row]
   if ui.is_pressed(:char('e'), help: "edit") {
     app.form = match chosen {
       some(id) => rules_forms.open_subject(id, app.record().subjects[id])
