@@ -1,6 +1,7 @@
 // The state of the interface, and the one path by which the record changes. There are no ports
 // here, so the caller says what time it is.
 import zone { LocalTime }
+import ./change { Change, CheckedChange, Refused }
 import ./document { Document, counts_any_change }
 import ./form { Form, Invalid, Question }
 import ./forms/door_forms
@@ -33,30 +34,23 @@ pub type Status = blank | done(Text) | warned(Text) | refused(Text)
 // A new file for the caller to write. The next meeting's form stays open until that's done.
 pub type WriteRequest = minutes | notice | next_record(Record)
 
-pub data Refused { message: Text }
+// "Are you sure?", which the secretary has to answer before doing anything else.
+pub data Confirmation { warnings: List<Text>, on_yes: Action }
 
-// A change that hasn't been made yet.
-pub data Pending {
-  next: Frozen<Proceedings>,
-  summary: Text,
-  warnings: List<Text>,
-  clock_effect: ClockEffect,
-}
+pub type Action = adopt(CheckedChange) | close_form
 
-type Change { before: Frozen<Proceedings>, summary: Text, clock_move: ClockMove }
+type UndoStep { before: Frozen<Proceedings>, summary: Text, clock_move: ClockMove }
 
 pub type App {
   pub readonly document: Document,
-  history: History<Change> = History.new(),
+  history: History<UndoStep> = History.new(),
   pub save_problem: Text? = none,
   pub write_request: WriteRequest? = none,
   pub clock: MeetingClock,
   pub selection: Selection = Selection.new(),
   pub is_listing_voters: Bool = false,
   pub form: Form? = none,
-  pub readonly pending: Pending? = none,
-  // What would be lost with the form, while the secretary is being asked whether to close it.
-  pub readonly closing_warning: Text? = none,
+  pub readonly confirmation: Confirmation? = none,
   pub status: Status = :blank,
 }
   claim every method { counts_any_change(old @document, @document) }
@@ -100,95 +94,68 @@ pub fn App.choose(edit self, row: Size) { @selection.choose(@document.record(), 
 
 pub fn App.end_search(edit self) { @selection.end_search(@document.record()) }
 
-// Replaces the record, unless the new one has a flaw. If that would change a vote that's already
-// recorded, the secretary is asked first.
-fn App.propose(edit self, changed: Record, summary: Str, clock_effect: ClockEffect) {
-  next = Proceedings(changed) catch flaw { fail Refused { message: wording.flaw(changed, flaw) } }
-  warnings = vote_changes.warnings(@proceedings(), next)
-  pending = Pending { next: Frozen.of(next), summary, warnings, clock_effect }
-  if pending.warnings.is_empty() { @adopt(pending) } else { @pending = pending }
+// Makes the change, unless the new record has a flaw. The secretary is asked first if there are
+// `warnings`, or if it would change a vote that's already recorded.
+fn App.propose(edit self, change: Change, take warnings: List<Text> = []) {
+  checked = change.check()
+  warnings.append(vote_changes.warnings(@proceedings(), checked.next.value))
+  if warnings.is_empty() { return @adopt(checked) }
+  @confirmation = Confirmation { warnings, on_yes: :adopt(checked) }
 }
 
-// A removal always has to be confirmed.
+// The item is the selected one. A removal always has to be confirmed.
 pub fn App.propose_removal(edit self, item: Item) {
   name = wording.item(@record(), item)
-  var changed = copy @record()
-  changed.remove(item)
-  next = Proceedings(changed) catch flaw {
-    @status = :refused(match flaw {
+  @propose(Change.removing(@record(), item), ["Remove {name}?"]) catch refused {
+    @status = :refused(match refused.flaw {
       :unknown_id => "{name} can't be removed while the log or the agenda refers to it."
-      else => "That can't be removed yet. {wording.flaw(changed, flaw)}"
+      else => "That can't be removed yet. {refused.message}"
     })
-
-    return
-  }
-
-  var warnings = vote_changes.warnings(@proceedings(), next)
-  warnings.insert(0, "Remove {name}?")
-  @pending = Pending {
-    next: Frozen.of(next),
-    summary: "Removed {name}.",
-    warnings,
-    clock_effect: :leave_alone,
   }
 }
 
 // Closes the form, but asks first if it has names that haven't been added.
 pub fn App.cancel(edit self) {
   form = @form else return
-  if form.purpose is :new_people(_) { @closing_warning = people_forms.closing_warning(form) }
-  if @closing_warning is none { @form = none }
-}
-
-// What the secretary is being asked to agree to, if anything.
-pub fn App.warnings(self) -> List<Text>? {
-  if @closing_warning is some(warning) { [warning] } else { @pending?.warnings }
-}
-
-pub fn App.confirm(edit self) {
-  if @closing_warning.take() is not none { @form = none }
-  if @pending.take() is some(pending) { @adopt(pending) }
-}
-
-pub fn App.decline(edit self) { (@pending, @closing_warning) = (none, none) }
-
-fn App.adopt(edit self, take pending: Pending) {
-  Pending { next, summary, clock_effect, .. } = take pending
-  @history.push(Change {
-    before: @document.proceedings,
-    summary,
-    clock_move: @clock.apply(clock_effect),
-  })
-
-  @selection.follow_change(@document.record(), next.record)
-  @document.replace(next)
-  @status = :done(summary)
-
-  // A roll is entered one name after another.
-  if @form.take()?.purpose is some(:new_people(is_member)) {
-    @form = people_forms.open_new(is_member)
+  match people_forms.closing_warning(form) {
+    some(warning) => @confirmation = Confirmation { warnings: [warning], on_yes: :close_form }
+    none => @form = none
   }
 }
 
+pub fn App.confirm(edit self) {
+  confirmation = @confirmation.take() else return
+  match take confirmation.on_yes {
+    :adopt(change) => @adopt(change)
+    :close_form => @form = none
+  }
+}
+
+pub fn App.decline(edit self) { @confirmation = none }
+
+fn App.adopt(edit self, take change: CheckedChange) {
+  CheckedChange { next, summary, clock_effect } = take change
+  clock_move = @clock.apply(clock_effect)
+  @history.push(UndoStep { before: @document.proceedings, summary, clock_move })
+  @selection.follow_change(@document.record(), next.record)
+  @document.replace(next)
+  @status = :done(summary)
+  if @form.take() is some(saved) { @form = people_forms.next_form(saved) }
+}
+
 pub fn App.undo(edit self) {
-  change = @history.pop() else {
+  step = @history.pop() else {
     @status = :refused("There's nothing to undo.")
     return
   }
 
-  @clock.undo(change.clock_move)
-  @selection.follow_undo(@document.record(), change.before.record)
-  @document.replace(change.before)
-  @status = :done("Undone: {change.summary}")
+  @clock.undo(step.clock_move)
+  @selection.follow_undo(@document.record(), step.before.record)
+  @document.replace(step.before)
+  @status = :done("Undone: {step.summary}")
 }
 
-fn App.log(edit self, entry: Entry) { @log_with(entry, :catch_up(entry.at)) }
-
-fn App.log_with(edit self, entry: Entry, clock_effect: ClockEffect) {
-  var changed = copy @record()
-  changed.add_entry(entry)
-  @propose(changed, "{wording.entry(changed, entry)}.", clock_effect)
-}
+fn App.log(edit self, entry: Entry) { @propose(Change.adding(@record(), entry)) }
 
 // Records that this person has arrived, or has left if they were present.
 pub fn App.pass_door(edit self, person: PersonId) {
@@ -272,7 +239,7 @@ fn App.apply(edit self, form: Form) {
     }
     :passage(person) => {
       at = time_forms.read_time(form)
-      @log_with(@passage(person, at), :hold(at))
+      @propose(Change { ..Change.adding(@record(), @passage(person, at)), clock_effect: :hold(at) })
     }
     :proxy(member) => @log(door_forms.read_proxy(form, @record().people, member))
     :revocation(member) => @log(door_forms.read_revocation(form, member))
@@ -286,7 +253,7 @@ fn App.apply(edit self, form: Form) {
 fn App.amend(edit self, form: Form, change: fn(edit Record) fails Invalid) {
   var changed = copy @record()
   change(edit changed)
-  @propose(changed, "{form.title}: recorded.", :leave_alone)
+  @propose(Change { record: changed, summary: "{form.title}: recorded." })
 }
 
 fn App.correct_entry(edit self, form: Form, position: Size) {
@@ -294,16 +261,13 @@ fn App.correct_entry(edit self, form: Form, position: Size) {
   entry = entry_form.read_entry(form, changed.log[position])
   is_moved = entry.at != changed.log[position].at
   changed.correct_entry(position, entry)
-  @propose(
-    changed,
-    "{form.title}: recorded.",
-    if is_moved { :catch_up(entry.at) } else { :leave_alone },
-  )
+  clock_effect: ClockEffect = if is_moved { :catch_up(entry.at) } else { :leave_alone }
+  @propose(Change { record: changed, summary: "{form.title}: recorded.", clock_effect })
 }
 
 fn App.add_people(edit self, form: Form, is_member: Bool) {
   var changed = copy @record()
   added = people_forms.apply_new(form, is_member, edit changed)
   summary = if added is [name] { "Added {name}." } else { "Added {added.size} people." }
-  @propose(changed, summary, :leave_alone)
+  @propose(Change { record: changed, summary })
 }

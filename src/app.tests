@@ -71,7 +71,7 @@ test "saving any form as it opened leaves the minutes as they were" {
     before = desk.minutes()
     for page in ["1", "2", "3", "4", "5"] {
       desk.press("{page}{down.repeat(rng.below(8))}e{save}")
-      expect desk.app.form is none and desk.app.pending is none
+      expect desk.app.form is none and desk.app.confirmation is none
       expect desk.minutes() == before
     }
   }
@@ -112,14 +112,19 @@ fn votes_in_minutes(proceedings: Proceedings) -> List<Text> {
   passages
 }
 
+fn Confirmation.proposed(self) -> Proceedings {
+  :adopt(change) = @on_yes else panic("it's about a change to the record")
+  change.next.value
+}
+
 test "a correction waits for y exactly when it changes what the minutes say of a vote" {
   var rng = random.new(5), asked = 0, unasked = 0
   for _ in 0..600 {
     var desk = Desk(random_meeting(edit rng))
     before = votes_in_minutes(desk.app.proceedings())
     desk.press(random_correction(edit rng))
-    if desk.app.pending is some(pending) {
-      expect votes_in_minutes(pending.next.value) != before
+    if desk.app.confirmation is some(confirmation) {
+      expect votes_in_minutes(confirmation.proposed()) != before
       asked += 1
     }
 
@@ -139,10 +144,10 @@ test "no question's Before reads like its After, and a changed result comes firs
   for _ in 0..600 {
     var desk = Desk(random_meeting(edit rng))
     desk.press(random_correction(edit rng))
-    pending = desk.app.pending else continue
+    confirmation = desk.app.confirmation else continue
 
     var passages = List<Text>()
-    for line in pending.warnings {
+    for line in confirmation.warnings {
       if line.starts_with("Before: ") or line.starts_with("After: ") { passages.push("") }
       if not passages.is_empty() { passages[passages.size - 1].add(line) }
     }
@@ -153,7 +158,7 @@ test "no question's Before reads like its After, and a changed result comes firs
 
     before = desk.app.proceedings()
     changed = before.record.motions.keys().filter(motion => {
-      verdicts_on(before, motion) != verdicts_on(pending.next.value, motion)
+      verdicts_on(before, motion) != verdicts_on(confirmation.proposed(), motion)
     })
 
     if changed.is_empty() { continue }

@@ -17,7 +17,7 @@ const dialog_width: ui.Length = :fixed(text_width + 4)
 
 // Enter doesn't confirm, since it's the key that has just submitted the form.
 pub fn confirmation(edit app: App) {
-  warnings = app.warnings() else return
+  warnings = app.confirmation?.warnings else return
   ui.dialog("confirmation", "Are you sure?", width: dialog_width, () => {
     for warning in warnings { ui.text(warning) }
     if ui.is_pressed(:char('y'), help: "go ahead") { app.confirm() }

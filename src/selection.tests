@@ -100,7 +100,7 @@ test "adding people keeps whoever was found, or else selects the first who match
   )
   var desk = Desk.at_nine(each(fence_meeting(), approved_fence()))
   desk.press("3/{search}{each("a", "g")}{paste("Abel\nHugo Ruiz\nZoe Paz\nZoe Ruiz")}\r")
-  if desk.app.pending is not none { desk.press(each("y", "n\ry")) }
+  if desk.app.confirmation is not none { desk.press(each("y", "n\ry")) }
   desk.press(escape)
   some(:person(selected)) = desk.selected_row() else panic("someone is selected")
   expect desk.app.record().people[selected].name == expected
@@ -155,7 +155,7 @@ test "undoing a correction ends a search that only the new name matched" {
 
 // Answers any question, and closes any form.
 fn Desk.finish(edit self, answer: Str) {
-  if @app.pending is not none { @press(answer) }
+  if @app.confirmation is not none { @press(answer) }
   if @app.form is not none { @press("{clear}{escape}") }
 }
 

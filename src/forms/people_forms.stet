@@ -41,8 +41,16 @@ pub fn apply_new(form: Form, is_member: Bool, edit record: Record) -> List<Text>
   added
 }
 
-// What to ask before the form is closed, if that would drop any names.
+// A roll is entered one name after another, so that form opens again once it's saved. No other
+// does.
+pub fn next_form(saved: Form) -> Form? {
+  :new_people(is_member) = saved.purpose else return none
+  open_new(is_member)
+}
+
+// What to ask before a form is closed, if that would drop any names.
 pub fn closing_warning(form: Form) -> Text? {
+  if form.purpose is not :new_people(_) { return none }
   count = form.lines(:names).size
   if count == 0 { return none }
   "{count.with_noun("name hasn't", "names haven't")} been added. Close the form anyway?"

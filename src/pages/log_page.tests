@@ -42,7 +42,7 @@ test "no page changes a recorded vote without asking" {
   var desk = Desk(left_after_voting())
   expect desk.screen(keys).contains("Before: 09:30")
   desk.press(each("n", escape))
-  expect desk.app.pending is none and desk.app.record() == left_after_voting()
+  expect desk.app.confirmation is none and desk.app.record() == left_after_voting()
 }
 
 test "rewording a decided motion, renaming its voter or changing its majority waits for y" {

@@ -78,7 +78,7 @@ test "n answers a question about a change, and doesn't call a meeting as well" {
   var desk = Desk(samples.busy_meeting())
   expect desk.screen("e\r\r{clear}2027-03-13{save}").contains("Are you sure?")
   desk.press("n")
-  expect desk.app.pending is none and desk.app.form?.purpose == :notice
+  expect desk.app.confirmation is none and desk.app.form?.purpose == :notice
 }
 
 test "once the date posted is typed, the form gives the dates that suit, and names what doesn't" {
