@@ -5,26 +5,24 @@ import ./change { Change, CheckedChange, Refused }
 import ./document { Document, counts_any_change }
 import ./form { Form, Invalid, Question }
 import ./forms/door_forms
-import ./forms/entry_form
 import ./forms/motion_forms
 import ./forms/next_meeting_form
 import ./forms/notice_form
 import ./forms/people_forms
-import ./forms/rules_forms
-import ./hall { Hall, Movement }
+import ./hall { Hall }
 import ./history { History }
 import ./listing { Page }
-import ./meeting_clock { ClockEffect, ClockMove, MeetingClock }
+import ./meeting_clock { ClockMove, MeetingClock }
 import ./meeting_time { Minute }
 import ./minutes
 import ./notice { Notice }
 import ./proceedings { Proceedings }
-import ./record { Entry, Item, MotionId, Record }
+import ./record { Item, MotionId, Record }
 import ./roll { PersonId }
 import ./selection { Selection }
+import ./submission
 import ./vote_changes
 import ./wording
-import ./forms/time_forms
 
 const no_notice = "Enter this meeting's notice first, with e."
 
@@ -44,14 +42,17 @@ type UndoStep { before: Frozen<Proceedings>, summary: Text, clock_move: ClockMov
 pub type App {
   pub readonly document: Document,
   history: History<UndoStep> = History.new(),
-  pub save_problem: Text? = none,
-  pub write_request: WriteRequest? = none,
   pub clock: MeetingClock,
   pub selection: Selection = Selection.new(),
-  pub is_listing_voters: Bool = false,
+
+  // What's open over the page.
   pub form: Form? = none,
   pub readonly confirmation: Confirmation? = none,
+  pub is_listing_voters: Bool = false,
+
   pub status: Status = :blank,
+  pub save_problem: Text? = none,
+  pub write_request: WriteRequest? = none,
 }
   claim every method { counts_any_change(old @document, @document) }
 
@@ -155,8 +156,6 @@ pub fn App.undo(edit self) {
   @status = :done("Undone: {step.summary}")
 }
 
-fn App.log(edit self, entry: Entry) { @propose(Change.adding(@record(), entry)) }
-
 // Records that this person has arrived, or has left if they were present.
 pub fn App.pass_door(edit self, person: PersonId) {
   at = @time() else {
@@ -164,13 +163,8 @@ pub fn App.pass_door(edit self, person: PersonId) {
     return
   }
 
-  @log(@passage(person, at)) catch refused { @status = :refused(refused.message) }
-}
-
-fn App.passage(self, person: PersonId, at: Minute) -> Entry {
-  is_present = @proceedings().hall_at(at).present.has(person)
-  movement: Movement = if is_present { :departure(person) } else { :arrival(person) }
-  Entry { at, event: :movement(movement) }
+  change = Change.passing_door(@proceedings(), person, at)
+  @propose(change) catch refused { @status = :refused(refused.message) }
 }
 
 pub fn App.begin_next_meeting(edit self) {
@@ -211,7 +205,8 @@ pub fn App.submit(edit self) -> Question? {
 
   // A corrected name may not match the search, which ends even if the correction isn't made.
   if form.purpose is :person(_) { @end_search() }
-  @apply(form) catch e {
+
+  @carry_out(form) catch e {
     match e {
       Invalid(invalid) => {
         @form = Form { ..form, error: "{invalid.question.label}: {invalid.message}" }
@@ -224,50 +219,13 @@ pub fn App.submit(edit self) -> Question? {
   none
 }
 
-fn App.apply(edit self, form: Form) {
-  match form.purpose {
-    :notice => @amend(form, (edit record) => notice_form.apply(form, edit record))
-    :next_meeting =>
-      @write_request = :next_record(next_meeting_form.read_record(form, @proceedings()))
-    :proxy_rules => @amend(form, (edit record) => rules_forms.apply_proxy_rules(form, edit record))
-    :subject(id) => @amend(form, (edit record) => rules_forms.apply_subject(form, id, edit record))
-    :new_people(is_member) => @add_people(form, is_member)
-    :person(id) => @amend(form, (edit record) => people_forms.apply(form, id, edit record))
-    :clock => {
-      @clock.hold(time_forms.read_clock(form))
+fn App.carry_out(edit self, form: Form) {
+  match submission.read_form(form, @proceedings()) {
+    :change(change) => @propose(change)
+    :hold_clock(at) => {
+      @clock.hold(at)
       @form = none
     }
-    :passage(person) => {
-      at = time_forms.read_time(form)
-      @propose(Change { ..Change.adding(@record(), @passage(person, at)), clock_effect: :hold(at) })
-    }
-    :proxy(member) => @log(door_forms.read_proxy(form, @record().people, member))
-    :revocation(member) => @log(door_forms.read_revocation(form, member))
-    :admission(guest) => @log(door_forms.read_admission(form, guest))
-    :motion(id) => @amend(form, (edit record) => motion_forms.apply(form, id, edit record))
-    :entry(position) => @correct_entry(form, position)
-    :vote(motion) => @log(motion_forms.read_vote(form, motion))
+    :next_record(next) => @write_request = :next_record(next)
   }
-}
-
-fn App.amend(edit self, form: Form, change: fn(edit Record) fails Invalid) {
-  var changed = copy @record()
-  change(edit changed)
-  @propose(Change { record: changed, summary: "{form.title}: recorded." })
-}
-
-fn App.correct_entry(edit self, form: Form, position: Size) {
-  var changed = copy @record()
-  entry = entry_form.read_entry(form, changed.log[position])
-  is_moved = entry.at != changed.log[position].at
-  changed.correct_entry(position, entry)
-  clock_effect: ClockEffect = if is_moved { :catch_up(entry.at) } else { :leave_alone }
-  @propose(Change { record: changed, summary: "{form.title}: recorded.", clock_effect })
-}
-
-fn App.add_people(edit self, form: Form, is_member: Bool) {
-  var changed = copy @record()
-  added = people_forms.apply_new(form, is_member, edit changed)
-  summary = if added is [name] { "Added {name}." } else { "Added {added.size} people." }
-  @propose(Change { record: changed, summary })
 }

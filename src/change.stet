@@ -1,7 +1,10 @@
 // A change to the record that the secretary has asked for, before and after it's checked.
+import ./hall { Movement }
 import ./meeting_clock { ClockEffect }
+import ./meeting_time { Minute }
 import ./proceedings { Flaw, Proceedings }
 import ./record { Entry, Item, Record }
+import ./roll { PersonId }
 import ./wording
 
 pub data Change {
@@ -28,6 +31,13 @@ pub fn Change.adding(record: Record, entry: Entry) -> Change {
   changed.add_entry(entry)
   summary = "{wording.entry(changed, entry)}."
   Change { record: changed, summary, clock_effect: :catch_up(entry.at) }
+}
+
+// This person arrives, or leaves if they're present at that time.
+pub fn Change.passing_door(proceedings: Proceedings, person: PersonId, at: Minute) -> Change {
+  is_present = proceedings.hall_at(at).present.has(person)
+  movement: Movement = if is_present { :departure(person) } else { :arrival(person) }
+  Change.adding(proceedings.record, Entry { at, event: :movement(movement) })
 }
 
 pub fn Change.removing(record: Record, item: Item) -> Change {
