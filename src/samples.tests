@@ -102,6 +102,8 @@ pub fn decided_record(later: [Entry] = []) -> Record {
   quorate_record([vote_on("09:30", well, 3, 1)] + later)
 }
 
+pub fn left_after_voting() -> Record { decided_record([departure("09:45", ana)]) }
+
 // Here the quorum for the well is more than half, which is three of the five.
 pub fn low_quorum_record(entries: [Entry]) -> Record {
   var record = record_of(entries)
