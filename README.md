@@ -1,17 +1,87 @@
 # Landholders' Assembly Record
 
-A full-screen form for the secretary of a communal land assembly. It follows arrivals, departures
-and proxies, works out who could vote on each motion, checks the tally and drafts the minutes.
-It then calls the next meeting for the motions that had to wait.
+This is a full-screen terminal program for the secretary of a communal land assembly. You enter the
+notice, the roll and the community's rules, and then each arrival, departure, proxy and tally. It works
+out who could vote on each motion, checks the tally and drafts the minutes. It can then call the next
+meeting for the motions that had to wait. The screen and the minutes are in English, but names and
+motions can be in any language.
 
     stet build                       # builds tmp/main
     tmp/main march.json              # opens that record, or begins it. The default is assembly.json
     tmp/main march.json --minutes    # prints the draft minutes
 
-Each change is saved at once. If it can't be, the screen says NOT SAVED and the program keeps trying.
-When you quit after a change, it checks the file again. If that has gone, can't be read or holds
-something else, it puts the record in unsaved-assembly-N.json or else prints it, says why and exits
-with 1.
+Each file holds one meeting, and each change is saved at once. If it can't be, the screen says NOT SAVED
+and the program keeps trying. When you quit after a change, it checks the file again. If that has gone,
+can't be read or holds something else, it puts the record in unsaved-assembly-N.json or else prints it,
+says why and exits with 1.
+
+## A first meeting
+
+Three of five members come, a fourth sends a proxy, and they vote to repair a fence. Run
+`tmp/main example.json`, where that file doesn't exist yet. Type what's `marked like this`, and press the
+keys that are named. The example sets its own dates and times, so it works on any day.
+
+| To do this | Type |
+|-|-|
+| Enter the notice, in the form that opens. | `El Sabino` Enter `Casa ejidal` Enter `2027-03-04` Enter Ctrl-U `2027-03-14` Enter Enter |
+| Hold the clock at 09:00. | `t` `9:00` Enter |
+| Enter the roll. | `3` `a` `Ana` Enter `Beto` Enter `Carla` Enter `David` Enter `Elena` Enter Esc |
+| Record that Ana, Beto and Carla arrive. | Space Down Space Down Space |
+| Record that David gives his proxy to Ana. | Down `p` `Ana` Enter Enter |
+| Add a motion, as ordinary business. | `4` `a` `Repair the fence` Enter Enter |
+| Enter 3 votes for and 1 against, at 09:30. | `v` `3` Enter `1` Enter Enter Ctrl-U `9:30` Enter |
+| Quit. | `q` |
+
+Now `tmp/main example.json --minutes` prints the minutes:
+
+    DRAFT MINUTES OF THE ASSEMBLY
+    El Sabino
+
+    Date: 2027-03-14, on first call
+    Place: Casa ejidal
+    Notice posted: 2027-03-04, 10 days ahead
+    Members on the roll: 5
+    Anyone may hold proxies, up to 1 each.
+
+    MOTIONS
+    -------
+
+    1. Repair the fence
+       Subject: Ordinary business. Proxies count.
+       Quorum: 1/2 plus one of the members, which takes 4.
+       Majority: more than 1/2 of the eligible attendance.
+
+       Vote at 09:30: 3 for, 1 against, 0 abstaining.
+       Entitled to vote: 4 of 5 members (3 in person, 1 by proxy).
+       Approved: 3 voted for it, and it needed 3 (more than 1/2 of 4).
+       The tally is certified.
+
+    MATTERS THAT MUST WAIT FOR ANOTHER MEETING
+    ------------------------------------------
+
+    None.
+
+    ARRIVALS, DEPARTURES AND PROXIES
+    --------------------------------
+
+    09:00 Ana arrived
+    09:00 Beto arrived
+    09:00 Carla arrived
+    09:00 David gave a proxy to Ana
+
+    WHO COULD VOTE
+    --------------
+
+    1. Repair the fence, at 09:30
+       Ana
+       Beto
+       Carla
+       David, represented by Ana
+
+    SIGNATURES
+    ----------
+
+    Chair: ________________________ Secretary: ________________________
 
 ## At the meeting
 

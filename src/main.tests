@@ -2,6 +2,7 @@
 import sockets { FakeSignals }
 import system { FakeDisk, FakeEnv, FakeLog, FakeStdin, FakeStdout }
 import tasks
+import time
 import unix { FakeTerminal }
 import extra/tui
 import ./next_meeting
@@ -380,4 +381,85 @@ test "the screen says if the notice can't be written" {
   Fs.free_bytes = 0
   expect quit_after("w", () => {}) == 0 and Stdout.out.contains("Can't write the notice")
   expect io.list_names(".") == ["assembly.json"]
+}
+
+// One item for each row of the table in README.md.
+const example_keys: List<Text> = [
+  "El Sabino\rCasa ejidal\r2027-03-04\r\x152027-03-14\r\r",
+  "t9:00\r",
+  "3aAna\rBeto\rCarla\rDavid\rElena\r\x1b",
+  " \x1b[B \x1b[B ",
+  "\x1b[BpAna\r\r",
+  "4aRepair the fence\r\r",
+  "v3\r1\r\r\x159:30\r",
+  "q",
+]
+
+test "README.md's example prints its minutes before, on and after the day of its meeting" {
+  run_as_written()
+  now = each(
+    "2027-03-02T12:00:00Z",
+    "2027-03-14T16:00:00Z",
+    "2027-03-15T01:00:00Z",
+    "2028-01-01T12:00:00Z",
+  )
+  _ = tasks.sleep((time.parse(now) else panic("it's a valid time")) - Clock.now())
+  Env.arguments = ["example.json"]
+  for row, keys in example_keys { Stdin.after(1s * (row + 1), keys) }
+  expect main() == 0
+
+  Stdout.out.clear()
+  Env.arguments = ["example.json", "--minutes"]
+  expect main() == 0
+  expect Stdout.out == """
+    DRAFT MINUTES OF THE ASSEMBLY
+    El Sabino
+
+    Date: 2027-03-14, on first call
+    Place: Casa ejidal
+    Notice posted: 2027-03-04, 10 days ahead
+    Members on the roll: 5
+    Anyone may hold proxies, up to 1 each.
+
+    MOTIONS
+    -------
+
+    1. Repair the fence
+       Subject: Ordinary business. Proxies count.
+       Quorum: 1/2 plus one of the members, which takes 4.
+       Majority: more than 1/2 of the eligible attendance.
+
+       Vote at 09:30: 3 for, 1 against, 0 abstaining.
+       Entitled to vote: 4 of 5 members (3 in person, 1 by proxy).
+       Approved: 3 voted for it, and it needed 3 (more than 1/2 of 4).
+       The tally is certified.
+
+    MATTERS THAT MUST WAIT FOR ANOTHER MEETING
+    ------------------------------------------
+
+    None.
+
+    ARRIVALS, DEPARTURES AND PROXIES
+    --------------------------------
+
+    09:00 Ana arrived
+    09:00 Beto arrived
+    09:00 Carla arrived
+    09:00 David gave a proxy to Ana
+
+    WHO COULD VOTE
+    --------------
+
+    1. Repair the fence, at 09:30
+       Ana
+       Beto
+       Carla
+       David, represented by Ana
+
+    SIGNATURES
+    ----------
+
+    Chair: ________________________ Secretary: ________________________
+
+    """
 }
