@@ -141,6 +141,40 @@ Each motion has its own call, which sets its notice and quorum. In a record with
 Older files still open. Once one has been changed, an earlier version of the program may not read it, and
 none reads a record that has an admission.
 
+## Known limits
+
+Some of these can change which call a motion goes to:
+
+- A motion that was never put goes to a first call if it had its quorum for even a moment. So if you press
+  Space on the wrong person, use `u`, since a second Space leaves them counted for that moment.
+- That holds even if admissions then cost the motion its quorum. The minutes give no reason for it, and
+  don't say that the quorum they give is of the earlier roll.
+- An empty tally that's saved while the quorum is lacking earns a second call, even for a motion that had
+  its quorum earlier. So does a meeting that hasn't been held yet, and `n` doesn't warn of that.
+
+Take care with names and times:
+
+- Part of a name is enough for a proxy's holder, so "Juan Pérez" finds Juana Pérez. Read the form's
+  "To be held by" line before you save it.
+- After a vote, each new member brings up "Are you sure?". If you type on without looking, a "y" or an
+  "n" in the next name answers it.
+- If your terminal sends a paste as plain keys, a name that's already listed is joined to the next one.
+- Correcting an entry to an earlier time leaves a held clock at the mistake. Set it again with `t`.
+- An entry for a time that's ahead of the clock doesn't count yet, and nothing says so.
+- Undo puts a held time back even if you've set it again since, when you set it to the same minute.
+- A form that's saved unchanged uses one of undo's 20 steps.
+
+The screen and the minutes have these gaps:
+
+- A very long motion can hide its tally on the Log page, where `e` still shows it. A very long subject
+  can hide its rules on the Rules page in the same way.
+- The minutes don't show where a vote came among the arrivals and departures of its own minute.
+- Wording with no spaces, as in Chinese, isn't wrapped in the minutes' file.
+- Where the majority is of the votes for and against, one vote in favor can approve a motion, however
+  many were entitled. The minutes say how many the tally left out.
+- A name with a look-alike letter, or a motion that's entered twice, isn't noticed. See "Where the proofs
+  stop".
+
 ## What's proved
 
 **Which records are accepted.** The record is checked after each change, and when its file is opened.
