@@ -96,9 +96,11 @@ The keys 1 to 6 choose a page, the arrows choose a row, and the last line lists 
 | 5 Log | `e` corrects a time or a tally. |
 | 6 Minutes | `w` writes the draft to a new text file in the working folder. |
 
-`d` deletes a row, `u` undoes a change and `q` quits. Undo leaves the same row selected, except that
-undoing a deletion before you choose another row selects what's restored. The Motions page shortens a
-wording that would hide its result, and marks the gap with "…".
+`d` deletes a row, `u` undoes a change and `q` quits. You can't delete what the log or the agenda refers
+to, or make a change after which a later entry would be impossible. Undo goes back up to 20 steps, within
+one run. It leaves the same row selected, except that undoing a deletion before you choose another row
+selects what's restored. The Motions page shortens a wording that would hide its result, and marks the gap
+with "…".
 
 Entries take their time from the computer's clock. To enter something late, or to copy a meeting from
 paper, set the time with `t`. It's then held there, and moves up to any entry that you make for a later
@@ -149,8 +151,8 @@ Some of these can change which call a motion goes to:
   Space on the wrong person, use `u`, since a second Space leaves them counted for that moment.
 - That holds even if admissions then cost the motion its quorum. The minutes give no reason for it, and
   don't say that the quorum they give is of the earlier roll.
-- An empty tally that's saved while the quorum is lacking earns a second call, even for a motion that had
-  its quorum earlier. So does a meeting that hasn't been held yet, and `n` doesn't warn of that.
+- An empty tally that's saved while the quorum is lacking can earn a second call, even for a motion that
+  had its quorum earlier. So can a meeting that hasn't been held yet, and `n` doesn't warn of that.
 
 Take care with names and times:
 
@@ -161,7 +163,7 @@ Take care with names and times:
 - If your terminal sends a paste as plain keys, a name that's already listed is joined to the next one.
 - Correcting an entry to an earlier time leaves a held clock at the mistake. Set it again with `t`.
 - An entry for a time that's ahead of the clock doesn't count yet, and nothing says so.
-- Undo puts a held time back even if you've set it again since, when you set it to the same minute.
+- If an entry moved the held time and you then set it to that same minute, undo still moves it back.
 - A form that's saved unchanged uses one of undo's 20 steps.
 
 The screen and the minutes have these gaps:
@@ -237,34 +239,35 @@ src/possibility.stet has the exact terms.
 
 ## Where the proofs stop
 
-The proofs begin with a record and end with its verdicts and the next record. These are only tested:
+The proofs begin with a record and end with its verdicts and the next record. The following jobs are
+only tested.
 
-- **Which spellings are one name.** The proof takes that comparison as given. It's tested with all of
+- **Names.** The proof takes it as given which spellings are one name. That's tested with all of
   Unicode's spaces and its control, formatting and ignorable characters, and with eight kinds of
   apostrophe. Letters that only look alike stay different, so "Ana" with a Cyrillic "а" is a second
   member. Nor can the program tell that "M. López" is María López. Motions aren't compared at all, so
-  one that's put on the agenda twice is two motions.
-- **Getting things into the record:** reading what's typed or what's in a file, the time from the clock,
-  which entry each key makes, and what a deletion or an undo leaves. The same goes for asking before a
-  recorded vote is changed, which is tested by comparing the minutes before and after random corrections.
+  one that's put on the agenda twice is two motions, which can have opposite results.
+- **Getting things into the record.** Tests cover reading what's typed or what's in a file, the time from
+  the clock, which entry each key makes, and what a deletion or an undo leaves. Asking before a recorded
+  vote is changed is tested by comparing the minutes before and after random corrections.
 - **The words in the minutes and on the screen.** The minutes of 400 random meetings are compared
   with a separate count (src/recount.tests), on both calls, with and without admissions and with each
   kind of majority and verdict, down to the number admitted, each motion's quorum and the names under
-  "Who could vote". Forecasts on the screen are compared with it too. Another test checks the results and
-  the voters of 10,000 members and 30 votes, and 10,000 admissions, through the built program.
+  "Who could vote". Forecasts on the screen are compared with it too. Scripts in test/ check the results
+  and the voters of 10,000 members and 30 votes, and 10,000 admissions, through the built program.
 - **Whether proxies are said to count.** The notice, the minutes and the Rules page are compared, under
   random rules, with what comes of giving a proxy and holding a vote.
-- **Working the screen:** who or what stays selected through a search, a question or an undo, that Esc
-  drops no name without asking, and that the selected motion's result and forecast are in view.
-- **Calls and notices:** that a new motion is on first call, that an older file's motions take its
-  meeting's call, the dates and the warnings on the next meeting's form, and the drafted notice.
-- **New files:** that the next record has the place and the dates that you typed, and that its file holds
-  it. So are the files' names, that drafted minutes replace no file, and that a failed write leaves no
-  partial record.
-- **Saving:** that a marked change is saved at once, that it reads back with the same minutes, and
-  that it survives power cuts, a full disk and a second copy of the program.
-- **Quitting:** that the file is checked after `q`, Ctrl-C or a signal, that an intact one passes, where
-  an unsaved record goes, and that a run that changed nothing writes nothing.
+- **Working the screen.** Tests check who or what stays selected through a search, a question or an undo,
+  that Esc drops no name without asking, and that the selected motion's result and forecast are in view.
+- **Calls and notices.** Tests check that a new motion is on first call, and that an older file's motions
+  take its meeting's call. They also cover the next meeting's form and the drafted notice.
+- **New files.** Tests check that the next record has the place and the dates that you typed, and that its
+  file holds it. They also check the files' names, that drafted minutes replace no file, and that a failed
+  write leaves no partial record.
+- **Saving.** Tests check that a marked change is saved at once, that it reads back with the same minutes,
+  and that it survives power cuts, a full disk and a second copy of the program.
+- **Quitting.** Tests show that the file is checked after `q`, Ctrl-C or a signal, that an intact one
+  passes, where an unsaved record goes, and that a run that changed nothing writes nothing.
 
 Only the check of a record is proved never to crash. Elsewhere, a sum that's too large or a row that
 doesn't exist would stop the program, and not give a wrong number.
