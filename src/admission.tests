@@ -5,7 +5,7 @@ import ./desk { Desk, clear, dialog_text, down, escape, save }
 import ./minutes
 import ./proceedings { Proceedings }
 import ./random_meetings { random_meeting }
-import ./record { Entry, Record }
+import ./record { Record }
 import ./recount
 import ./roll { Person, PersonId }
 import ./samples {

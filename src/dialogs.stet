@@ -7,10 +7,10 @@ import ./form { Choice, Field, Form }
 import ./forms/door_forms
 import ./forms/motion_forms
 import ./forms/next_meeting_form
+import ./forms/time_forms
 import ./proceedings { Proceedings }
 import ./wording
 import ./widgets { bad, label_width, muted, plain, strong }
-import ./forms/time_forms
 
 const text_width = 70
 const dialog_width: ui.Length = :fixed(text_width + 4)

@@ -1,6 +1,5 @@
 // A document in plain text, wrapped for the page.
 import ./names
-import ./wording
 import ./wrap
 
 // This fits both a printed page and a panel on an 80-column screen.

@@ -3,7 +3,7 @@ import extra/term_ui as ui
 import extra/tui { Style }
 import ./app { App, Status }
 import ./dialogs
-import ./forms/door_forms
+import ./forms/time_forms
 import ./listing { Page }
 import ./pages/notice_page
 import ./pages/people_page
@@ -12,7 +12,6 @@ import ./pages/motions_page
 import ./pages/log_page
 import ./pages/minutes_page
 import ./widgets { abridged, bad, caution, good, plain, strong }
-import ./forms/time_forms
 
 // This runs again after every key or timer, so the state changes only inside a handler.
 pub fn show(edit app: App) {

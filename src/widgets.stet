@@ -2,7 +2,6 @@
 import unicode
 import extra/term_ui as ui
 import extra/tui { Run, Style }
-import ./wording
 import ./wrap
 
 pub const plain = Style {}

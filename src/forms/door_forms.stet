@@ -1,6 +1,6 @@
 // The forms for an arrival or a departure, for giving and revoking a proxy, and for admitting a
 // guest.
-import /src/form { Field, Form, Invalid, line }
+import /src/form { Form, Invalid, line }
 import /src/hall { Proxy }
 import /src/meeting_time { Minute }
 import /src/record { Entry }
